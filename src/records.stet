@@ -1,0 +1,46 @@
+// What the operator's feed and the workshop report, as it's written in their JSON.
+import json { Json }
+
+type Name = Text where not it.is_empty(), "can't be empty"
+
+pub type BikeId = Name
+pub type StationId = Name
+pub type DockId = Name  // This only has to be unique within its station.
+pub type TripId = Name
+
+pub data Dock { station: StationId, id: DockId }
+
+// A station counts `seq` up by one for each event, so a number that's skipped is a gap.
+pub data Event { station: StationId, seq: Int, at: Moment, change: Change }
+pub Event is Json
+
+pub type Change =
+  | snapshot(Snapshot)
+  | docked(Parked)
+  | undocked(Undocked)
+  | locked(Slot)
+  | unlocked(Slot)
+
+pub Change is Json { tag = :member("type") }
+
+// Every bike that's at the station.
+pub data Snapshot { bikes: List<Parked> }
+
+// A locked bike is reserved or out of service, so a rider who walks up can't take it.
+pub data Parked { dock: DockId, bike: BikeId, locked: Bool = false }
+
+// There's no trip if staff took the bike without recording one.
+pub data Undocked { dock: DockId, bike: BikeId, trip: TripId? }
+
+pub data Slot { dock: DockId, bike: BikeId }
+
+pub type Mover = rider | staff
+pub data Stop { station: StationId, at: Moment }
+
+// A trip that's under way has no end.
+pub data Trip { id: TripId, bike: BikeId, by: Mover, start: Stop, end: Stop? }
+pub Trip is Json
+
+// A repair that's still open has no `completed_at`.
+pub data Repair { bike: BikeId, completed_at: Moment? }
+pub Repair is Json

@@ -1,0 +1,73 @@
+// Joins the stations' events to the trips, and puts both in order of time.
+import ./records { Event, Trip, TripId, Undocked }
+
+// What became of a bike that left its dock. It's `unknown` if the feed lacks the trip.
+pub type Outcome = ride | quick_return | staff_move | unknown
+
+pub fn Outcome.is_by_rider(self) -> Bool { self is :ride | :quick_return }
+
+// An event has an outcome if it's an undocking. A stray is a trip whose undocking the feed lacks.
+pub type Entry = event(Event, Outcome?) | stray(Trip, Outcome)
+
+pub fn Entry.at(self) -> Moment {
+  match self {
+    :event(event, _) => event.at
+    :stray(trip, _) => trip.start.at
+  }
+}
+
+fn outcome_of(trip: Trip, quick_limit: Duration) -> Outcome {
+  claim (result is :staff_move) == (trip.by is :staff)
+  claim (result is :quick_return)
+    == (trip.by is :rider
+      and trip.end is some(end)
+      and end.station == trip.start.station
+      and 0s <= end.at - trip.start.at <= quick_limit)
+
+  if trip.by is :staff { return :staff_move }
+  end = trip.end else return :ride
+  if end.at < trip.start.at { return :unknown }
+
+  is_quick = end.station == trip.start.station and end.at - trip.start.at <= quick_limit
+  if is_quick { :quick_return } else { :ride }
+}
+
+// Removes the trip that this undocking began, so that no trip can be counted twice.
+fn take_trip(edit trips: Map<TripId, Trip>, event: Event, undocked: Undocked) -> Trip? {
+  id = try undocked.trip
+  trip = try trips.get(id)
+  if trip.bike != undocked.bike or trip.start.station != event.station { return none }
+  trips.swap_remove(id)
+}
+
+// The records may come in any order, and more than once. The last copy of a trip is the one that's
+// used, since the trip may have ended between two pages.
+pub fn join(
+  take events: List<Event>,
+  take trips: List<Trip>,
+  quick_limit: Duration,
+) -> List<Entry> {
+  events.sort_by(event => (event.at, event.station[..], event.seq))
+  events.dedup()
+
+  var unmatched = Map<TripId, Trip>()
+  for trip in take trips { unmatched[trip.id] = trip }
+
+  var entries = List<Entry>()
+  for event in take events {
+    outcome: Outcome? = match event.change {
+      :undocked(undocked) if undocked.trip is none => :staff_move
+      :undocked(undocked) => take_trip(edit unmatched, event, undocked)
+          .map(trip => outcome_of(trip, quick_limit))
+        else Outcome.unknown
+      else => none
+    }
+
+    entries.push(:event(event, outcome))
+  }
+
+  for _, trip in unmatched { entries.push(:stray(trip, outcome_of(trip, quick_limit))) }
+
+  entries.sort_by(entry => entry.at())
+  entries
+}

@@ -1,5 +1,5 @@
 // Short ways to write records in tests.
-import ./records { Change, Event, Mover, Parked, Stop, Trip, Undocked }
+import ./records { Change, Event, Mover, Parked, Slot, Snapshot, Stop, Trip, Undocked }
 
 pub fn minute(n: Int) -> Moment { Moment.epoch() + 1m * n }
 
@@ -8,6 +8,18 @@ pub fn event(seq: Int, change: Change, station: Str = "Quay") -> Event {
   Event { station, seq, at: minute(seq), change }
 }
 
+// Puts the bikes in docks 1, 2 and so on. An empty name leaves its dock free.
+pub fn snapshot(bikes: [Str]) -> Change {
+  var parked = List<Parked>()
+  for index, bike in bikes {
+    if not bike.is_empty() { parked.push(Parked { dock: "{index + 1}", bike }) }
+  }
+
+  :snapshot(Snapshot { bikes: parked })
+}
+
+pub fn locked(bike: Str, dock: Str) -> Change { :locked(Slot { dock, bike }) }
+pub fn unlocked(bike: Str, dock: Str) -> Change { :unlocked(Slot { dock, bike }) }
 pub fn docked(bike: Str, dock: Str) -> Change { :docked(Parked { dock, bike }) }
 
 pub fn undocked(bike: Str, dock: Str, trip: Str? = none) -> Change {

@@ -1,0 +1,107 @@
+// Reconstructs which bikes a rider could choose from at one station.
+//
+// A stretch is a run of a station's events that begins with a snapshot, skips no number and never
+// contradicts itself. Only inside one is it known what stood in the docks.
+import ./records { BikeId, Change, Event, Parked, Slot }
+
+// A rider's departure, with the other bikes that they could have taken.
+pub data Choice { at: Moment, passed_over: List<Parked> }
+
+pub type Stretch {
+  pub readonly seq: Int,
+  pub readonly bikes: List<Parked>,
+  pub readonly choices: List<Choice> = [],
+}
+  claim every choice in @choices {
+    every parked in choice.passed_over { not parked.locked }
+  }
+
+// Returns none unless the event is a snapshot that names each bike and each dock only once.
+pub fn Stretch.begin(event: Event) -> Stretch? {
+  claim if result is some(stretch) {
+    event.change is :snapshot(snapshot)
+      and stretch.bikes == snapshot.bikes
+      and stretch.seq == event.seq
+      and stretch.choices.is_empty()
+  }
+
+  :snapshot(snapshot) = event.change else return none
+  bikes = snapshot.bikes
+  if Set.of(bikes.map(parked => parked.bike[..])).size < bikes.size { return none }
+  if Set.of(bikes.map(parked => parked.dock[..])).size < bikes.size { return none }
+  Stretch { seq: event.seq, bikes }
+}
+
+pub fn Stretch.holds(self, bike: BikeId) -> Bool { @bikes.any(parked => parked.bike == bike) }
+
+// Applies the station's next event. It returns false if something must have been missed, and then
+// the caller has to drop the stretch with its choices, since any of them may be wrong.
+pub fn Stretch.follow(edit self, event: Event, is_by_rider: Bool) -> Bool {
+  claim if event.seq != old @seq + 1 { not result }
+  claim if result { @seq == event.seq }
+
+  // A choice is recorded just when a rider takes a bike that anyone could have taken, and it names
+  // just the other such bikes.
+  claim if result
+      and is_by_rider
+      and event.change is :undocked(taken)
+      and (old @bikes).any(parked => parked.bike == taken.bike and not parked.locked) {
+    @choices
+      == old @choices + [
+        Choice {
+          at: event.at,
+          passed_over: (old @bikes).filter(
+            parked => parked.bike != taken.bike and not parked.locked
+          ),
+        },
+      ]
+  } else {
+    @choices == old @choices
+  }
+
+  // A bike that has left is gone, and one that's been locked can't be passed over.
+  claim if result and event.change is :undocked(taken) {
+    every parked in @bikes { parked.bike != taken.bike }
+  }
+
+  claim if result and event.change is :locked(slot) {
+    every parked in @bikes { parked.bike != slot.bike or parked.locked }
+  }
+
+  if @seq.checked_add(1) != event.seq or not is_possible(event.change, @bikes) { return false }
+  @seq = event.seq
+
+  match event.change {
+    :snapshot(_) => {}
+    :docked(parked) => @bikes.push(parked)
+    :locked(slot) => @bikes = with_lock(@bikes, slot, true)
+    :unlocked(slot) => @bikes = with_lock(@bikes, slot, false)
+    :undocked(taken) => {
+      // Someone who collects a reserved bike didn't choose among the ones that are here now.
+      if is_by_rider and @bikes.any(parked => parked.bike == taken.bike and not parked.locked) {
+        passed_over = @bikes.filter(parked => parked.bike != taken.bike and not parked.locked)
+        @choices.push(Choice { at: event.at, passed_over })
+      }
+
+      @bikes.retain(parked => parked.bike != taken.bike)
+    }
+  }
+
+  true
+}
+
+fn is_possible(change: Change, bikes: [Parked]) -> Bool {
+  match change {
+    :snapshot(snapshot) => in_dock_order(snapshot.bikes) == in_dock_order(bikes)
+    :docked(new) => not bikes.any(parked => parked.bike == new.bike or parked.dock == new.dock)
+    :undocked(gone) => bikes.any(parked => parked.bike == gone.bike and parked.dock == gone.dock)
+    :locked(slot) => bikes.has(Parked { dock: slot.dock, bike: slot.bike, locked: false })
+    :unlocked(slot) => bikes.has(Parked { dock: slot.dock, bike: slot.bike, locked: true })
+  }
+}
+
+fn in_dock_order(bikes: [Parked]) -> List<Parked> { bikes.sorted_by(parked => parked.dock[..]) }
+
+fn with_lock(bikes: [Parked], slot: Slot, locked: Bool) -> List<Parked> {
+  bikes.map(parked => if parked.bike == slot.bike { Parked { ..parked, locked } } else { parked })
+}

@@ -1,0 +1,60 @@
+import ./records { Snapshot }
+import ./samples { docked, event, locked, snapshot, undocked, unlocked }
+
+fn three_bikes() -> Stretch {
+  Stretch.begin(event(0, snapshot(["a", "b", "c"]))) else panic("that's a snapshot")
+}
+
+// The names of the bikes that were passed over at each choice.
+fn passed_over(changes: [Change], is_by_rider: Bool = true) -> List<Text> {
+  var stretch = three_bikes()
+  for index, change in changes { expect stretch.follow(event(index + 1, change), is_by_rider) }
+  stretch.choices.map(choice => choice.passed_over.map(parked => parked.bike).join(""))
+}
+
+test "a rider passes over the bikes that are there at the time" {
+  expect passed_over([undocked("a", "1"), docked("d", "1"), undocked("b", "2")]) == ["bc", "cd"]
+}
+
+test "staff pass over nothing" {
+  expect passed_over([undocked("a", "1")], is_by_rider: false).is_empty()
+}
+
+test "a bike isn't passed over while it's locked" {
+  changes = [locked("c", "3"), undocked("a", "1"), unlocked("c", "3"), undocked("b", "2")]
+  expect passed_over(changes) == ["b", "c"]
+}
+
+test "collecting a reserved bike isn't a choice" {
+  expect passed_over([locked("a", "1"), undocked("a", "1")]).is_empty()
+}
+
+test "a number that's skipped, repeated or reset ends the stretch" {
+  var stretch = three_bikes()
+  expect not stretch.follow(event(each(2, 0, -5), undocked("a", "1")), true)
+}
+
+test "an event that can't have happened ends the stretch" {
+  change = each(
+    docked("a", "4"),
+    docked("d", "1"),
+    undocked("d", "1"),
+    undocked("a", "2"),
+    unlocked("a", "1"),
+    locked("d", "4"),
+    snapshot(["a", "b"]),
+    snapshot(["b", "a", "c"]),
+  )
+  var stretch = three_bikes()
+  expect not stretch.follow(event(1, change), true)
+}
+
+test "a snapshot may list the bikes in any order" {
+  expect passed_over([undocked("a", "1"), docked("d", "1"), snapshot(["d", "b", "c"])]) == ["bc"]
+}
+
+test "only a sound snapshot begins a stretch" {
+  crowded = Snapshot { bikes: [Parked { dock: "1", bike: "a" }, Parked { dock: "1", bike: "b" }] }
+  change = each(docked("a", "1"), snapshot(["a", "a"]), Change.snapshot(crowded))
+  expect Stretch.begin(event(0, change)) is none
+}

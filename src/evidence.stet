@@ -89,8 +89,6 @@ type Rides<K: Key + Copy + Owned> {
 }
 
 fn Rides.add_earlier(edit self, key: K, at: Moment) {
-  from key
-
   @counts.increment(key)
   if @counts[key] == @needed { @cleared_at[key] = at }
 }

@@ -1,0 +1,53 @@
+import ./history { Trouble }
+
+fn marks(bike: Str, dock: Str, count: Size, trouble: Trouble = :quick_return) -> List<Mark> {
+  place = Dock { station: "Quay", id: dock }
+  List.filled(count, Mark { at: Moment.epoch(), bike, dock: place, trouble })
+}
+
+// The bikes and the docks that are blamed, with a threshold of three quick returns.
+fn blamed(recent: List<Mark>, before_repair: List<Mark> = []) -> (Text, Text) {
+  against_docks = before_repair + recent
+  gathered = Evidence { against_bikes: recent, against_docks, coverage: Coverage {} }
+  findings = judge(gathered, 12 * point)
+  (findings.bikes.map(bad => bad.bike).join(" "), findings.docks.map(bad => bad.dock.id).join(" "))
+}
+
+test "no marks blame nothing" { expect blamed([]) == ("", "") }
+
+test "a refusal weighs less where there's more to choose from" {
+  expect blamed(marks("a", "1", 24, :passed_over(2))) == ("a", "")
+  expect blamed(marks("a", "1", 23, :passed_over(2))) == ("", "")
+  expect blamed(marks("a", "1", 239, :passed_over(20))) == ("", "")
+  expect blamed(marks("a", "1", 240, :passed_over(20))) == ("a", "")
+}
+
+test "refusals and quick returns add up, across docks" {
+  expect blamed(marks("a", "1", 2) + marks("a", "2", 8, :passed_over(2))) == ("a", "")
+}
+
+test "one bike is blamed and not its dock, however long it stands there" {
+  expect blamed(marks("a", "1", 500) + marks("b", "1", 2)) == ("a", "")
+}
+
+test "a dock in which two bikes did badly is blamed in their place" {
+  expect blamed(marks("a", "1", 3) + marks("b", "1", 3)) == ("", "1")
+}
+
+test "a dock is blamed for many bikes that each came straight back once" {
+  expect blamed(["a", "b", "c", "d"].flat_map(bike => marks(bike, "1", 1))) == ("", "1")
+}
+
+test "two bikes that do badly everywhere don't get the docks blamed" {
+  expect blamed(["1", "2"].flat_map(dock => marks("a", dock, 3) + marks("b", dock, 3)))
+    == ("a b", "")
+}
+
+test "a bad bike is still picked up after a stay in a bad dock" {
+  in_bad_dock = ["a", "b", "c"].flat_map(bike => marks(bike, "1", 3))
+  expect blamed(in_bad_dock + marks("c", "2", 3)) == ("c", "1")
+}
+
+test "a dock is blamed when a second bike sticks in it after the first went to the workshop" {
+  expect blamed(marks("b", "1", 3), before_repair: marks("a", "1", 9)) == ("", "1")
+}

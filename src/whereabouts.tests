@@ -1,0 +1,35 @@
+import ./samples { docked, event, minute, snapshot, trip, undocked }
+
+// Bike a begins in dock 1 at Quay.
+fn place_after(events: List<Event>, trips: List<Trip> = []) -> Place {
+  entries = timeline.join([event(0, snapshot(["a"]))] + events, trips, 3m)
+  locate(Set.of(["a"]), entries, trips)["a"]
+}
+
+fn place(station: Str, spot: Spot, at: Int) -> Place {
+  Place { station, spot, seen_at: minute(at) }
+}
+
+test "a bike is where a dock last reported it, even after a gap" {
+  expect place_after([]) == place("Quay", :in_dock("1"), 0)
+  expect place_after([event(9, docked("a", "4"), "Mill")]) == place("Mill", :in_dock("4"), 9)
+}
+
+test "a bike that's been taken out is gone" {
+  expect place_after([event(1, undocked("a", "1"))]) == place("Quay", :gone, 1)
+  expect place_after([], [Trip { ..trip("t", "a", 1, 9), end: none }]) == place("Quay", :gone, 1)
+}
+
+test "a bike is gone if a snapshot leaves it out, or another has its dock" {
+  expect place_after([event(5, each(snapshot([]), docked("b", "1")))]) == place("Quay", :gone, 0)
+}
+
+test "a trip says where a bike went when its dock didn't" {
+  to = each("Mill", "Quay")
+  expect place_after([], [trip("t", "a", 1, 9, to)]) == place(to, :at_station, 9)
+}
+
+test "a trip that ends just after the dock's report doesn't hide the dock" {
+  events = [event(1, undocked("a", "1", "t")), event(8, docked("a", "4"), "Mill")]
+  expect place_after(events, [trip("t", "a", 1, 9, "Mill")]) == place("Mill", :in_dock("4"), 8)
+}

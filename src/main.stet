@@ -1,4 +1,4 @@
-// unridden [--days N] [--threshold POINTS] [--quick-return TIME]
+// unridden [--days N] [--threshold POINTS] [--quick-return TIME] [--json]
 //
 // Lists the shared bikes that riders keep passing over or returning at once, and the docks that
 // seem to be at fault. FEED_URL and WORKSHOP_URL say where the two servers are.
@@ -6,6 +6,7 @@ import cli
 import io
 import json
 import ./blame
+import ./layout
 import ./report { Report, Tuning, Window }
 import ./servers { Feed, Workshop }
 
@@ -15,6 +16,7 @@ data Options is cli.Cli {
   days: Days = 7,                 // how many days to look back
   threshold: Points = 12,         // the points at which a bike or a dock is listed
   quick_return: QuickLimit = 3m,  // the longest trip back to its own station that's a quick return
+  json: Bool,                     // print the lists as JSON
 }
 
 type Days = Int where 1 <= it <= 36_500
@@ -47,7 +49,8 @@ fn read_report(options: Options) -> Report {
 }
 
 fn run(options: Options) {
-  output = json.pretty(json.encode(read_report(options))) + "\n"
+  lists = read_report(options)
+  output = if options.json { json.pretty(json.encode(lists)) + "\n" } else { layout.text(lists) }
   io.write_stdout(output) catch e { fail Failure.not_written("the lists are incomplete: {e}") }
 }
 

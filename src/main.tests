@@ -77,7 +77,7 @@ fn with_servers(scene: fn()) {
 
 // The bikes to pick up, and the docks that are blamed.
 fn listed(arguments: Str = "") -> (Text, Text) {
-  result = run_command(arguments)
+  result = run_command("--json {arguments}")
   expect result.exit_code == 0
   lists = json.decode<Report>(result.stdout)
   bikes = lists.pickups.flat_map(pickup => pickup.bikes.map(it => it.bike))
@@ -93,6 +93,26 @@ fn expect_refusal(message: Str) {
 
 test "it reads every page, and tells a bad bike from a bad dock" {
   with_servers(() => { expect listed() == ("flat", "2") })
+}
+
+test "the lists are laid out for people unless JSON is asked for" {
+  with_servers(() => {
+    expect run_command("").stdout == """
+      Evidence from 2027-02-22 09:00 to 2027-03-01 09:00. Times are in UTC.
+      The rider's choice of bikes is known for 9 of 9 departures.
+
+      BIKES TO PICK UP: 1
+      Station  Dock  Bike  Points  Last seen         Why
+      Quay     1     flat    15.0  2027-02-27 08:06  6 refusals, 3 quick returns since 2027-02-27 *
+
+      DOCKS TO CHECK: 1
+      Station  Dock  Points  Bikes          Why
+      Quay     2       25.5  first, second  3 refusals, 6 quick returns since 2027-02-27
+
+      * All of this happened in one dock. If the bike seems fine, try that dock.
+
+      """
+  })
 }
 
 test "a repair takes a bike off the list, even if it's on a later page" {
@@ -155,7 +175,7 @@ test "a server that's busy is asked four times" {
 test "whatever fails, the lists are right or there are none" {
   Peers.repairs.push(Repair { bike: "flat", completed_at: minute(morning + 1) })
   with_servers(() => {
-    result = simulate(() => run_command(""))
+    result = simulate(() => run_command("--json"))
     if result.exit_code == 0 {
       lists = json.decode<Report>(result.stdout)
       expect lists.pickups.is_empty() and lists.docks.size == 1

@@ -1,0 +1,79 @@
+// Lays a report out for people to read.
+import time
+import unicode
+import ./history { Coverage }
+import ./report { Bike, Report, Tally }
+
+pub fn text(lists: Report) -> Text {
+  var out = "Evidence from {minute(lists.from)} to {minute(lists.to)}. Times are in UTC.\n"
+  out.add(coverage_line(lists.coverage))
+
+  bikes = lists.pickups.flat_map(pickup => copy pickup.bikes)
+  out.add(
+    section(
+      "BIKES TO PICK UP",
+      ["Station", "Dock", "Bike", "Points", "Last seen", "Why"],
+      bikes.map(it => [it.station, it.dock else "?", it.bike] + bike_cells(it)),
+    )
+  )
+
+  if not lists.away.is_empty() {
+    out.add(
+      section(
+        "BAD BIKES THAT AREN'T AT A STATION NOW",
+        ["Last station", "Bike", "Points", "Last seen", "Why"],
+        lists.away.map(it => [it.station, it.bike] + bike_cells(it)),
+      )
+    )
+  }
+
+  out.add(
+    section("DOCKS TO CHECK", ["Station", "Dock", "Points", "Bikes", "Why"], lists.docks.map(it => {
+      [it.station, it.dock, "{it.evidence.points}", it.bikes.join(", "), reason(it.evidence)]
+    }))
+  )
+
+  if bikes.any(it => it.docks_tried == 1) or lists.away.any(it => it.docks_tried == 1) {
+    out.add("\n* All of this happened in one dock. If the bike seems fine, try that dock.\n")
+  }
+
+  out
+}
+
+// Without this, a feed that was down would look like a fleet in good health.
+fn coverage_line(coverage: Coverage) -> Text {
+  if coverage.departures == 0 {
+    return "The feed has no departures, so nothing could be judged.\n"
+  }
+
+  "The rider's choice of bikes is known for {coverage.reconstructed.with_commas()} of "
+    + "{coverage.departures.with_commas()} departures.\n"
+}
+
+// format_table also makes the servers' names safe to show on a terminal.
+fn section(title: Str, heading: List<Text>, rows: List<List<Text>>) -> Text {
+  if rows.is_empty() { return "\n{title}: none\n" }
+  alignments = heading.map(name => if name == "Points" { unicode.Align.right } else { :left })
+  "\n{title}: {rows.size}\n" + unicode.format_table([heading] + rows, alignments)
+}
+
+fn bike_cells(bike: Bike) -> List<Text> {
+  footnote = if bike.docks_tried == 1 { " *" } else { "" }
+  ["{bike.evidence.points}", minute(bike.last_seen), reason(bike.evidence) + footnote]
+}
+
+fn reason(tally: Tally) -> Text {
+  var parts = List<Text>()
+  if tally.passed_over > 0 {
+    parts.push(tally.passed_over.with_noun("refusal", "refusals"))
+  }
+
+  if tally.quick_returns > 0 {
+    parts.push(tally.quick_returns.with_noun("quick return", "quick returns"))
+  }
+
+  "{parts.join(", ")} since {time.date(tally.since)}"
+}
+
+// As in 2027-03-01 09:00.
+fn minute(at: Moment) -> Text { "{at}".first_bytes(16).replace("T", " ") }

@@ -7,6 +7,7 @@ import io
 import json
 import ./blame
 import ./layout
+import ./records { Repair }
 import ./report { Report, Tuning, Window }
 import ./servers { Feed, Workshop }
 
@@ -44,8 +45,19 @@ fn read_report(options: Options) -> Report {
     fail Failure.not_read("can't read the repairs: {e}")
   }
 
+  warn_of_future_repairs(repairs, Clock.now())
+
   tuning = Tuning { quick_limit: options.quick_return, threshold: options.threshold * blame.point }
   report.make(window, events, trips, repairs, tuning)
+}
+
+// Such a repair is believed, so a mistyped year would otherwise hide a broken bike with no sign.
+fn warn_of_future_repairs(repairs: [Repair], now: Moment) {
+  for repair in repairs {
+    if repair.completed_at is some(completed) and completed > now {
+      Log.line("unridden: {repair.bike} can't be listed, since its repair is dated {completed}")
+    }
+  }
 }
 
 fn run(options: Options) {

@@ -124,6 +124,15 @@ test "a repair takes a bike off the list, even if it's on a later page" {
   with_servers(() => { expect listed() == ("", "2") })
 }
 
+test "a repair that's dated in the future is believed, with a warning" {
+  Peers.repairs.push(Repair { bike: "flat", completed_at: minute(morning) + 24h * 365 })
+  with_servers(() => {
+    expect listed() == ("", "2")
+    expect run_command("").stderr
+      == "unridden: flat can't be listed, since its repair is dated 2028-02-27T08:00:00.000Z\n"
+  })
+}
+
 test "each option changes what's listed" {
   with_servers(() => {
     expect listed("--days 2") == ("", "")

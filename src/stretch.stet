@@ -37,7 +37,7 @@ pub fn Stretch.holds(self, bike: BikeId) -> Bool { @bikes.any(parked => parked.b
 // Applies the station's next event. It returns false if something must have been missed, and then
 // the caller has to drop the stretch with its choices, since any of them may be wrong.
 pub fn Stretch.follow(edit self, event: Event, is_by_rider: Bool) -> Bool {
-  claim if event.seq != old @seq + 1 { not result }
+  claim result == (event.seq == old @seq + 1 and is_possible(event.change, old @bikes))
   claim if result { @seq == event.seq }
 
   // A choice is recorded just when a rider takes a bike that anyone could have taken, and it names
@@ -57,6 +57,14 @@ pub fn Stretch.follow(edit self, event: Event, is_by_rider: Bool) -> Bool {
       ]
   } else {
     @choices == old @choices
+  }
+
+  // A bike only becomes available by being docked or unlocked.
+  claim every parked in @bikes {
+    parked.locked
+      or (old @bikes).has(parked)
+      or event.change == :docked(parked)
+      or (event.change is :unlocked(slot) and slot.bike == parked.bike)
   }
 
   // A bike that has left is gone, and one that's been locked can't be passed over.

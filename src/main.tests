@@ -142,6 +142,19 @@ test "each option changes what's listed" {
   })
 }
 
+test "a server's address may have a path" {
+  variables: [Str] = [
+    "FEED_URL={peer_address("feed")}/v1",
+    "WORKSHOP_URL={peer_address("workshop")}",
+  ]
+  scenarios.run(main, autostart: false, settings: variables, () => {
+    set_peer("feed", :status(401))
+    since = checkpoint()
+    expect_refusal("401")
+    expect since.outgoing_calls("GET /v1/dock-events").size == 1
+  })
+}
+
 test "a bad option or a missing setting exits with 2" {
   scenarios.run(main, autostart: false, () => {
     expect run_command(each("--days 0", "--threshold 0")).exit_code == 2

@@ -3,6 +3,7 @@
 ## Open questions
 - **What do the two servers really send?** SPEC.md names no API, so the program defines one. It needs each station to number its events, or a gap couldn't be seen, and to send a snapshot of its docks now and then, or a bike that never moves would never appear.
 - **Do riders choose among all of a station's bikes?** The program supposes so. In a fleet that mixes electric and plain bikes, the less popular kind would be listed too often.
+- **Should a repair also clear the dock?** It doesn't, since a jammed dock would then send one sound bike after another to the workshop. The cost is that two broken bikes in a row in one dock get the dock listed in place of the second bike. It would help if the workshop said whether it found a fault.
 
 ## Rules that must always hold
 1. A bike counts as passed over only when it was available and a rider took another from that station.
@@ -11,3 +12,14 @@
 4. A staff move is never a refusal, a quick return or a sign that a bike is fine.
 5. One bad bike never gets a dock blamed, and no bike is picked up for what happened in a dock that's blamed.
 6. The warehouse never gets a list that was made from only part of the servers' answers.
+
+## Other rules
+- A refusal or a quick return counts from the moment that the rider took a bike. One at the very moment of a repair is cleared by it.
+- A repair that's dated in the future is believed, with a warning on standard error.
+- Collecting a reserved bike passes over nothing.
+- A quick return needs both its trip and its undocking. It then counts even if the station has a gap nearby.
+- An undocking whose trip is missing, ends before it starts, or is for another bike or station adds no evidence. It counts as a proper ride, since it may have been one. So does a rider's trip that's under way.
+- If a trip is sent twice, its last copy is used. Two different events with the same number are a gap.
+- A bike is listed at the station where it was last seen, with `?` for its dock if only a trip says that it's there. One that has left, or is missing from a later snapshot, is listed apart.
+- Stations are in order of name, and within one the most points come first. Points are rounded down.
+- A call that's lost or gets 429, 500, 502, 503 or 504 is tried four times in all, for up to 30 seconds each. A record that can't be understood, a page of over 16 MiB or a cursor that repeats fails the run.

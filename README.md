@@ -64,7 +64,7 @@ A locked bike is reserved or out of service. An undocking with no `trip` is a st
 Proved:
 - All the evidence against a bike that's found to be bad is later than each of its completed repairs, and none of it is from a dock that's blamed.
 - A dock is only blamed on evidence from at least two bikes.
-- At one station, a rider's departure passes over just the other unlocked bikes that the station is known to hold, and a departure that isn't a rider's passes over none. A bike that has left is no longer held. An event whose number isn't the next is refused.
+- At one station, a rider who takes an unlocked bike passes over just the other unlocked bikes that the station is known to hold, and no other event passes over any. A bike that has left is no longer held. An event whose number isn't the next is refused.
 - A trip is a quick return just when a rider brings the bike back to the same station within the limit.
 
 Only tested:

@@ -89,6 +89,8 @@ fn expect_refusal(message: Str) {
   expect result.exit_code == 1 and result.stdout == "" and result.stderr.contains(message)
 }
 
+const expected_json: [u8] = embed "golden/report.json"
+
 // ## Tests
 
 test "it reads every page, and tells a bad bike from a bad dock" {
@@ -113,6 +115,17 @@ test "the lists are laid out for people unless JSON is asked for" {
 
       """
   })
+}
+
+test "the JSON has every member, with null for a dock that isn't known" {
+  // Staff take "flat" to Mill, where no dock reports it, and then take another bad bike away.
+  Peers.trips.push(trip("van", "flat", morning + 21, morning + 22, to: "Mill", by: :staff))
+  Peers.add(undocked("flat", "1", "van"))
+  Peers.add(docked("bent", "3"))
+  for _ in 0..3 { Peers.bounce("bent", "3") }
+  Peers.add(undocked("bent", "3"))
+
+  with_servers(() => { expect run_command("--json").stdout.bytes == expected_json })
 }
 
 test "a repair takes a bike off the list, even if it's on a later page" {

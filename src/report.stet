@@ -20,6 +20,9 @@ pub data Bike {
   docks_tried: Int,
 }
 
+// Report's own `writes_null` doesn't reach the records inside it.
+pub Bike is Json { writes_null = true }
+
 pub data Pickup { station: StationId, bikes: List<Bike> }
 pub data Dock { station: StationId, dock: DockId, evidence: Tally, bikes: List<BikeId> }
 

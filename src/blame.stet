@@ -4,8 +4,8 @@ import ./history { Coverage, Mark }
 import ./records { BikeId, Dock, Repair }
 import ./timeline { Entry }
 
-// Scores are in thousandths of a point.
-pub const point = 1000
+// Scores are in parts of a point. Every number up to 28 divides this one.
+pub const point = 80_313_433_200
 
 pub type Threshold = Int where it > 0
 
@@ -13,10 +13,14 @@ pub type Threshold = Int where it > 0
 // it should have had. A sound bike misses k in a row with a chance of about e^-k, at a busy station
 // or a quiet one. About one ride in 50, or e^-4, ends in a quick return for no fault of the bike.
 fn weight(mark: Mark) -> Int {
-  claim 0 <= result <= 4 * point
+  claim 0 < result <= 4 * point
+  claim if mark.trouble is :quick_return { result == 4 * point }
+
+  // n refusals among n bikes make a whole point, and wouldn't if each weighed any less.
+  claim if mark.trouble is :passed_over(among) { (result - 1) * among < point <= result * among }
 
   match mark.trouble {
-    :passed_over(among) => point / among
+    :passed_over(among) => point.ceil_div(among)
     :quick_return => 4 * point
   }
 }

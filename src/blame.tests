@@ -22,6 +22,19 @@ test "a refusal weighs less where there's more to choose from" {
   expect blamed(marks("a", "1", 240, :passed_over(20))) == ("a", "")
 }
 
+test "a refusal among n bikes is worth 1/n of a point, whatever n is" {
+  among = each(2..=120)
+  expect blamed(marks("a", "1", 12 * among, :passed_over(among))) == ("a", "")
+  expect blamed(marks("a", "1", 12 * among - 1, :passed_over(among))) == ("", "")
+}
+
+test "fractions of different sizes add up to whole points" {
+  // 1/2 + 1/3 + 1/7 + 1/42 is 1.
+  most = [2, 3, 7].flat_map(among => marks("a", "1", 12, :passed_over(among)))
+  expect blamed(most + marks("a", "1", 12, :passed_over(42))) == ("a", "")
+  expect blamed(most + marks("a", "1", 12, :passed_over(43))) == ("", "")
+}
+
 test "refusals and quick returns add up, across docks" {
   expect blamed(marks("a", "1", 2) + marks("a", "2", 8, :passed_over(2))) == ("a", "")
 }

@@ -94,7 +94,7 @@ fn arrange(window: Window, findings: Findings, places: Map<BikeId, Place>) -> Re
 
 fn tally(marks: [Mark]) -> Tally {
   Tally {
-    points: Points.units(blame.score(marks) * 10 / blame.point),
+    points: Points.units(blame.score(marks) / (blame.point / 10)),
     passed_over: marks.count(mark => mark.trouble is :passed_over(_)),
     quick_returns: marks.count(mark => mark.trouble is :quick_return),
     since: marks.map(mark => mark.at).min() else panic("nothing is blamed without a mark"),

@@ -47,3 +47,14 @@ test "the strongest case at a station comes first" {
 test "records from outside the window are ignored" {
   expect names(sample(Window { from: minute(2), to: minute(7) })) == ["Quay: b"]
 }
+
+fn points_among_three(refusals: Size) -> Points {
+  dock = records.Dock { station: "Quay", id: "1" }
+  mark = Mark { at: minute(0), bike: "a", dock, trouble: :passed_over(3) }
+  tally(List.filled(refusals, mark)).points
+}
+
+test "points are rounded down to a tenth only once they're added up" {
+  expect points_among_three(35) == 11.6
+  expect points_among_three(36) == 12.0
+}

@@ -40,6 +40,7 @@ pub fn replay(entries: [Entry], on_mark: fn(Mark)) -> Coverage {
         if outcome.is_by_rider() { city.coverage.departures += 1 }
         if city.holder(trip.bike) is some(station) { city.stretches.swap_remove(station) }
       }
+      :arrival(_) => {}
     }
   }
 

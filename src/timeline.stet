@@ -1,5 +1,5 @@
 // Joins the stations' events to the trips, and puts both in order of time.
-import ./records { Event, Trip, TripId, Undocked }
+import ./records { BikeId, Event, Stop, Trip, TripId, Undocked }
 
 // What became of a bike that left its dock. It's `unknown` if the feed lacks the trip.
 pub type Outcome = ride | quick_return | staff_move | unknown
@@ -7,12 +7,18 @@ pub type Outcome = ride | quick_return | staff_move | unknown
 pub fn Outcome.is_by_rider(self) -> Bool { self is :ride | :quick_return }
 
 // An event has an outcome if it's an undocking. A stray is a trip whose undocking the feed lacks.
-pub type Entry = event(Event, Outcome?) | stray(Trip, Outcome)
+// An arrival is the end of a trip, unless a dock has reported the bike by then.
+pub type Entry = event(Event, Outcome?) | stray(Trip, Outcome) | arrival(Arrival)
+pub data Arrival { bike: BikeId, stop: Stop }
+
+// An index into the entries.
+pub type Position = Int
 
 pub fn Entry.at(self) -> Moment {
   match self {
     :event(event, _) => event.at
     :stray(trip, _) => trip.start.at
+    :arrival(arrival) => arrival.stop.at
   }
 }
 
@@ -53,6 +59,8 @@ pub fn join(
   var unmatched = Map<TripId, Trip>()
   for trip in take trips { unmatched[trip.id] = trip }
 
+  arrivals = unreported_arrivals(events, unmatched)
+
   var entries = List<Entry>()
   for event in take events {
     outcome: Outcome? = match event.change {
@@ -67,7 +75,29 @@ pub fn join(
   }
 
   for _, trip in unmatched { entries.push(:stray(trip, outcome_of(trip, quick_limit))) }
+  for arrival in take arrivals { entries.push(:arrival(arrival)) }
 
   entries.sort_by(entry => entry.at())
   entries
+}
+
+// The events have to be in order of time.
+fn unreported_arrivals(events: [Event], trips: Map<TripId, Trip>) -> List<Arrival> {
+  var dockings = Map<BikeId, List<Moment>>()
+  for event in events {
+    if event.change is :docked(parked) { dockings.get_or_insert(parked.bike, []).push(event.at) }
+  }
+
+  var arrivals = List<Arrival>()
+  for _, trip in trips {
+    stop = trip.end else continue
+    is_reported = dockings.get(trip.bike) is some(times)
+      and times.get(times.partition_point(at => at <= trip.start.at)) is some(next)
+      and next <= stop.at
+    if not is_reported and stop.at >= trip.start.at {
+      arrivals.push(Arrival { bike: trip.bike, stop })
+    }
+  }
+
+  arrivals
 }

@@ -1,0 +1,149 @@
+// Finds where stations skipped numbers, and how many of the lost events nothing accounts for.
+import ./records { BikeId, Event, StationId, Stop }
+import ./timeline { Entry, Position }
+
+// Stands for a count that can't be known.
+pub const any_number = 1_000_000
+
+// It takes two events for a bike to leave a station and come back, or to come and go.
+pub const round_trip = 2
+
+const shortest_snapshot_period = 1h
+
+// `from` and `to` are the station's events on either side.
+data Gap { from: Position, to: Position, unexplained: Int }
+
+// `long` has the gaps in which a bike could have come and gone. Each list is in order by both ends.
+pub type Gaps { by_station: Map<StationId, List<Gap>>, long: List<Gap> }
+
+// How many of a station's events between two entries may have been anything at all.
+pub fn Gaps.unexplained(self, station: StationId, from: Position, to: Position) -> Int {
+  gaps = @by_station.get(station) else return 0
+  overlapping(gaps, from, to).sum(gap => gap.unexplained)
+}
+
+// Whether a bike could have come to some station and left again, unseen, between two entries.
+pub fn Gaps.may_hide_visit(self, from: Position, to: Position) -> Bool {
+  not overlapping(@long, from, to).is_empty()
+}
+
+fn overlapping(gaps: [Gap], from: Position, to: Position) -> [Gap] {
+  begun = gaps[..gaps.partition_point(gap => gap.from < to)]
+  begun[begun.partition_point(gap => gap.to <= from)..]
+}
+
+// The entries are all that the feed has up to `now`.
+pub fn find(entries: [Entry], now: Moment) -> Gaps {
+  var by_station = Map<StationId, List<Gap>>(), long = List<Gap>()
+  for station, log in read_logs(entries) {
+    var since_snapshot = Map<Moment?, Int>()
+    for skip in log.skips_until(now, entries.size) {
+      unexplained = skip.lost - log.snapshots_due(skip.silence)
+      if unexplained <= 0 { continue }
+
+      gap = Gap { from: skip.from, to: skip.to, unexplained }
+      by_station.get_or_insert(station, []).push(gap)
+
+      // A bike could come in one gap and go in the next, if no snapshot is between them.
+      since_snapshot.get_or_insert(skip.last_snapshot, 0) += unexplained
+      if since_snapshot[skip.last_snapshot] >= round_trip { long.push(gap) }
+    }
+  }
+
+  // A gap that's inside another is widened to its start, so that the starts are in order too.
+  long.sort_by(gap => gap.to)
+  for index in reverse 1..long.size {
+    long[index - 1].from = min(long[index - 1].from, long[index].from)
+  }
+
+  Gaps { by_station, long }
+}
+
+// `lost` leaves out the dockings and undockings that trips account for.
+data Skip { from: Position, to: Position, lost: Int, silence: Duration, last_snapshot: Moment? }
+
+type StationLog {
+  // These three are from the station's latest event.
+  position: Position,
+  seq: Int,
+  at: Moment,
+  moved_since: List<BikeId> = [],  // Trips say that these have come or gone since that event.
+  last_snapshot: Moment? = none,
+  snapshot_period: Duration? = none,  // The longest wait for a snapshot in which nothing was lost.
+  skips: List<Skip> = [],
+}
+
+fn read_logs(entries: [Entry]) -> Map<StationId, StationLog> {
+  var logs = Map<StationId, StationLog>()
+  for position, entry in entries {
+    match entry {
+      :event(event, _) => if edit logs.get(event.station) is some(log) {
+        log.follow(event, position)
+      } else {
+        last_snapshot = if event.change is :snapshot(_) { some(event.at) } else { none }
+        logs[event.station] = StationLog { position, seq: event.seq, at: event.at, last_snapshot }
+      }
+      :stray(trip, _) => note_move(edit logs, trip.bike, trip.start)
+      :arrival(arrival) => note_move(edit logs, arrival.bike, arrival.stop)
+    }
+  }
+
+  logs
+}
+
+// A move at the same moment as the latest event may have come before it, so it explains nothing.
+fn note_move(edit logs: Map<StationId, StationLog>, bike: BikeId, stop: Stop) {
+  if edit logs.get(stop.station) is some(log) and stop.at > log.at { log.moved_since.push(bike) }
+}
+
+fn StationLog.follow(edit self, event: Event, position: Position) {
+  if @seq.checked_add(1) != event.seq {
+    // A trip may end a moment before its dock reports the bike.
+    if event.change is :docked(parked) and @moved_since.find(parked.bike) is some(index) {
+      @moved_since.remove(index)
+    }
+
+    lost = skipped_between(@seq, event.seq) - @moved_since.size
+    @skips.push(@skip_to(position, event.at, lost))
+  }
+
+  if event.change is :snapshot(_) {
+    if @last_snapshot is some(previous) and @skips.last()?.last_snapshot != previous {
+      @snapshot_period = max(event.at - previous, @snapshot_period else shortest_snapshot_period)
+    }
+
+    @last_snapshot = event.at
+  }
+
+  @position = position
+  @seq = event.seq
+  @at = event.at
+  @moved_since.clear()
+}
+
+// If a number is repeated or reset, there's no telling how many were lost.
+fn skipped_between(earlier: Int, later: Int) -> Int {
+  claim if earlier < later and later - earlier <= any_number {
+    result == later - earlier - 1
+  } else {
+    result == any_number
+  }
+
+  step = later.checked_sub(earlier) else return any_number
+  if 1 <= step <= any_number { step - 1 } else { any_number }
+}
+
+fn StationLog.skip_to(self, to: Position, at: Moment, lost: Int) -> Skip {
+  Skip { from: @position, to, lost, silence: at - @at, last_snapshot: @last_snapshot }
+}
+
+// A station that has missed two snapshots is in a gap that no later number has shown yet.
+fn StationLog.skips_until(self, now: Moment, end: Position) -> List<Skip> {
+  @skips + if @snapshots_due(now - @at) >= 2 { [@skip_to(end, now, any_number)] } else { [] }
+}
+
+// The fewest snapshots that the station would have sent between two events that are this far apart.
+fn StationLog.snapshots_due(self, silence: Duration) -> Int {
+  period = @snapshot_period else return 0
+  max(silence.micros().ceil_div(period.micros()) - 1, 0)
+}

@@ -1,0 +1,73 @@
+import ./records { Change, Trip }
+import ./samples { docked, event, minute, snapshot, trip, undocked }
+
+fn numbered(seq: Int, at: Int, change: Change = snapshot([])) -> Event {
+  Event { ..event(at, change), seq }
+}
+
+// All of Quay's unexplained events, up to the minute `now`.
+fn unexplained(events: List<Event>, trips: List<Trip> = [], now: Int = 0) -> Int {
+  entries = timeline.join(events, trips, 3m)
+  find(entries, minute(now)).unexplained("Quay", 0, entries.size)
+}
+
+test "each skipped number is unexplained" {
+  expect unexplained([]) == 0
+  expect unexplained([numbered(1, 0), numbered(2, 10)]) == 0
+  expect unexplained([numbered(1, 0), numbered(4, 10), numbered(6, 20)]) == 3
+}
+
+test "a number that's repeated, reset or absurd may hide anything" {
+  seq = each(-5, -9, Int.min_value(), Int.max_value())
+  expect unexplained([numbered(-5, 0), numbered(seq, 10)]) == any_number
+}
+
+test "a trip explains one lost event for each of its ends that's inside the gap" {
+  events = [numbered(1, 0), numbered(5, 10)]
+  expect unexplained(events, [trip("t", "a", 2, 8)]) == 1
+  expect unexplained(events, [trip("t", "a", 2, 8, to: "Mill")]) == 2
+  expect unexplained(events, [trip("t", "a", 0, 10)]) == 3
+}
+
+test "a trip doesn't explain a docking that the feed has, though their clocks differ" {
+  left = numbered(1, 0, undocked("a", "1", "t"))
+  events = [left, numbered(3, 10, docked("a", "1")), numbered(5, 20)]
+  expect unexplained(events, [trip("t", "a", 0, each(9, 10, 11))]) == 2
+}
+
+test "the snapshots that were due explain lost events, at the slowest pace that the station keeps" {
+  after_gap = numbered(9, 420)
+  expect unexplained([numbered(2, 120), numbered(3, 180), after_gap]) == 2
+  expect unexplained([numbered(2, 179), numbered(3, 180), after_gap]) == 2
+  expect unexplained([numbered(1, 0), numbered(2, 120), numbered(3, 180), after_gap]) == 4
+  expect unexplained([numbered(3, 180), after_gap]) == 5
+}
+
+test "a station that has fallen silent is in a gap once it has missed two snapshots" {
+  events = [numbered(1, 0), numbered(2, 60)]
+  expect unexplained(events, now: 180) == 0
+  expect unexplained(events, now: 181) == any_number - 2
+}
+
+test "a gap is only between the events on either side of it" {
+  gaps = find(timeline.join([1, 2, 5, 6].map(n => numbered(n, n)), [], 3m), minute(9))
+  expect gaps.unexplained("Quay", 1, 2) == 2 and gaps.may_hide_visit(1, 2)
+  expect gaps.unexplained("Mill", 1, 2) == 0
+
+  from = each(0, 2)
+  expect gaps.unexplained("Quay", from, from + 1) == 0 and not gaps.may_hide_visit(from, from + 1)
+}
+
+fn hides_visit(events: List<Event>, from: Position, to: Position) -> Bool {
+  find(timeline.join(events, [], 3m), minute(9)).may_hide_visit(from, to)
+}
+
+test "two short gaps can hide a visit, unless a snapshot is between them" {
+  expect hides_visit([numbered(1, 1), numbered(3, 3, docked("a", "1")), numbered(5, 5)], 0, 2)
+  expect not hides_visit([numbered(1, 1), numbered(3, 3), numbered(5, 5)], 0, 2)
+}
+
+test "a long gap is found though another station's lies inside it" {
+  at_mill = [2, 3, 7].map(n => event(n, snapshot([]), "Mill"))
+  expect hides_visit([numbered(1, 1), numbered(9, 9)] + at_mill, 0, 1)
+}

@@ -1,0 +1,195 @@
+// Follows each bike and each dock, and says the most that may have happened to it unrecorded.
+import ./gaps { Gaps, any_number, round_trip }
+import ./records { BikeId, Dock, DockId, Event, StationId, Trip, Undocked }
+import ./timeline { Arrival, Entry, Outcome, Position }
+
+// What may have happened, no later than `at`, to a bike, in a dock, or to that bike in that dock.
+pub data Doubt { at: Moment, bike: BikeId? = none, dock: Dock? = none, rides: Int = 0 }
+
+// A bike is `anywhere` if it has left, and no trip says where for.
+type Place = in_dock(Dock) | at_station(StationId) | on_trip | anywhere
+
+// Where a bike was at the last entry that named it.
+data Trail { place: Place = :anywhere, since: Position = -1 }
+
+// A departure of which the feed has only a part.
+data Departure { position: Position, outcome: Outcome }
+
+type Station {
+  last_snapshot: Position = -1,
+  last_occupied: Map<DockId, Position> = Map(),
+  from_unknown_docks: List<Departure> = [],
+}
+
+// `position` and `at` are those of the entry that's being read.
+type Search {
+  gaps: read Gaps,
+  position: Position = 0,
+  at: Moment,
+  trails: Map<BikeId, Trail> = Map(),
+  stations: Map<StationId, Station> = Map(),
+  doubts: List<Doubt> = [],
+}
+
+pub fn find(entries: [Entry], gaps: Gaps) -> List<Doubt> {
+  first = entries.first() else return []
+  var search = Search { gaps, at: first.at() }
+  for entry in entries {
+    search.at = entry.at()
+    match entry {
+      :event(event, outcome) => search.follow_event(event, outcome)
+      :stray(trip, outcome) => search.follow_stray(trip, outcome)
+      :arrival(arrival) => search.follow_arrival(arrival)
+    }
+
+    search.position += 1
+  }
+
+  search.finish()
+  search.doubts
+}
+
+fn Search.follow_event(edit self, event: Event, outcome: Outcome?) {
+  match event.change {
+    :snapshot(snapshot) => {
+      for parked in snapshot.bikes { @see_standing(parked.bike, event.station, parked.dock) }
+      @stations.get_or_insert(event.station, Station {}).last_snapshot = @position
+    }
+    :docked(parked) => @begin_stay(parked.bike, event.station, parked.dock, is_docking: true)
+    :locked(slot) | :unlocked(slot) => @see_standing(slot.bike, event.station, slot.dock)
+    :undocked(taken) =>
+      @follow_undocking(event.station, taken, outcome else panic("an undocking has an outcome"))
+  }
+}
+
+fn Search.follow_undocking(edit self, station: StationId, taken: Undocked, outcome: Outcome) {
+  @see_standing(taken.bike, station, taken.dock)
+  if outcome is :unknown {
+    dock = Dock { station, id: taken.dock }
+    @doubts.push(Doubt { at: @at, bike: taken.bike, dock, rides: 1 })
+  }
+
+  @set_off(taken.bike, has_trip: taken.trip is not none and outcome is not :unknown)
+}
+
+fn Search.follow_stray(edit self, trip: Trip, outcome: Outcome) {
+  station = trip.start.station
+  trail = copy @trails.get(trip.bike) else Trail {}
+  if outcome is :unknown { @doubts.push(Doubt { at: @at, bike: trip.bike, rides: 1 }) }
+
+  if trail.place is :in_dock(dock)
+      and dock.station == station
+      and @stations[station].still_holds(dock.id, trail.since)
+      and @unexplained(station, trail.since) < round_trip {
+    @stations[station].last_occupied[dock.id] = @position
+    if outcome.may_be_ride() { @doubts.push(Doubt { at: @at, dock, rides: 1 }) }
+  } else {
+    if not @leads_to(trail, station, is_docking: false) { @lose_track(trip.bike, trail) }
+    departure = Departure { position: @position, outcome }
+    @stations.get_or_insert(station, Station {}).from_unknown_docks.push(departure)
+  }
+
+  @set_off(trip.bike, has_trip: outcome is not :unknown)
+}
+
+fn Search.set_off(edit self, bike: BikeId, has_trip: Bool) {
+  @trails[bike] = Trail { place: if has_trip { :on_trip } else { :anywhere }, since: @position }
+}
+
+fn Search.follow_arrival(edit self, arrival: Arrival) {
+  if edit @trails.get(arrival.bike) is some(trail) and trail.place is :on_trip {
+    trail = Trail { place: :at_station(arrival.stop.station), since: @position }
+  }
+}
+
+// A bike that's still in its dock after a gap may have been ridden and brought back.
+fn Search.see_standing(edit self, bike: BikeId, station: StationId, id: DockId) {
+  if edit @trails.get(bike) is some(trail)
+      and trail.place is :in_dock(dock)
+      and dock.station == station
+      and dock.id == id
+      and edit @stations.get(station) is some(here)
+      and here.still_holds(id, trail.since) {
+    unexplained = @gaps.unexplained(station, trail.since, @position)
+    if unexplained >= round_trip {
+      @doubts.push(Doubt { at: @at, bike, dock, rides: unexplained })
+    }
+
+    trail.since = @position
+    here.last_occupied[id] = @position
+  } else {
+    @begin_stay(bike, station, id, is_docking: false)
+  }
+}
+
+// Whether no snapshot has left out the bike that was seen there then, and no other has replaced it.
+fn Station.still_holds(self, id: DockId, since: Position) -> Bool {
+  @last_snapshot <= since and @last_occupied.get(id) == since
+}
+
+fn Search.begin_stay(edit self, bike: BikeId, station: StationId, id: DockId, is_docking: Bool) {
+  stay = Trail { place: :in_dock(Dock { station, id }), since: @position }
+  trail = replace(edit @trails.get_or_insert(bike, Trail {}), stay)
+  if not @leads_to(trail, station, is_docking) { @lose_track(bike, trail) }
+  @end_vacancy(station, id)
+}
+
+// Whether the trail explains how its bike came to be at this station, with no room for a ride.
+fn Search.leads_to(self, trail: Trail, station: StationId, is_docking: Bool) -> Bool {
+  match trail.place {
+    :in_dock(_) => false
+    :at_station(expected) => expected == station and @unexplained(station, trail.since) == 0
+    :on_trip => is_docking
+    :anywhere => not @gaps.may_hide_visit(trail.since, @position)
+      and (is_docking or @unexplained(station, trail.since) == 0)
+  }
+}
+
+fn Search.lose_track(edit self, bike: BikeId, trail: Trail) {
+  @doubts.push(Doubt { at: @at, bike, rides: any_number })
+
+  // The station may never have noticed it leave, and then no number is skipped.
+  if trail.place is :in_dock(dock) { @doubts.push(Doubt { at: @at, dock, rides: 1 }) }
+}
+
+// Any bike may have used a dock since one was last seen in it.
+fn Search.end_vacancy(edit self, station: StationId, id: DockId) {
+  edit here = @stations.get_or_insert(station, Station {})
+  since = replace(edit here.last_occupied.get_or_insert(id, -1), @position)
+  unexplained = @gaps.unexplained(station, since, @position)
+  strays = later_than(since, here.from_unknown_docks)
+  rides = unexplained + strays.count(stray => stray.outcome.may_be_ride())
+  if rides > 0 {
+    @doubts.push(Doubt { at: @at, dock: Dock { station, id }, rides })
+  }
+}
+
+fn Search.finish(edit self) {
+  for bike, trail in copy @trails {
+    is_unbroken = match trail.place {
+      :in_dock(dock) => @stations[dock.station].still_holds(dock.id, trail.since)
+        and @unexplained(dock.station, trail.since) == 0
+      :at_station(station) => @unexplained(station, trail.since) == 0
+      :on_trip => true
+      :anywhere => not @gaps.may_hide_visit(trail.since, @position)
+    }
+
+    if not is_unbroken {
+      @lose_track(bike, trail)
+    } else if trail.place is :in_dock(dock) {
+      @see_standing(bike, dock.station, dock.id)
+    }
+  }
+
+  for station in @stations.keys() {
+    for id in @stations[station].last_occupied.keys() { @end_vacancy(station, id) }
+  }
+}
+
+fn Search.unexplained(self, station: StationId, since: Position) -> Int {
+  @gaps.unexplained(station, since, @position)
+}
+
+fn later_than(since: Position, departures: [Departure]) -> [Departure] {
+  departures[departures.partition_point(departure => departure.position <= since)..]
+}

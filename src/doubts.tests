@@ -1,0 +1,75 @@
+import ./samples { docked, event, minute, snapshot, trip, undocked }
+
+// Bikes a and b begin in docks 1 and 2 at Quay, and a number that isn't given is lost.
+fn doubts_after(events: List<Event>, trips: List<Trip>) -> List<Doubt> {
+  entries = timeline.join([event(0, snapshot(["a", "b"]))] + events, trips, 3m)
+  find(entries, gaps.find(entries, minute(30)))
+}
+
+// The total for each bike and each of Quay's docks, as in "a=1 2=any".
+fn totals(doubts: [Doubt], amount: fn(Doubt) -> Int) -> Text {
+  ["a", "b", "c", "1", "2", "3"]
+    .filter_map(name => {
+      dock = Dock { station: "Quay", id: name }
+      total = doubts.filter(it => it.bike == name or it.dock == dock).sum(it => amount(it))
+      if total == 0 { return none }
+      if total >= any_number { "{name}=any" } else { "{name}={total}" }
+    })
+    .join(" ")
+}
+
+fn rides(events: List<Event>, trips: List<Trip> = []) -> Text {
+  totals(doubts_after(events, trips), doubt => doubt.rides)
+}
+
+test "a whole feed leaves no doubt" {
+  events = [
+    event(1, undocked("a", "1", "t")),
+    event(2, undocked("b", "2")),
+    event(3, docked("a", "2")),
+    event(4, docked("b", "1"), "Mill"),
+    event(4, snapshot(["", "a"])),
+  ]
+  expect doubts_after(events, [trip("t", "a", 1, each(2, 3, 4))]).is_empty()
+}
+
+test "an undocking whose trip is lost may have been one ride" {
+  expect rides([event(1, undocked("a", "1", "t"))]) == "a=1 1=1"
+}
+
+test "a trip whose undocking is lost began at the bike's dock, and is no ride if staff made it" {
+  events = [event(2, snapshot(["", "b"]))]
+  expect rides(events, [trip("t", "a", 1, 9, to: "Mill")]) == "1=1"
+  expect rides(events, [trip("t", "a", 1, 9, to: "Mill", by: :staff)]) == ""
+}
+
+test "a trip may have begun at any free dock if its bike's docking is lost too" {
+  trips = [trip("t", "a", 1, 2), trip("u", "a", 3, 9, to: "Mill")]
+  expect rides([event(1, undocked("a", "1", "t")), event(4, docked("c", "3"))], trips) == "1=1 3=1"
+}
+
+test "a bike that's still in its dock can only have been ridden if two events are lost" {
+  expect rides([event(2, snapshot(["a", "b"]))]) == ""
+  expect rides([event(3, snapshot(["a", "b"]))]) == "a=2 b=2 1=2 2=2"
+}
+
+test "a bike that moves with no record may have been ridden any number of times" {
+  moved = each(
+    event(1, docked("a", "3")),
+    event(1, docked("a", "1"), "Mill"),
+    event(1, snapshot(["", "b"])),
+    event(1, docked("c", "1")),
+  )
+  expect rides([moved]) == "a=any 1=1"
+}
+
+test "so may one that doesn't turn up where its trip ended" {
+  events = [event(1, undocked("a", "1", "t")), event(20, docked("a", "1"), "Park")]
+  expect rides(events, [trip("t", "a", 1, 9, to: "Mill")]) == "a=any"
+}
+
+test "so may one that staff took away, if it could have visited a station unseen" {
+  moved = [event(1, undocked("a", "1")), event(20, docked("a", "1"), "Park")]
+  expect rides(moved + [5, 8].map(n => event(n, snapshot([]), "Mill"))) == "a=any"
+  expect rides(moved + [5, 7].map(n => event(n, snapshot([]), "Mill"))) == ""
+}

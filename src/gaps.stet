@@ -8,6 +8,8 @@ pub const any_number = 1_000_000
 // It takes two events for a bike to leave a station and come back, or to come and go.
 pub const round_trip = 2
 
+// A station's pace of snapshots is only relied on once it has been seen this many times.
+const waits_to_know_pace = 12
 const shortest_snapshot_period = 1h
 
 // `from` and `to` are the station's events on either side.
@@ -67,9 +69,13 @@ type StationLog {
   position: Position,
   seq: Int,
   at: Moment,
-  moved_since: List<BikeId> = [],  // Trips say that these have come or gone since that event.
+
+  // What trips say has happened since that event.
+  departures: Int = 0,
+  arrivals: List<BikeId> = [],
+
   last_snapshot: Moment? = none,
-  snapshot_period: Duration? = none,  // The longest wait for a snapshot in which nothing was lost.
+  waits: List<Duration> = [],  // The times between two snapshots with nothing lost between them.
   skips: List<Skip> = [],
 }
 
@@ -83,8 +89,12 @@ fn read_logs(entries: [Entry]) -> Map<StationId, StationLog> {
         last_snapshot = if event.change is :snapshot(_) { some(event.at) } else { none }
         logs[event.station] = StationLog { position, seq: event.seq, at: event.at, last_snapshot }
       }
-      :stray(trip, _) => note_move(edit logs, trip.bike, trip.start)
-      :arrival(arrival) => note_move(edit logs, arrival.bike, arrival.stop)
+      :stray(trip, _) => if edit logs.get(trip.start.station) is some(log) {
+        if log.can_explain(trip.start) { log.departures += 1 }
+      }
+      :arrival(arrival) => if edit logs.get(arrival.stop.station) is some(log) {
+        if log.can_explain(arrival.stop) { log.arrivals.push(arrival.bike) }
+      }
     }
   }
 
@@ -92,24 +102,22 @@ fn read_logs(entries: [Entry]) -> Map<StationId, StationLog> {
 }
 
 // A move at the same moment as the latest event may have come before it, so it explains nothing.
-fn note_move(edit logs: Map<StationId, StationLog>, bike: BikeId, stop: Stop) {
-  if edit logs.get(stop.station) is some(log) and stop.at > log.at { log.moved_since.push(bike) }
-}
+fn StationLog.can_explain(self, stop: Stop) -> Bool { stop.at > @at }
 
 fn StationLog.follow(edit self, event: Event, position: Position) {
   if @seq.checked_add(1) != event.seq {
     // A trip may end a moment before its dock reports the bike.
-    if event.change is :docked(parked) and @moved_since.find(parked.bike) is some(index) {
-      @moved_since.remove(index)
+    if event.change is :docked(parked) and @arrivals.find(parked.bike) is some(index) {
+      @arrivals.remove(index)
     }
 
-    lost = skipped_between(@seq, event.seq) - @moved_since.size
+    lost = skipped_between(@seq, event.seq) - @departures - @arrivals.size
     @skips.push(@skip_to(position, event.at, lost))
   }
 
   if event.change is :snapshot(_) {
     if @last_snapshot is some(previous) and @skips.last()?.last_snapshot != previous {
-      @snapshot_period = max(event.at - previous, @snapshot_period else shortest_snapshot_period)
+      @waits.push(event.at - previous)
     }
 
     @last_snapshot = event.at
@@ -118,7 +126,8 @@ fn StationLog.follow(edit self, event: Event, position: Position) {
   @position = position
   @seq = event.seq
   @at = event.at
-  @moved_since.clear()
+  @departures = 0
+  @arrivals.clear()
 }
 
 // If a number is repeated or reset, there's no telling how many were lost.
@@ -144,6 +153,7 @@ fn StationLog.skips_until(self, now: Moment, end: Position) -> List<Skip> {
 
 // The fewest snapshots that the station would have sent between two events that are this far apart.
 fn StationLog.snapshots_due(self, silence: Duration) -> Int {
-  period = @snapshot_period else return 0
+  if @waits.size < waits_to_know_pace { return 0 }
+  period = max(@waits.max() else panic("there are several"), shortest_snapshot_period)
   max(silence.micros().ceil_div(period.micros()) - 1, 0)
 }

@@ -35,18 +35,27 @@ test "a trip doesn't explain a docking that the feed has, though their clocks di
   expect unexplained(events, [trip("t", "a", 0, each(9, 10, 11))]) == 2
 }
 
+test "a trip explains its lost undocking when the bike's return ends the gap" {
+  events = [numbered(1, 0), numbered(3, 10, docked("a", "1"))]
+  expect unexplained(events, [trip("t", "a", 2, each(9, 10))]) == 0
+}
+
+// Snapshots that are this many minutes apart. The last has the number 0, and is at minute 0.
+fn steady(minutes: Int, waits: Int = 12) -> List<Event> {
+  List.filled_by(waits + 1, n => numbered(-n, -n * minutes))
+}
+
 test "the snapshots that were due explain lost events, at the slowest pace that the station keeps" {
-  after_gap = numbered(9, 420)
-  expect unexplained([numbered(2, 120), numbered(3, 180), after_gap]) == 2
-  expect unexplained([numbered(2, 179), numbered(3, 180), after_gap]) == 2
-  expect unexplained([numbered(1, 0), numbered(2, 120), numbered(3, 180), after_gap]) == 4
-  expect unexplained([numbered(3, 180), after_gap]) == 5
+  after_gap = numbered(6, 240)
+  expect unexplained(steady(60) + [after_gap]) == 2
+  expect unexplained(steady(1) + [after_gap]) == 2
+  expect unexplained(steady(60) + [numbered(-13, -840), after_gap]) == 4
+  expect unexplained(steady(60, waits: 11) + [after_gap]) == 5
 }
 
 test "a station that has fallen silent is in a gap once it has missed two snapshots" {
-  events = [numbered(1, 0), numbered(2, 60)]
-  expect unexplained(events, now: 180) == 0
-  expect unexplained(events, now: 181) == any_number - 2
+  expect unexplained(steady(60), now: 120) == 0
+  expect unexplained(steady(60), now: 121) == any_number - 2
 }
 
 test "a gap is only between the events on either side of it" {

@@ -12,13 +12,13 @@ type Place = in_dock(Dock) | at_station(StationId) | on_trip | anywhere
 // Where a bike was at the last entry that named it.
 data Trail { place: Place = :anywhere, since: Position = -1 }
 
-// A departure of which the feed has only a part.
-data Departure { position: Position, outcome: Outcome }
+// A bike stood in some dock of a station for at least this long, and then left on a trip.
+data Visit { from: Position, to: Position, outcome: Outcome }
 
 type Station {
   last_snapshot: Position = -1,
   last_occupied: Map<DockId, Position> = Map(),
-  from_unknown_docks: List<Departure> = [],
+  visits: List<Visit> = [],
 }
 
 // `position` and `at` are those of the entry that's being read.
@@ -84,9 +84,8 @@ fn Search.follow_stray(edit self, trip: Trip, outcome: Outcome) {
     @stations[station].last_occupied[dock.id] = @position
     if outcome.may_be_ride() { @doubts.push(Doubt { at: @at, dock, rides: 1 }) }
   } else {
-    if not @leads_to(trail, station, is_docking: false) { @lose_track(trip.bike, trail) }
-    departure = Departure { position: @position, outcome }
-    @stations.get_or_insert(station, Station {}).from_unknown_docks.push(departure)
+    from = @account_for(trip.bike, trail, station, is_docking: false)
+    @stations.get_or_insert(station, Station {}).visits.push(Visit { from, to: @position, outcome })
   }
 
   @set_off(trip.bike, has_trip: outcome is not :unknown)
@@ -130,8 +129,24 @@ fn Station.still_holds(self, id: DockId, since: Position) -> Bool {
 fn Search.begin_stay(edit self, bike: BikeId, station: StationId, id: DockId, is_docking: Bool) {
   stay = Trail { place: :in_dock(Dock { station, id }), since: @position }
   trail = replace(edit @trails.get_or_insert(bike, Trail {}), stay)
-  if not @leads_to(trail, station, is_docking) { @lose_track(bike, trail) }
-  @end_vacancy(station, id)
+  arrived = @account_for(bike, trail, station, is_docking)
+  @end_vacancy(station, id, arrived)
+}
+
+// The bike has turned up at this station. Returns the entry since which it must have stood there.
+fn Search.account_for(
+  edit self,
+  bike: BikeId,
+  trail: Trail,
+  station: StationId,
+  is_docking: Bool,
+) -> Position {
+  if not @leads_to(trail, station, is_docking) {
+    @lose_track(bike, trail)
+    return @position
+  }
+
+  if trail.place is :at_station(_) { trail.since } else { @position }
 }
 
 // Whether the trail explains how its bike came to be at this station, with no room for a ride.
@@ -152,13 +167,12 @@ fn Search.lose_track(edit self, bike: BikeId, trail: Trail) {
   if trail.place is :in_dock(dock) { @doubts.push(Doubt { at: @at, dock, rides: 1 }) }
 }
 
-// Any bike may have used a dock since one was last seen in it.
-fn Search.end_vacancy(edit self, station: StationId, id: DockId) {
+// Any bike may have used a dock from when one was last seen in it until the next arrived.
+fn Search.end_vacancy(edit self, station: StationId, id: DockId, arrived: Position) {
   edit here = @stations.get_or_insert(station, Station {})
   since = replace(edit here.last_occupied.get_or_insert(id, -1), @position)
-  unexplained = @gaps.unexplained(station, since, @position)
-  strays = later_than(since, here.from_unknown_docks)
-  rides = unexplained + strays.count(stray => stray.outcome.may_be_ride())
+  unexplained = @gaps.unexplained(station, since, arrived)
+  rides = unexplained + most_in_one_dock(here.visits, since, arrived, it => it.may_be_ride())
   if rides > 0 {
     @doubts.push(Doubt { at: @at, dock: Dock { station, id }, rides })
   }
@@ -182,7 +196,7 @@ fn Search.finish(edit self) {
   }
 
   for station in @stations.keys() {
-    for id in @stations[station].last_occupied.keys() { @end_vacancy(station, id) }
+    for id in @stations[station].last_occupied.keys() { @end_vacancy(station, id, @position) }
   }
 }
 
@@ -190,6 +204,21 @@ fn Search.unexplained(self, station: StationId, since: Position) -> Int {
   @gaps.unexplained(station, since, @position)
 }
 
-fn later_than(since: Position, departures: [Departure]) -> [Departure] {
-  departures[departures.partition_point(departure => departure.position <= since)..]
+// How many of the visits with such an outcome could have used one dock in turn, between two
+// entries.
+fn most_in_one_dock(
+  visits: [Visit],
+  from: Position,
+  to: Position,
+  counts: fn(Outcome) -> Bool,
+) -> Int {
+  var total = 0, free_since = from
+  for visit in visits[visits.partition_point(it => it.to <= from)..] {
+    if free_since < visit.from and visit.to < to and counts(visit.outcome) {
+      total += 1
+      free_since = visit.to
+    }
+  }
+
+  total
 }

@@ -48,6 +48,19 @@ test "a trip may have begun at any free dock if its bike's docking is lost too" 
   expect rides([event(1, undocked("a", "1", "t")), event(4, docked("c", "3"))], trips) == "1=1 3=1"
 }
 
+test "bikes that were at a station together can't all have used one dock" {
+  away = [event(1, undocked("a", "1", "t")), event(2, undocked("b", "2", "u"))]
+  after_gap = Event { ..event(20, snapshot([])), seq: 7 }
+  (b_arrives, expected) = each((9, "1=1 2=1"), (11, "1=2 2=2"))
+  trips = [
+    trip("t", "a", 1, 8),
+    trip("u", "b", 2, b_arrives),
+    trip("v", "a", 10, 19, to: "Mill"),
+    trip("w", "b", 12, 19, to: "Mill"),
+  ]
+  expect rides(away + [after_gap], trips) == expected
+}
+
 test "a bike that's still in its dock can only have been ridden if two events are lost" {
   expect rides([event(2, snapshot(["a", "b"]))]) == ""
   expect rides([event(3, snapshot(["a", "b"]))]) == "a=2 b=2 1=2 2=2"

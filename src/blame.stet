@@ -31,7 +31,7 @@ pub data BadBike { bike: BikeId, marks: List<Mark> }
 pub data BadDock { dock: Dock, marks: List<Mark> }
 pub data Findings { bikes: List<BadBike>, docks: List<BadDock>, coverage: Coverage }
 
-pub fn find(entries: [Entry], repairs: [Repair], threshold: Threshold) -> Findings {
+pub fn find(entries: [Entry], repairs: [Repair], now: Moment, threshold: Threshold) -> Findings {
   // Nothing from before a bike's latest completed repair counts against it.
   claim every bad in result.bikes {
     every mark in bad.marks {
@@ -43,7 +43,7 @@ pub fn find(entries: [Entry], repairs: [Repair], threshold: Threshold) -> Findin
     }
   }
 
-  judge(evidence.gather(entries, repairs), threshold)
+  judge(evidence.gather(entries, repairs, now), threshold)
 }
 
 fn judge(gathered: Evidence, threshold: Threshold) -> Findings {

@@ -1,7 +1,9 @@
 // Decides which marks still count, given the repairs and the proper rides that came after them.
+import ./doubts { Doubt }
+import ./gaps
 import ./history { Coverage, Mark }
 import ./records { BikeId, Dock, Repair }
-import ./timeline { Entry, Outcome }
+import ./timeline { Entry }
 
 // Every bike waits its turn now and then, so marks have to expire or each would be listed in the
 // end. One ride isn't enough, since some riders put up with a bad bike.
@@ -19,23 +21,25 @@ pub spec fn follows_repairs(mark: Mark, repairs: [Repair]) -> Bool {
   }
 }
 
-pub fn gather(entries: [Entry], repairs: [Repair]) -> Evidence {
+pub fn gather(entries: [Entry], repairs: [Repair], now: Moment) -> Evidence {
   claim every mark in result.against_bikes { follows_repairs(mark, repairs) }
 
   repaired = latest_repairs(repairs)
-  (ridden_bikes, ridden_docks) = clearing_rides(entries)
+  var rides = known_rides(entries)
+  for doubt in doubts.find(entries, gaps.find(entries, now)) { rides.suppose(doubt) }
 
   var against_bikes = List<Mark>(), against_docks = List<Mark>()
   coverage = history.replay(entries, mark => {
     invariant every kept in against_bikes { follows_repairs(kept, repairs) }
 
-    if is_after(mark, repaired.get(mark.bike)) and is_after(mark, ridden_bikes.get(mark.bike)) {
+    if is_after(mark, repaired.get(mark.bike))
+        and is_after(mark, rides.bikes.cleared_at(mark.bike)) {
       against_bikes.push(mark)
     }
 
     // A repair doesn't clear the dock. If it did, a jammed dock could send one sound bike after
     // another to the workshop and never be noticed.
-    if is_after(mark, ridden_docks.get(mark.dock)) { against_docks.push(mark) }
+    if is_after(mark, rides.docks.cleared_at(mark.dock)) { against_docks.push(mark) }
   })
 
   Evidence { against_bikes, against_docks, coverage }
@@ -59,36 +63,43 @@ fn latest_repairs(repairs: [Repair]) -> Map<BikeId, Moment> {
   latest
 }
 
-// A trip that the feed lacks may have been a proper ride. If it didn't count as one, the gap would
-// leave a bike with more marks than the whole feed would have.
-fn may_be_ride(outcome: Outcome) -> Bool { outcome is :ride | :unknown }
+type Rides {
+  bikes: LatestRides<BikeId> = LatestRides { needed: rides_to_clear_bike },
+  docks: LatestRides<Dock> = LatestRides { needed: rides_to_clear_dock },
+}
 
-// For each bike and each dock that has had enough rides, when the earliest of its last few began.
-fn clearing_rides(entries: [Entry]) -> (Map<BikeId, Moment>, Map<Dock, Moment>) {
-  var bikes = Rides<BikeId> { needed: rides_to_clear_bike }
-  var docks = Rides<Dock> { needed: rides_to_clear_dock }
+fn known_rides(entries: [Entry]) -> Rides {
+  var rides = Rides {}
   for entry in reverse entries {
     match entry {
-      :event(event, some(outcome)) if may_be_ride(outcome) => {
+      :event(event, some(:ride)) => {
         :undocked(taken) = event.change else panic("only an undocking has an outcome")
-        bikes.add_earlier(taken.bike, event.at)
-        docks.add_earlier(Dock { station: event.station, id: taken.dock }, event.at)
+        rides.bikes.add(taken.bike, event.at)
+        rides.docks.add(Dock { station: event.station, id: taken.dock }, event.at)
       }
-      :stray(trip, outcome) if may_be_ride(outcome) => bikes.add_earlier(trip.bike, trip.start.at)
+      :stray(trip, :ride) => rides.bikes.add(trip.bike, trip.start.at)
       else => {}
     }
   }
 
-  (bikes.cleared_at, docks.cleared_at)
+  rides
 }
 
-type Rides<K: Key + Copy + Owned> {
-  needed: Int,
-  counts: Map<K, Int> = Map(),
-  cleared_at: Map<K, Moment> = Map(),
+// A ride that a gap may hide has to count, or the gap would leave more marks than the whole feed.
+fn Rides.suppose(edit self, doubt: Doubt) {
+  for _ in 0..min(doubt.rides, max(rides_to_clear_bike, rides_to_clear_dock)) {
+    if doubt.bike is some(bike) { @bikes.add(bike, doubt.at) }
+    if doubt.dock is some(dock) { @docks.add(dock, doubt.at) }
+  }
 }
 
-fn Rides.add_earlier(edit self, key: K, at: Moment) {
-  @counts.increment(key)
-  if @counts[key] == @needed { @cleared_at[key] = at }
+// When each bike's or dock's last few rides began, with the latest first.
+type LatestRides<K: Key + Copy + Owned> { needed: Size, times: Map<K, List<Moment>> = Map() }
+
+fn LatestRides.add(edit self, key: K, at: Moment) {
+  edit times = @times.get_or_insert(key, [])
+  times.insert(times.count(other => other >= at), at)
+  times.truncate(@needed)
 }
+
+fn LatestRides.cleared_at(self, key: K) -> Moment? { (try @times.get(key)).get(@needed - 1) }

@@ -1,5 +1,7 @@
+import random
 import ./records { Event, Trip }
 import ./samples { docked, event, minute, trip, undocked }
+import ./worlds { World }
 
 // What a taker does with bike a in dock 1. The last two are rides that the feed has only half of.
 type Use = quick | ride | staff | trip_lost | event_lost
@@ -10,8 +12,11 @@ fn evidence_of(uses: [Use], repairs: [Repair] = []) -> Evidence {
   for index, use in uses {
     start = index * 10
     id = "trip {index}"
-    if use is not :event_lost { events.push(event(start, undocked("a", "1", id))) }
-    events.push(event(start + 9, docked("a", "1")))
+    if use is not :event_lost {
+      events.push(Event { ..event(start, undocked("a", "1", id)), seq: index * 2 })
+    }
+
+    events.push(Event { ..event(start + 9, docked("a", "1")), seq: index * 2 + 1 })
     match use {
       :quick => trips.push(trip(id, "a", start, start + 1))
       :ride | :event_lost => trips.push(trip(id, "a", start, start + 9))
@@ -20,7 +25,7 @@ fn evidence_of(uses: [Use], repairs: [Repair] = []) -> Evidence {
     }
   }
 
-  gather(timeline.join(events, trips, 3m), repairs)
+  gather(timeline.join(events, trips, 3m), repairs, minute(uses.size * 10))
 }
 
 fn times(marks: [Mark]) -> List<Moment> { marks.map(mark => mark.at) }
@@ -51,4 +56,25 @@ test "staff moves clear nothing" {
 test "a ride clears a bike even if the feed has only its trip, or only its undocking" {
   lost = each(Use.trip_lost, Use.event_lost)
   expect evidence_of([:quick, lost, lost]).against_bikes.is_empty()
+}
+
+test "a ride clears a dock even if the feed has only its trip, or only its undocking" {
+  lost = each(Use.trip_lost, Use.event_lost)
+  expect evidence_of([:quick, :ride, lost, :ride]).against_docks.is_empty()
+  expect evidence_of([:quick, :ride, lost]).against_docks.size == 1
+}
+
+fn evidence_in(world: World) -> Evidence {
+  gather(timeline.join(world.events, world.trips, 3m), [], minute(world.now))
+}
+
+test "losing records never keeps a mark that the whole feed clears" (seed: u64) {
+  var rng = random.new(seed)
+  world = worlds.faulty_world(edit rng)
+  whole = evidence_in(world)
+  for _ in 0..10 {
+    partial = evidence_in(world.with_gaps(edit rng))
+    expect partial.against_bikes.filter(mark => not whole.against_bikes.has(mark)) == []
+    expect partial.against_docks.filter(mark => not whole.against_docks.has(mark)) == []
+  }
 }

@@ -54,7 +54,7 @@ pub fn make(
   events.retain(event => window.has(event.at))
   trips.retain(trip => window.has(trip.start.at))
   entries = timeline.join(events, trips, tuning.quick_limit)
-  findings = blame.find(entries, repairs, tuning.threshold)
+  findings = blame.find(entries, repairs, window.to, tuning.threshold)
   places = whereabouts.locate(Set.of(findings.bikes.map(bad => bad.bike)), entries, trips)
   arrange(window, findings, places)
 }

@@ -1,3 +1,4 @@
+import ./records { Change }
 import ./samples { docked, event, minute, snapshot, trip, undocked }
 
 const tuning = Tuning { quick_limit: 3m, threshold: 4 * blame.point }
@@ -57,4 +58,78 @@ fn points_among_three(refusals: Size) -> Points {
 test "points are rounded down to a tenth only once they're added up" {
   expect points_among_three(35) == 11.6
   expect points_among_three(36) == 12.0
+}
+
+// ## Gaps
+
+// Quay's events, one a minute.
+type Story { events: List<Event> = [], trips: List<Trip> = [] }
+
+fn Story.new(bikes: [Str]) -> Story { Story { events: [event(0, snapshot(bikes))] } }
+fn Story.add(edit self, change: Change) { @events.push(event(@events.size, change)) }
+
+// The bike is back in its dock after a minute, which is a proper ride here.
+fn Story.ride(edit self, bike: Str, dock: Str, times: Int) {
+  for _ in 0..times {
+    at = @events.size
+    @trips.push(trip("trip {at}", bike, at, at + 1))
+    @add(undocked(bike, dock, "trip {at}"))
+    @add(docked(bike, dock))
+  }
+}
+
+fn Story.listed(self) -> List<Text> {
+  window = Window { from: minute(0), to: @events[@events.size - 1].at + 1m }
+  usual = Tuning { quick_limit: 30s, threshold: 12 * blame.point }
+  all_listed(make(window, @events, @trips, [], usual))
+}
+
+fn all_listed(report: Report) -> List<Text> {
+  bikes = report.pickups.flat_map(pickup => copy pickup.bikes) + report.away
+  bikes.map(it => "{it.bike}") + report.docks.map(it => "{it.station} {it.dock}")
+}
+
+test "a bike that two rides clear isn't listed when the second is lost" {
+  var story = Story(["a", "b"])
+  story.ride("b", "2", times: 30)
+  story.ride("a", "1", times: 1)
+  expect story.listed() == ["a"]
+
+  // This keeps the refusals from being dropped with the gap.
+  story.add(snapshot(["a", "b"]))
+  undocking = story.events.size
+  story.ride("a", "1", times: 1)
+  story.add(snapshot(["a", "b"]))
+  expect story.listed() == []
+
+  _ = story.trips.pop()
+  story.events.remove_range(undocking, undocking + each(1, 2))
+  expect story.listed() == []
+}
+
+// Bikes a and b stand in dock 1 in turn, and each is passed over 24 times.
+fn jammed_dock() -> Story {
+  var story = Story(["a", "c"])
+  for _ in 0..2 {
+    story.ride("c", "2", times: 12)
+    story.add(snapshot(["a", "c"]))
+  }
+
+  story.add(undocked("a", "1"))
+  story.add(docked("b", "1"))
+  story.ride("c", "2", times: 24)
+  story.add(snapshot(["b", "c"]))
+  story
+}
+
+test "a dock that three rides clear isn't listed when one of their undockings is lost" {
+  var story = jammed_dock()
+  expect story.listed() == ["Quay 1"]
+
+  first_undocking = story.events.size
+  story.ride("b", "1", times: 3)
+  expect story.listed() == ["a"]
+
+  story.events.remove(first_undocking + 2 * each(0..3))
+  expect not story.listed().has("Quay 1")
 }

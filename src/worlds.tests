@@ -56,6 +56,18 @@ fn World.take_out(edit self, index: Int, taker: Taker) {
   for other in others { @witness(other, :passed_over(among: others.size + 1)) }
 }
 
+fn World.toggle_lock(edit self, index: Int) {
+  spot = @standing[index]
+  change = if spot.is_locked {
+    unlocked(spot.bike, spot.dock)
+  } else {
+    locked(spot.bike, spot.dock)
+  }
+
+  @report(spot.station, change)
+  @standing[index].is_locked = not spot.is_locked
+}
+
 // Six bikes move at random between two stations, each of which begins and ends with a snapshot.
 pub fn busy_world(edit rng: random.Rng) -> World {
   var world = World {}
@@ -71,10 +83,7 @@ pub fn busy_world(edit rng: random.Rng) -> World {
       if rng.below(4) > 0 {
         world.take_out(index, Taker.all[rng.below(4)])
       } else {
-        spot = world.standing[index]
-        change = if spot.is_locked { unlocked(bike, spot.dock) } else { locked(bike, spot.dock) }
-        world.report(spot.station, change)
-        world.standing[index].is_locked = not spot.is_locked
+        world.toggle_lock(index)
       }
     } else if not world.standing.any(it => it.station == station and it.dock == dock) {
       world.standing.push(Standing { station, dock, bike })
@@ -85,4 +94,97 @@ pub fn busy_world(edit rng: random.Rng) -> World {
   world.now += 10
   for station in station_names { world.report_all(station) }
   world
+}
+
+// Six bikes move between three stations, and each trip ends just when and where its bike docks.
+// Riders often bring back bike 0, and any bike from Quay's dock 0. Each station sends a snapshot
+// first, last, and at least as often as its own period.
+pub fn faulty_world(edit rng: random.Rng) -> World {
+  stations = station_names + ["Park"]
+  periods = stations.map(_ => [20, 60, 60, 150][rng.below(4)])
+  var world = World {}
+  for _ in 0..40 + rng.below(200) {
+    for index, station in stations {
+      if world.now % periods[index] == 0 { world.report_all(station) }
+    }
+
+    world.now += 1
+    bike = "bike {rng.below(6)}"
+    if world.standing.find_where(it => it.bike == bike) is some(index) {
+      world.handle(index, edit rng)
+    } else {
+      world.bring_back(Standing { station: stations[rng.below(3)], dock: "{rng.below(3)}", bike })
+    }
+
+    world.now += 3
+    if world.trips.last() is some(trip) and trip.start.at == minute(world.now - 3) {
+      is_jammed = world.events.last() is some(event)
+        and event.station == "Quay"
+        and event.change == undocked(trip.bike, "0", trip.id)
+      if rng.below(5) < if is_jammed or bike == "bike 0" { 4 } else { 1 } {
+        world.bring_back(Standing { station: trip.start.station, dock: "{rng.below(3)}", bike })
+      }
+    }
+
+    world.now += 1
+  }
+
+  for station in stations { world.report_all(station) }
+  world
+}
+
+// Someone takes a bike that's in a dock, or locks or unlocks it.
+fn World.handle(edit self, index: Int, edit rng: random.Rng) {
+  taker: Taker = match rng.below(10) {
+    0 => return @toggle_lock(index)
+    1 => :staff_without_trip
+    2 => :staff_with_trip
+    else => :rider
+  }
+
+  @take_out(index, taker)
+  if taker is not :staff_without_trip { @trips[@trips.size - 1].end = none }
+}
+
+// Nothing happens if the dock is taken.
+fn World.bring_back(edit self, spot: Standing) {
+  if @standing.any(it => it.station == spot.station and it.dock == spot.dock) { return }
+  @standing.push(spot)
+  @report(spot.station, docked(spot.bike, spot.dock))
+  if edit @trips.last_where(it => it.bike == spot.bike and it.end is none) is some(trip) {
+    trip.end = Stop { station: spot.station, at: minute(@now) }
+  }
+}
+
+// Loses scattered records, those of an outage at one station or at all, or both. Each station's
+// first and last events are kept, since a feed without them looks like a whole feed of a shorter
+// time.
+pub fn World.with_gaps(self, edit rng: random.Rng) -> World {
+  from = minute(rng.below(@now))
+  outage = Outage {
+    from,
+    to: from + 1m * [0, 10, 40, 200][rng.below(4)],
+    station: if rng.below(2) == 0 { "Quay" } else { none },
+  }
+
+  event_percent = [0, 1, 4, 20][rng.below(4)]
+  trip_percent = [0, 1, 4, 20][rng.below(4)]
+  spares_trips = rng.below(2) == 0
+  events = @events.filter(
+    it => it.at == minute(0)
+      or it.at == minute(@now)
+      or (rng.below(100) >= event_percent and not outage.hides(it.station, it.at))
+  )
+  trips = @trips.filter(
+    it => rng.below(100) >= trip_percent
+      and (spares_trips or not outage.hides(it.start.station, it.start.at))
+  )
+
+  World { ..self, events, trips }
+}
+
+type Outage { from: Moment, to: Moment, station: Text? }
+
+fn Outage.hides(self, station: Text, at: Moment) -> Bool {
+  @from <= at < @to and (@station is none or @station == station)
 }

@@ -4,7 +4,14 @@ import ./records { BikeId, Dock, DockId, Event, StationId, Trip, Undocked }
 import ./timeline { Arrival, Entry, Outcome, Position }
 
 // What may have happened, no later than `at`, to a bike, in a dock, or to that bike in that dock.
-pub data Doubt { at: Moment, bike: BikeId? = none, dock: Dock? = none, rides: Int = 0 }
+pub data Doubt {
+  at: Moment,
+  bike: BikeId? = none,
+  dock: Dock? = none,
+  rides: Int = 0,
+  refusals: Int = 0,
+  quick_returns: Int = 0,
+}
 
 // A bike is `anywhere` if it has left, and no trip says where for.
 type Place = in_dock(Dock) | at_station(StationId) | on_trip | anywhere
@@ -19,11 +26,13 @@ type Station {
   last_snapshot: Position = -1,
   last_occupied: Map<DockId, Position> = Map(),
   visits: List<Visit> = [],
+  unknown_choices: List<Position> = [],  // Departures that may have left refusals uncounted.
 }
 
 // `position` and `at` are those of the entry that's being read.
 type Search {
   gaps: read Gaps,
+  dropped: read Set<Position>,
   position: Position = 0,
   at: Moment,
   trails: Map<BikeId, Trail> = Map(),
@@ -31,9 +40,10 @@ type Search {
   doubts: List<Doubt> = [],
 }
 
-pub fn find(entries: [Entry], gaps: Gaps) -> List<Doubt> {
+// `dropped` has the riders' undockings whose refusals weren't counted.
+pub fn find(entries: [Entry], gaps: Gaps, dropped: Set<Position>) -> List<Doubt> {
   first = entries.first() else return []
-  var search = Search { gaps, at: first.at() }
+  var search = Search { gaps, dropped, at: first.at() }
   for entry in entries {
     search.at = entry.at()
     match entry {
@@ -66,7 +76,11 @@ fn Search.follow_undocking(edit self, station: StationId, taken: Undocked, outco
   @see_standing(taken.bike, station, taken.dock)
   if outcome is :unknown {
     dock = Dock { station, id: taken.dock }
-    @doubts.push(Doubt { at: @at, bike: taken.bike, dock, rides: 1 })
+    @doubts.push(Doubt { at: @at, bike: taken.bike, dock, rides: 1, quick_returns: 1 })
+  }
+
+  if outcome is :unknown or @dropped.has(@position) {
+    @stations[station].unknown_choices.push(@position)
   }
 
   @set_off(taken.bike, has_trip: taken.trip is not none and outcome is not :unknown)
@@ -75,19 +89,24 @@ fn Search.follow_undocking(edit self, station: StationId, taken: Undocked, outco
 fn Search.follow_stray(edit self, trip: Trip, outcome: Outcome) {
   station = trip.start.station
   trail = copy @trails.get(trip.bike) else Trail {}
+  quick_returns = if outcome.may_be_quick_return() { 1 } else { 0 }
   if outcome is :unknown { @doubts.push(Doubt { at: @at, bike: trip.bike, rides: 1 }) }
 
   if trail.place is :in_dock(dock)
       and dock.station == station
       and @stations[station].still_holds(dock.id, trail.since)
       and @unexplained(station, trail.since) < round_trip {
-    @stations[station].last_occupied[dock.id] = @position
+    @see_standing(trip.bike, station, dock.id)
     if outcome.may_be_ride() { @doubts.push(Doubt { at: @at, dock, rides: 1 }) }
+    @doubts.push(Doubt { at: @at, bike: trip.bike, dock, quick_returns })
   } else {
     from = @account_for(trip.bike, trail, station, is_docking: false)
     @stations.get_or_insert(station, Station {}).visits.push(Visit { from, to: @position, outcome })
+    refusals = @stations[station].choices_between(from, @position)
+    @doubts.push(Doubt { at: @at, bike: trip.bike, refusals, quick_returns })
   }
 
+  if outcome is not :staff_move { @stations[station].unknown_choices.push(@position) }
   @set_off(trip.bike, has_trip: outcome is not :unknown)
 }
 
@@ -101,7 +120,10 @@ fn Search.follow_arrival(edit self, arrival: Arrival) {
   }
 }
 
-// A bike that's still in its dock after a gap may have been ridden and brought back.
+// A bike that's still in its dock after a gap may have been ridden and brought back. But it's
+// supposed to have earned no marks elsewhere, and to have kept other bikes out of the dock.
+// Otherwise a bike that nobody moves couldn't be listed after an outage, as its dock would stay in
+// doubt.
 fn Search.see_standing(edit self, bike: BikeId, station: StationId, id: DockId) {
   if edit @trails.get(bike) is some(trail)
       and trail.place is :in_dock(dock)
@@ -113,6 +135,9 @@ fn Search.see_standing(edit self, bike: BikeId, station: StationId, id: DockId) 
     if unexplained >= round_trip {
       @doubts.push(Doubt { at: @at, bike, dock, rides: unexplained })
     }
+
+    refusals = unexplained + here.choices_between(trail.since, @position)
+    if refusals > 0 { @doubts.push(Doubt { at: @at, bike, dock, refusals }) }
 
     trail.since = @position
     here.last_occupied[id] = @position
@@ -126,11 +151,21 @@ fn Station.still_holds(self, id: DockId, since: Position) -> Bool {
   @last_snapshot <= since and @last_occupied.get(id) == since
 }
 
+fn Station.choices_between(self, from: Position, to: Position) -> Int {
+  later = @unknown_choices[@unknown_choices.partition_point(it => it <= from)..]
+  later.partition_point(it => it < to)
+}
+
 fn Search.begin_stay(edit self, bike: BikeId, station: StationId, id: DockId, is_docking: Bool) {
   stay = Trail { place: :in_dock(Dock { station, id }), since: @position }
   trail = replace(edit @trails.get_or_insert(bike, Trail {}), stay)
   arrived = @account_for(bike, trail, station, is_docking)
   @end_vacancy(station, id, arrived)
+
+  refusals = @stations[station].choices_between(arrived, @position)
+  if refusals > 0 {
+    @doubts.push(Doubt { at: @at, bike, dock: Dock { station, id }, refusals })
+  }
 }
 
 // The bike has turned up at this station. Returns the entry since which it must have stood there.
@@ -161,7 +196,7 @@ fn Search.leads_to(self, trail: Trail, station: StationId, is_docking: Bool) -> 
 }
 
 fn Search.lose_track(edit self, bike: BikeId, trail: Trail) {
-  @doubts.push(Doubt { at: @at, bike, rides: any_number })
+  @doubts.push(Doubt { at: @at, bike, rides: any_number, quick_returns: any_number })
 
   // The station may never have noticed it leave, and then no number is skipped.
   if trail.place is :in_dock(dock) { @doubts.push(Doubt { at: @at, dock, rides: 1 }) }
@@ -173,8 +208,11 @@ fn Search.end_vacancy(edit self, station: StationId, id: DockId, arrived: Positi
   since = replace(edit here.last_occupied.get_or_insert(id, -1), @position)
   unexplained = @gaps.unexplained(station, since, arrived)
   rides = unexplained + most_in_one_dock(here.visits, since, arrived, it => it.may_be_ride())
-  if rides > 0 {
-    @doubts.push(Doubt { at: @at, dock: Dock { station, id }, rides })
+  quick_returns =
+    unexplained + most_in_one_dock(here.visits, since, arrived, it => it.may_be_quick_return())
+  refusals = unexplained + here.choices_between(since, arrived)
+  if rides + refusals + quick_returns > 0 {
+    @doubts.push(Doubt { at: @at, dock: Dock { station, id }, rides, refusals, quick_returns })
   }
 }
 

@@ -1,9 +1,10 @@
+import ./history
 import ./samples { docked, event, minute, snapshot, trip, undocked }
 
 // Bikes a and b begin in docks 1 and 2 at Quay, and a number that isn't given is lost.
 fn doubts_after(events: List<Event>, trips: List<Trip>) -> List<Doubt> {
   entries = timeline.join([event(0, snapshot(["a", "b"]))] + events, trips, 3m)
-  find(entries, gaps.find(entries, minute(30)))
+  find(entries, gaps.find(entries, minute(30)), history.replay(entries, _ => {}).dropped)
 }
 
 // The total for each bike and each of Quay's docks, as in "a=1 2=any".
@@ -85,4 +86,25 @@ test "so may one that staff took away, if it could have visited a station unseen
   moved = [event(1, undocked("a", "1")), event(20, docked("a", "1"), "Park")]
   expect rides(moved + [5, 8].map(n => event(n, snapshot([]), "Mill"))) == "a=any"
   expect rides(moved + [5, 7].map(n => event(n, snapshot([]), "Mill"))) == ""
+}
+
+// The refusals and the quick returns that may be hidden.
+fn marks(events: List<Event>, trips: List<Trip> = []) -> (Text, Text) {
+  doubts = doubts_after(events, trips)
+  (totals(doubts, doubt => doubt.refusals), totals(doubts, doubt => doubt.quick_returns))
+}
+
+test "an undocking whose trip is lost may have been a quick return, and a refusal of the others" {
+  expect marks([event(1, undocked("a", "1", "t"))]) == ("b=1 2=1", "a=1 1=1")
+}
+
+test "a trip whose undocking is lost may have left marks, unless staff made it" {
+  events = [event(2, docked("a", "1"))]
+  expect marks(events, [trip("t", "a", 1, 2)]) == ("b=1 2=1", "a=1 1=1")
+  expect marks(events, [trip("t", "a", 1, 2, by: :staff)]) == ("", "")
+}
+
+test "a refusal that's dropped with a gap may have been real, and the lost event may be another" {
+  events = [event(1, undocked("a", "1", "t")), event(3, snapshot(["", "b"]))]
+  expect marks(events, [trip("t", "a", 1, 9, to: "Mill")]) == ("b=2 1=1 2=2", "1=1")
 }

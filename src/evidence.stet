@@ -25,27 +25,32 @@ pub fn gather(entries: [Entry], repairs: [Repair], now: Moment) -> Evidence {
   claim every mark in result.against_bikes { follows_repairs(mark, repairs) }
 
   repaired = latest_repairs(repairs)
-  var rides = known_rides(entries)
-  for doubt in doubts.find(entries, gaps.find(entries, now)) { rides.suppose(doubt) }
+  known = known_rides(entries)
 
   var against_bikes = List<Mark>(), against_docks = List<Mark>()
-  coverage = history.replay(entries, mark => {
+  summary = history.replay(entries, mark => {
     invariant every kept in against_bikes { follows_repairs(kept, repairs) }
 
-    if is_after(mark, repaired.get(mark.bike))
-        and is_after(mark, rides.bikes.cleared_at(mark.bike)) {
+    if known.bikes.keeps(mark.bike, mark.at) and is_after(mark.at, repaired.get(mark.bike)) {
       against_bikes.push(mark)
     }
 
     // A repair doesn't clear the dock. If it did, a jammed dock could send one sound bike after
     // another to the workshop and never be noticed.
-    if is_after(mark, rides.docks.cleared_at(mark.dock)) { against_docks.push(mark) }
+    if known.docks.keeps(mark.dock, mark.at) { against_docks.push(mark) }
   })
 
-  Evidence { against_bikes, against_docks, coverage }
+  var possible = copy known
+  for doubt in doubts.find(entries, gaps.find(entries, now), summary.dropped) {
+    possible.suppose(doubt)
+  }
+
+  against_bikes.retain(it => possible.bikes.keeps(it.bike, it.at))
+  against_docks.retain(it => possible.docks.keeps(it.dock, it.at))
+  Evidence { against_bikes, against_docks, coverage: summary.coverage }
 }
 
-fn is_after(mark: Mark, cleared_at: Moment?) -> Bool { mark.at > (cleared_at else return true) }
+fn is_after(at: Moment, cleared_at: Moment?) -> Bool { at > (cleared_at else return true) }
 
 fn latest_repairs(repairs: [Repair]) -> Map<BikeId, Moment> {
   claim every repair in repairs {
@@ -102,4 +107,8 @@ fn LatestRides.add(edit self, key: K, at: Moment) {
   times.truncate(@needed)
 }
 
-fn LatestRides.cleared_at(self, key: K) -> Moment? { (try @times.get(key)).get(@needed - 1) }
+// Whether a mark from that time still counts.
+fn LatestRides.keeps(self, key: K, at: Moment) -> Bool {
+  times = @times.get(key) else return true
+  is_after(at, times.get(@needed - 1))
+}

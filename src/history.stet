@@ -1,7 +1,7 @@
 // Replays the whole city's events, and finds every refusal and quick return that they show.
 import ./records { BikeId, Dock, Event, StationId }
 import ./stretch { Stretch }
-import ./timeline { Entry }
+import ./timeline { Entry, Position }
 
 // `among` counts the bikes that the rider could have taken, including the one they took.
 pub type Trouble = passed_over(among: Choices) | quick_return
@@ -13,22 +13,28 @@ pub data Mark { at: Moment, bike: BikeId, dock: Dock, trouble: Trouble }
 // How many times riders took a bike, and for how many of those their choice could be reconstructed.
 pub data Coverage { departures: Int = 0, reconstructed: Int = 0 }
 
+// `dropped` has the riders' undockings whose refusals were left out because of a gap.
+pub data Summary { coverage: Coverage, dropped: Set<Position> }
+
 // A station has no stretch from the time that something is missed until its next snapshot. To
 // count among just the bikes seen since would make each refusal look more surprising than it was.
 type City {
   stretches: Map<StationId, Stretch> = Map(),
   last_station: Map<BikeId, StationId> = Map(),
   coverage: Coverage = Coverage {},
+  pending: Map<StationId, List<Position>> = Map(),  // Riders' undockings since the last snapshot.
+  dropped: Set<Position> = Set(),
 }
 
 // The marks come in no particular order, since a refusal is held back until its stretch is over.
-pub fn replay(entries: [Entry], on_mark: fn(Mark)) -> Coverage {
+pub fn replay(entries: [Entry], on_mark: fn(Mark)) -> Summary {
   var city = City {}
-  for entry in entries {
+  for position, entry in entries {
     match entry {
       :event(event, outcome) => {
         is_by_rider = outcome is some(known) and known.is_by_rider()
         if is_by_rider or outcome == :unknown { city.coverage.departures += 1 }
+        if is_by_rider { city.pending.get_or_insert(event.station, []).push(position) }
         city.follow(event, is_by_rider, on_mark)
 
         if outcome == :quick_return and event.change is :undocked(taken) {
@@ -44,8 +50,8 @@ pub fn replay(entries: [Entry], on_mark: fn(Mark)) -> Coverage {
     }
   }
 
-  for station in city.stretches.keys() { city.finish(station, on_mark) }
-  city.coverage
+  for station in city.pending.keys() { city.finish(station, on_mark) }
+  Summary { coverage: city.coverage, dropped: city.dropped }
 }
 
 fn City.follow(edit self, event: Event, is_by_rider: Bool, on_mark: fn(Mark)) {
@@ -84,9 +90,10 @@ fn City.see(edit self, bike: BikeId, station: StationId) {
   @last_station[bike] = station
 }
 
-// Ends a stretch in which nothing was missed, and reports its refusals.
+// Reports a station's refusals since its last snapshot, or drops them if something was missed.
 fn City.finish(edit self, station: StationId, on_mark: fn(Mark)) {
-  stretch = @stretches.swap_remove(station) else return
+  pending = @pending.swap_remove(station) else []
+  stretch = @stretches.swap_remove(station) else return @dropped.extend(pending)
   @coverage.reconstructed += stretch.choices.size
   for choice in stretch.choices {
     for parked in choice.passed_over {

@@ -49,8 +49,9 @@ test "after a gap, refusals count again from the next snapshot" {
   ]
   entries = timeline.join(events, [trip("t", "a", 2, 30), trip("u", "b", 4, 30)], 3m)
   var times = List<Moment>()
-  coverage = replay(entries, mark => times.push(mark.at))
-  expect times == [minute(4)] and coverage == Coverage { departures: 2, reconstructed: 1 }
+  summary = replay(entries, mark => times.push(mark.at))
+  expect times == [minute(4)] and summary.coverage == Coverage { departures: 2, reconstructed: 1 }
+  expect summary.dropped.keys() == [1]
 }
 
 // ## A small city that knows what really happened

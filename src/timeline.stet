@@ -6,6 +6,7 @@ pub type Outcome = ride | quick_return | staff_move | unknown
 
 pub fn Outcome.is_by_rider(self) -> Bool { self is :ride | :quick_return }
 pub fn Outcome.may_be_ride(self) -> Bool { self is :ride | :unknown }
+pub fn Outcome.may_be_quick_return(self) -> Bool { self is :quick_return | :unknown }
 
 // An event has an outcome if it's an undocking. A stray is a trip whose undocking the feed lacks.
 // An arrival is the end of a trip, unless a dock has reported the bike by then.

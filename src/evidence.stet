@@ -1,7 +1,7 @@
 // Decides which marks still count, given the repairs and the proper rides that came after them.
 import ./doubts { Doubt }
 import ./gaps
-import ./history { Coverage, Mark }
+import ./history { Coverage, Mark, Trouble }
 import ./records { BikeId, Dock, Repair }
 import ./timeline { Entry }
 
@@ -12,8 +12,18 @@ const rides_to_clear_bike = 2
 // A dock needs marks from several bikes before it's blamed, so it keeps them for longer.
 const rides_to_clear_dock = 3
 
-// A mark may be in both lists.
-pub data Evidence { against_bikes: List<Mark>, against_docks: List<Mark>, coverage: Coverage }
+// Marks that a whole feed might have had. They can excuse a bike or a dock, but never accuse one.
+// They have no bike or no dock if it could have been any.
+pub data Suspicion { bike: BikeId?, dock: Dock?, trouble: Trouble, count: Size }
+
+// A mark or a suspicion may be in both of its lists.
+pub data Evidence {
+  against_bikes: List<Mark>,
+  against_docks: List<Mark>,
+  about_bikes: List<Suspicion> = [],
+  about_docks: List<Suspicion> = [],
+  coverage: Coverage,
+}
 
 pub spec fn follows_repairs(mark: Mark, repairs: [Repair]) -> Bool {
   every repair in repairs {
@@ -41,13 +51,42 @@ pub fn gather(entries: [Entry], repairs: [Repair], now: Moment) -> Evidence {
   })
 
   var possible = copy known
+  var about_bikes = List<Suspicion>(), about_docks = List<Suspicion>()
   for doubt in doubts.find(entries, gaps.find(entries, now), summary.dropped) {
     possible.suppose(doubt)
+    if doubt.bike is some(bike)
+        and is_after(doubt.at, repaired.get(bike))
+        and known.bikes.keeps(bike, doubt.at) {
+      about_bikes.append(hidden_by(doubt))
+    }
+
+    if doubt.dock is some(dock) and known.docks.keeps(dock, doubt.at) {
+      about_docks.append(hidden_by(doubt))
+    }
   }
 
-  against_bikes.retain(it => possible.bikes.keeps(it.bike, it.at))
-  against_docks.retain(it => possible.docks.keeps(it.dock, it.at))
-  Evidence { against_bikes, against_docks, coverage: summary.coverage }
+  keep_or_suspect(edit against_bikes, edit about_bikes, it => possible.bikes.keeps(it.bike, it.at))
+  keep_or_suspect(edit against_docks, edit about_docks, it => possible.docks.keeps(it.dock, it.at))
+  Evidence { against_bikes, against_docks, about_bikes, about_docks, coverage: summary.coverage }
+}
+
+fn hidden_by(doubt: Doubt) -> List<Suspicion> {
+  // A refusal weighs the most when there were only two bikes.
+  [(Trouble.passed_over(among: 2), doubt.refusals), (Trouble.quick_return, doubt.quick_returns)]
+    .filter(((_, count)) => count > 0)
+    .map(((trouble, count)) => Suspicion { bike: doubt.bike, dock: doubt.dock, trouble, count })
+}
+
+fn keep_or_suspect(
+  edit marks: List<Mark>,
+  edit suspicions: List<Suspicion>,
+  is_sure: fn(Mark) -> Bool,
+) {
+  for mark in marks.filter(it => not is_sure(it)) {
+    suspicions.push(Suspicion { bike: mark.bike, dock: mark.dock, trouble: mark.trouble, count: 1 })
+  }
+
+  marks.retain(it => is_sure(it))
 }
 
 fn is_after(at: Moment, cleared_at: Moment?) -> Bool { at > (cleared_at else return true) }

@@ -78,3 +78,41 @@ test "losing records never keeps a mark that the whole feed clears" (seed: u64) 
     expect partial.against_docks.filter(mark => not whole.against_docks.has(mark)) == []
   }
 }
+
+test "a mark that only a doubtful ride clears is still a suspicion, until a repair or real rides" {
+  uses = [Use.quick, :ride, :trip_lost]
+  dock = Dock { station: "Quay", id: "1" }
+  quick_return = Suspicion { bike: "a", dock, trouble: :quick_return, count: 1 }
+
+  // The lost trip may have been a quick return too.
+  expect evidence_of(uses).about_bikes == [quick_return, quick_return]
+  expect evidence_of(uses).about_docks == [quick_return]
+  expect evidence_of(uses, [repair("a", 25)]).about_bikes == []
+
+  ridden = evidence_of([:quick, :trip_lost, :ride, :ride, :ride])
+  expect ridden.about_bikes == [] and ridden.about_docks == []
+}
+
+// How many proper rides began no earlier than a mark, by its bike and from its dock.
+fn rides_since(world: World, mark: Mark) -> (Int, Int) {
+  rides = world.trips.filter(
+    it => it.by is :rider and it.start.at >= mark.at and not worlds.was_quick(it)
+  )
+  at_station = world.events.filter(it => it.station == mark.dock.station).map(it => it.change)
+  (
+    rides.count(ride => ride.bike == mark.bike),
+    rides.count(ride => at_station.has(undocked(ride.bike, mark.dock.id, ride.id))),
+  )
+}
+
+fn in_order(marks: [Mark]) -> List<Mark> { marks.sorted_by(mark => (mark.at, mark.bike[..])) }
+
+test "a whole feed leaves just the marks that no rides cleared, and no suspicions" (seed: u64) {
+  var rng = random.new(seed)
+  world = worlds.faulty_world(edit rng)
+  whole = evidence_in(world)
+  truth = in_order(world.truth)
+  expect in_order(whole.against_bikes) == truth.filter(it => rides_since(world, it).0 < 2)
+  expect in_order(whole.against_docks) == truth.filter(it => rides_since(world, it).1 < 3)
+  expect whole.about_bikes == [] and whole.about_docks == []
+}

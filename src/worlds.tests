@@ -153,7 +153,20 @@ fn World.bring_back(edit self, spot: Standing) {
   @report(spot.station, docked(spot.bike, spot.dock))
   if edit @trips.last_where(it => it.bike == spot.bike and it.end is none) is some(trip) {
     trip.end = Stop { station: spot.station, at: minute(@now) }
+    if not was_quick(trip) { return }
+
+    for event in @events {
+      if event.change is :undocked(taken) and taken.trip == trip.id {
+        dock = Dock { station: event.station, id: taken.dock }
+        @truth.push(Mark { at: event.at, bike: trip.bike, dock, trouble: :quick_return })
+      }
+    }
   }
+}
+
+pub fn was_quick(trip: Trip) -> Bool {
+  end = trip.end else return false
+  trip.by is :rider and end.station == trip.start.station and end.at - trip.start.at <= 3m
 }
 
 // Loses scattered records, those of an outage at one station or at all, or both. Each station's

@@ -46,6 +46,9 @@ pub fn find(entries: [Entry], now: Moment) -> Gaps {
       gap = Gap { from: skip.from, to: skip.to, unexplained }
       by_station.get_or_insert(station, []).push(gap)
 
+      // A large city always has a silent station, which would put every absent bike in doubt.
+      if skip.to == entries.size { continue }
+
       // A bike could come in one gap and go in the next, if no snapshot is between them.
       since_snapshot.get_or_insert(skip.last_snapshot, 0) += unexplained
       if since_snapshot[skip.last_snapshot] >= round_trip { long.push(gap) }

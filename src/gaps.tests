@@ -58,6 +58,11 @@ test "a station that has fallen silent is in a gap once it has missed two snapsh
   expect unexplained(steady(60), now: 121) == any_number - 2
 }
 
+test "a silent station isn't supposed to have the bikes that are away" {
+  entries = timeline.join(steady(60), [], 3m)
+  expect not find(entries, minute(999)).may_hide_visit(0, entries.size)
+}
+
 test "a gap is only between the events on either side of it" {
   gaps = find(timeline.join([1, 2, 5, 6].map(n => numbered(n, n)), [], 3m), minute(9))
   expect gaps.unexplained("Quay", 1, 2) == 2 and gaps.may_hide_visit(1, 2)

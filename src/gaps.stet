@@ -76,6 +76,7 @@ type StationLog {
   // What trips say has happened since that event.
   departures: Int = 0,
   arrivals: List<BikeId> = [],
+  last_move: Moment? = none,
 
   last_snapshot: Moment? = none,
   waits: List<Duration> = [],  // The times between two snapshots with nothing lost between them.
@@ -94,9 +95,11 @@ fn read_logs(entries: [Entry]) -> Map<StationId, StationLog> {
       }
       :stray(trip, _) => if edit logs.get(trip.start.station) is some(log) {
         if log.can_explain(trip.start) { log.departures += 1 }
+        log.last_move = trip.start.at
       }
       :arrival(arrival) => if edit logs.get(arrival.stop.station) is some(log) {
         if log.can_explain(arrival.stop) { log.arrivals.push(arrival.bike) }
+        log.last_move = arrival.stop.at
       }
     }
   }
@@ -149,9 +152,11 @@ fn StationLog.skip_to(self, to: Position, at: Moment, lost: Int) -> Skip {
   Skip { from: @position, to, lost, silence: at - @at, last_snapshot: @last_snapshot }
 }
 
-// A station that has missed two snapshots is in a gap that no later number has shown yet.
+// A station that has missed two snapshots is in a gap that no later number has shown yet. Trips are
+// supposed to account for it as long as they keep coming.
 fn StationLog.skips_until(self, now: Moment, end: Position) -> List<Skip> {
-  @skips + if @snapshots_due(now - @at) >= 2 { [@skip_to(end, now, any_number)] } else { [] }
+  silence = now - max(@at, @last_move else @at)
+  @skips + if @snapshots_due(silence) >= 2 { [@skip_to(end, now, any_number)] } else { [] }
 }
 
 // The fewest snapshots that the station would have sent between two events that are this far apart.

@@ -56,6 +56,7 @@ test "the snapshots that were due explain lost events, at the slowest pace that 
 test "a station that has fallen silent is in a gap once it has missed two snapshots" {
   expect unexplained(steady(60), now: 120) == 0
   expect unexplained(steady(60), now: 121) == any_number - 2
+  expect unexplained(steady(60), [trip("t", "a", 50, 60)], now: 180) == 0
 }
 
 test "a silent station isn't supposed to have the bikes that are away" {

@@ -6,9 +6,20 @@ fn marks(bike: Str, dock: Str, count: Size, trouble: Trouble = :quick_return) ->
 }
 
 // The bikes and the docks that are blamed, with a threshold of three quick returns.
-fn blamed(recent: List<Mark>, before_repair: List<Mark> = []) -> (Text, Text) {
+fn blamed(
+  recent: List<Mark>,
+  before_repair: List<Mark> = [],
+  suspicions: List<Suspicion> = [],
+) -> (Text, Text) {
   against_docks = before_repair + recent
-  gathered = Evidence { against_bikes: recent, against_docks, coverage: Coverage {} }
+  gathered = Evidence {
+    against_bikes: recent,
+    against_docks,
+    about_bikes: suspicions,
+    about_docks: suspicions,
+    coverage: Coverage {},
+  }
+
   findings = judge(gathered, 12 * point)
   (findings.bikes.map(bad => bad.bike).join(" "), findings.docks.map(bad => bad.dock.id).join(" "))
 }
@@ -63,4 +74,35 @@ test "a bad bike is still picked up after a stay in a bad dock" {
 
 test "a dock is blamed when a second bike sticks in it after the first went to the workshop" {
   expect blamed(marks("b", "1", 3), before_repair: marks("a", "1", 9)) == ("", "1")
+}
+
+// Quick returns that a gap may hide.
+fn hidden(bike: Str?, dock: Str?, count: Size) -> List<Suspicion> {
+  place = dock.map(id => Dock { station: "Quay", id })
+  [Suspicion { bike, dock: place, trouble: :quick_return, count }]
+}
+
+test "suspicions accuse nothing" {
+  suspicions = hidden("a", "1", 9) + hidden("b", "2", 9) + hidden(none, "2", 9)
+  expect blamed(marks("a", "1", 2) + marks("b", "2", 2), [], suspicions) == ("", "")
+}
+
+test "a bike isn't blamed in a dock that a whole feed might have blamed" {
+  other: Str? = each(some("b"), none)
+  expect blamed(marks("a", "1", 3), suspicions: hidden(other, "1", 3)) == ("", "")
+  expect blamed(marks("a", "1", 3), suspicions: hidden(other, "1", 2)) == ("a", "")
+}
+
+test "suspicions about the bike itself, or about one that's bad elsewhere, don't excuse it" {
+  expect blamed(marks("a", "1", 3), suspicions: hidden("a", "1", 9)) == ("a", "")
+  expect blamed(marks("a", "1", 3) + marks("b", "2", 3), suspicions: hidden("b", "1", 9))
+    == ("a b", "")
+}
+
+test "a dock isn't blamed for a bike that a whole feed might have found bad elsewhere" {
+  both = marks("a", "1", 3) + marks("b", "1", 3)
+  elsewhere: Str? = each(some("2"), none)
+  expect blamed(both, suspicions: hidden("b", elsewhere, 3)) == ("", "")
+  expect blamed(both, suspicions: hidden("b", elsewhere, 2)) == ("", "1")
+  expect blamed(both, suspicions: hidden("b", "1", 3)) == ("", "1")
 }

@@ -1,5 +1,7 @@
+import random
 import ./records { Change }
 import ./samples { docked, event, minute, snapshot, trip, undocked }
+import ./worlds { World }
 
 const tuning = Tuning { quick_limit: 3m, threshold: 4 * blame.point }
 
@@ -132,4 +134,58 @@ test "a dock that three rides clear isn't listed when one of their undockings is
 
   story.events.remove(first_undocking + 2 * each(0..3))
   expect not story.listed().has("Quay 1")
+}
+
+test "a gap that hides a dock's refusals doesn't get the bike that's stuck in it listed" {
+  var story = jammed_dock()
+  story.events.remove(1)
+  expect story.listed() == []
+}
+
+test "a bike that stood through an outage is listed once it has earned the points again" {
+  var story = Story(["a", "b"])
+  story.ride("b", "2", times: 30)
+  story.add(snapshot(["a", "b"]))
+  story.ride("b", "2", times: 24)
+  story.events.remove_range(1, 61)
+  story.trips.remove_range(0, 30)
+  expect story.listed() == ["a"]
+}
+
+// This is an open question in NOTES.md. The feed is the same as if the bike had never moved.
+test "a bike that's in one dock on both sides of a gap is supposed to have had it to itself" {
+  var story = Story(["a", "c"])
+  story.add(undocked("a", "1"))
+  story.add(docked("b", "1"))
+  story.ride("c", "2", times: 24)
+  story.add(undocked("b", "1"))
+  story.add(docked("a", "1"))
+  gap_end = story.events.size
+  story.add(snapshot(["a", "c"]))
+  story.ride("c", "2", times: 24)
+  expect story.listed() == ["Quay 1"]
+
+  story.events.remove_range(1, gap_end)
+  story.trips.remove_range(0, 24)
+  expect story.listed() == ["a"]
+}
+
+fn listed_in(world: World, points: Int) -> List<Text> {
+  window = Window { from: minute(0), to: minute(world.now + 1) }
+  settings = Tuning { quick_limit: 3m, threshold: points * blame.point }
+  all_listed(make(window, world.events, world.trips, [], settings))
+}
+
+test "losing records puts no bike or dock on a list" (seed: u64) {
+  var rng = random.new(seed)
+  world = worlds.faulty_world(edit rng)
+  points = [1, 2, 4, 8, 12][rng.below(5)]
+  whole = listed_in(world, points)
+  for _ in 0..10 {
+    partial = world.with_gaps(edit rng)
+
+    // The test above has that case, and evidence.tests checks that it adds no evidence either.
+    if world.has_unseen_round_trip(partial) { continue }
+    expect listed_in(partial, points).filter(it => not whole.has(it)) == []
+  }
 }

@@ -201,3 +201,31 @@ type Outage { from: Moment, to: Moment, station: Text? }
 fn Outage.hides(self, station: Text, at: Moment) -> Bool {
   @from <= at < @to and (@station is none or @station == station)
 }
+
+// Whether some bike left a dock and later came back to it, with no record of the bike in between.
+pub fn World.has_unseen_round_trip(self, partial: World) -> Bool {
+  kept_events = Set.of(partial.events.map(it => (it.station, it.seq)))
+  kept_trips = Set.of(partial.trips.map(it => it.id))
+  var left_unseen = Map<Text, Dock>()
+  for event in @events {
+    is_kept = kept_events.has((event.station, event.seq))
+    match event.change {
+      :undocked(taken) => if is_kept or (taken.trip is some(id) and kept_trips.has(id)) {
+        left_unseen.swap_remove(taken.bike)
+      } else {
+        _ = left_unseen.get_or_insert(taken.bike, Dock { station: event.station, id: taken.dock })
+      }
+      :docked(parked) => if is_kept {
+        left_unseen.swap_remove(parked.bike)
+      } else if left_unseen.get(parked.bike) == Dock { station: event.station, id: parked.dock } {
+        return true
+      }
+      :locked(slot) | :unlocked(slot) => if is_kept { left_unseen.swap_remove(slot.bike) }
+      :snapshot(snapshot) => if is_kept {
+        for parked in snapshot.bikes { left_unseen.swap_remove(parked.bike) }
+      }
+    }
+  }
+
+  false
+}

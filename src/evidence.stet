@@ -50,9 +50,10 @@ pub fn gather(entries: [Entry], repairs: [Repair], now: Moment) -> Evidence {
     if known.docks.keeps(mark.dock, mark.at) { against_docks.push(mark) }
   })
 
+  feed_gaps = gaps.find(entries, now)
   var possible = copy known
   var about_bikes = List<Suspicion>(), about_docks = List<Suspicion>()
-  for doubt in doubts.find(entries, gaps.find(entries, now), summary.dropped) {
+  for doubt in doubts.find(entries, feed_gaps, summary.dropped) {
     possible.suppose(doubt)
     if doubt.bike is some(bike)
         and is_after(doubt.at, repaired.get(bike))
@@ -67,7 +68,9 @@ pub fn gather(entries: [Entry], repairs: [Repair], now: Moment) -> Evidence {
 
   keep_or_suspect(edit against_bikes, edit about_bikes, it => possible.bikes.keeps(it.bike, it.at))
   keep_or_suspect(edit against_docks, edit about_docks, it => possible.docks.keeps(it.dock, it.at))
-  Evidence { against_bikes, against_docks, about_bikes, about_docks, coverage: summary.coverage }
+
+  coverage = Coverage { ..summary.coverage, interrupted_stations: feed_gaps.interrupted_stations() }
+  Evidence { against_bikes, against_docks, about_bikes, about_docks, coverage }
 }
 
 fn hidden_by(doubt: Doubt) -> List<Suspicion> {

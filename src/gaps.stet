@@ -29,6 +29,11 @@ pub fn Gaps.may_hide_visit(self, from: Position, to: Position) -> Bool {
   not overlapping(@long, from, to).is_empty()
 }
 
+// How many stations have a gap in which any of their bikes could have been ridden.
+pub fn Gaps.interrupted_stations(self) -> Int {
+  @by_station.count((_, gaps) => gaps.any(gap => gap.unexplained >= round_trip))
+}
+
 fn overlapping(gaps: [Gap], from: Position, to: Position) -> [Gap] {
   begun = gaps[..gaps.partition_point(gap => gap.from < to)]
   begun[begun.partition_point(gap => gap.to <= from)..]

@@ -73,6 +73,12 @@ test "a gap is only between the events on either side of it" {
   expect gaps.unexplained("Quay", from, from + 1) == 0 and not gaps.may_hide_visit(from, from + 1)
 }
 
+test "one lost event doesn't interrupt a station" {
+  lost = each(1, 2)
+  gaps = find(timeline.join([numbered(0, 0), numbered(lost + 1, 5)], [], 3m), minute(9))
+  expect gaps.interrupted_stations() == lost - 1
+}
+
 fn hides_visit(events: List<Event>, from: Position, to: Position) -> Bool {
   find(timeline.join(events, [], 3m), minute(9)).may_hide_visit(from, to)
 }

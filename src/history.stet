@@ -11,7 +11,8 @@ pub type Choices = Int where it >= 2
 pub data Mark { at: Moment, bike: BikeId, dock: Dock, trouble: Trouble }
 
 // How many times riders took a bike, and for how many of those their choice could be reconstructed.
-pub data Coverage { departures: Int = 0, reconstructed: Int = 0 }
+// A station is interrupted if it has a gap that makes all of its points start again.
+pub data Coverage { departures: Int = 0, reconstructed: Int = 0, interrupted_stations: Int = 0 }
 
 // `dropped` has the riders' undockings whose refusals were left out because of a gap.
 pub data Summary { coverage: Coverage, dropped: Set<Position> }

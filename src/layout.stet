@@ -7,6 +7,10 @@ import ./report { Bike, Report, Tally }
 pub fn text(lists: Report) -> Text {
   var out = "Evidence from {minute(lists.from)} to {minute(lists.to)}. Times are in UTC.\n"
   out.add(coverage_line(lists.coverage))
+  if lists.coverage.interrupted_stations > 0 {
+    stations = lists.coverage.interrupted_stations.with_noun("station", "stations")
+    out.add("At {stations}, points start again after a gap that may hide rides.\n")
+  }
 
   bikes = lists.pickups.flat_map(pickup => copy pickup.bikes)
   out.add(

@@ -128,6 +128,14 @@ test "the JSON has every member, with null for a dock that isn't known" {
   with_servers(() => { expect run_command("--json").stdout.bytes == expected_json })
 }
 
+test "lists that a gap has emptied say so" {
+  Peers.events.push(event(morning + 60, snapshot(["flat", "second"])))
+  with_servers(() => {
+    expect listed() == ("", "")
+    expect run_command("").stdout.contains("At 1 station, points start again after a gap")
+  })
+}
+
 test "a repair takes a bike off the list, even if it's on a later page" {
   for n in 0..15 {
     Peers.repairs.push(Repair { bike: "other {n}", completed_at: minute(morning) })

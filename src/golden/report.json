@@ -3,7 +3,8 @@
   "to": "2027-03-01T09:00:00.000Z",
   "coverage": {
     "departures": 12,
-    "reconstructed": 12
+    "reconstructed": 12,
+    "interrupted_stations": 0
   },
   "pickups": [
     {

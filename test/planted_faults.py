@@ -1,13 +1,15 @@
 #!/usr/bin/env python3
 # Runs the built program against made-up cities, and compares its lists with what was really wrong.
+import copy
 import json
 import os
 import pathlib
 import sys
+import time
 
 sys.dont_write_bytecode = True
 sys.path.insert(0, str(pathlib.Path(__file__).resolve().parent.parent / "demo"))
-from city import City
+from city import HOUR, City, stamp
 
 
 def listed(city):
@@ -16,6 +18,19 @@ def listed(city):
     report = json.loads(result.stdout)
     bikes = [bike for pickup in report["pickups"] for bike in pickup["bikes"]] + report["away"]
     return {bike["bike"]: bike for bike in bikes}, {(dock["station"], dock["dock"]) for dock in report["docks"]}
+
+
+def with_outage(city, hours_ago):
+    """The same city, with 8 hours of events and trips lost at every station."""
+    start = time.time() - hours_ago * HOUR
+    first, last = stamp(start), stamp(start + 8 * HOUR)
+    partial = copy.copy(city)
+    partial.lists = {
+        **city.lists,
+        "/dock-events": [e for e in city.lists["/dock-events"] if not first <= json.loads(e)["at"] < last],
+        "/trips": [t for t in city.lists["/trips"] if not first <= json.loads(t)["start"]["at"] < last],
+    }
+    return partial
 
 
 # In the demo's city it finds every fault, blames nothing else, and sends the van to the right docks.
@@ -32,3 +47,13 @@ bikes, docks = listed(city)
 for found, real in (bikes.keys(), city.broken.keys()), (docks, city.jammed):
     right = len(found & real)
     assert right >= 0.9 * len(real) and right >= 0.95 * len(found), (right, len(real), len(found))
+
+# Among 1,800 bikes, an outage puts nothing on a list. An early one hides jammed docks' refusals, a
+# late one hides the rides that clear sound bikes, and the last is still going on.
+city = City(stations=150)
+bikes, docks = listed(city)
+for hours_ago in 150, 20, 8:
+    bikes_left, docks_left = listed(with_outage(city, hours_ago))
+    assert bikes_left.keys() <= bikes.keys() and docks_left <= docks, hours_ago
+    if hours_ago == 150:
+        assert len(bikes_left) >= 0.8 * len(bikes), (len(bikes_left), len(bikes))

@@ -4,6 +4,8 @@ import ./history { Coverage, Mark, Trouble }
 import ./records { BikeId, Dock, Repair }
 import ./timeline { Entry }
 
+part blame_rules
+
 // Scores are in parts of a point. Every number up to 28 divides this one.
 pub const point = 80_313_433_200
 
@@ -29,6 +31,8 @@ pub fn score(marks: [Mark]) -> Int { marks.sum(mark => weight(mark.trouble)) }
 
 // The most that the marks could have come to with a whole feed.
 fn highest_score(marks: [Mark], suspicions: [Suspicion]) -> i128 {
+  claim result == total(marks) + suspected(suspicions)
+
   suspicions.sum(it => i128(it.count) * weight(it.trouble)) + score(marks)
 }
 
@@ -67,38 +71,68 @@ fn judge(gathered: Evidence, threshold: Threshold) -> Findings {
   // One bike never gets a dock blamed.
   claim every bad in result.docks { has_several_bikes(bad.marks) }
 
-  index = Index.of(gathered)
-  docks = bad_docks(index, threshold)
-  blamed = Set.of(docks.map(bad => bad.dock))
-
-  var bikes = List<BadBike>()
-  for bike, all_marks in index.against_bike {
-    if score(all_marks) < threshold { continue }
-
-    excused = Set.of(all_marks.map(mark => mark.dock))
-      .filter(dock => blamed.has(dock) or index.may_be_bad_dock(dock, threshold))
-    marks = all_marks.filter(mark => not excused.has(mark.dock))
-    if score(marks) >= threshold { bikes.push(BadBike { bike, marks }) }
+  // A dock that's blamed reaches the threshold, on marks that were made in it.
+  claim every bad in result.docks {
+    total(bad.marks) >= threshold
+      and every mark in bad.marks { mark.dock == bad.dock and gathered.against_docks.has(mark) }
   }
 
-  Findings { bikes, docks, coverage: gathered.coverage }
-}
-
-spec fn has_several_bikes(marks: [Mark]) -> Bool {
-  any first in marks {
-    any second in marks { first.bike != second.bike }
+  // Whatever the rules blame is listed, with all of its marks.
+  claim every mark in gathered.against_docks {
+    if is_at_fault(gathered, mark.dock, threshold) {
+      any bad in result.docks { bad.dock == mark.dock }
+    }
   }
+
+  claim every mark in gathered.against_bikes {
+    if total(bike_case(gathered, mark.bike, threshold)) >= threshold {
+      any bad in result.bikes { bad.bike == mark.bike }
+    }
+  }
+
+  claim every bad in result.bikes { bad.marks == bike_case(gathered, bad.bike, threshold) }
+  claim every bad in result.docks {
+    is_at_fault(gathered, bad.dock, threshold)
+      and bad.marks == dock_case(gathered, bad.dock, threshold)
+  }
+
+  index = Index.of(gathered, threshold)
+  docks = index.bad_docks()
+  prove every bad in docks { has_several_bikes(bad.marks) } by {
+    one_bike_is_not_enough(bad.marks, threshold)
+  }
+
+  Findings { bikes: index.bad_bikes(), docks, coverage: gathered.coverage }
 }
 
+// The evidence, by bike and by dock.
 type Index {
+  gathered: ProofOnly<Evidence>,
+  threshold: Threshold,
   against_bike: Map<BikeId, List<Mark>>,
   against_dock: Map<Dock, List<Mark>>,
   about_bike: Map<BikeId?, List<Suspicion>>,
   about_dock: Map<Dock?, List<Suspicion>>,
 }
+  claim every bike: BikeId {
+    (@against_bike.get(bike) else []) == @gathered.against_bikes.filter(it => it.bike == bike)
+  }
+  claim every dock: Dock {
+    (@against_dock.get(dock) else []) == @gathered.against_docks.filter(it => it.dock == dock)
+  }
+  claim every bike: BikeId {
+    (@about_bike.get(bike) else []) == @gathered.about_bikes.filter(it => it.bike == bike)
+  }
+  claim every dock: Dock {
+    (@about_dock.get(dock) else []) == @gathered.about_docks.filter(it => it.dock == dock)
+  }
 
-fn Index.of(gathered: Evidence) -> Index {
+fn Index.of(gathered: Evidence, threshold: Threshold) -> Index {
+  claim result.gathered == gathered and result.threshold == threshold
+
   Index {
+    gathered: proof_only(gathered),
+    threshold,
     against_bike: gathered.against_bikes.group_by(it => it.bike),
     against_dock: gathered.against_docks.group_by(it => it.dock),
     about_bike: gathered.about_bikes.group_by(it => it.bike),
@@ -106,42 +140,135 @@ fn Index.of(gathered: Evidence) -> Index {
   }
 }
 
-fn bad_docks(index: Index, threshold: Threshold) -> List<BadDock> {
-  claim every bad in result { has_several_bikes(bad.marks) }
+fn Index.bad_bikes(self) -> List<BadBike> {
+  claim every bad in result {
+    bad.marks == bike_case(@gathered, bad.bike, @threshold) and score(bad.marks) >= @threshold
+  }
+
+  claim every bike, _ in @against_bike {
+    if total(bike_case(@gathered, bike, @threshold)) >= @threshold {
+      any bad in result { bad.bike == bike }
+    }
+  }
+
+  var bikes = List<BadBike>()
+  for bike, _ in @against_bike {
+    if @convict_bike(bike) is some(marks) { bikes.push(BadBike { bike, marks }) }
+  }
+
+  bikes
+}
+
+fn Index.bad_docks(self) -> List<BadDock> {
+  claim every bad in result {
+    is_at_fault(@gathered, bad.dock, @threshold)
+      and bad.marks == dock_case(@gathered, bad.dock, @threshold)
+  }
+
+  claim every dock, _ in @against_dock {
+    if is_at_fault(@gathered, dock, @threshold) {
+      any bad in result { bad.dock == dock }
+    }
+  }
 
   var docks = List<BadDock>()
-  for dock, all_marks in index.against_dock {
-    if score(all_marks) < threshold { continue }
-
-    excluded =
-      bikes_in(all_marks, []).filter(bike => index.may_be_bad_elsewhere(bike, dock, threshold))
-    marks = all_marks.filter(mark => not excluded.has(mark.bike))
-    if is_bad_without_any_one_bike(marks, [], threshold) { docks.push(BadDock { dock, marks }) }
+  for dock, _ in @against_dock {
+    if @convict_dock(dock) is some(marks) { docks.push(BadDock { dock, marks }) }
   }
 
   docks
 }
 
+// Returns the marks for which the bike is to blame, if they're enough.
+fn Index.convict_bike(self, bike: BikeId) -> List<Mark>? {
+  claim (result is not none) == (total(bike_case(@gathered, bike, @threshold)) >= @threshold)
+  claim if result is some(found) {
+    found == bike_case(@gathered, bike, @threshold) and score(found) >= @threshold
+  }
+
+  all_marks = @against_bike.get(bike) else []
+  if score(all_marks) < @threshold { return none }
+
+  excused = docks_in(all_marks).filter(dock => @excuses_bikes(dock))
+  marks = all_marks.filter(mark => not excused.has(mark.dock))
+  prove every mark in all_marks {
+    excused.has(mark.dock)
+      == (is_at_fault(@gathered, mark.dock, @threshold)
+        or may_be_at_fault(@gathered, mark.dock, @threshold))
+  }
+
+  prove marks == bike_case(@gathered, bike, @threshold)
+  if score(marks) >= @threshold { marks } else { none }
+}
+
+fn Index.excuses_bikes(self, dock: Dock) -> Bool {
+  claim result
+    == (is_at_fault(@gathered, dock, @threshold) or may_be_at_fault(@gathered, dock, @threshold))
+
+  @convict_dock(dock) is not none or @may_be_bad_dock(dock)
+}
+
+// Returns the marks for which the dock is to blame, if they're enough.
+fn Index.convict_dock(self, dock: Dock) -> List<Mark>? {
+  claim (result is not none) == is_at_fault(@gathered, dock, @threshold)
+  claim if result is some(found) { found == dock_case(@gathered, dock, @threshold) }
+
+  all_marks = @against_dock.get(dock) else []
+  if score(all_marks) < @threshold { return none }
+
+  excluded = bikes_in(all_marks, []).filter(bike => @may_be_bad_elsewhere(bike, dock))
+  marks = all_marks.filter(mark => not excluded.has(mark.bike))
+  prove every mark in all_marks {
+    excluded.has(mark.bike)
+      == (total_elsewhere(@gathered, mark.bike, dock)
+          + suspected_elsewhere(@gathered, mark.bike, dock)
+        >= @threshold)
+  }
+
+  prove marks == dock_case(@gathered, dock, @threshold)
+  if is_bad_without_any_one_bike(marks, [], @threshold) { marks } else { none }
+}
+
 // Whether a whole feed might have got the dock blamed. A gap mustn't shift that blame to its bikes.
-fn Index.may_be_bad_dock(self, dock: Dock, threshold: Threshold) -> Bool {
-  marks = @against_dock.get(dock) else []
-  suspicions = @about_dock.get(dock) else []
-  excluded = bikes_in(marks, suspicions).filter(bike => @is_bad_elsewhere(bike, dock, threshold))
-  is_bad_without_any_one_bike(
-    marks.filter(it => not excluded.has(it.bike)),
-    suspicions.filter(it => not (it.bike is some(bike) and excluded.has(bike))),
-    threshold,
+fn Index.may_be_bad_dock(self, dock: Dock) -> Bool {
+  claim result == may_be_at_fault(@gathered, dock, @threshold)
+
+  all_marks = @against_dock.get(dock) else []
+  all_suspicions = @about_dock.get(dock) else []
+  excluded = bikes_in(all_marks, all_suspicions).filter(bike => @is_bad_elsewhere(bike, dock))
+  marks = all_marks.filter(it => not excluded.has(it.bike))
+  suspicions = all_suspicions.filter(it => not (it.bike is some(bike) and excluded.has(bike)))
+  prove every it in all_marks {
+    excluded.has(it.bike) == (total_elsewhere(@gathered, it.bike, dock) >= @threshold)
+  }
+
+  prove every it in all_suspicions {
+    if it.bike is some(bike) {
+      excluded.has(bike) == (total_elsewhere(@gathered, bike, dock) >= @threshold)
+    }
+  }
+
+  prove marks == all_marks.filter(it => total_elsewhere(@gathered, it.bike, dock) < @threshold)
+  prove suspicions == all_suspicions.filter(
+    it => not (it.bike is some(bike) and total_elsewhere(@gathered, bike, dock) >= @threshold)
   )
+  is_bad_without_any_one_bike(marks, suspicions, @threshold)
 }
 
 // Such a bike would be refused in any dock, so it says nothing about this one.
-fn Index.is_bad_elsewhere(self, bike: BikeId, dock: Dock, threshold: Threshold) -> Bool {
-  score(@marks_elsewhere(bike, dock)) >= threshold
+fn Index.is_bad_elsewhere(self, bike: BikeId, dock: Dock) -> Bool {
+  claim result == (total_elsewhere(@gathered, bike, dock) >= @threshold)
+
+  score(@marks_elsewhere(bike, dock)) >= @threshold
 }
 
-fn Index.may_be_bad_elsewhere(self, bike: BikeId, dock: Dock, threshold: Threshold) -> Bool {
+fn Index.may_be_bad_elsewhere(self, bike: BikeId, dock: Dock) -> Bool {
+  claim result
+    == (total_elsewhere(@gathered, bike, dock) + suspected_elsewhere(@gathered, bike, dock)
+      >= @threshold)
+
   suspicions = (@about_bike.get(bike) else []).filter(it => it.dock != dock)
-  highest_score(@marks_elsewhere(bike, dock), suspicions) >= threshold
+  highest_score(@marks_elsewhere(bike, dock), suspicions) >= @threshold
 }
 
 fn Index.marks_elsewhere(self, bike: BikeId, dock: Dock) -> List<Mark> {
@@ -155,12 +282,42 @@ fn is_bad_without_any_one_bike(
   suspicions: [Suspicion],
   threshold: Threshold,
 ) -> Bool {
-  highest_score(marks, suspicions) >= threshold and bikes_in(marks, suspicions).all(bike => {
-    others = marks.filter(it => it.bike != bike)
-    highest_score(others, suspicions.filter(it => it.bike != bike)) >= threshold
-  })
+  claim result == reaches_without_any_bike(marks, suspicions, threshold)
+
+  highest_score(marks, suspicions) >= threshold
+    and bikes_in(marks, suspicions).all(bike => score_without(bike, marks, suspicions) >= threshold)
 }
 
-fn bikes_in(marks: [Mark], suspicions: [Suspicion]) -> Set<BikeId> {
-  Set.of(marks.map(it => it.bike) + suspicions.filter_map(it => it.bike))
+fn score_without(bike: BikeId, marks: [Mark], suspicions: [Suspicion]) -> i128 {
+  claim result == total_without(bike, marks, suspicions)
+
+  highest_score(marks.filter(it => it.bike != bike), suspicions.filter(it => it.bike != bike))
+}
+
+// Each bike that they name, once.
+fn bikes_in(marks: [Mark], suspicions: [Suspicion]) -> List<BikeId> {
+  claim every mark in marks { result.has(mark.bike) }
+  claim every suspicion in suspicions {
+    if suspicion.bike is some(bike) { result.has(bike) }
+  }
+
+  claim every bike in result {
+    marks.any(it => it.bike == bike) or suspicions.any(it => it.bike == bike)
+  }
+
+  var bikes = List<BikeId>()
+  for mark in marks { bikes.push_unique(mark.bike) }
+  for suspicion in suspicions {
+    if suspicion.bike is some(bike) { bikes.push_unique(bike) }
+  }
+
+  bikes
+}
+
+fn docks_in(marks: [Mark]) -> List<Dock> {
+  claim every mark in marks { result.has(mark.dock) }
+
+  var docks = List<Dock>()
+  for mark in marks { docks.push_unique(mark.dock) }
+  docks
 }

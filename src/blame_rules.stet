@@ -1,0 +1,88 @@
+// README.md's rules for blame, stated over the whole evidence for blame.stet's claims to use.
+part of blame
+
+spec fn total(marks: [Mark]) -> Int { marks.sum(mark => weight(mark.trouble)) }
+
+spec fn suspected(suspicions: [Suspicion]) -> Int {
+  suspicions.sum(it => it.count * weight(it.trouble))
+}
+
+spec fn total_elsewhere(gathered: Evidence, bike: BikeId, dock: Dock) -> Int {
+  opaque
+  total(gathered.against_bikes.filter(it => it.bike == bike).filter(it => it.dock != dock))
+}
+
+spec fn suspected_elsewhere(gathered: Evidence, bike: BikeId, dock: Dock) -> Int {
+  opaque
+  suspected(gathered.about_bikes.filter(it => it.bike == bike).filter(it => it.dock != dock))
+}
+
+spec fn total_without(bike: BikeId, marks: [Mark], suspicions: [Suspicion]) -> Int {
+  opaque
+  total(marks.filter(it => it.bike != bike)) + suspected(suspicions.filter(it => it.bike != bike))
+}
+
+spec fn reaches_without_any_bike(marks: [Mark], suspicions: [Suspicion], threshold: Int) -> Bool {
+  total(marks) + suspected(suspicions) >= threshold
+    and every mark in marks { total_without(mark.bike, marks, suspicions) >= threshold }
+    and every suspicion in suspicions {
+      if suspicion.bike is some(bike) { total_without(bike, marks, suspicions) >= threshold }
+    }
+}
+
+// A dock's marks, without those of any bike that may be bad elsewhere.
+spec fn dock_case(gathered: Evidence, dock: Dock, threshold: Int) -> [Mark] {
+  gathered.against_docks.filter(it => it.dock == dock).filter(it => {
+    total_elsewhere(gathered, it.bike, dock) + suspected_elsewhere(gathered, it.bike, dock)
+      < threshold
+  })
+}
+
+spec fn is_at_fault(gathered: Evidence, dock: Dock, threshold: Int) -> Bool {
+  opaque
+  reaches_without_any_bike(dock_case(gathered, dock, threshold), [], threshold)
+}
+
+spec fn may_be_at_fault(gathered: Evidence, dock: Dock, threshold: Int) -> Bool {
+  opaque
+  marks = gathered.against_docks
+    .filter(it => it.dock == dock)
+    .filter(it => total_elsewhere(gathered, it.bike, dock) < threshold)
+  suspicions = gathered.about_docks
+    .filter(it => it.dock == dock)
+    .filter(
+      it => not (it.bike is some(bike) and total_elsewhere(gathered, bike, dock) >= threshold)
+    )
+  reaches_without_any_bike(marks, suspicions, threshold)
+}
+
+// A bike's marks, without those from any dock that is or may be at fault.
+spec fn bike_case(gathered: Evidence, bike: BikeId, threshold: Int) -> [Mark] {
+  gathered.against_bikes.filter(it => it.bike == bike).filter(it => {
+    not (is_at_fault(gathered, it.dock, threshold) or may_be_at_fault(gathered, it.dock, threshold))
+  })
+}
+
+spec fn has_several_bikes(marks: [Mark]) -> Bool {
+  any first in marks {
+    any second in marks { first.bike != second.bike }
+  }
+}
+
+// With no gaps, the only docks that excuse a bike are the ones that are listed.
+pub proof fn whole_feed_leaves_no_doubt(gathered: Evidence, dock: Dock, threshold: Int) {
+  require gathered.about_bikes.is_empty() and gathered.about_docks.is_empty()
+  claim may_be_at_fault(gathered, dock, threshold) == is_at_fault(gathered, dock, threshold)
+}
+
+proof fn one_bike_is_not_enough(marks: [Mark], threshold: Int) {
+  require threshold > 0 and reaches_without_any_bike(marks, [], threshold)
+  claim has_several_bikes(marks)
+
+  prove marks.size > 0
+
+  others = marks.filter(it => it.bike != marks[0].bike)
+  prove total_without(marks[0].bike, marks, []) == total(others)
+  prove others.size > 0
+  prove marks.has(others[0]) and others[0].bike != marks[0].bike
+}

@@ -42,10 +42,54 @@ fn outcome_of(trip: Trip, quick_limit: Duration) -> Outcome {
 
 // Removes the trip that this undocking began, so that no trip can be counted twice.
 fn take_trip(edit trips: Map<TripId, Trip>, event: Event, undocked: Undocked) -> Trip? {
+  claim every key, kept in trips { (old trips).get(key) == kept }
+  claim if result is some(found) {
+    undocked.trip is some(key)
+      and (old trips).get(key) == found
+      and found.bike == undocked.bike
+      and found.start.station == event.station
+  }
+
   id = try undocked.trip
   trip = try trips.get(id)
   if trip.bike != undocked.bike or trip.start.station != event.station { return none }
   trips.swap_remove(id)
+}
+
+// Whether one of the trips is a rider's, and is the one that this undocking began. For a quick
+// return, it also has to be back at the same station within the limit.
+pub spec fn has_riders_trip(
+  event: Event,
+  outcome: Outcome,
+  trips: [Trip],
+  quick_limit: Duration,
+) -> Bool {
+  any trip in trips {
+    trip.by is :rider
+      and event.change is :undocked(taken)
+      and taken.trip == trip.id
+      and taken.bike == trip.bike
+      and event.station == trip.start.station
+      and (outcome is not :quick_return
+        or (trip.end is some(end)
+          and end.station == event.station
+          and 0s <= end.at - trip.start.at <= quick_limit))
+  }
+}
+
+// Whether each event is one of the feed's, and is only called a rider's if a trip says so.
+pub spec fn is_from_feed(
+  entry: Entry,
+  events: [Event],
+  trips: [Trip],
+  quick_limit: Duration,
+) -> Bool {
+  if entry is :event(event, outcome) {
+    events.has(event)
+      and if outcome is some(known) and known is :ride | :quick_return {
+        has_riders_trip(event, known, trips, quick_limit)
+      }
+  }
 }
 
 // The records may come in any order, and more than once. The last copy of a trip is the one that's
@@ -55,8 +99,13 @@ pub fn join(
   take trips: List<Trip>,
   quick_limit: Duration,
 ) -> List<Entry> {
+  claim every entry in result { is_from_feed(entry, old events, old trips, quick_limit) }
+
+  spec sent_events = events
+  spec sent_trips = trips
   events.sort_by(event => (event.at, event.station[..], event.seq))
   events.dedup()
+  prove every event in events { sent_events.has(event) }
 
   var unmatched = Map<TripId, Trip>()
   for trip in take trips { unmatched[trip.id] = trip }
@@ -65,6 +114,9 @@ pub fn join(
 
   var entries = List<Entry>()
   for event in take events {
+    invariant every id, trip in unmatched { trip.id == id and sent_trips.has(trip) }
+    invariant every entry in entries { is_from_feed(entry, sent_events, sent_trips, quick_limit) }
+
     outcome: Outcome? = match event.change {
       :undocked(undocked) if undocked.trip is none => :staff_move
       :undocked(undocked) => take_trip(edit unmatched, event, undocked)
@@ -76,8 +128,17 @@ pub fn join(
     entries.push(:event(event, outcome))
   }
 
-  for _, trip in unmatched { entries.push(:stray(trip, outcome_of(trip, quick_limit))) }
-  for arrival in take arrivals { entries.push(:arrival(arrival)) }
+  for _, trip in unmatched {
+    invariant every entry in entries { is_from_feed(entry, sent_events, sent_trips, quick_limit) }
+
+    entries.push(:stray(trip, outcome_of(trip, quick_limit)))
+  }
+
+  for arrival in take arrivals {
+    invariant every entry in entries { is_from_feed(entry, sent_events, sent_trips, quick_limit) }
+
+    entries.push(:arrival(arrival))
+  }
 
   entries.sort_by(entry => entry.at())
   entries

@@ -3,6 +3,7 @@ import ./evidence { Evidence, Suspicion }
 import ./history { Coverage, Mark, Trouble }
 import ./records { BikeId, Dock, Repair }
 import ./timeline { Entry }
+import ./witness { is_witnessed }
 
 part blame_rules
 
@@ -50,6 +51,17 @@ pub fn find(entries: [Entry], repairs: [Repair], now: Moment, threshold: Thresho
         }
       }
     }
+  }
+
+  // Whatever is blamed reaches the threshold, on refusals and quick returns that the feed shows.
+  claim every bad in result.bikes {
+    total(bad.marks) >= threshold
+      and every mark in bad.marks { mark.bike == bad.bike and is_witnessed(entries, mark) }
+  }
+
+  claim every bad in result.docks {
+    total(bad.marks) >= threshold
+      and every mark in bad.marks { mark.dock == bad.dock and is_witnessed(entries, mark) }
   }
 
   judge(evidence.gather(entries, repairs, now), threshold)

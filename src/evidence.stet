@@ -1,9 +1,10 @@
 // Decides which marks still count, given the repairs and the proper rides that came after them.
 import ./doubts { Doubt }
 import ./gaps
-import ./history { Coverage, Mark, Trouble }
+import ./history { Coverage, Mark, Summary, Trouble }
 import ./records { BikeId, Dock, Repair }
 import ./timeline { Entry }
+import ./witness { is_witnessed }
 
 // Every bike waits its turn now and then, so marks have to expire or each would be listed in the
 // end. One ride isn't enough, since some riders put up with a bad bike.
@@ -33,27 +34,29 @@ pub spec fn follows_repairs(mark: Mark, repairs: [Repair]) -> Bool {
 
 pub fn gather(entries: [Entry], repairs: [Repair], now: Moment) -> Evidence {
   claim every mark in result.against_bikes { follows_repairs(mark, repairs) }
+  claim every mark in result.against_bikes { is_witnessed(entries, mark) }
+  claim every mark in result.against_docks { is_witnessed(entries, mark) }
 
   repaired = latest_repairs(repairs)
   known = known_rides(entries)
 
-  var against_bikes = List<Mark>(), against_docks = List<Mark>()
-  summary = history.replay(entries, mark => {
-    invariant every kept in against_bikes { follows_repairs(kept, repairs) }
-
-    if known.bikes.keeps(mark.bike, mark.at) and is_after(mark.at, repaired.get(mark.bike)) {
-      against_bikes.push(mark)
-    }
-
-    // A repair doesn't clear the dock. If it did, a jammed dock could send one sound bike after
-    // another to the workshop and never be noticed.
-    if known.docks.keeps(mark.dock, mark.at) { against_docks.push(mark) }
+  Summary { marks, coverage, dropped } = history.replay(entries, mark => {
+    known.docks.keeps(mark.dock, mark.at) or known.bikes.keeps(mark.bike, mark.at)
   })
+
+  var against_bikes = marks.filter(mark => {
+    known.bikes.keeps(mark.bike, mark.at) and is_after(mark.at, repaired.get(mark.bike))
+  })
+
+  // A repair doesn't clear the dock. If it did, a jammed dock could send one sound bike after
+  // another to the workshop and never be noticed.
+  var against_docks = marks
+  against_docks.retain(mark => known.docks.keeps(mark.dock, mark.at))
 
   feed_gaps = gaps.find(entries, now)
   var possible = copy known
   var about_bikes = List<Suspicion>(), about_docks = List<Suspicion>()
-  for doubt in doubts.find(entries, feed_gaps, summary.dropped) {
+  for doubt in doubts.find(entries, feed_gaps, dropped) {
     possible.suppose(doubt)
     if doubt.bike is some(bike)
         and is_after(doubt.at, repaired.get(bike))
@@ -69,8 +72,8 @@ pub fn gather(entries: [Entry], repairs: [Repair], now: Moment) -> Evidence {
   keep_or_suspect(edit against_bikes, edit about_bikes, it => possible.bikes.keeps(it.bike, it.at))
   keep_or_suspect(edit against_docks, edit about_docks, it => possible.docks.keeps(it.dock, it.at))
 
-  coverage = Coverage { ..summary.coverage, interrupted_stations: feed_gaps.interrupted_stations() }
-  Evidence { against_bikes, against_docks, about_bikes, about_docks, coverage }
+  with_gaps = Coverage { ..coverage, interrupted_stations: feed_gaps.interrupted_stations() }
+  Evidence { against_bikes, against_docks, about_bikes, about_docks, coverage: with_gaps }
 }
 
 fn hidden_by(doubt: Doubt) -> List<Suspicion> {

@@ -1,7 +1,8 @@
 // Replays the whole city's events, and finds every refusal and quick return that they show.
 import ./records { BikeId, Dock, Event, StationId }
 import ./stretch { Stretch }
-import ./timeline { Entry, Position }
+import ./timeline { Entry, Outcome, Position }
+import ./witness { is_available, is_witnessed, latest_seq, shows_refusal, was_passed_over }
 
 // `among` counts the bikes that the rider could have taken, including the one they took.
 pub type Trouble = passed_over(among: Choices) | quick_return
@@ -15,32 +16,62 @@ pub data Mark { at: Moment, bike: BikeId, dock: Dock, trouble: Trouble }
 pub data Coverage { departures: Int = 0, reconstructed: Int = 0, interrupted_stations: Int = 0 }
 
 // `dropped` has the riders' undockings whose refusals were left out because of a gap.
-pub data Summary { coverage: Coverage, dropped: Set<Position> }
+pub data Summary { marks: List<Mark>, coverage: Coverage, dropped: Set<Position> }
 
 // A station has no stretch from the time that something is missed until its next snapshot. To
 // count among just the bikes seen since would make each refusal look more surprising than it was.
 type City {
+  entries: ProofOnly<List<Entry>>,
+  done: Position = 0,  // How many of the entries have been read.
   stretches: Map<StationId, Stretch> = Map(),
   last_station: Map<BikeId, StationId> = Map(),
+  marks: List<Mark> = [],
   coverage: Coverage = Coverage {},
   pending: Map<StationId, List<Position>> = Map(),  // Riders' undockings since the last snapshot.
   dropped: Set<Position> = Set(),
 }
+  claim every station, stretch in @stretches { is_faithful(stretch, station, @entries, @done) }
+  claim every mark in @marks { is_witnessed(@entries, mark) }
 
-// The marks come in no particular order, since a refusal is held back until its stretch is over.
-pub fn replay(entries: [Entry], on_mark: fn(Mark)) -> Summary {
-  var city = City {}
+// Whether the first `count` entries bear out all that the stretch says of its station.
+spec fn is_faithful(stretch: Stretch, station: StationId, entries: [Entry], count: Int) -> Bool {
+  latest_seq(entries, count, station) == stretch.seq
+    and every parked in stretch.bikes {
+      parked.locked or is_available(entries, count, parked.bike, Dock { station, id: parked.dock })
+    }
+    and has_real_choices(stretch, station, entries)
+}
+
+spec fn has_real_choices(stretch: Stretch, station: StationId, entries: [Entry]) -> Bool {
+  every choice in stretch.choices {
+    every parked in choice.passed_over {
+      was_passed_over(entries, choice.at, parked.bike, Dock { station, id: parked.dock })
+    }
+  }
+}
+
+// Returns only the marks that are wanted, since a large city has too many to keep. They come in no
+// particular order, as a refusal is held back until its stretch is over.
+pub fn replay(entries: [Entry], is_wanted: fn(Mark) -> Bool) -> Summary {
+  claim every mark in result.marks { is_witnessed(entries, mark) }
+
+  var city = City { entries: proof_only(entries) }
   for position, entry in entries {
+    invariant city.entries == entries and city.done == position
+
+    city.advance(entry)
     match entry {
       :event(event, outcome) => {
-        is_by_rider = outcome is some(known) and known.is_by_rider()
-        if is_by_rider or outcome == :unknown { city.coverage.departures += 1 }
-        if is_by_rider { city.pending.get_or_insert(event.station, []).push(position) }
-        city.follow(event, is_by_rider, on_mark)
+        if is_riders(outcome) or outcome == :unknown { city.coverage.departures += 1 }
+        if is_riders(outcome) { city.pending.get_or_insert(event.station, []).push(position) }
+        city.begin_stretch(event, is_wanted)
+        city.see_bikes(event)
 
         if outcome == :quick_return and event.change is :undocked(taken) {
           dock = Dock { station: event.station, id: taken.dock }
-          on_mark(Mark { at: event.at, bike: taken.bike, dock, trouble: :quick_return })
+          mark = Mark { at: event.at, bike: taken.bike, dock, trouble: :quick_return }
+          prove is_witnessed(entries, mark)
+          if is_wanted(mark) { city.marks.push(mark) }
         }
       }
       :stray(trip, outcome) => {
@@ -51,21 +82,79 @@ pub fn replay(entries: [Entry], on_mark: fn(Mark)) -> Summary {
     }
   }
 
-  for station in city.pending.keys() { city.finish(station, on_mark) }
-  Summary { coverage: city.coverage, dropped: city.dropped }
+  for station in city.pending.keys() { city.finish(station, is_wanted) }
+  Summary { marks: city.marks, coverage: city.coverage, dropped: city.dropped }
 }
 
-fn City.follow(edit self, event: Event, is_by_rider: Bool, on_mark: fn(Mark)) {
-  if edit @stretches.get(event.station) is some(stretch)
-      and not stretch.follow(event, is_by_rider) {
+fn is_riders(outcome: Outcome?) -> Bool { outcome is some(known) and known.is_by_rider() }
+
+// Applies the next entry to its station's stretch, which is dropped if something was missed.
+fn City.advance(edit self, entry: Entry) {
+  proved require @entries.get(@done) == entry
+  claim @done == old @done + 1
+
+  prove every station, stretch in @stretches {
+    (entry is :event(event, _) and event.station == station)
+      or is_faithful(stretch, station, @entries, @done + 1)
+  }
+
+  if entry is :event(event, outcome)
+      and edit @stretches.get(event.station) is some(stretch)
+      and not follow(edit stretch, event, outcome, @entries, @done) {
     @stretches.swap_remove(event.station)
   }
 
-  if Stretch.begin(event) is some(next) {
-    @finish(event.station, on_mark)
-    @stretches[event.station] = next
+  @done += 1
+}
+
+fn follow(
+  edit stretch: Stretch,
+  event: Event,
+  outcome: Outcome?,
+  entries: ProofOnly<List<Entry>>,
+  position: Position,
+) -> Bool {
+  proved require entries.get(position) == :event(event, outcome)
+  proved require is_faithful(stretch, event.station, entries, position)
+  claim if result { is_faithful(stretch, event.station, entries, position + 1) }
+
+  spec before = stretch
+  if not stretch.follow(event, is_riders(outcome)) { return false }
+  prove every parked in stretch.bikes {
+    parked.locked or is_available(entries, position + 1, parked.bike, Dock {
+      station: event.station,
+      id: parked.dock,
+    })
+  } by {
+    cases event.change
   }
 
+  prove every parked in before.bikes {
+    if is_riders(outcome)
+        and event.change is :undocked(taken)
+        and parked.bike != taken.bike
+        and not parked.locked {
+      shows_refusal(entries, position, event.at, parked.bike, Dock {
+        station: event.station,
+        id: parked.dock,
+      })
+    }
+  }
+
+  true
+}
+
+// A snapshot ends one stretch and begins the next.
+fn City.begin_stretch(edit self, event: Event, is_wanted: fn(Mark) -> Bool) {
+  proved require @entries.get(@done - 1) is some(:event(latest, _)) and latest == event
+
+  next = Stretch.begin(event) else return
+  prove is_faithful(next, event.station, @entries, @done)
+  @finish(event.station, is_wanted)
+  @stretches[event.station] = next
+}
+
+fn City.see_bikes(edit self, event: Event) {
   match event.change {
     :snapshot(snapshot) => for parked in snapshot.bikes { @see(parked.bike, event.station) }
     :docked(parked) => @see(parked.bike, event.station)
@@ -92,19 +181,16 @@ fn City.see(edit self, bike: BikeId, station: StationId) {
 }
 
 // Reports a station's refusals since its last snapshot, or drops them if something was missed.
-fn City.finish(edit self, station: StationId, on_mark: fn(Mark)) {
+fn City.finish(edit self, station: StationId, is_wanted: fn(Mark) -> Bool) {
   pending = @pending.swap_remove(station) else []
   stretch = @stretches.swap_remove(station) else return @dropped.extend(pending)
   @coverage.reconstructed += stretch.choices.size
   for choice in stretch.choices {
     for parked in choice.passed_over {
       trouble = Trouble.passed_over(among: choice.passed_over.size + 1)
-      on_mark(Mark {
-        at: choice.at,
-        bike: parked.bike,
-        dock: Dock { station, id: parked.dock },
-        trouble,
-      })
+      dock = Dock { station, id: parked.dock }
+      mark = Mark { at: choice.at, bike: parked.bike, dock, trouble }
+      if is_wanted(mark) { @marks.push(mark) }
     }
   }
 }

@@ -4,9 +4,7 @@ import ./samples { docked, event, minute, snapshot, trip, undocked }
 import ./worlds { busy_world }
 
 fn marks_of(events: [Event], trips: [Trip]) -> List<Mark> {
-  var marks = List<Mark>()
-  _ = replay(timeline.join(copy events, copy trips, 3m), mark => marks.push(mark))
-  marks
+  replay(timeline.join(copy events, copy trips, 3m), _ => true).marks
 }
 
 // ## Examples
@@ -48,8 +46,8 @@ test "after a gap, refusals count again from the next snapshot" {
     event(4, undocked("b", "2", "u")),
   ]
   entries = timeline.join(events, [trip("t", "a", 2, 30), trip("u", "b", 4, 30)], 3m)
-  var times = List<Moment>()
-  summary = replay(entries, mark => times.push(mark.at))
+  summary = replay(entries, _ => true)
+  times = summary.marks.map(mark => mark.at)
   expect times == [minute(4)] and summary.coverage == Coverage { departures: 2, reconstructed: 1 }
   expect summary.dropped.keys() == [1]
 }

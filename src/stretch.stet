@@ -15,6 +15,13 @@ pub type Stretch {
   claim every choice in @choices {
     every parked in choice.passed_over { not parked.locked }
   }
+  claim is_one_dock_each(@bikes)
+
+spec fn is_one_dock_each(bikes: [Parked]) -> Bool {
+  every first in bikes {
+    every second in bikes { first.bike != second.bike or first.dock == second.dock }
+  }
+}
 
 // Returns none unless the event is a snapshot that names each bike and each dock only once.
 pub fn Stretch.begin(event: Event) -> Stretch? {

@@ -1,0 +1,70 @@
+// What the feed has to show for a mark to be real. Only claims use this.
+import ./history { Mark }
+import ./records { BikeId, Dock, Parked, StationId }
+import ./timeline { Entry }
+
+// The number of the station's latest event among the first `count` entries.
+pub spec fn latest_seq(entries: [Entry], count: Int, station: StationId) -> Int? {
+  if not 0 < count <= entries.size { return none }
+  if entries[count - 1] is :event(event, _) and event.station == station { return event.seq }
+  latest_seq(entries, count - 1, station)
+}
+
+// Whether, in the first `count` entries, the station has said that the bike is unlocked in that
+// dock, and since then has neither skipped a number nor said otherwise.
+pub spec fn is_available(entries: [Entry], count: Int, bike: BikeId, dock: Dock) -> Bool {
+  if not 0 < count <= entries.size { return false }
+  was_available = is_available(entries, count - 1, bike, dock)
+  :event(event, _) = entries[count - 1] else return was_available
+  if event.station != dock.station { return was_available }
+
+  free = Parked { dock: dock.id, bike, locked: false }
+  match event.change {
+    :snapshot(snapshot) => snapshot.bikes.has(free)
+    :docked(parked) if parked.bike == bike or parked.dock == dock.id => parked == free
+    :unlocked(slot) if slot.bike == bike => slot.dock == dock.id
+    :locked(slot) if slot.bike == bike => false
+    :undocked(taken) if taken.bike == bike => false
+    else => was_available
+      and latest_seq(entries, count - 1, dock.station) is some(seq)
+      and event.seq == seq + 1
+  }
+}
+
+// Whether this entry is a rider taking another bike from the station, while this one is available.
+pub spec fn shows_refusal(
+  entries: [Entry],
+  position: Int,
+  at: Moment,
+  bike: BikeId,
+  dock: Dock,
+) -> Bool {
+  entries.get(position) is some(:event(event, some(:ride | :quick_return)))
+    and event.station == dock.station
+    and event.at == at
+    and event.change is :undocked(taken)
+    and taken.bike != bike
+    and is_available(entries, position + 1, bike, dock)
+}
+
+pub spec fn was_passed_over(entries: [Entry], at: Moment, bike: BikeId, dock: Dock) -> Bool {
+  any position in 0..entries.size { shows_refusal(entries, position, at, bike, dock) }
+}
+
+pub spec fn came_straight_back(entries: [Entry], at: Moment, bike: BikeId, dock: Dock) -> Bool {
+  any entry in entries {
+    entry is :event(event, some(:quick_return))
+      and event.station == dock.station
+      and event.at == at
+      and event.change is :undocked(taken)
+      and taken.bike == bike
+      and taken.dock == dock.id
+  }
+}
+
+pub spec fn is_witnessed(entries: [Entry], mark: Mark) -> Bool {
+  match mark.trouble {
+    :passed_over(_) => was_passed_over(entries, mark.at, mark.bike, mark.dock)
+    :quick_return => came_straight_back(entries, mark.at, mark.bike, mark.dock)
+  }
+}

@@ -1,7 +1,7 @@
 // README.md's rules for blame, stated over the whole evidence for blame.stet's claims to use.
 part of blame
 
-spec fn total(marks: [Mark]) -> Int { marks.sum(mark => weight(mark.trouble)) }
+pub spec fn total(marks: [Mark]) -> Int { marks.sum(mark => weight(mark.trouble)) }
 
 spec fn suspected(suspicions: [Suspicion]) -> Int {
   suspicions.sum(it => it.count * weight(it.trouble))

@@ -118,7 +118,23 @@ type Rides {
   docks: LatestRides<Dock> = LatestRides { needed: rides_to_clear_dock },
 }
 
+spec fn began_ride(entries: [Entry], bike: BikeId, at: Moment) -> Bool {
+  any entry in entries {
+    match entry {
+      :event(event, some(:ride)) =>
+        event.change is :undocked(taken) and taken.bike == bike and event.at == at
+      :stray(trip, :ride) => trip.bike == bike and trip.start.at == at
+      else => false
+    }
+  }
+}
+
 fn known_rides(entries: [Entry]) -> Rides {
+  // Neither a staff move nor a quick return is ever a sign that a bike is fine.
+  claim every bike, times in result.bikes.times {
+    every at in times { began_ride(entries, bike, at) }
+  }
+
   var rides = Rides {}
   for entry in reverse entries {
     match entry {

@@ -26,7 +26,21 @@ type QuickLimit = Duration where it >= 0s, "can't be negative"
 
 type Failure = bad_setting(LogLine) | not_read(LogLine) | not_written(LogLine)
 
+// Nothing is printed until all three lists have been read in full.
+claim before io.write_stdout(_) inside run {
+  Feed.events returned _ and Feed.trips returned _ and Workshop.repairs returned _
+}
+
 fn read_report(options: Options) -> Report {
+  claim before report.make(_, events, trips, repairs, _) {
+    last Feed.events returned all_events
+      and all_events == events
+      and last Feed.trips returned all_trips
+      and all_trips == trips
+      and last Workshop.repairs returned all_repairs
+      and all_repairs == repairs
+  }
+
   (feed, workshop) = (Feed.from_settings(), Workshop.from_settings()) catch e {
     fail Failure.bad_setting("{e}")
   }

@@ -1,10 +1,12 @@
 // The two lists that the warehouse gets.
 import json { Json }
 import ./blame { Findings }
+import ./evidence as gathering
 import ./history { Coverage, Mark }
 import ./records { BikeId, DockId, Event, Repair, StationId, Trip }
-import ./timeline
+import ./timeline { Entry }
 import ./whereabouts { Place }
+import ./witness { is_by_rider, is_witnessed, witness_is_a_rider }
 
 pub type Points = Decimal(1)
 
@@ -51,18 +53,133 @@ pub fn make(
   repairs: [Repair],
   tuning: Tuning,
 ) -> Report {
+  // Staff alone can't get anything listed.
+  claim if (old trips).all(trip => trip.by is :staff) {
+    result.pickups.is_empty() and result.away.is_empty() and result.docks.is_empty()
+  }
+
+  // A listed bike's evidence begins after each of its completed repairs.
+  claim every pickup in result.pickups {
+    every bike in pickup.bikes { follows_repairs(bike, repairs) }
+  }
+
+  claim every bike in result.away { follows_repairs(bike, repairs) }
+
   events.retain(event => window.has(event.at))
   trips.retain(trip => window.has(trip.start.at))
-  entries = timeline.join(events, trips, tuning.quick_limit)
-  findings = blame.find(entries, repairs, window.to, tuning.threshold)
+  (entries, findings) = examine(events, trips, repairs, window.to, tuning)
   places = whereabouts.locate(Set.of(findings.bikes.map(bad => bad.bike)), entries, trips)
   arrange(window, findings, places)
 }
 
+spec fn follows_repairs(listed: Bike, repairs: [Repair]) -> Bool {
+  every repair in repairs {
+    if repair.bike == listed.bike and repair.completed_at is some(completed) {
+      completed < listed.evidence.since
+    }
+  }
+}
+
+fn examine(
+  take events: List<Event>,
+  trips: [Trip],
+  repairs: [Repair],
+  now: Moment,
+  tuning: Tuning,
+) -> (List<Entry>, Findings) {
+  // All that counts against a bike or a dock is a rider's doing, by the feed's own records.
+  claim every bad in result.1.bikes {
+    every mark in bad.marks {
+      mark.bike == bad.bike
+        and is_witnessed(result.0, mark)
+        and is_by_rider(mark, old events, trips, tuning.quick_limit)
+    }
+  }
+
+  claim every bad in result.1.docks {
+    every mark in bad.marks {
+      mark.dock == bad.dock
+        and is_witnessed(result.0, mark)
+        and is_by_rider(mark, old events, trips, tuning.quick_limit)
+    }
+  }
+
+  claim every bad in result.1.bikes {
+    every mark in bad.marks { gathering.follows_repairs(mark, repairs) }
+  }
+
+  claim if trips.all(trip => trip.by is :staff) {
+    result.1.bikes.is_empty() and result.1.docks.is_empty()
+  }
+
+  spec sent = events
+  entries = timeline.join(events, trips, tuning.quick_limit)
+  prove every mark: Mark {
+    if is_witnessed(entries, mark) { is_by_rider(mark, sent, trips, tuning.quick_limit) }
+  } by {
+    witness_is_a_rider(entries, mark, sent, trips, tuning.quick_limit)
+  }
+
+  findings = blame.find(entries, repairs, now, tuning.threshold)
+  prove if findings.bikes.first() is some(bad) {
+    bad.marks.first() is some(mark) and is_by_rider(mark, sent, trips, tuning.quick_limit)
+  }
+
+  prove if findings.docks.first() is some(bad) {
+    bad.marks.first() is some(mark) and is_by_rider(mark, sent, trips, tuning.quick_limit)
+  }
+
+  (entries, findings)
+}
+
+spec fn is_found(listed: Bike, findings: Findings) -> Bool {
+  any bad in findings.bikes {
+    bad.bike == listed.bike and sums_up(listed.evidence, bad.marks)
+  }
+}
+
+spec fn sums_up(summed: Tally, marks: [Mark]) -> Bool {
+  summed.points.units == blame.total(marks) * 10 / blame.point
+    and summed.passed_over == marks.count(mark => mark.trouble is :passed_over(_))
+    and summed.quick_returns == marks.count(mark => mark.trouble is :quick_return)
+    and marks.any(mark => mark.at == summed.since)
+    and marks.all(mark => mark.at >= summed.since)
+}
+
 // Stations are in order of name, and within one the strongest case comes first.
 fn arrange(window: Window, findings: Findings, places: Map<BikeId, Place>) -> Report {
+  // The lists have just the bikes and the docks that were found, with their own evidence.
+  claim every pickup in result.pickups {
+    not pickup.bikes.is_empty() and every listed in pickup.bikes {
+      is_found(listed, findings) and listed.station == pickup.station
+    }
+  }
+
+  claim every listed in result.away { is_found(listed, findings) }
+  claim every bad in findings.bikes {
+    result.away.any(it => it.bike == bad.bike)
+      or result.pickups.any(pickup => pickup.bikes.any(it => it.bike == bad.bike))
+  }
+
+  claim every listed in result.docks {
+    any bad in findings.docks {
+      bad.dock.station == listed.station
+        and bad.dock.id == listed.dock
+        and sums_up(listed.evidence, bad.marks)
+    }
+  }
+
+  claim every bad in findings.docks {
+    result.docks.any(it => it.station == bad.dock.station and it.dock == bad.dock.id)
+  }
+
   var present = List<Bike>(), away = List<Bike>()
-  for bad in findings.bikes {
+  for index, bad in findings.bikes {
+    invariant every listed in present + away { is_found(listed, findings) }
+    invariant every done in findings.bikes[..index] {
+      present.any(it => it.bike == done.bike) or away.any(it => it.bike == done.bike)
+    }
+
     place = places.get(bad.bike) else panic("each mark comes from an event that names its bike")
     bike = Bike {
       bike: bad.bike,
@@ -78,7 +195,7 @@ fn arrange(window: Window, findings: Findings, places: Map<BikeId, Place>) -> Re
 
   present.sort_by(it => (it.station[..], -it.evidence.points.units, it.bike[..]))
   away.sort_by(it => (it.station[..], -it.evidence.points.units, it.bike[..]))
-  pickups = present.group_by(it => it.station).map((station, bikes) => Pickup { station, bikes })
+  pickups = by_station(present)
 
   var docks = findings.docks.map(bad => Dock {
     station: bad.dock.station,
@@ -92,7 +209,24 @@ fn arrange(window: Window, findings: Findings, places: Map<BikeId, Place>) -> Re
   Report { from: window.from, to: window.to, coverage: findings.coverage, pickups, away, docks }
 }
 
+fn by_station(present: [Bike]) -> List<Pickup> {
+  claim every pickup in result {
+    not pickup.bikes.is_empty()
+      and every bike in pickup.bikes { present.has(bike) and bike.station == pickup.station }
+  }
+
+  claim every bike in present { result.any(pickup => pickup.bikes.has(bike)) }
+
+  groups = present.group_by(it => it.station)
+  prove every bike in present { groups.get(bike.station) is some(group) and group.has(bike) }
+  pickups = groups.map((station, bikes) => Pickup { station, bikes })
+  prove every _, group in groups { pickups.any(pickup => pickup.bikes == group) }
+  pickups
+}
+
 fn tally(marks: [Mark]) -> Tally {
+  claim sums_up(result, marks)
+
   Tally {
     points: Points.units(blame.score(marks) / (blame.point / 10)),
     passed_over: marks.count(mark => mark.trouble is :passed_over(_)),

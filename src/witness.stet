@@ -1,7 +1,7 @@
 // What the feed has to show for a mark to be real. Only claims use this.
 import ./history { Mark }
-import ./records { BikeId, Dock, Parked, StationId }
-import ./timeline { Entry }
+import ./records { BikeId, Dock, Event, Parked, StationId, Trip }
+import ./timeline { Entry, Outcome, has_riders_trip, is_from_feed }
 
 // The number of the station's latest event among the first `count` entries.
 pub spec fn latest_seq(entries: [Entry], count: Int, station: StationId) -> Int? {
@@ -67,4 +67,28 @@ pub spec fn is_witnessed(entries: [Entry], mark: Mark) -> Bool {
     :passed_over(_) => was_passed_over(entries, mark.at, mark.bike, mark.dock)
     :quick_return => came_straight_back(entries, mark.at, mark.bike, mark.dock)
   }
+}
+
+// Whether the feed's own records have a rider, and not staff, taking a bike there and then.
+pub spec fn is_by_rider(mark: Mark, events: [Event], trips: [Trip], quick_limit: Duration) -> Bool {
+  outcome: Outcome = if mark.trouble is :quick_return { :quick_return } else { :ride }
+  any event in events {
+    event.station == mark.dock.station
+      and event.at == mark.at
+      and event.change is :undocked(taken)
+      and (taken.bike == mark.bike) == (mark.trouble is :quick_return)
+      and has_riders_trip(event, outcome, trips, quick_limit)
+  }
+}
+
+pub proof fn witness_is_a_rider(
+  entries: [Entry],
+  mark: Mark,
+  events: [Event],
+  trips: [Trip],
+  quick_limit: Duration,
+) {
+  require every entry in entries { is_from_feed(entry, events, trips, quick_limit) }
+  require is_witnessed(entries, mark)
+  claim is_by_rider(mark, events, trips, quick_limit)
 }

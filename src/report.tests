@@ -1,5 +1,5 @@
 import random
-import ./records { Change }
+import ./records { Change, Stop }
 import ./samples { docked, event, minute, snapshot, trip, undocked }
 import ./worlds { World }
 
@@ -188,4 +188,29 @@ test "losing records puts no bike or dock on a list" (seed: u64) {
     if world.has_unseen_round_trip(partial) { continue }
     expect listed_in(partial, points).filter(it => not whole.has(it)) == []
   }
+}
+
+// A wrong record isn't a lost one, so it may change the lists. But it mustn't stop the run.
+test "a feed that contradicts itself still gives lists, with nothing on them twice" (seed: u64) {
+  var rng = random.new(seed)
+  var world = worlds.faulty_world(edit rng)
+  for _ in 0..rng.below(40) {
+    other = copy world.events[rng.below(world.events.size)]
+    edit wrong = world.events[rng.below(world.events.size)]
+    match rng.below(4) {
+      0 => wrong.station = other.station
+      1 => wrong.seq = other.seq
+      2 => wrong.at = other.at
+      else => wrong.change = other.change
+    }
+  }
+
+  for edit wrong in world.trips {
+    if rng.below(10) == 0 {
+      wrong.start = Stop { station: "Fen", at: minute(rng.below(world.now)) }
+    }
+  }
+
+  listed = listed_in(world, 1)
+  expect Set.of(listed).size == listed.size
 }

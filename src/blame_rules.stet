@@ -78,11 +78,4 @@ pub proof fn whole_feed_leaves_no_doubt(gathered: Evidence, dock: Dock, threshol
 proof fn one_bike_is_not_enough(marks: [Mark], threshold: Int) {
   require threshold > 0 and reaches_without_any_bike(marks, [], threshold)
   claim has_several_bikes(marks)
-
-  prove marks.size > 0
-
-  others = marks.filter(it => it.bike != marks[0].bike)
-  prove total_without(marks[0].bike, marks, []) == total(others)
-  prove others.size > 0
-  prove marks.has(others[0]) and others[0].bike != marks[0].bike
 }

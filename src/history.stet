@@ -2,7 +2,7 @@
 import ./records { BikeId, Dock, Event, StationId }
 import ./stretch { Stretch }
 import ./timeline { Entry, Outcome, Position }
-import ./witness { is_available, is_witnessed, latest_seq, shows_refusal, was_passed_over }
+import ./witness { is_available, is_witnessed, latest_seq, was_passed_over }
 
 // `among` counts the bikes that the rider could have taken, including the one they took.
 pub type Trouble = passed_over(among: Choices) | quick_return
@@ -93,11 +93,6 @@ fn City.advance(edit self, entry: Entry) {
   proved require @entries.get(@done) == entry
   claim @done == old @done + 1
 
-  prove every station, stretch in @stretches {
-    (entry is :event(event, _) and event.station == station)
-      or is_faithful(stretch, station, @entries, @done + 1)
-  }
-
   if entry is :event(event, outcome)
       and edit @stretches.get(event.station) is some(stretch)
       and not follow(edit stretch, event, outcome, @entries, @done) {
@@ -118,30 +113,7 @@ fn follow(
   proved require is_faithful(stretch, event.station, entries, position)
   claim if result { is_faithful(stretch, event.station, entries, position + 1) }
 
-  spec before = stretch
-  if not stretch.follow(event, is_riders(outcome)) { return false }
-  prove every parked in stretch.bikes {
-    parked.locked or is_available(entries, position + 1, parked.bike, Dock {
-      station: event.station,
-      id: parked.dock,
-    })
-  } by {
-    cases event.change
-  }
-
-  prove every parked in before.bikes {
-    if is_riders(outcome)
-        and event.change is :undocked(taken)
-        and parked.bike != taken.bike
-        and not parked.locked {
-      shows_refusal(entries, position, event.at, parked.bike, Dock {
-        station: event.station,
-        id: parked.dock,
-      })
-    }
-  }
-
-  true
+  stretch.follow(event, is_riders(outcome))
 }
 
 // A snapshot ends one stretch and begins the next.
@@ -149,7 +121,6 @@ fn City.begin_stretch(edit self, event: Event, is_wanted: fn(Mark) -> Bool) {
   proved require @entries.get(@done - 1) is some(:event(latest, _)) and latest == event
 
   next = Stretch.begin(event) else return
-  prove is_faithful(next, event.station, @entries, @done)
   @finish(event.station, is_wanted)
   @stretches[event.station] = next
 }

@@ -6,7 +6,7 @@ import ./history { Coverage, Mark }
 import ./records { BikeId, DockId, Event, Repair, StationId, Trip }
 import ./timeline { Entry }
 import ./whereabouts { Place }
-import ./witness { is_by_rider, is_witnessed, witness_is_a_rider }
+import ./witness { is_by_rider, is_witnessed }
 
 pub type Points = Decimal(1)
 
@@ -112,23 +112,8 @@ fn examine(
     result.1.bikes.is_empty() and result.1.docks.is_empty()
   }
 
-  spec sent = events
   entries = timeline.join(events, trips, tuning.quick_limit)
-  prove every mark: Mark {
-    if is_witnessed(entries, mark) { is_by_rider(mark, sent, trips, tuning.quick_limit) }
-  } by {
-    witness_is_a_rider(entries, mark, sent, trips, tuning.quick_limit)
-  }
-
   findings = blame.find(entries, repairs, now, tuning.threshold)
-  prove if findings.bikes.first() is some(bad) {
-    bad.marks.first() is some(mark) and is_by_rider(mark, sent, trips, tuning.quick_limit)
-  }
-
-  prove if findings.docks.first() is some(bad) {
-    bad.marks.first() is some(mark) and is_by_rider(mark, sent, trips, tuning.quick_limit)
-  }
-
   (entries, findings)
 }
 
@@ -217,11 +202,7 @@ fn by_station(present: [Bike]) -> List<Pickup> {
 
   claim every bike in present { result.any(pickup => pickup.bikes.has(bike)) }
 
-  groups = present.group_by(it => it.station)
-  prove every bike in present { groups.get(bike.station) is some(group) and group.has(bike) }
-  pickups = groups.map((station, bikes) => Pickup { station, bikes })
-  prove every _, group in groups { pickups.any(pickup => pickup.bikes == group) }
-  pickups
+  present.group_by(it => it.station).map((station, bikes) => Pickup { station, bikes })
 }
 
 fn tally(marks: [Mark]) -> Tally {

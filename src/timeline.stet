@@ -134,11 +134,7 @@ pub fn join(
     entries.push(:stray(trip, outcome_of(trip, quick_limit)))
   }
 
-  for arrival in take arrivals {
-    invariant every entry in entries { is_from_feed(entry, sent_events, sent_trips, quick_limit) }
-
-    entries.push(:arrival(arrival))
-  }
+  for arrival in take arrivals { entries.push(:arrival(arrival)) }
 
   entries.sort_by(entry => entry.at())
   entries

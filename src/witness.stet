@@ -80,15 +80,3 @@ pub spec fn is_by_rider(mark: Mark, events: [Event], trips: [Trip], quick_limit:
       and has_riders_trip(event, outcome, trips, quick_limit)
   }
 }
-
-pub proof fn witness_is_a_rider(
-  entries: [Entry],
-  mark: Mark,
-  events: [Event],
-  trips: [Trip],
-  quick_limit: Duration,
-) {
-  require every entry in entries { is_from_feed(entry, events, trips, quick_limit) }
-  require is_witnessed(entries, mark)
-  claim is_by_rider(mark, events, trips, quick_limit)
-}

@@ -16,15 +16,25 @@ pub data Doubt {
 // A bike is `anywhere` if it has left, and no trip says where for.
 type Place = in_dock(Dock) | at_station(StationId) | on_trip | anywhere
 
-// Where a bike was at the last entry that named it.
+// Where a bike was last known to be, and the entry that put it there.
 data Trail { place: Place = :anywhere, since: Position = -1 }
+
+// One dock's bike, until that's known to have left, and the last entry that showed one in it.
+data Stay {
+  bike: BikeId? = none,
+  last_seen: Position = -1,
+
+  // A stay's refusals are added up in the doubt with this index, since one for each snapshot would
+  // take more memory than the feed does.
+  running_doubt: Int? = none,
+}
 
 // A bike stood in some dock of a station for at least this long, and then left on a trip.
 data Visit { from: Position, to: Position, outcome: Outcome }
 
 type Station {
   last_snapshot: Position = -1,
-  last_occupied: Map<DockId, Position> = Map(),
+  stays: Map<DockId, Stay> = Map(),
   visits: List<Visit> = [],
   unknown_choices: List<Position> = [],  // Departures that may have left refusals uncounted.
 }
@@ -94,8 +104,8 @@ fn Search.follow_stray(edit self, trip: Trip, outcome: Outcome) {
 
   if trail.place is :in_dock(dock)
       and dock.station == station
-      and @stations[station].still_holds(dock.id, trail.since)
-      and @unexplained(station, trail.since) < round_trip {
+      and @stations[station].last_saw(trip.bike, dock.id) is some(since)
+      and @unexplained(station, since) < round_trip {
     @see_standing(trip.bike, station, dock.id)
     if outcome.may_be_ride() { @doubts.push(Doubt { at: @at, dock, rides: 1 }) }
     @doubts.push(Doubt { at: @at, bike: trip.bike, dock, quick_returns })
@@ -111,7 +121,18 @@ fn Search.follow_stray(edit self, trip: Trip, outcome: Outcome) {
 }
 
 fn Search.set_off(edit self, bike: BikeId, has_trip: Bool) {
-  @trails[bike] = Trail { place: if has_trip { :on_trip } else { :anywhere }, since: @position }
+  _ = @move_to(bike, if has_trip { :on_trip } else { :anywhere })
+}
+
+// Returns the trail that the bike had before.
+fn Search.move_to(edit self, bike: BikeId, take place: Place) -> Trail {
+  trail = replace(edit @trails.get_or_insert(bike, Trail {}), Trail { place, since: @position })
+  if trail.place is :in_dock(dock) {
+    edit stay = @stations[dock.station].stays[dock.id]
+    if stay.bike == bike { stay.bike = none }
+  }
+
+  trail
 }
 
 fn Search.follow_arrival(edit self, arrival: Arrival) {
@@ -125,30 +146,31 @@ fn Search.follow_arrival(edit self, arrival: Arrival) {
 // Otherwise a bike that nobody moves couldn't be listed after an outage, as its dock would stay in
 // doubt.
 fn Search.see_standing(edit self, bike: BikeId, station: StationId, id: DockId) {
-  if edit @trails.get(bike) is some(trail)
-      and trail.place is :in_dock(dock)
-      and dock.station == station
-      and dock.id == id
-      and edit @stations.get(station) is some(here)
-      and here.still_holds(id, trail.since) {
-    unexplained = @gaps.unexplained(station, trail.since, @position)
-    if unexplained >= round_trip {
-      @doubts.push(Doubt { at: @at, bike, dock, rides: unexplained })
-    }
+  edit here = @stations.get_or_insert(station, Station {})
+  since = here.last_saw(bike, id) else return @begin_stay(bike, station, id, is_docking: false)
+  unexplained = @gaps.unexplained(station, since, @position)
+  refusals = unexplained + here.choices_between(since, @position)
+  if unexplained >= round_trip {
+    @doubts.push(Doubt { at: @at, bike, dock: Dock { station, id }, rides: unexplained })
+  }
 
-    refusals = unexplained + here.choices_between(trail.since, @position)
-    if refusals > 0 { @doubts.push(Doubt { at: @at, bike, dock, refusals }) }
+  edit stay = here.stays[id]
+  stay.last_seen = @position
+  if refusals == 0 { return }
 
-    trail.since = @position
-    here.last_occupied[id] = @position
+  if stay.running_doubt is some(index) {
+    @doubts[index].refusals += refusals
+    @doubts[index].at = @at
   } else {
-    @begin_stay(bike, station, id, is_docking: false)
+    stay.running_doubt = @doubts.size
+    @doubts.push(Doubt { at: @at, bike, dock: Dock { station, id }, refusals })
   }
 }
 
-// Whether no snapshot has left out the bike that was seen there then, and no other has replaced it.
-fn Station.still_holds(self, id: DockId, since: Position) -> Bool {
-  @last_snapshot <= since and @last_occupied.get(id) == since
+// Returns none if the bike has since left that dock, been replaced or been left out of a snapshot.
+fn Station.last_saw(self, bike: BikeId, id: DockId) -> Position? {
+  stay = try @stays.get(id)
+  if stay.bike == bike and @last_snapshot <= stay.last_seen { stay.last_seen } else { none }
 }
 
 fn Station.choices_between(self, from: Position, to: Position) -> Int {
@@ -157,10 +179,10 @@ fn Station.choices_between(self, from: Position, to: Position) -> Int {
 }
 
 fn Search.begin_stay(edit self, bike: BikeId, station: StationId, id: DockId, is_docking: Bool) {
-  stay = Trail { place: :in_dock(Dock { station, id }), since: @position }
-  trail = replace(edit @trails.get_or_insert(bike, Trail {}), stay)
+  trail = @move_to(bike, :in_dock(Dock { station, id }))
   arrived = @account_for(bike, trail, station, is_docking)
   @end_vacancy(station, id, arrived)
+  @stations[station].stays[id] = Stay { bike, last_seen: @position }
 
   refusals = @stations[station].choices_between(arrived, @position)
   if refusals > 0 {
@@ -205,7 +227,7 @@ fn Search.lose_track(edit self, bike: BikeId, trail: Trail) {
 // Any bike may have used a dock from when one was last seen in it until the next arrived.
 fn Search.end_vacancy(edit self, station: StationId, id: DockId, arrived: Position) {
   edit here = @stations.get_or_insert(station, Station {})
-  since = replace(edit here.last_occupied.get_or_insert(id, -1), @position)
+  since = here.stays.get(id)?.last_seen else -1
   unexplained = @gaps.unexplained(station, since, arrived)
   rides = unexplained + most_in_one_dock(here.visits, since, arrived, it => it.may_be_ride())
   quick_returns =
@@ -219,8 +241,8 @@ fn Search.end_vacancy(edit self, station: StationId, id: DockId, arrived: Positi
 fn Search.finish(edit self) {
   for bike, trail in copy @trails {
     is_unbroken = match trail.place {
-      :in_dock(dock) => @stations[dock.station].still_holds(dock.id, trail.since)
-        and @unexplained(dock.station, trail.since) == 0
+      :in_dock(dock) => @stations[dock.station].last_saw(bike, dock.id) is some(since)
+        and @unexplained(dock.station, since) == 0
       :at_station(station) => @unexplained(station, trail.since) == 0
       :on_trip => true
       :anywhere => not @gaps.may_hide_visit(trail.since, @position)
@@ -234,7 +256,7 @@ fn Search.finish(edit self) {
   }
 
   for station in @stations.keys() {
-    for id in @stations[station].last_occupied.keys() { @end_vacancy(station, id, @position) }
+    for id in @stations[station].stays.keys() { @end_vacancy(station, id, @position) }
   }
 }
 

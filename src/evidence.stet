@@ -54,10 +54,10 @@ pub fn gather(entries: [Entry], repairs: [Repair], now: Moment) -> Evidence {
   against_docks.retain(mark => known.docks.keeps(mark.dock, mark.at))
 
   feed_gaps = gaps.find(entries, now)
-  var possible = copy known
+  var possible = Rides {}  // This only has the bikes and the docks that are in doubt.
   var about_bikes = List<Suspicion>(), about_docks = List<Suspicion>()
   for doubt in doubts.find(entries, feed_gaps, dropped) {
-    possible.suppose(doubt)
+    possible.suppose(doubt, known)
     if doubt.bike is some(bike)
         and is_after(doubt.at, repaired.get(bike))
         and known.bikes.keeps(bike, doubt.at) {
@@ -152,11 +152,10 @@ fn known_rides(entries: [Entry]) -> Rides {
 }
 
 // A ride that a gap may hide has to count, or the gap would leave more marks than the whole feed.
-fn Rides.suppose(edit self, doubt: Doubt) {
-  for _ in 0..min(doubt.rides, max(rides_to_clear_bike, rides_to_clear_dock)) {
-    if doubt.bike is some(bike) { @bikes.add(bike, doubt.at) }
-    if doubt.dock is some(dock) { @docks.add(dock, doubt.at) }
-  }
+fn Rides.suppose(edit self, doubt: Doubt, known: Rides) {
+  if doubt.rides == 0 { return }
+  if doubt.bike is some(bike) { @bikes.suppose(bike, doubt, known.bikes) }
+  if doubt.dock is some(dock) { @docks.suppose(dock, doubt, known.docks) }
 }
 
 // When each bike's or dock's last few rides began, with the latest first.
@@ -166,6 +165,11 @@ fn LatestRides.add(edit self, key: K, at: Moment) {
   edit times = @times.get_or_insert(key, [])
   times.insert(times.count(other => other >= at), at)
   times.truncate(@needed)
+}
+
+fn LatestRides.suppose(edit self, key: K, doubt: Doubt, known: LatestRides<K>) {
+  if not @times.has(key) and known.times.get(key) is some(times) { @times[key] = times }
+  for _ in 0..min(doubt.rides, @needed) { @add(key, doubt.at) }
 }
 
 // Whether a mark from that time still counts.

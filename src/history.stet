@@ -1,5 +1,5 @@
 // Replays the whole city's events, and finds every refusal and quick return that they show.
-import ./records { BikeId, Dock, Event, StationId }
+import ./records { BikeId, Dock, Event, Parked, StationId }
 import ./stretch { Stretch }
 import ./timeline { Entry, Outcome, Position }
 import ./witness { is_available, is_witnessed, latest_seq, was_passed_over }
@@ -50,8 +50,9 @@ spec fn has_real_choices(stretch: Stretch, station: StationId, entries: [Entry])
   }
 }
 
-// Returns only the marks that are wanted, since a large city has too many to keep. They come in no
-// particular order, as a refusal is held back until its stretch is over.
+// Returns only the marks that are wanted, since a large city has too many to keep. If one isn't
+// wanted, earlier refusals of that bike in that dock may be left out without asking. The marks come
+// in no particular order, as a refusal is held back until its stretch is over.
 pub fn replay(entries: [Entry], is_wanted: fn(Mark) -> Bool) -> Summary {
   claim every mark in result.marks { is_witnessed(entries, mark) }
 
@@ -64,8 +65,11 @@ pub fn replay(entries: [Entry], is_wanted: fn(Mark) -> Bool) -> Summary {
       :event(event, outcome) => {
         if is_riders(outcome) or outcome == :unknown { city.coverage.departures += 1 }
         if is_riders(outcome) { city.pending.get_or_insert(event.station, []).push(position) }
+
+        // The bikes that an unbroken stretch holds were last seen at its station already.
+        has_newcomers = event.change is :docked(_) or not city.stretches.has(event.station)
         city.begin_stretch(event, is_wanted)
-        city.see_bikes(event)
+        if has_newcomers { city.see_bikes(event) }
 
         if outcome == :quick_return and event.change is :undocked(taken) {
           dock = Dock { station: event.station, id: taken.dock }
@@ -156,12 +160,16 @@ fn City.finish(edit self, station: StationId, is_wanted: fn(Mark) -> Bool) {
   pending = @pending.swap_remove(station) else []
   stretch = @stretches.swap_remove(station) else return @dropped.extend(pending)
   @coverage.reconstructed += stretch.choices.size
-  for choice in stretch.choices {
+
+  var unwanted = List<read Parked>()
+  for choice in reverse stretch.choices {
     for parked in choice.passed_over {
+      if unwanted.any(it => it == parked) { continue }
+
       trouble = Trouble.passed_over(among: choice.passed_over.size + 1)
       dock = Dock { station, id: parked.dock }
       mark = Mark { at: choice.at, bike: parked.bike, dock, trouble }
-      if is_wanted(mark) { @marks.push(mark) }
+      if is_wanted(mark) { @marks.push(mark) } else { unwanted.push(parked) }
     }
   }
 }

@@ -108,3 +108,33 @@ test "a refusal that's dropped with a gap may have been real, and the lost event
   events = [event(1, undocked("a", "1", "t")), event(3, snapshot(["", "b"]))]
   expect marks(events, [trip("t", "a", 1, 9, to: "Mill")]) == ("b=2 1=1 2=2", "1=1")
 }
+
+test "a stay's hidden refusals add up across snapshots, and are dated by the last" {
+  events = [
+    event(1, undocked("a", "1", "t")),
+    event(2, docked("a", "1")),
+    event(3, snapshot(["a", "b"])),
+    event(4, undocked("a", "1", "u")),
+    event(5, snapshot(["", "b"])),
+  ]
+  dock = Dock { station: "Quay", id: "2" }
+  expect doubts_after(events, []).filter(it => it.bike == "b")
+    == [Doubt { at: minute(5), bike: "b", dock, refusals: 2 }]
+}
+
+test "a bike that came and went during a gap may have been passed over in any free dock" {
+  events = [event(1, undocked("a", "1", "t")), event(5, snapshot([]))]
+  trips = [
+    trip("t", "a", 1, 2, by: :staff),
+    trip("u", "b", 3, 9, to: "Mill"),
+    trip("v", "a", 4, 9, to: "Mill", by: :staff),
+  ]
+  expect marks(events, trips) == ("a=1 1=1", "")
+}
+
+test "a bike that's back after a gap, with no trip to bring it, may have been ridden" {
+  under_way = Trip { ..trip("t", "a", 1, 2), end: none }
+  back = event(3, snapshot(["a", "b"]))
+  expect rides([event(1, undocked("a", "1", "t")), back], [under_way]) == "a=any 1=1"
+  expect rides([event(1, undocked("a", "1")), back]) == "a=any 1=1"
+}

@@ -29,6 +29,11 @@ test "a bike that turns up at another station may not have been there to refuse"
   expect marks_of(opening() + [elsewhere], [trip("t", "a", 1, 30)]).is_empty()
 }
 
+test "nor may one that docks at a station whose own events are in order" {
+  elsewhere = [event(4, snapshot([]), "Mill"), event(5, docked("b", "1"), "Mill")]
+  expect marks_of(opening() + elsewhere, [trip("t", "a", 1, 30)]).is_empty()
+}
+
 test "a bike that was out on a trip wasn't there to refuse, whatever its dock says" {
   expect marks_of(opening(), [trip("t", "a", 1, 30), trip("u", "b", 0, 30)]).is_empty()
 }

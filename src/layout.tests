@@ -40,4 +40,7 @@ test "a bike that's away is listed apart, and its name can't control the termina
     Last station  Bike  Points  Last seen         Why
     Quay          a\u{fffd}\u{fffd}     12.5  1970-01-01 00:05  1 refusal, 3 quick returns since 1970-01-01
     """)
+
+  pickup = report.Pickup { station: "Quay", bikes: [bike] }
+  expect text(Report { ..empty(), pickups: [pickup] }).contains("Quay     ?     a")
 }

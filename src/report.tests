@@ -80,8 +80,8 @@ fn Story.ride(edit self, bike: Str, dock: Str, times: Int) {
   }
 }
 
-fn Story.listed(self) -> List<Text> {
-  window = Window { from: minute(0), to: @events[@events.size - 1].at + 1m }
+fn Story.listed(self, after: Duration = 1m) -> List<Text> {
+  window = Window { from: minute(0), to: @events[@events.size - 1].at + after }
   usual = Tuning { quick_limit: 30s, threshold: 12 * blame.point }
   all_listed(make(window, @events, @trips, [], usual))
 }
@@ -150,6 +150,17 @@ test "a bike that stood through an outage is listed once it has earned the point
   story.events.remove_range(1, 61)
   story.trips.remove_range(0, 30)
   expect story.listed() == ["a"]
+}
+
+test "a bike isn't listed once its station has missed two snapshots" {
+  var story = Story(["a", "b"])
+  for _ in 0..12 {
+    story.ride("b", "2", times: 2)
+    story.add(snapshot(["a", "b"]))
+  }
+
+  expect story.listed(after: 2h) == ["a"]
+  expect story.listed(after: 121m) == []
 }
 
 // This is an open question in NOTES.md. The feed is the same as if the bike had never moved.

@@ -1,13 +1,15 @@
 # Notes
 
 ## Open questions
+- **Is it right that an outage clears a station's points?** SPEC.md says that gaps add no evidence, and any bike there could have been ridden, so it does. The cost is high. In made-up cities that lost 8 hours of all events and trips, both lists were empty half a day later. Two thirds of the bikes were back after two days, but most jammed docks weren't found again that week. To believe that a bike in the same dock on both sides never moved would keep many of them, and now and then list a sound one.
+- **May a gap hide what would have excused a bike or a dock?** It may in one case. A bike that's in the same dock on both sides is supposed to have had that dock to itself, and to have earned no points elsewhere. If it really left and came back with no record, blame can shift between a bike and a dock, on evidence that's real. Otherwise a bike that nobody moves couldn't be listed until the gap was older than `--days`.
 - **What do the two servers really send?** SPEC.md names no API, so the program defines one. It needs each station to number its events, or a gap couldn't be seen, and to send a snapshot of its docks now and then, or a bike that never moves would never appear.
 - **Do riders choose among all of a station's bikes?** The program supposes so. In a fleet that mixes electric and plain bikes, the less popular kind would be listed too often.
 - **Should a repair also clear the dock?** It doesn't, since a jammed dock would then send one sound bike after another to the workshop. The cost is that two broken bikes in a row in one dock get the dock listed in place of the second bike. It would help if the workshop said whether it found a fault.
 
 ## Rules that must always hold
 1. A bike counts as passed over only when it was available and a rider took another from that station.
-2. A gap in the feed adds no evidence.
+2. A gap in the feed adds no evidence, and keeps none from expiring. Nor does it put a bike or a dock on a list, except as the second question says.
 3. Nothing from before a bike's latest completed repair counts against it.
 4. A staff move is never a refusal, a quick return or a sign that a bike is fine.
 5. One bad bike never gets a dock blamed, and no bike is picked up for what happened in a dock that's blamed.
@@ -17,9 +19,13 @@
 - A refusal or a quick return counts from the moment that the rider took a bike. One at the very moment of a repair is cleared by it.
 - A repair that's dated in the future is believed, with a warning on standard error.
 - Collecting a reserved bike passes over nothing.
-- A quick return needs both its trip and its undocking. It then counts even if the station has a gap nearby.
+- A quick return needs both its trip and its undocking. A gap nearby doesn't drop it as it does a refusal, though the rides that the gap may hide can clear it.
 - An undocking whose trip is missing, ends before it starts, or is for another bike or station adds no evidence. It counts as a proper ride, since it may have been one. So does a rider's trip that's under way.
-- If a trip is sent twice, its last copy is used. Two different events with the same number are a gap.
-- A bike is listed at the station where it was last seen, with `?` for its dock if only a trip says that it's there. One that has left, or is missing from a later snapshot, is listed apart.
+- If a trip is sent twice, its last copy is used. Two different events with the same number, or a number that goes back, are a gap of any size.
+- A lost event is accounted for if a trip began or ended there during the gap, or if a snapshot was due. That supposes that the trips' and the stations' clocks agree.
+- A snapshot is due at the slowest pace that the station has kept, and at most hourly. None is due until it has shown that pace 12 times.
+- A station that has had no event and no trip for two such periods is in a gap until it's heard from. Only its own docks and bikes are cleared.
+- No gap is seen before a station's first event, or in a shorter silence after its last.
+- A bike is listed at the station where it was last seen, with `?` for its dock if only a trip says that it's there. One that has left is listed apart. So is one that's missing from a snapshot after its trip ended there. One that vanishes from its dock with no record isn't listed.
 - Stations are in order of name, and within one the most points come first. Points are rounded down.
 - A call that's lost or gets 429, 500, 502, 503 or 504 is tried four times in all, for up to 30 seconds each. A record that can't be understood, a page of over 16 MiB or a cursor that repeats fails the run.

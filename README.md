@@ -25,7 +25,7 @@ For a real city, set `FEED_URL` and `WORKSHOP_URL`, and run `tmp/main`. If a ser
 | `--quick-return TIME` | 3m | The longest trip back to its own station that's a quick return |
 | `--json` | | Print the lists as JSON |
 
-It exits with 1 if a server can't be read, and then prints no list. It exits with 2 for a bad option or setting, and with 3 if the output can't be written. A week of a million trips takes about 10 seconds and 2 GB.
+It exits with 1 if a server can't be read, and then prints no list. It exits with 2 for a bad option or setting, and with 3 if the output can't be written. A week of a million trips takes 15 to 20 seconds and 2 GB.
 
 ## How it decides
 - **A refusal** is worth 1/n of a point, when a rider chose among n available bikes. So a point is one ride that the bike should have had, at a busy station or a quiet one.
@@ -34,6 +34,10 @@ It exits with 1 if a server can't be read, and then prints no list. It exits wit
 - **A dock is listed** if it reaches the threshold even without its worst bike, and without any bike that reaches it in other docks.
 - **A bike is listed** if it reaches the threshold outside the listed docks. One bike in one dock can't be told from a jammed dock, so it's listed with a `*`.
 - **Gaps.** If a station skips an event's number, or contradicts itself, another station or a trip, none of its refusals count from the snapshot before that to the snapshot after. The report says how many departures were left.
+- **A ride that a gap may hide counts as a ride.** A bike's points start again when the feed loses track of it. A whole station's do when it loses two or more events that trips and snapshots don't account for, and the report says at how many stations that happened.
+- **Points that a gap may hide can excuse, but never accuse.** A bike isn't listed for what happened in a dock that a whole feed might have listed, nor a dock for a bike that might have been bad elsewhere.
+
+src/golden/report.json shows the form of the JSON. Every member is always there, and a bike's `dock` is null if it isn't known.
 
 ## What the servers send
 Each answers a GET with `{"items": […], "next": "…"}`. While `next` isn't null, missing or empty, the call is repeated with `&cursor=` and its value. Times are RFC 3339, and ids are strings. Items may be repeated or out of order.
@@ -62,13 +66,17 @@ A locked bike is reserved or out of service. An undocking with no `trip` is a st
 
 ## What's proved, and what's tested
 Proved:
-- All the evidence against a bike that's found to be bad is later than each of its completed repairs, and none of it is from a dock that's blamed.
-- A dock is only blamed on evidence from at least two bikes.
-- At one station, a rider who takes an unlocked bike passes over just the other unlocked bikes that the station is known to hold, and no other event passes over any. A bike that has left is no longer held. An event whose number isn't the next is refused.
-- A trip is a quick return just when a rider brings the bike back to the same station within the limit.
+- **Riders, and not staff.** Each refusal or quick return that counts against a listed bike or dock comes from an undocking in the feed, at that station and time, whose own trip is a rider's. If all trips are by staff, nothing is listed. Only a proper ride is taken as a known sign that a bike is fine.
+- **Passing over.** For each such refusal, the rider took another bike. The station had reported this one unlocked in that dock, and since then had neither skipped a number nor said otherwise. The proof takes the events in the order that the program put them in.
+- **Quick returns.** A trip is one just when a rider brings the bike back to the same station within the limit.
+- **Repairs.** All the evidence against a listed bike is later than each of its completed repairs.
+- **Points.** A quick return is worth 4, and a refusal among n bikes 1/n, rounded up by less than an 80-billionth. That n is right is only tested.
+- **Blame.** Given the evidence that hasn't expired, and what gaps may hide, a bike or a dock is listed just when the rules above say so. It reaches the threshold on its own evidence, and its points and counts are the totals of that. A listed dock has evidence from at least two bikes, and none of a listed bike's is from a listed dock.
+- **Whole answers.** No list is printed unless the events, the trips and the repairs were all read, with no page failing.
 
 Only tested:
-- Joining events to trips, and dropping the refusals around a gap. Random small cities check that a whole feed gives just the refusals and quick returns that happened, and that losing records never adds one or makes one weigh more.
-- That bad bikes and docks are found at all. In a made-up city of 4,800 bikes, at least 90% of the planted faults are listed, and at least 95% of what's listed is really broken. It hasn't been tried on a real city's data.
-- The points and their expiry by rides, where a bike is now, and how the findings are printed.
-- The calls to the servers, and that there's no list if one of them fails.
+- **That a gap puts nothing on a list.** Random small cities check that losing records adds no refusal or quick return, makes none weigh more, keeps none from expiring and lists nothing new. For the last two, each station keeps its first and last snapshot. The check of the lists leaves out a bike that leaves a dock and comes back to it with no record of either (see NOTES.md). A city of 1,800 bikes is checked with three outages of 8 hours.
+- **That no evidence is missed, and that rides make it expire.** Random small cities check that a whole feed gives just what happened, in any order and with repeats, and that just what no rides cleared is left.
+- **That the rules find real faults.** In a made-up city of 4,800 bikes, at least 90% of the planted faults are listed, and at least 95% of what's listed is really broken. It hasn't been tried on a real city's data.
+- The options, where a bike is now, and how the lists are ordered and printed.
+- The calls to the servers, and that every page is asked for.

@@ -78,5 +78,6 @@ Only tested:
 - **That a gap puts nothing on a list.** Random small cities check that losing records adds no refusal or quick return, makes none weigh more, keeps none from expiring and lists nothing new. For the last two, each station keeps its first and last snapshot. The check of the lists leaves out a bike that leaves a dock and comes back to it with no record of either (see NOTES.md). A city of 1,800 bikes is checked with three outages of 8 hours.
 - **That no evidence is missed, and that rides make it expire.** Random small cities check that a whole feed gives just what happened, in any order and with repeats, and that just what no rides cleared is left.
 - **That the rules find real faults.** In a made-up city of 4,800 bikes, at least 90% of the planted faults are listed, and at least 95% of what's listed is really broken. It hasn't been tried on a real city's data.
+- That each step hands all of its results to the next. Blaming and making the lists are proved one at a time.
 - The options, where a bike is now, and how the lists are ordered and printed.
 - The calls to the servers, and that every page is asked for.

@@ -228,3 +228,8 @@ test "whatever fails, the lists are right or there are none" {
     }
   })
 }
+
+test "a bad bike is listed though its trips come again as they were while under way" {
+  Peers.trips.append(Peers.trips.map(it => Trip { ..it, end: none }))
+  with_servers(() => { expect listed() == ("flat", "2") })
+}

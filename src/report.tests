@@ -181,10 +181,18 @@ test "a bike that's in one dock on both sides of a gap is supposed to have had i
   expect story.listed() == ["a"]
 }
 
-fn listed_in(world: World, points: Int) -> List<Text> {
+fn report_of(world: World, points: Int) -> Report {
   window = Window { from: minute(0), to: minute(world.now + 1) }
   settings = Tuning { quick_limit: 3m, threshold: points * blame.point }
-  all_listed(make(window, world.events, world.trips, [], settings))
+  make(window, world.events, world.trips, [], settings)
+}
+
+fn listed_in(world: World, points: Int) -> List<Text> { all_listed(report_of(world, points)) }
+
+test "neither the order of the records nor their repeats change the report" (seed: u64) {
+  var rng = random.new(seed)
+  world = worlds.faulty_world(edit rng).with_gaps(edit rng)
+  expect report_of(world.with_repeats(edit rng), 1) == report_of(world, 1)
 }
 
 test "losing records puts no bike or dock on a list" (seed: u64) {

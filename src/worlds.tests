@@ -169,6 +169,16 @@ pub fn was_quick(trip: Trip) -> Bool {
   trip.by is :rider and end.station == trip.start.station and end.at - trip.start.at <= 3m
 }
 
+// Shuffles the records and repeats some. A trip may be repeated as it was while it was under way.
+pub fn World.with_repeats(self, edit rng: random.Rng) -> World {
+  var events = @events + @events.filter(_ => rng.below(4) == 0)
+  var trips = @trips + @trips.filter(_ => rng.below(4) == 0)
+  trips.append(@trips.filter(_ => rng.below(4) == 0).map(it => Trip { ..it, end: none }))
+  rng.shuffle(edit events)
+  rng.shuffle(edit trips)
+  World { ..self, events, trips }
+}
+
 // Loses scattered records, those of an outage at one station or at all, or both. Each station's
 // first and last events are kept, since a feed without them looks like a whole feed of a shorter
 // time.

@@ -21,7 +21,7 @@
 - Collecting a reserved bike passes over nothing.
 - A quick return needs both its trip and its undocking. A gap nearby doesn't drop it as it does a refusal, though the rides that the gap may hide can clear it.
 - An undocking whose trip is missing, ends before it starts, or is for another bike or station adds no evidence. It counts as a proper ride, since it may have been one. So does a rider's trip that's under way.
-- If a trip is sent twice, its last copy is used. Two different events with the same number, or a number that goes back, are a gap of any size.
+- If a trip is sent twice, its last copy is used, unless only an earlier one has an end. Two different events with the same number, or a number that goes back, are a gap of any size.
 - A lost event is accounted for if a trip began or ended there during the gap, or if a snapshot was due. That supposes that the trips' and the stations' clocks agree.
 - A snapshot is due at the slowest pace that the station has kept, and at most hourly. None is due until it has shown that pace 12 times.
 - A station that has had no event and no trip for two such periods is in a gap until it's heard from. Only its own docks and bikes are cleared.

@@ -92,8 +92,23 @@ pub spec fn is_from_feed(
   }
 }
 
-// The records may come in any order, and more than once. The last copy of a trip is the one that's
-// used, since the trip may have ended between two pages.
+// A trip may be sent while it's under way and again once it has ended, in either order.
+fn newest_copies(take trips: List<Trip>) -> Map<TripId, Trip> {
+  claim every id, trip in result { trip.id == id and (old trips).has(trip) }
+  claim every sent in old trips {
+    result.get(sent.id) is some(kept) and (sent.end is none or kept.end is not none)
+  }
+
+  var newest = Map<TripId, Trip>()
+  for trip in take trips {
+    is_stale = trip.end is none and newest.get(trip.id)?.end is not none
+    if not is_stale { newest[trip.id] = trip }
+  }
+
+  newest
+}
+
+// The records may come in any order, and more than once.
 pub fn join(
   take events: List<Event>,
   take trips: List<Trip>,
@@ -107,9 +122,7 @@ pub fn join(
   events.dedup()
   prove every event in events { sent_events.has(event) }
 
-  var unmatched = Map<TripId, Trip>()
-  for trip in take trips { unmatched[trip.id] = trip }
-
+  var unmatched = newest_copies(trips)
   arrivals = unreported_arrivals(events, unmatched)
 
   var entries = List<Entry>()

@@ -109,6 +109,32 @@ test "a bike that two rides clear isn't listed when the second is lost" {
   expect story.listed() == []
 }
 
+test "nor is it listed when the second ride is lost along with the end of the first" {
+  var story = Story(["a", "b"])
+  story.ride("b", "2", times: 30)
+  story.add(snapshot(["a", "b"]))
+  docking = story.events.size + 1
+  story.ride("a", "1", times: 2)
+
+  _ = story.trips.pop()
+  story.trips[30].end = none
+  story.events.remove_range(docking, docking + 2)
+  expect story.listed() == []
+}
+
+test "a quick return whose end is lost doesn't shift a dock's blame to a bike" {
+  var story = Story(["a"])
+  story.ride("a", "1", times: 3)
+  story.add(undocked("a", "1"))
+  story.add(docked("b", "1"))
+  story.ride("b", "1", times: 3)
+  for edit quick in story.trips { quick.end = quick.start }
+  expect story.listed() == ["Quay 1"]
+
+  story.trips[5].end = none
+  expect story.listed() == []
+}
+
 // Bikes a and b stand in dock 1 in turn, and each is passed over 24 times.
 fn jammed_dock() -> Story {
   var story = Story(["a", "c"])

@@ -32,6 +32,13 @@ fn outcome_of(trip: Trip, quick_limit: Duration) -> Outcome {
       and end.station == trip.start.station
       and 0s <= end.at - trip.start.at <= quick_limit)
 
+  // Only its end can show that a trip was a proper ride.
+  claim (result is :ride)
+    == (trip.by is :rider
+      and trip.end is some(end)
+      and end.at >= trip.start.at
+      and result is not :quick_return)
+
   if trip.by is :staff { return :staff_move }
   end = trip.end else return :ride
   if end.at < trip.start.at { return :unknown }

@@ -181,7 +181,7 @@ pub fn World.with_repeats(self, edit rng: random.Rng) -> World {
 
 // Loses scattered records, those of an outage at one station or at all, or both. Each station's
 // first and last events are kept, since a feed without them looks like a whole feed of a shorter
-// time.
+// time. A trip that's kept may lose its end, as when only its first copy gets through.
 pub fn World.with_gaps(self, edit rng: random.Rng) -> World {
   from = minute(rng.below(@now))
   outage = Outage {
@@ -198,10 +198,15 @@ pub fn World.with_gaps(self, edit rng: random.Rng) -> World {
       or it.at == minute(@now)
       or (rng.below(100) >= event_percent and not outage.hides(it.station, it.at))
   )
-  trips = @trips.filter(
+  var trips = @trips.filter(
     it => rng.below(100) >= trip_percent
       and (spares_trips or not outage.hides(it.start.station, it.start.at))
   )
+
+  end_percent = [0, 0, 4, 20][rng.below(4)]
+  for edit trip in trips {
+    if rng.below(100) < end_percent { trip.end = none }
+  }
 
   World { ..self, events, trips }
 }

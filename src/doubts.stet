@@ -84,7 +84,7 @@ fn Search.follow_event(edit self, event: Event, outcome: Outcome?) {
 
 fn Search.follow_undocking(edit self, station: StationId, taken: Undocked, outcome: Outcome) {
   @see_standing(taken.bike, station, taken.dock)
-  if outcome is :unknown {
+  if outcome.is_in_doubt() {
     dock = Dock { station, id: taken.dock }
     @doubts.push(Doubt { at: @at, bike: taken.bike, dock, rides: 1, quick_returns: 1 })
   }
@@ -93,21 +93,21 @@ fn Search.follow_undocking(edit self, station: StationId, taken: Undocked, outco
     @stations[station].unknown_choices.push(@position)
   }
 
-  @set_off(taken.bike, has_trip: taken.trip is not none and outcome is not :unknown)
+  @set_off(taken.bike, outcome)
 }
 
 fn Search.follow_stray(edit self, trip: Trip, outcome: Outcome) {
   station = trip.start.station
   trail = copy @trails.get(trip.bike) else Trail {}
-  quick_returns = if outcome.may_be_quick_return() { 1 } else { 0 }
-  if outcome is :unknown { @doubts.push(Doubt { at: @at, bike: trip.bike, rides: 1 }) }
+  quick_returns = if outcome.may_be_quick { 1 } else { 0 }
+  if outcome.is_in_doubt() { @doubts.push(Doubt { at: @at, bike: trip.bike, rides: 1 }) }
 
   if trail.place is :in_dock(dock)
       and dock.station == station
       and @stations[station].last_saw(trip.bike, dock.id) is some(since)
       and @unexplained(station, since) < round_trip {
     @see_standing(trip.bike, station, dock.id)
-    if outcome.may_be_ride() { @doubts.push(Doubt { at: @at, dock, rides: 1 }) }
+    if outcome.may_be_ride { @doubts.push(Doubt { at: @at, dock, rides: 1 }) }
     @doubts.push(Doubt { at: @at, bike: trip.bike, dock, quick_returns })
   } else {
     from = @account_for(trip.bike, trail, station, is_docking: false)
@@ -116,12 +116,12 @@ fn Search.follow_stray(edit self, trip: Trip, outcome: Outcome) {
     @doubts.push(Doubt { at: @at, bike: trip.bike, refusals, quick_returns })
   }
 
-  if outcome is not :staff_move { @stations[station].unknown_choices.push(@position) }
-  @set_off(trip.bike, has_trip: outcome is not :unknown)
+  if not outcome.is_by_staff() { @stations[station].unknown_choices.push(@position) }
+  @set_off(trip.bike, outcome)
 }
 
-fn Search.set_off(edit self, bike: BikeId, has_trip: Bool) {
-  _ = @move_to(bike, if has_trip { :on_trip } else { :anywhere })
+fn Search.set_off(edit self, bike: BikeId, outcome: Outcome) {
+  _ = @move_to(bike, if outcome.has_end { :on_trip } else { :anywhere })
 }
 
 // Returns the trail that the bike had before.
@@ -229,9 +229,8 @@ fn Search.end_vacancy(edit self, station: StationId, id: DockId, arrived: Positi
   edit here = @stations.get_or_insert(station, Station {})
   since = here.stays.get(id)?.last_seen else -1
   unexplained = @gaps.unexplained(station, since, arrived)
-  rides = unexplained + most_in_one_dock(here.visits, since, arrived, it => it.may_be_ride())
-  quick_returns =
-    unexplained + most_in_one_dock(here.visits, since, arrived, it => it.may_be_quick_return())
+  rides = unexplained + most_in_one_dock(here.visits, since, arrived, it => it.may_be_ride)
+  quick_returns = unexplained + most_in_one_dock(here.visits, since, arrived, it => it.may_be_quick)
   refusals = unexplained + here.choices_between(since, arrived)
   if rides + refusals + quick_returns > 0 {
     @doubts.push(Doubt { at: @at, dock: Dock { station, id }, rides, refusals, quick_returns })

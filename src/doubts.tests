@@ -135,6 +135,6 @@ test "a bike that came and went during a gap may have been passed over in any fr
 test "a bike that's back after a gap, with no trip to bring it, may have been ridden" {
   under_way = Trip { ..trip("t", "a", 1, 2), end: none }
   back = event(3, snapshot(["a", "b"]))
-  expect rides([event(1, undocked("a", "1", "t")), back], [under_way]) == "a=any 1=1"
+  expect rides([event(1, undocked("a", "1", "t")), back], [under_way]) == "a=any 1=2"
   expect rides([event(1, undocked("a", "1")), back]) == "a=any 1=1"
 }

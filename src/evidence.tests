@@ -109,10 +109,17 @@ fn in_order(marks: [Mark]) -> List<Mark> { marks.sorted_by(mark => (mark.at, mar
 
 test "a whole feed leaves just the marks that no rides cleared, and no suspicions" (seed: u64) {
   var rng = random.new(seed)
-  world = worlds.faulty_world(edit rng)
+  var world = worlds.faulty_world(edit rng)
   whole = evidence_in(world)
   truth = in_order(world.truth)
   expect in_order(whole.against_bikes) == truth.filter(it => rides_since(world, it).0 < 2)
   expect in_order(whole.against_docks) == truth.filter(it => rides_since(world, it).1 < 3)
-  expect whole.about_bikes == [] and whole.about_docks == []
+
+  // A trip that's under way may yet be a quick return.
+  in_use = world.trips.filter(it => it.end is none).map(it => some(it.bike))
+  expect whole.about_bikes.all(it => in_use.has(it.bike))
+
+  world.end_trips()
+  settled = evidence_in(world)
+  expect settled.about_bikes == [] and settled.about_docks == []
 }

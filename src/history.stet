@@ -79,7 +79,7 @@ pub fn replay(entries: [Entry], is_wanted: fn(Mark) -> Bool) -> Summary {
         }
       }
       :stray(trip, outcome) => {
-        if outcome.is_by_rider() { city.coverage.departures += 1 }
+        if outcome.is_by_rider { city.coverage.departures += 1 }
         if city.holder(trip.bike) is some(station) { city.stretches.swap_remove(station) }
       }
       :arrival(_) => {}
@@ -90,7 +90,7 @@ pub fn replay(entries: [Entry], is_wanted: fn(Mark) -> Bool) -> Summary {
   Summary { marks: city.marks, coverage: city.coverage, dropped: city.dropped }
 }
 
-fn is_riders(outcome: Outcome?) -> Bool { outcome is some(known) and known.is_by_rider() }
+fn is_riders(outcome: Outcome?) -> Bool { outcome is some(known) and known.is_by_rider }
 
 // Applies the next entry to its station's stretch, which is dropped if something was missed.
 fn City.advance(edit self, entry: Entry) {

@@ -1,12 +1,20 @@
 // Joins the stations' events to the trips, and puts both in order of time.
 import ./records { BikeId, Event, Stop, Trip, TripId, Undocked }
 
-// What became of a bike that left its dock. It's `unknown` if the feed lacks the trip.
-pub type Outcome = ride | quick_return | staff_move | unknown
+// What became of a bike that left its dock. A rider's trip is `unfinished` if it's under way or its
+// end is lost. Nothing says where a `staff_removal` went. It's `unknown` if the feed lacks the
+// trip.
+pub table Outcome | is_by_rider: Bool | may_be_ride: Bool | may_be_quick: Bool | has_end: Bool {
+  ride            | true              | true              | false              | true
+  quick_return    | true              | false             | true               | true
+  unfinished      | true              | true              | true               | false
+  staff_move      | false             | false             | false              | true
+  staff_removal   | false             | false             | false              | false
+  unknown         | false             | true              | true               | false
+}
 
-pub fn Outcome.is_by_rider(self) -> Bool { self is :ride | :quick_return }
-pub fn Outcome.may_be_ride(self) -> Bool { self is :ride | :unknown }
-pub fn Outcome.may_be_quick_return(self) -> Bool { self is :quick_return | :unknown }
+pub fn Outcome.is_by_staff(self) -> Bool { self is :staff_move | :staff_removal }
+pub fn Outcome.is_in_doubt(self) -> Bool { @may_be_ride and @may_be_quick }
 
 // An event has an outcome if it's an undocking. A stray is a trip whose undocking the feed lacks.
 // An arrival is the end of a trip, unless a dock has reported the bike by then.
@@ -25,7 +33,8 @@ pub fn Entry.at(self) -> Moment {
 }
 
 fn outcome_of(trip: Trip, quick_limit: Duration) -> Outcome {
-  claim (result is :staff_move) == (trip.by is :staff)
+  claim (result is :staff_move | :staff_removal) == (trip.by is :staff)
+  claim result.has_end == (trip.end is some(end) and end.at >= trip.start.at)
   claim (result is :quick_return)
     == (trip.by is :rider
       and trip.end is some(end)
@@ -39,9 +48,13 @@ fn outcome_of(trip: Trip, quick_limit: Duration) -> Outcome {
       and end.at >= trip.start.at
       and result is not :quick_return)
 
-  if trip.by is :staff { return :staff_move }
-  end = trip.end else return :ride
-  if end.at < trip.start.at { return :unknown }
+  is_by_staff = trip.by is :staff
+  end = trip.end else return if is_by_staff { :staff_removal } else { :unfinished }
+  if end.at < trip.start.at {
+    return if is_by_staff { :staff_removal } else { :unknown }
+  }
+
+  if is_by_staff { return :staff_move }
 
   is_quick = end.station == trip.start.station and end.at - trip.start.at <= quick_limit
   if is_quick { :quick_return } else { :ride }
@@ -93,7 +106,7 @@ pub spec fn is_from_feed(
 ) -> Bool {
   if entry is :event(event, outcome) {
     events.has(event)
-      and if outcome is some(known) and known is :ride | :quick_return {
+      and if outcome is some(known) and known is :ride | :quick_return | :unfinished {
         has_riders_trip(event, known, trips, quick_limit)
       }
   }
@@ -138,7 +151,7 @@ pub fn join(
     invariant every entry in entries { is_from_feed(entry, sent_events, sent_trips, quick_limit) }
 
     outcome: Outcome? = match event.change {
-      :undocked(undocked) if undocked.trip is none => :staff_move
+      :undocked(undocked) if undocked.trip is none => :staff_removal
       :undocked(undocked) => take_trip(edit unmatched, event, undocked)
           .map(trip => outcome_of(trip, quick_limit))
         else Outcome.unknown

@@ -9,7 +9,7 @@ test "a quick return is a rider's trip that's back at the same station within th
   expect outcome_of(trip("t", "a", 5, 8), 3m) == :quick_return
   expect outcome_of(trip("t", "a", 5, 9), 3m) == :ride
   expect outcome_of(trip("t", "a", 5, 6, to: "Mill"), 3m) == :ride
-  expect outcome_of(Trip { ..trip("t", "a", 5, 6), end: none }, 3m) == :ride
+  expect outcome_of(Trip { ..trip("t", "a", 5, 6), end: none }, 3m) == :unfinished
   expect outcome_of(trip("t", "a", 5, 6, by: :staff), 3m) == :staff_move
   expect outcome_of(trip("t", "a", 5, 4), 3m) == :unknown
 }
@@ -18,7 +18,7 @@ test "an undocking gets its trip's outcome, and is a staff move if it names none
   first = event(1, undocked("a", "1", "t"))
   second = event(2, undocked("b", "2"))
   expect join([first, second], [trip("t", "a", 1, 2)], 3m)
-    == [:event(first, :quick_return), :event(second, :staff_move), arrival(2)]
+    == [:event(first, :quick_return), :event(second, :staff_removal), arrival(2)]
 }
 
 test "a trip of another bike or from another station isn't joined" {

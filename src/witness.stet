@@ -39,7 +39,7 @@ pub spec fn shows_refusal(
   bike: BikeId,
   dock: Dock,
 ) -> Bool {
-  entries.get(position) is some(:event(event, some(:ride | :quick_return)))
+  entries.get(position) is some(:event(event, some(:ride | :quick_return | :unfinished)))
     and event.station == dock.station
     and event.at == at
     and event.change is :undocked(taken)

@@ -164,6 +164,13 @@ fn World.bring_back(edit self, spot: Standing) {
   }
 }
 
+// Each bike that's on a trip comes to a new dock at Quay.
+pub fn World.end_trips(edit self) {
+  for trip in @trips.filter(it => it.end is none) {
+    @bring_back(Standing { station: "Quay", dock: "for {trip.bike}", bike: trip.bike })
+  }
+}
+
 pub fn was_quick(trip: Trip) -> Bool {
   end = trip.end else return false
   trip.by is :rider and end.station == trip.start.station and end.at - trip.start.at <= 3m

@@ -43,6 +43,23 @@ test "a bike that two stations list is refused at neither" {
   expect marks_of(events, [trip("t", "a", 1, 30)]).is_empty()
 }
 
+// Quay lists bike b twice, and it's passed over at minute 3.
+fn listed_again() -> List<Event> {
+  [1, 2].map(n => event(n, snapshot(["a", "b"]))) + [event(3, undocked("a", "1", "t"))]
+}
+
+test "a bike isn't refused during its trip, however often its dock lists it" {
+  expect marks_of(listed_again(), [trip("t", "a", 3, 30), trip("u", "b", 0, 30)]).is_empty()
+  expect marks_of(listed_again(), [trip("t", "a", 3, 30), trip("u", "b", 0, 1)]).size == 1
+}
+
+test "nor while another station still has it" {
+  (next_at_mill, refusals) = each((1, 0), (2, 1))
+  later = Event { ..event(9, docked("c", "2"), "Mill"), seq: next_at_mill }
+  events = [event(0, snapshot(["b"]), "Mill"), later] + listed_again()
+  expect marks_of(events, [trip("t", "a", 3, 30)]).size == refusals
+}
+
 test "after a gap, refusals count again from the next snapshot" {
   events = [
     event(0, snapshot(["a", "b", "c"])),

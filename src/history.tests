@@ -1,7 +1,7 @@
 import random
 import ./records { Trip }
 import ./samples { docked, event, minute, snapshot, trip, undocked }
-import ./worlds { busy_world }
+import ./worlds { World, busy_world }
 
 fn marks_of(events: [Event], trips: [Trip]) -> List<Mark> {
   replay(timeline.join(copy events, copy trips, 3m), _ => true).marks
@@ -112,4 +112,35 @@ test "a move that a station never noticed, and so never numbered, adds no mark" 
   }
 
   expect are_all_true(marks_of(world.events, world.trips), world.truth)
+}
+
+// Whether the bike was on a trip that has since ended, or in another station's dock.
+fn was_elsewhere(world: World, mark: Mark) -> Bool {
+  last_move = world.events.last_where(
+    it => it.at < mark.at and match it.change {
+      :docked(parked) => parked.bike == mark.bike
+      :undocked(taken) => taken.bike == mark.bike
+      else => false
+    }
+  )
+
+  (last_move is some(move) and move.change is :docked(_) and move.station != mark.dock.station)
+    or world.trips.any(it => {
+      it.bike == mark.bike and it.end is some(end) and it.start.at < mark.at < end.at
+    })
+}
+
+test "whatever a dock says, its bike isn't refused while it's known to be elsewhere" (seed: u64) {
+  var rng = random.new(seed)
+  var world = worlds.faulty_world(edit rng)
+  ghost = Parked { dock: "stuck", bike: "bike {rng.below(6)}" }
+  for edit wrong in world.events {
+    if wrong.station != "Park"
+        and edit wrong.change is :snapshot(all)
+        and not all.bikes.any(it => it.bike == ghost.bike) {
+      all.bikes.push(ghost)
+    }
+  }
+
+  expect marks_of(world.events, world.trips).filter(it => was_elsewhere(world, it)) == []
 }

@@ -18,6 +18,7 @@
 ## Other rules
 - A refusal or a quick return counts from the moment that the rider took a bike. One at the very moment of a repair is cleared by it.
 - A repair that's dated in the future is believed, with a warning on standard error.
+- A station's refusals don't count for as long as it lists a bike that's on a trip, or that another station lists. A trip with no end, or a station that then skips a number or falls silent, only contradicts it once.
 - Collecting a reserved bike passes over nothing.
 - A quick return needs both its trip and its undocking. A gap nearby doesn't drop it as it does a refusal, though the rides that the gap may hide can clear it.
 - An undocking whose trip is missing, ends before it starts, or is for another bike or station adds no evidence. It counts as a proper ride, since it may have been one.

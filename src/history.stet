@@ -1,4 +1,5 @@
 // Replays the whole city's events, and finds every refusal and quick return that they show.
+import ./disputes
 import ./records { BikeId, Dock, Event, Parked, StationId }
 import ./stretch { Stretch }
 import ./timeline { Entry, Outcome, Position }
@@ -24,7 +25,6 @@ type City {
   entries: ProofOnly<List<Entry>>,
   done: Position = 0,  // How many of the entries have been read.
   stretches: Map<StationId, Stretch> = Map(),
-  last_station: Map<BikeId, StationId> = Map(),
   marks: List<Mark> = [],
   coverage: Coverage = Coverage {},
   pending: Map<StationId, List<Position>> = Map(),  // Riders' undockings since the last snapshot.
@@ -56,6 +56,7 @@ spec fn has_real_choices(stretch: Stretch, station: StationId, entries: [Entry])
 pub fn replay(entries: [Entry], is_wanted: fn(Mark) -> Bool) -> Summary {
   claim every mark in result.marks { is_witnessed(entries, mark) }
 
+  disputed = disputes.find(entries)
   var city = City { entries: proof_only(entries) }
   for position, entry in entries {
     invariant city.entries == entries and city.done == position
@@ -65,11 +66,7 @@ pub fn replay(entries: [Entry], is_wanted: fn(Mark) -> Bool) -> Summary {
       :event(event, outcome) => {
         if is_riders(outcome) or outcome == :unknown { city.coverage.departures += 1 }
         if is_riders(outcome) { city.pending.get_or_insert(event.station, []).push(position) }
-
-        // The bikes that an unbroken stretch holds were last seen at its station already.
-        has_newcomers = event.change is :docked(_) or not city.stretches.has(event.station)
         city.begin_stretch(event, is_wanted)
-        if has_newcomers { city.see_bikes(event) }
 
         if outcome == :quick_return and event.change is :undocked(taken) {
           dock = Dock { station: event.station, id: taken.dock }
@@ -78,11 +75,12 @@ pub fn replay(entries: [Entry], is_wanted: fn(Mark) -> Bool) -> Summary {
           if is_wanted(mark) { city.marks.push(mark) }
         }
       }
-      :stray(trip, outcome) => {
-        if outcome.is_by_rider { city.coverage.departures += 1 }
-        if city.holder(trip.bike) is some(station) { city.stretches.swap_remove(station) }
-      }
+      :stray(_, outcome) => if outcome.is_by_rider { city.coverage.departures += 1 }
       :arrival(_) => {}
+    }
+
+    if disputed.get(position) is some(stations) {
+      for station in stations { city.stretches.swap_remove(station) }
     }
   }
 
@@ -127,32 +125,6 @@ fn City.begin_stretch(edit self, event: Event, is_wanted: fn(Mark) -> Bool) {
   next = Stretch.begin(event) else return
   @finish(event.station, is_wanted)
   @stretches[event.station] = next
-}
-
-fn City.see_bikes(edit self, event: Event) {
-  match event.change {
-    :snapshot(snapshot) => for parked in snapshot.bikes { @see(parked.bike, event.station) }
-    :docked(parked) => @see(parked.bike, event.station)
-    :undocked(taken) => @see(taken.bike, event.station)
-    :locked(slot) | :unlocked(slot) => @see(slot.bike, event.station)
-  }
-}
-
-// The station whose stretch has this bike in a dock.
-fn City.holder(self, bike: BikeId) -> StationId? {
-  station = try @last_station.get(bike)
-  if (try @stretches.get(station)).holds(bike) { station } else { none }
-}
-
-// If two stations both have a bike, there's no telling which is wrong, so neither is believed.
-fn City.see(edit self, bike: BikeId, station: StationId) {
-  if @last_station.get(bike) == station { return }
-  if @holder(bike) is some(other) {
-    @stretches.swap_remove(other)
-    @stretches.swap_remove(station)
-  }
-
-  @last_station[bike] = station
 }
 
 // Reports a station's refusals since its last snapshot, or drops them if something was missed.

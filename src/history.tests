@@ -60,6 +60,11 @@ test "nor while another station still has it" {
   expect marks_of(events, [trip("t", "a", 3, 30)]).size == refusals
 }
 
+test "a trip with no end doesn't keep a station from being believed for good" {
+  endless = Trip { ..trip("u", "b", 0, 30), end: none }
+  expect marks_of(listed_again(), [trip("t", "a", 3, 30), endless]).size == 1
+}
+
 test "after a gap, refusals count again from the next snapshot" {
   events = [
     event(0, snapshot(["a", "b", "c"])),

@@ -136,6 +136,18 @@ test "lists that a gap has emptied say so" {
   })
 }
 
+test "they say so too if one event is lost since the last snapshot, or two are lost apart" {
+  Peers.events.push(event(morning + 22, docked("third", "3")))
+  if each(false, true) {
+    Peers.events.push(event(morning + 24, snapshot(["flat", "second", "third"])))
+  }
+
+  with_servers(() => {
+    expect listed().0 == ""
+    expect run_command("").stdout.contains("At 1 station, points start again after a gap")
+  })
+}
+
 test "a repair takes a bike off the list, even if it's on a later page" {
   for n in 0..15 {
     Peers.repairs.push(Repair { bike: "other {n}", completed_at: minute(morning) })

@@ -1,5 +1,8 @@
+import random
 import ./history
+import ./records { Parked }
 import ./samples { docked, event, minute, snapshot, trip, undocked }
+import ./worlds
 
 // Bikes a and b begin in docks 1 and 2 at Quay, and a number that isn't given is lost.
 fn doubts_after(events: List<Event>, trips: List<Trip>) -> List<Doubt> {
@@ -137,4 +140,20 @@ test "a bike that's back after a gap, with no trip to bring it, may have been ri
   back = event(3, snapshot(["a", "b"]))
   expect rides([event(1, undocked("a", "1", "t")), back], [under_way]) == "a=any 1=2"
   expect rides([event(1, undocked("a", "1")), back]) == "a=any 1=1"
+}
+
+test "a station is interrupted just when a bike that never left it loses its points" (seed: u64) {
+  var rng = random.new(seed)
+  var world = worlds.faulty_world(edit rng).with_gaps(edit rng)
+  if rng.below(2) == 0 { world.events.retain(it => it.at < minute(world.now)) }
+  for edit event in world.events {
+    if edit event.change is :snapshot(all) {
+      all.bikes.push(Parked { dock: "idle", bike: "idle at {event.station}" })
+    }
+  }
+
+  entries = timeline.join(world.events, world.trips, 3m)
+  feed_gaps = gaps.find(entries, minute(world.now + rng.below(200)))
+  cleared = find(entries, feed_gaps, Set()).filter(it => it.rides > 0).filter_map(it => it.bike)
+  expect feed_gaps.interrupted_stations() == Set.of(cleared).count(it => it.starts_with("idle"))
 }

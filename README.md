@@ -34,7 +34,7 @@ It exits with 1 if a server can't be read, and then prints no list. It exits wit
 - **A dock is listed** if it reaches the threshold even without its worst bike, and without any bike that reaches it in other docks.
 - **A bike is listed** if it reaches the threshold outside the listed docks. One bike in one dock can't be told from a jammed dock, so it's listed with a `*`.
 - **Gaps.** If a station skips an event's number, or contradicts itself, another station or a trip, none of its refusals count from the snapshot before that to the snapshot after. The report says how many departures were left.
-- **A ride that a gap may hide counts as a ride.** A bike's points start again when the feed loses track of it. A whole station's do when it loses two or more events that trips and snapshots don't account for, and the report says at how many stations that happened.
+- **A ride that a gap may hide counts as a ride.** A bike's points start again when the feed loses track of it. A whole station's do when it loses two events between snapshots, or one since its last, that trips and snapshots don't account for. The report says at how many stations that happened.
 - **Points that a gap may hide can excuse, but never accuse.** A bike isn't listed for what happened in a dock that a whole feed might have listed, nor a dock for a bike that might have been bad elsewhere.
 
 src/golden/report.json shows the form of the JSON. Every member is always there, and a bike's `dock` is null if it isn't known.

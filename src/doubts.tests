@@ -154,6 +154,10 @@ test "a station is interrupted just when a bike that never left it loses its poi
 
   entries = timeline.join(world.events, world.trips, 3m)
   feed_gaps = gaps.find(entries, minute(world.now + rng.below(200)))
-  cleared = find(entries, feed_gaps, Set()).filter(it => it.rides > 0).filter_map(it => it.bike)
+
+  // A bike's past may be in doubt when it's first seen, but it has no points to lose yet.
+  cleared = find(entries, feed_gaps, Set())
+    .filter(it => it.rides > 0 and it.at > minute(0))
+    .filter_map(it => it.bike)
   expect feed_gaps.interrupted_stations() == Set.of(cleared).count(it => it.starts_with("idle"))
 }

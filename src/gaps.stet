@@ -16,7 +16,11 @@ const shortest_snapshot_period = 1h
 data Gap { from: Position, to: Position, unexplained: Int }
 
 // `long` has the gaps in which a bike could have come and gone. Each list is in order by both ends.
-pub type Gaps { by_station: Map<StationId, List<Gap>>, long: List<Gap> }
+pub type Gaps {
+  by_station: Map<StationId, List<Gap>>,
+  long: List<Gap>,
+  interrupted: Set<StationId>,
+}
 
 // How many of a station's events between two entries may have been anything at all.
 pub fn Gaps.unexplained(self, station: StationId, from: Position, to: Position) -> Int {
@@ -29,10 +33,8 @@ pub fn Gaps.may_hide_visit(self, from: Position, to: Position) -> Bool {
   not overlapping(@long, from, to).is_empty()
 }
 
-// How many stations have a gap in which any of their bikes could have been ridden.
-pub fn Gaps.interrupted_stations(self) -> Int {
-  @by_station.count((_, gaps) => gaps.any(gap => gap.unexplained >= round_trip))
-}
+// How many stations have gaps in which any of their bikes could have been ridden.
+pub fn Gaps.interrupted_stations(self) -> Int { @interrupted.size }
 
 fn overlapping(gaps: [Gap], from: Position, to: Position) -> [Gap] {
   begun = gaps[..gaps.partition_point(gap => gap.from < to)]
@@ -41,7 +43,7 @@ fn overlapping(gaps: [Gap], from: Position, to: Position) -> [Gap] {
 
 // The entries are all that the feed has up to `now`.
 pub fn find(entries: [Entry], now: Moment) -> Gaps {
-  var by_station = Map<StationId, List<Gap>>(), long = List<Gap>()
+  var by_station = Map<StationId, List<Gap>>(), long = List<Gap>(), interrupted = Set<StationId>()
   for station, log in read_logs(entries) {
     var since_snapshot = Map<Moment?, Int>()
     for skip in log.skips_until(now, entries.size) {
@@ -51,12 +53,15 @@ pub fn find(entries: [Entry], now: Moment) -> Gaps {
       gap = Gap { from: skip.from, to: skip.to, unexplained }
       by_station.get_or_insert(station, []).push(gap)
 
-      // A large city always has a silent station, which would put every absent bike in doubt.
-      if skip.to == entries.size { continue }
-
       // A bike could come in one gap and go in the next, if no snapshot is between them.
       since_snapshot.get_or_insert(skip.last_snapshot, 0) += unexplained
-      if since_snapshot[skip.last_snapshot] >= round_trip { long.push(gap) }
+      is_long = since_snapshot[skip.last_snapshot] >= round_trip
+
+      // Until the next snapshot, one lost event is enough for any bike to have left.
+      if is_long or skip.last_snapshot == log.last_snapshot { interrupted.add(station) }
+
+      // A large city always has a silent station, which would put every absent bike in doubt.
+      if is_long and skip.to < entries.size { long.push(gap) }
     }
   }
 
@@ -66,7 +71,7 @@ pub fn find(entries: [Entry], now: Moment) -> Gaps {
     long[index - 1].from = min(long[index - 1].from, long[index].from)
   }
 
-  Gaps { by_station, long }
+  Gaps { by_station, long, interrupted }
 }
 
 // `lost` leaves out the dockings and undockings that trips account for.

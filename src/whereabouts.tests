@@ -33,3 +33,13 @@ test "a trip that ends just after the dock's report doesn't hide the dock" {
   events = [event(1, undocked("a", "1", "t")), event(8, docked("a", "4"), "Mill")]
   expect place_after(events, [trip("t", "a", 1, 9, "Mill")]) == place("Mill", :in_dock("4"), 8)
 }
+
+test "a trip that's closed late doesn't put its bike back where it has since left" {
+  events = [
+    event(1, undocked("a", "1", "t")),
+    event(8, docked("a", "4"), "Mill"),
+    event(9, undocked("a", "4"), "Mill"),
+    event(20, docked("a", "7"), "Park"),
+  ]
+  expect place_after(events, [trip("t", "a", 1, 60, "Mill")]) == place("Park", :in_dock("7"), 20)
+}

@@ -1,4 +1,6 @@
+import random
 import ./samples { docked, event, minute, snapshot, trip, undocked }
+import ./worlds
 
 // Bike a begins in dock 1 at Quay.
 fn place_after(events: List<Event>, trips: List<Trip> = []) -> Place {
@@ -42,4 +44,21 @@ test "a trip that's closed late doesn't put its bike back where it has since lef
     event(20, docked("a", "7"), "Park"),
   ]
   expect place_after(events, [trip("t", "a", 1, 60, "Mill")]) == place("Park", :in_dock("7"), 20)
+}
+
+test "if the docks report every move, each bike is found however late its trips end" (seed: u64) {
+  var rng = random.new(seed)
+  var world = worlds.faulty_world(edit rng)
+  for edit late in world.trips {
+    if edit late.end is some(end) { end.at += 1m * rng.below(300) }
+  }
+
+  bikes = Set.of(world.trips.map(it => it.bike))
+  for bike, found in locate(bikes, timeline.join(world.events, world.trips, 3m), world.trips) {
+    if world.standing.first_where(it => it.bike == bike) is some(truth) {
+      expect found.station == truth.station and found.spot == :in_dock(truth.dock)
+    } else {
+      expect found.spot is :gone
+    }
+  }
 }

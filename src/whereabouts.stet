@@ -16,6 +16,8 @@ pub fn locate(wanted: Set<BikeId>, entries: [Entry], trips: [Trip]) -> Map<BikeI
   }
 
   for trip in trips.filter(it => wanted.has(it.bike)).sorted_by(it => it.start.at) {
+    // A trip is over once its bike has docked, however much later the operator closes it.
+    if search.last_docked.get(trip.bike) is some(at) and at > trip.start.at { continue }
     if edit search.places.get(trip.bike) is some(place) { place.follow(trip) }
   }
 
@@ -31,7 +33,8 @@ type Search {
   wanted: Set<BikeId>,
   places: Map<BikeId, Place> = Map(),
   last_snapshot: Map<StationId, Moment> = Map(),
-  last_docking: Map<Dock, Moment> = Map(),
+  last_filled: Map<Dock, Moment> = Map(),
+  last_docked: Map<BikeId, Moment> = Map(),
 }
 
 fn Search.follow(edit self, event: Event) {
@@ -41,7 +44,8 @@ fn Search.follow(edit self, event: Event) {
       for parked in snapshot.bikes { @see(parked.bike, :in_dock(parked.dock), event) }
     }
     :docked(parked) => {
-      @last_docking[Dock { station: event.station, id: parked.dock }] = event.at
+      @last_filled[Dock { station: event.station, id: parked.dock }] = event.at
+      @last_docked[parked.bike] = event.at
       @see(parked.bike, :in_dock(parked.dock), event)
     }
     :locked(slot) | :unlocked(slot) => @see(slot.bike, :in_dock(slot.dock), event)
@@ -59,7 +63,7 @@ fn Search.see(edit self, bike: BikeId, spot: Spot, event: Event) {
 fn Search.has_vanished(self, place: Place) -> Bool {
   if @last_snapshot.get(place.station) is some(at) and at > place.seen_at { return true }
   :in_dock(id) = place.spot else return false
-  @last_docking.get(Dock { station: place.station, id }) is some(at) and at > place.seen_at
+  @last_filled.get(Dock { station: place.station, id }) is some(at) and at > place.seen_at
 }
 
 // Uses the trip only if it says something that the docks didn't.

@@ -189,6 +189,14 @@ test "a bike isn't listed once its station has missed two snapshots" {
   expect story.listed(after: 121m) == []
 }
 
+test "nor is it listed again once most of those snapshots are too old to be read" {
+  var story = Story(["a", "b"])
+  story.ride("b", "2", times: 24)
+  story.add(snapshot(["a", "b"]))
+  expect story.listed(after: 2h) == ["a"]
+  expect story.listed(after: 24h * 6) == []
+}
+
 // This is an open question in NOTES.md. The feed is the same as if the bike had never moved.
 test "a bike that's in one dock on both sides of a gap is supposed to have had it to itself" {
   var story = Story(["a", "c"])

@@ -59,6 +59,15 @@ test "a station that has fallen silent is in a gap once it has missed two snapsh
   expect unexplained(steady(60), [trip("t", "a", 50, 60)], now: 180) == 0
 }
 
+test "that doesn't depend on how many snapshots it sent first" {
+  period = each(20, 60, 150)
+  at_mill = steady(period).map(it => Event { ..it, station: "Mill" })
+  events = steady(period, waits: each(0..=14)) + at_mill
+  limit = 2 * max(period, 60)
+  expect unexplained(events, now: limit) == 0
+  expect unexplained(events, now: limit + each(1, 9_000)) >= round_trip
+}
+
 test "a silent station isn't supposed to have the bikes that are away" {
   entries = timeline.join(steady(60), [], 3m)
   expect not find(entries, minute(999)).may_hide_visit(0, entries.size)

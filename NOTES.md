@@ -26,7 +26,7 @@
 - If a trip is sent twice, its last copy is used, unless only an earlier one has an end. Two different events with the same number, or a number that goes back, are a gap of any size.
 - A lost event is accounted for if a trip began or ended there during the gap, or if a snapshot was due. That supposes that the trips' and the stations' clocks agree.
 - A snapshot is due at the slowest pace that the station has kept, and at most hourly. None is due until it has shown that pace 12 times.
-- A station that has had no event and no trip for two such periods is in a gap until it's heard from. Only its own docks and bikes are cleared.
+- A station that has had no event and no trip for two such periods is in a gap until it's heard from, however few snapshots it has sent. If it has shown no pace, the city's median is used. Only its own docks and bikes are cleared.
 - No gap is seen before a station's first event, or in a shorter silence after its last.
 - A bike is listed at the station where it was last seen, with `?` for its dock if only a trip says that it's there. One that has left is listed apart. So is one that's missing from a snapshot after its trip ended there. One that vanishes from its dock with no record isn't listed.
 - Stations are in order of name, and within one the most points come first. Points are rounded down.

@@ -8,7 +8,7 @@ pub const any_number = 1_000_000
 // It takes two events for a bike to leave a station and come back, or to come and go.
 pub const round_trip = 2
 
-// A station's pace of snapshots is only relied on once it has been seen this many times.
+// A station's pace of snapshots only explains lost events once it has been seen this many times.
 const waits_to_know_pace = 12
 const shortest_snapshot_period = 1h
 
@@ -43,10 +43,14 @@ fn overlapping(gaps: [Gap], from: Position, to: Position) -> [Gap] {
 
 // The entries are all that the feed has up to `now`.
 pub fn find(entries: [Entry], now: Moment) -> Gaps {
+  logs = read_logs(entries)
+  periods = logs.filter_map((_, log) => log.period()).sorted()
+  usual_period = periods.get(periods.size / 2)
+
   var by_station = Map<StationId, List<Gap>>(), long = List<Gap>(), interrupted = Set<StationId>()
-  for station, log in read_logs(entries) {
+  for station, log in logs {
     var since_snapshot = Map<Moment?, Int>()
-    for skip in log.skips_until(now, entries.size) {
+    for skip in log.skips_until(now, entries.size, usual_period) {
       unexplained = skip.lost - log.snapshots_due(skip.silence)
       if unexplained <= 0 { continue }
 
@@ -164,14 +168,18 @@ fn StationLog.skip_to(self, to: Position, at: Moment, lost: Int) -> Skip {
 
 // A station that has missed two snapshots is in a gap that no later number has shown yet. Trips are
 // supposed to account for it as long as they keep coming.
-fn StationLog.skips_until(self, now: Moment, end: Position) -> List<Skip> {
+fn StationLog.skips_until(self, now: Moment, end: Position, usual_period: Duration?) -> List<Skip> {
   silence = now - max(@at, @last_move else @at)
-  @skips + if @snapshots_due(silence) >= 2 { [@skip_to(end, now, any_number)] } else { [] }
+  is_silent = (@period() else usual_period) is some(period) and silence > period * 2
+  @skips + if is_silent { [@skip_to(end, now, any_number)] } else { [] }
 }
+
+// The slowest pace of snapshots that the station has kept.
+fn StationLog.period(self) -> Duration? { max(try @waits.max(), shortest_snapshot_period) }
 
 // The fewest snapshots that the station would have sent between two events that are this far apart.
 fn StationLog.snapshots_due(self, silence: Duration) -> Int {
   if @waits.size < waits_to_know_pace { return 0 }
-  period = max(@waits.max() else panic("there are several"), shortest_snapshot_period)
+  period = @period() else panic("there are several waits")
   max(silence.micros().ceil_div(period.micros()) - 1, 0)
 }

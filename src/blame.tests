@@ -106,3 +106,11 @@ test "a dock isn't blamed for a bike that a whole feed might have found bad else
   expect blamed(both, suspicions: hidden("b", elsewhere, 2)) == ("", "1")
   expect blamed(both, suspicions: hidden("b", "1", 3)) == ("", "1")
 }
+
+// ## Sizes
+// These fail by running out of time.
+
+test "a dock that sends 3,000 bikes straight back is blamed in their place" {
+  expect blamed(List.filled_by(3_000, n => "{n}").flat_map(bike => marks(bike, "1", 3)))
+    == ("", "1")
+}

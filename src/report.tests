@@ -267,3 +267,21 @@ test "a feed that contradicts itself still gives lists, with nothing on them twi
   listed = listed_in(world, 1)
   expect Set.of(listed).size == listed.size
 }
+
+// ## Sizes
+
+// This fails by running out of time.
+test "a report is quick to make, however the trouble is spread over bikes and docks" {
+  (bikes, docks) = each((2_000, 1), (1_000, 2), (40, 40), (1, 200))
+  var story = Story([])
+  for bike in 0..bikes {
+    for dock in 0..docks {
+      story.add(docked("bike {bike}", "dock {dock}"))
+      story.ride("bike {bike}", "dock {dock}", times: 3)
+      story.add(undocked("bike {bike}", "dock {dock}"))
+    }
+  }
+
+  for edit quick in story.trips { quick.end = quick.start }
+  expect story.listed().size == if docks == 1 { 1 } else { bikes }
+}

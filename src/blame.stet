@@ -114,7 +114,8 @@ fn judge(gathered: Evidence, threshold: Threshold) -> Findings {
     one_bike_is_not_enough(bad.marks, threshold)
   }
 
-  Findings { bikes: index.bad_bikes(), docks, coverage: gathered.coverage }
+  bikes = index.bad_bikes(index.excusing_docks(gathered.against_bikes))
+  Findings { bikes, docks, coverage: gathered.coverage }
 }
 
 // The evidence, by bike and by dock.
@@ -152,7 +153,8 @@ fn Index.of(gathered: Evidence, threshold: Threshold) -> Index {
   }
 }
 
-fn Index.bad_bikes(self) -> List<BadBike> {
+fn Index.bad_bikes(self, excusing: Set<Dock>) -> List<BadBike> {
+  proved require is_excusing(excusing, @gathered, @threshold)
   claim every bad in result {
     bad.marks == bike_case(@gathered, bad.bike, @threshold) and score(bad.marks) >= @threshold
   }
@@ -165,7 +167,7 @@ fn Index.bad_bikes(self) -> List<BadBike> {
 
   var bikes = List<BadBike>()
   for bike, _ in @against_bike {
-    if @convict_bike(bike) is some(marks) { bikes.push(BadBike { bike, marks }) }
+    if @convict_bike(bike, excusing) is some(marks) { bikes.push(BadBike { bike, marks }) }
   }
 
   bikes
@@ -192,7 +194,8 @@ fn Index.bad_docks(self) -> List<BadDock> {
 }
 
 // Returns the marks for which the bike is to blame, if they're enough.
-fn Index.convict_bike(self, bike: BikeId) -> List<Mark>? {
+fn Index.convict_bike(self, bike: BikeId, excusing: Set<Dock>) -> List<Mark>? {
+  proved require is_excusing(excusing, @gathered, @threshold)
   claim (result is not none) == (total(bike_case(@gathered, bike, @threshold)) >= @threshold)
   claim if result is some(found) {
     found == bike_case(@gathered, bike, @threshold) and score(found) >= @threshold
@@ -201,16 +204,33 @@ fn Index.convict_bike(self, bike: BikeId) -> List<Mark>? {
   all_marks = @against_bike.get(bike) else []
   if score(all_marks) < @threshold { return none }
 
-  excused = docks_in(all_marks).filter(dock => @excuses_bikes(dock))
-  marks = all_marks.filter(mark => not excused.has(mark.dock))
+  marks = all_marks.filter(mark => not excusing.has(mark.dock))
   prove every mark in all_marks {
-    excused.has(mark.dock)
+    excusing.has(mark.dock)
       == (is_at_fault(@gathered, mark.dock, @threshold)
         or may_be_at_fault(@gathered, mark.dock, @threshold))
   }
 
   prove marks == bike_case(@gathered, bike, @threshold)
   if score(marks) >= @threshold { marks } else { none }
+}
+
+spec fn is_excusing(docks: Set<Dock>, gathered: Evidence, threshold: Int) -> Bool {
+  every mark in gathered.against_bikes {
+    docks.has(mark.dock)
+      == (is_at_fault(gathered, mark.dock, threshold)
+        or may_be_at_fault(gathered, mark.dock, threshold))
+  }
+}
+
+// Each dock is judged once, however many bikes have been in it.
+fn Index.excusing_docks(self, marks: [Mark]) -> Set<Dock> {
+  proved require marks == @gathered.against_bikes
+  claim is_excusing(result, @gathered, @threshold)
+
+  var docks = docks_in(marks)
+  docks.retain(dock => @excuses_bikes(dock))
+  docks
 }
 
 fn Index.excuses_bikes(self, dock: Dock) -> Bool {
@@ -296,14 +316,20 @@ fn is_bad_without_any_one_bike(
 ) -> Bool {
   claim result == reaches_without_any_bike(marks, suspicions, threshold)
 
-  highest_score(marks, suspicions) >= threshold
-    and bikes_in(marks, suspicions).all(bike => score_without(bike, marks, suspicions) >= threshold)
-}
+  spare = highest_score(marks, suspicions) - threshold
+  if spare < 0 { return false }
 
-fn score_without(bike: BikeId, marks: [Mark], suspicions: [Suspicion]) -> i128 {
-  claim result == total_without(bike, marks, suspicions)
+  against = marks.group_by(it => it.bike)
+  about = suspicions.group_by(it => it.bike)
+  prove every bike: BikeId {
+    total_without(bike, marks, suspicions)
+      == threshold + spare - total(against.get(bike) else []) - suspected(about.get(bike) else [])
+  } by {
+    totals_split(bike, marks, suspicions)
+  }
 
-  highest_score(marks.filter(it => it.bike != bike), suspicions.filter(it => it.bike != bike))
+  bikes_in(marks, suspicions)
+    .all(bike => highest_score(against.get(bike) else [], about.get(bike) else []) <= spare)
 }
 
 // Each bike that they name, once.
@@ -317,19 +343,19 @@ fn bikes_in(marks: [Mark], suspicions: [Suspicion]) -> List<BikeId> {
     marks.any(it => it.bike == bike) or suspicions.any(it => it.bike == bike)
   }
 
-  var bikes = List<BikeId>()
-  for mark in marks { bikes.push_unique(mark.bike) }
+  var bikes = Set<BikeId>()
+  for mark in marks { bikes.add(mark.bike) }
   for suspicion in suspicions {
-    if suspicion.bike is some(bike) { bikes.push_unique(bike) }
+    if suspicion.bike is some(bike) { bikes.add(bike) }
   }
 
-  bikes
+  bikes.keys()
 }
 
-fn docks_in(marks: [Mark]) -> List<Dock> {
+fn docks_in(marks: [Mark]) -> Set<Dock> {
   claim every mark in marks { result.has(mark.dock) }
 
-  var docks = List<Dock>()
-  for mark in marks { docks.push_unique(mark.dock) }
+  var docks = Set<Dock>()
+  for mark in marks { docks.add(mark.dock) }
   docks
 }

@@ -75,6 +75,13 @@ pub proof fn whole_feed_leaves_no_doubt(gathered: Evidence, dock: Dock, threshol
   claim may_be_at_fault(gathered, dock, threshold) == is_at_fault(gathered, dock, threshold)
 }
 
+proof fn totals_split(bike: BikeId, marks: [Mark], suspicions: [Suspicion]) {
+  claim total(marks) + suspected(suspicions)
+    == total_without(bike, marks, suspicions)
+      + total(marks.filter(it => it.bike == bike))
+      + suspected(suspicions.filter(it => it.bike == bike))
+}
+
 proof fn one_bike_is_not_enough(marks: [Mark], threshold: Int) {
   require threshold > 0 and reaches_without_any_bike(marks, [], threshold)
   claim has_several_bikes(marks)

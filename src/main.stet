@@ -32,6 +32,13 @@ claim before io.write_stdout(_) inside run {
 }
 
 fn read_report(options: Options) -> Report {
+  // Each server is asked about the whole of the window.
+  claim before report.make(asked, _, _, _, _) {
+    last Feed.events(from: asked.from, to: asked.to) returned _
+      and last Feed.trips(from: asked.from, to: asked.to) returned _
+      and last Workshop.repairs(from: asked.from) returned _
+  }
+
   claim before report.make(_, events, trips, repairs, _) {
     last Feed.events returned all_events
       and all_events == events

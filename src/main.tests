@@ -18,13 +18,17 @@ Servers is Peers {
   fn respond(edit self, request: PeerRequest) -> FakeResponse {
     expect request.header("authorization") == "Bearer {request.peer}-token"
     from = time.parse(request.query["from"]) else return FakeResponse { status: 400 }
+    to = request.query.get("to").map(text => time.parse(text) else panic("that isn't a time"))
+    asked = Window { from, to: to else from + 24h * 9_000 }
     match request.route {
       ["GET", "dock-events"] if request.peer == "feed" =>
-        page(request, @events.filter(it => it.at >= from).map(it => json.encode(it)))
+        page(request, @events.filter(it => asked.has(it.at)).map(it => json.encode(it)))
       ["GET", "trips"] if request.peer == "feed" =>
-        page(request, @trips.filter(it => it.start.at >= from).map(it => json.encode(it)))
-      ["GET", "repairs"] if request.peer == "workshop" =>
-        page(request, @repairs.map(it => json.encode(it)))
+        page(request, @trips.filter(it => asked.has(it.start.at)).map(it => json.encode(it)))
+      ["GET", "repairs"] if request.peer == "workshop" => {
+        repairs = @repairs.filter(it => asked.has(it.completed_at else from))
+        page(request, repairs.map(it => json.encode(it)))
+      }
       else => FakeResponse { status: 404 }
     }
   }

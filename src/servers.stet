@@ -32,15 +32,21 @@ fn client(url: Url, take auth: web.Auth?) -> web.Client {
 }
 
 pub fn Feed.events(self, from: Moment, to: Moment) -> List<Event> {
+  claim if succeeds { web.Client.get_json never failed }
+
   read_pages<Event>(@api, "/dock-events?from={from}&to={to}")
 }
 
 pub fn Feed.trips(self, from: Moment, to: Moment) -> List<Trip> {
+  claim if succeeds { web.Client.get_json never failed }
+
   read_pages<Trip>(@api, "/trips?from={from}&to={to}")
 }
 
 // There's no upper limit, so that a repair that's finished during the run still counts.
 pub fn Workshop.repairs(self, from: Moment) -> List<Repair> {
+  claim if succeeds { web.Client.get_json never failed }
+
   read_pages<Repair>(@api, "/repairs?from={from}")
 }
 

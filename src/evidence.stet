@@ -129,10 +129,24 @@ spec fn began_ride(entries: [Entry], bike: BikeId, at: Moment) -> Bool {
   }
 }
 
+spec fn ride_left_dock(entries: [Entry], dock: Dock, at: Moment) -> Bool {
+  any entry in entries {
+    entry is :event(event, some(:ride))
+      and event.change is :undocked(taken)
+      and event.station == dock.station
+      and taken.dock == dock.id
+      and event.at == at
+  }
+}
+
 fn known_rides(entries: [Entry]) -> Rides {
-  // Neither a staff move nor a quick return is ever a sign that a bike is fine.
+  // Neither a staff move nor a quick return is ever a sign that a bike or a dock is fine.
   claim every bike, times in result.bikes.times {
     every at in times { began_ride(entries, bike, at) }
+  }
+
+  claim every dock, times in result.docks.times {
+    every at in times { ride_left_dock(entries, dock, at) }
   }
 
   var rides = Rides {}

@@ -97,7 +97,15 @@ pub spec fn has_riders_trip(
   }
 }
 
-// Whether each event is one of the feed's, and is only called a rider's if a trip says so.
+// Whether a rider took the bike to another station, or kept it for longer than the limit.
+spec fn is_proper_ride(trip: Trip, quick_limit: Duration) -> Bool {
+  trip.by is :rider
+    and trip.end is some(end)
+    and (end.station != trip.start.station or end.at - trip.start.at > quick_limit)
+}
+
+// Whether each event is one of the feed's, and is only called a rider's, or a proper ride, if a
+// trip says so.
 pub spec fn is_from_feed(
   entry: Entry,
   events: [Event],
@@ -109,6 +117,11 @@ pub spec fn is_from_feed(
       and if outcome is some(known) and known is :ride | :quick_return | :unfinished {
         has_riders_trip(event, known, trips, quick_limit)
       }
+      and if outcome == :ride and event.change is :undocked(taken) {
+        any trip in trips { taken.trip == trip.id and is_proper_ride(trip, quick_limit) }
+      }
+  } else if entry is :stray(trip, :ride) {
+    trips.has(trip) and is_proper_ride(trip, quick_limit)
   }
 }
 

@@ -11,3 +11,20 @@ test "a trip has to say whether a rider or staff made it" {
   trip = `{"id":"t","bike":"a","start":{"station":"Quay","at":"2027-01-01T00:00:00Z"}}`
   expect json.try_decode<Trip>(trip) is none
 }
+
+test "the samples in README.md are read as it says" {
+  slot = Slot { dock: "4", bike: "B7" }
+  reserved = Parked { dock: "2", bike: "B9", locked: true }
+  expect json.decode<Change>(`{"type": "locked", "dock": "4", "bike": "B7"}`) == :locked(slot)
+  expect json.decode<Change>(`{"type": "unlocked", "dock": "4", "bike": "B7"}`) == :unlocked(slot)
+  expect json.decode<Change>(`{"type": "undocked", "dock": "1", "bike": "B7"}`)
+    == :undocked(Undocked { dock: "1", bike: "B7", trip: none })
+
+  snapshot = `{"type": "snapshot", "bikes": [{"dock": "2", "bike": "B9", "locked": true}]}`
+  expect json.decode<Change>(snapshot) == :snapshot(Snapshot { bikes: [reserved] })
+
+  start = `"start": {"station": "Quay", "at": "2027-01-08T09:05:00Z"}`
+  trip = json.decode<Trip>(`{"id": "T3", "bike": "B7", "by": "staff", ` + start + "}")
+  expect trip.by is :staff and trip.end is none
+  expect json.decode<Repair>(`{"bike": "B7"}`).completed_at is none
+}

@@ -42,7 +42,7 @@ src/golden/report.json shows the form of the JSON. Every member is always there,
 ## What the servers send
 Each answers a GET with `{"items": […], "next": "…"}`. While `next` isn't null, missing or empty, the call is repeated with `&cursor=` and its value. Times are RFC 3339, and ids are strings. Items may be repeated or out of order.
 
-`FEED_URL/dock-events?from=…&to=…` has the events. Each station counts `seq` up by one, and should send a snapshot of all its bikes about once an hour.
+`FEED_URL/dock-events?from=…&to=…` has the events. Each station counts `seq` up by one, and should send a snapshot of all its bikes about once an hour. One that's silent for two of its periods is in a gap.
 
     {"station": "Quay", "seq": 41, "at": "2027-01-08T09:00:00Z", "change": CHANGE}
 
@@ -66,16 +66,16 @@ A locked bike is reserved or out of service. An undocking with no `trip` is a st
 
 ## What's proved, and what's tested
 Proved:
-- **Riders, and not staff.** Each refusal or quick return that counts against a listed bike or dock comes from an undocking in the feed, at that station and time, whose own trip is a rider's. If all trips are by staff, nothing is listed. Only a proper ride is taken as a known sign that a bike is fine.
-- **Passing over.** For each such refusal, the rider took another bike. The station had reported this one unlocked in that dock, and since then had neither skipped a number nor said otherwise. The proof takes the events in the order that the program put them in.
+- **Riders, and not staff.** Each refusal or quick return that counts against a listed bike or dock comes from an undocking in the feed, at that station and time, whose own trip is a rider's. If all trips are by staff, nothing is listed. Only a rider's trip that has ended, and wasn't a quick return, is taken as a known sign that a bike or a dock is fine. The rides that a gap may hide are only tested.
+- **Passing over.** For each such refusal, the rider took another bike. The station had reported this one unlocked in that dock, and since then had neither skipped a number nor said otherwise. The proof takes the events in the order that the program put them in. That no trip or other station had the bike at the time is only tested.
 - **Quick returns.** A trip is one just when a rider brings the bike back to the same station within the limit.
 - **Repairs.** All the evidence against a listed bike is later than each of its completed repairs.
 - **Points.** A quick return is worth 4, and a refusal among n bikes 1/n, rounded up by less than an 80-billionth. That n is right is only tested.
 - **Blame.** Given the evidence that hasn't expired, and what gaps may hide, a bike or a dock is listed just when the rules above say so. It reaches the threshold on its own evidence, and its points and counts are the totals of that. A listed dock has evidence from at least two bikes, and none of a listed bike's is from a listed dock.
-- **Whole answers.** No list is printed unless the events, the trips and the repairs were all read, with no page failing.
+- **Whole answers.** No list is printed unless the events, the trips and the repairs were all read, with no page failing, and each for the whole time that the lists cover. How that time is put in the URLs is only tested.
 
 Only tested:
-- **That a gap puts nothing on a list.** Random small cities check that losing records adds no refusal or quick return, makes none weigh more, keeps none from expiring and lists nothing new. For the last two, each station keeps its first and last snapshot. The check of the lists leaves out a bike that leaves a dock and comes back to it with no record of either (see NOTES.md). A city of 1,800 bikes is checked with three outages of 8 hours.
+- **That a gap puts nothing on a list.** Random small cities check that losing records adds no refusal or quick return, makes none weigh more, keeps none from expiring and lists nothing new. For the last two, trips lose their ends too, and each station keeps its first and last snapshot. The check of the lists leaves out a bike that leaves a dock and comes back to it with no record of either (see NOTES.md). A city of 1,800 bikes is checked with three outages of 8 hours.
 - **That no evidence is missed, and that rides make it expire.** Random small cities check that a whole feed gives just what happened, in any order and with repeats, and that just what no rides cleared is left.
 - **That the rules find real faults.** In a made-up city of 4,800 bikes, at least 90% of the planted faults are listed, and at least 95% of what's listed is really broken. It hasn't been tried on a real city's data.
 - That each step hands all of its results to the next. Blaming and making the lists are proved one at a time.

@@ -154,7 +154,7 @@ fn Index.of(gathered: Evidence, threshold: Threshold) -> Index {
 }
 
 fn Index.bad_bikes(self, excusing: Set<Dock>) -> List<BadBike> {
-  proved require is_excusing(excusing, @gathered, @threshold)
+  proved require are_excusing(excusing, @gathered, @threshold)
   claim every bad in result {
     bad.marks == bike_case(@gathered, bad.bike, @threshold) and score(bad.marks) >= @threshold
   }
@@ -195,7 +195,7 @@ fn Index.bad_docks(self) -> List<BadDock> {
 
 // Returns the marks for which the bike is to blame, if they're enough.
 fn Index.convict_bike(self, bike: BikeId, excusing: Set<Dock>) -> List<Mark>? {
-  proved require is_excusing(excusing, @gathered, @threshold)
+  proved require are_excusing(excusing, @gathered, @threshold)
   claim (result is not none) == (total(bike_case(@gathered, bike, @threshold)) >= @threshold)
   claim if result is some(found) {
     found == bike_case(@gathered, bike, @threshold) and score(found) >= @threshold
@@ -215,18 +215,10 @@ fn Index.convict_bike(self, bike: BikeId, excusing: Set<Dock>) -> List<Mark>? {
   if score(marks) >= @threshold { marks } else { none }
 }
 
-spec fn is_excusing(docks: Set<Dock>, gathered: Evidence, threshold: Int) -> Bool {
-  every mark in gathered.against_bikes {
-    docks.has(mark.dock)
-      == (is_at_fault(gathered, mark.dock, threshold)
-        or may_be_at_fault(gathered, mark.dock, threshold))
-  }
-}
-
 // Each dock is judged once, however many bikes have been in it.
 fn Index.excusing_docks(self, marks: [Mark]) -> Set<Dock> {
   proved require marks == @gathered.against_bikes
-  claim is_excusing(result, @gathered, @threshold)
+  claim are_excusing(result, @gathered, @threshold)
 
   var docks = docks_in(marks)
   docks.retain(dock => @excuses_bikes(dock))

@@ -63,6 +63,16 @@ spec fn bike_case(gathered: Evidence, bike: BikeId, threshold: Int) -> [Mark] {
   })
 }
 
+// Whether, of the docks in which bikes have marks, these are just those that are or may be at
+// fault.
+spec fn are_excusing(docks: Set<Dock>, gathered: Evidence, threshold: Int) -> Bool {
+  every mark in gathered.against_bikes {
+    docks.has(mark.dock)
+      == (is_at_fault(gathered, mark.dock, threshold)
+        or may_be_at_fault(gathered, mark.dock, threshold))
+  }
+}
+
 spec fn has_several_bikes(marks: [Mark]) -> Bool {
   any first in marks {
     any second in marks { first.bike != second.bike }

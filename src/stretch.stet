@@ -39,8 +39,6 @@ pub fn Stretch.begin(event: Event) -> Stretch? {
   Stretch { seq: event.seq, bikes }
 }
 
-pub fn Stretch.holds(self, bike: BikeId) -> Bool { @bikes.any(parked => parked.bike == bike) }
-
 // Applies the station's next event. It returns false if something must have been missed, and then
 // the caller has to drop the stretch with its choices, since any of them may be wrong.
 pub fn Stretch.follow(edit self, event: Event, is_by_rider: Bool) -> Bool {

@@ -39,6 +39,13 @@ It exits with 1 if a server can't be read, and then prints no list. It exits wit
 
 src/golden/report.json shows the form of the JSON. Every member is always there, and a bike's `dock` is null if it isn't known.
 
+## Limits
+- **A gap may hide an excuse.** A bike that's in the same dock on both sides of a gap is taken to have had that dock to itself, and to have earned no points elsewhere. If it left and came back with no record, blame can shift between a bike and a dock.
+- **Gaps at either end of `--days` aren't looked for.** None is seen before a station's first event, or in a silence of up to two snapshot periods after its last. So such a gap can get a sound bike listed.
+- **The servers have to send what the next section says.** Without numbered events no gap could be seen, and without snapshots a bike that never moves would never appear.
+- **Riders are taken to choose among all available bikes.** In a fleet that mixes electric and plain bikes, the less popular kind is listed too often.
+- **A bike's repair doesn't clear its dock.** So two broken bikes in a row in one dock get the dock listed in place of the second. And two that did badly in the same two docks get both docks listed once they're repaired.
+
 ## What the servers send
 Each answers a GET with `{"items": […], "next": "…"}`. While `next` isn't null, missing or empty, the call is repeated with `&cursor=` and its value. Times are RFC 3339, and ids are strings. Items may be repeated or out of order.
 
@@ -75,7 +82,7 @@ Proved:
 - **Whole answers.** No list is printed unless the events, the trips and the repairs were all read, with no page failing, and each for the whole time that the lists cover. How that time is put in the URLs is only tested.
 
 Only tested:
-- **That a gap puts nothing on a list.** Random small cities check that losing records adds no refusal or quick return, makes none weigh more, keeps none from expiring and lists nothing new. For the last two, trips lose their ends too, and each station keeps its first and last snapshot. The check of the lists leaves out a bike that leaves a dock and comes back to it with no record of either (see NOTES.md). A city of 1,800 bikes is checked with three outages of 8 hours.
+- **That a gap puts nothing on a list.** Random small cities check that losing records adds no refusal or quick return, makes none weigh more, keeps none from expiring and lists nothing new. For the last two, trips lose their ends too, and each station keeps its first and last snapshot. The check of the lists leaves out a bike that leaves a dock and comes back to it with no record of either (see Limits). A city of 1,800 bikes is checked with three outages of 8 hours.
 - **That no evidence is missed, and that rides make it expire.** Random small cities check that a whole feed gives just what happened, in any order and with repeats, and that just what no rides cleared is left.
 - **That the rules find real faults.** In a made-up city of 4,800 bikes, at least 90% of the planted faults are listed, and at least 95% of what's listed is really broken. It hasn't been tried on a real city's data.
 - That each step hands all of its results to the next. Blaming and making the lists are proved one at a time.

@@ -76,7 +76,7 @@ test "a dock is blamed when a second bike sticks in it after the first went to t
   expect blamed(marks("b", "1", 3), before_repair: marks("a", "1", 9)) == ("", "1")
 }
 
-// This is an open question in NOTES.md.
+// This is one of README.md's limits.
 test "two bikes that did badly everywhere get the docks blamed once they're repaired" {
   everywhere = ["1", "2"].flat_map(dock => marks("a", dock, 3) + marks("b", dock, 3))
   expect blamed([], before_repair: everywhere) == ("", "1 2")

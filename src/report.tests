@@ -197,7 +197,7 @@ test "nor is it listed again once most of those snapshots are too old to be read
   expect story.listed(after: 24h * 6) == []
 }
 
-// This is an open question in NOTES.md. The feed is the same as if the bike had never moved.
+// This is one of README.md's limits. The feed is the same as if the bike had never moved.
 test "a bike that's in one dock on both sides of a gap is supposed to have had it to itself" {
   var story = Story(["a", "c"])
   story.add(undocked("a", "1"))

@@ -12,7 +12,12 @@ with scenarios
 
 // ## The fake servers
 
-shared type Servers { events: List<Event>, trips: List<Trip>, repairs: List<Repair> = [] }
+shared type Servers {
+  events: List<Event>,
+  trips: List<Trip>,
+  repairs: List<Repair> = [],
+  scripts: Map<Text, List<List<Text>>> = Map(),  // A list's pages, if a test has chosen them.
+}
 
 Servers is Peers {
   fn respond(edit self, request: PeerRequest) -> FakeResponse {
@@ -21,6 +26,7 @@ Servers is Peers {
     to = request.query.get("to").map(text => time.parse(text) else panic("that isn't a time"))
     asked = Window { from, to: to else from + 24h * 9_000 }
     match request.route {
+      ["GET", list] if @scripts.has(list) => scripted_page(request, @scripts[list])
       ["GET", "dock-events"] if request.peer == "feed" =>
         page(request, @events.filter(it => asked.has(it.at)).map(it => json.encode(it)))
       ["GET", "trips"] if request.peer == "feed" =>
@@ -40,7 +46,17 @@ fn page(request: PeerRequest, items: [Text]) -> FakeResponse {
   start = cursor.trim_prefix("a&b=+").to_int() else return FakeResponse { status: 400 }
   end = min(start + 10, items.size)
   next = if end < items.size { json.quote("a&b=+{end}") } else { "null" }
-  FakeResponse { body: "\{\"items\":[{items[start..end].join(",")}],\"next\":{next}}" }
+  page_of(items[start..end], next)
+}
+
+// Each page but the last has a new cursor.
+fn scripted_page(request: PeerRequest, pages: [List<Text>]) -> FakeResponse {
+  index = (request.query.get("cursor") else "0").to_int() else return FakeResponse { status: 400 }
+  page_of(pages[index], if index + 1 < pages.size { json.quote("{index + 1}") } else { "null" })
+}
+
+fn page_of(items: [Text], next: Str) -> FakeResponse {
+  FakeResponse { body: "\{\"items\":[{items.join(",")}],\"next\":{next}}" }
 }
 
 // 2027-02-27 at 08:00, in minutes since 1970.
@@ -219,6 +235,22 @@ test "pages that never end are refused" {
   with_servers(() => {
     set_peer_behavior("feed", Behavior { body: `{"items":[],"next":"a&b=+0"}` })
     expect_refusal("go around in a circle")
+  })
+}
+
+test "a feed that only has new cursors is asked for 100 pages, and the last has to end the list" {
+  items = Peers.events.first_items(each(0, 1)).map(it => json.encode(it))
+  pages = each(100, 101, 150)
+  Peers.scripts["dock-events"] = List.filled(pages, items)
+  with_servers(() => {
+    since = checkpoint()
+    if pages == 100 {
+      expect run_command("").exit_code == 0
+    } else {
+      expect_refusal("can't read the dock events")
+    }
+
+    expect since.outgoing_calls("GET /dock-events").size == 100
   })
 }
 

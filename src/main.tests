@@ -1,5 +1,6 @@
 // These tests run the real main against a fake feed and a fake workshop. Each begins on 2027-03-01
 // at 09:00 UTC.
+import random
 import time
 import server/scenarios {
   Behavior, FakeResponse, PeerRequest, Peers, checkpoint, peer_address, run_command, set_peer,
@@ -251,6 +252,64 @@ test "a feed that only has new cursors is asked for 100 pages, and the last has 
     }
 
     expect since.outgoing_calls("GET /dock-events").size == 100
+  })
+}
+
+// Whether the page is empty, or has the same items as the last one before it that had any.
+fn adds_nothing(pages: [Set<Text>], index: Int) -> Bool {
+  pages[index].is_empty() or pages[..index].last_where(it => not it.is_empty()) == pages[index]
+}
+
+// How many pages it takes until 100 in a row have held the same items, or none.
+fn pages_until_stuck(pages: [Set<Text>]) -> Int? {
+  is_idle = List.filled_by(pages.size, index => adds_nothing(pages, index))
+  for end in 100..=pages.size {
+    first = end - 100
+    if is_idle[first + 1..end].all(it => it)
+        and (is_idle[first] or pages[first + 1..end].has(pages[first])) {
+      return end
+    }
+  }
+
+  none
+}
+
+// A few runs of pages, in each of which the same items come again in any order, or none do.
+fn repetitive_pages(items: [Text], edit rng: random.Rng) -> List<List<Text>> {
+  var pages = List<List<Text>>()
+  for _ in 0..=rng.below(3) {
+    var repeated = items.filter(_ => rng.below(2) == 0)
+    empty_percent = [0, 0, 50][rng.below(3)]
+    for _ in 0..[1, 2, 50, 99, 100, 101][rng.below(6)] {
+      rng.shuffle(edit repeated)
+      pages.push(if rng.below(100) < empty_percent { [] } else { repeated })
+    }
+  }
+
+  pages
+}
+
+test "each list is read to its end, unless it's stuck for 100 pages first" (seed: u64) {
+  var rng = random.new(seed)
+  repairs = ["a", "b"].map(bike => Repair { bike, completed_at: minute(morning) })
+  (list, items) = each(
+    ("dock-events", Peers.events[..2].map(it => json.encode(it))),
+    ("trips", Peers.trips[..2].map(it => json.encode(it))),
+    ("repairs", repairs.map(it => json.encode(it))),
+  )
+
+  pages = repetitive_pages(items, edit rng)
+  expected_calls = pages_until_stuck(pages.map(it => Set.of(it))) else pages.size
+  Peers.scripts[list] = pages
+  with_servers(() => {
+    since = checkpoint()
+    if expected_calls < pages.size {
+      expect_refusal("can't read the {list.replace("-", " ")}")
+    } else {
+      expect run_command("").exit_code == 0
+    }
+
+    expect since.outgoing_calls("GET /{list}").size == expected_calls
   })
 }
 

@@ -1,5 +1,8 @@
 # Notes
 
+## Open questions
+- **Should other endless lists be stopped too?** A server that takes turns with two different pages, always with a new cursor, is still read forever. So is one that keeps making up items. To count every page that has nothing new would stop the first, but would also refuse a long list that's sent twice. A limit on a list's pages, or on the run's time, would stop both.
+
 ## Rules that must always hold
 Every rule on this page covers the unconfirmed bikes and docks too, unless it says otherwise.
 
@@ -29,3 +32,4 @@ Every rule on this page covers the unconfirmed bikes and docks too, unless it sa
 - A bike is listed at the station where it was last seen, with `?` for its dock if only a trip says that it's there. A trip's end is ignored for this once the bike has docked. One that has left is listed apart. So is one that's missing from a snapshot after its trip ended there. One that vanishes from its dock with no record can only be unconfirmed, and is shown apart with its last station.
 - Stations are in order of name, and within one the most points come first. Points are rounded down.
 - A call that's lost or gets 429, 500, 502, 503 or 504 is tried four times in all, for up to 30 seconds each. A record that can't be understood, a page of over 16 MiB or a cursor that repeats fails the run.
+- For the limit of 100 pages, the same items in another order are the same, and empty pages between two such pages count with them. A page that's only followed by empty ones isn't one of the 100.

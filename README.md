@@ -47,7 +47,7 @@ src/golden/report.json shows the form of the JSON. Every member is always there,
 - **A bike's repair doesn't clear its dock.** So two broken bikes in a row in one dock get the dock listed in place of the second. And two that did badly in the same two docks get both docks listed once they're repaired.
 
 ## What the servers send
-Each answers a GET with `{"items": […], "next": "…"}`. While `next` isn't null, missing or empty, the call is repeated with `&cursor=` and its value. Times are RFC 3339, and ids are strings. Items may be repeated or out of order.
+Each answers a GET with `{"items": […], "next": "…"}`. While `next` isn't null, missing or empty, the call is repeated with `&cursor=` and its value. Times are RFC 3339, and ids are strings. Items may be repeated or out of order. But the run fails once 100 pages in a row of one list hold the same items, or none, and the last still has a `next`.
 
 `FEED_URL/dock-events?from=…&to=…` has the events. Each station counts `seq` up by one, and should send a snapshot of all its bikes about once an hour. One that's silent for two of its periods is in a gap.
 
@@ -87,4 +87,4 @@ Only tested:
 - **That the rules find real faults.** In a made-up city of 4,800 bikes, at least 90% of the planted faults are listed, and at least 95% of what's listed is really broken. It hasn't been tried on a real city's data.
 - That each step hands all of its results to the next. Blaming and making the lists are proved one at a time.
 - The options, where a bike is now, and how the lists are ordered and printed.
-- The calls to the servers, and that every page is asked for.
+- The calls to the servers, that every page is asked for, and that a list is given up after 100 stuck pages.

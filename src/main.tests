@@ -18,11 +18,19 @@ shared type Servers {
   trips: List<Trip>,
   repairs: List<Repair> = [],
   scripts: Map<Text, List<List<Text>>> = Map(),  // A list's pages, if a test has chosen them.
+  busy_answers: List<Int> = [],                  // The statuses that come before each page.
+  tries: Int = 0,
 }
 
 Servers is Peers {
   fn respond(edit self, request: PeerRequest) -> FakeResponse {
     expect request.header("authorization") == "Bearer {request.peer}-token"
+    if @busy_answers.get(@tries) is some(status) {
+      @tries += 1
+      return FakeResponse { status }
+    }
+
+    @tries = 0
     from = time.parse(request.query["from"]) else return FakeResponse { status: 400 }
     to = request.query.get("to").map(text => time.parse(text) else panic("that isn't a time"))
     asked = Window { from, to: to else from + 24h * 9_000 }
@@ -314,8 +322,12 @@ test "each list is read to its end, unless it's stuck for 100 pages first" (seed
 }
 
 test "a server that's busy is asked four times" {
+  status = each(429, 500, 502, 503, 504)
   with_servers(() => {
-    set_peer("feed", :status(503))
+    Peers.busy_answers = List.filled(3, status)
+    expect listed() == ("flat", "2")
+
+    Peers.busy_answers = List.filled(4, status)
     since = checkpoint()
     expect_refusal("can't read the dock events")
     expect since.outgoing_calls("GET /dock-events").size == 4

@@ -334,6 +334,12 @@ test "a server that's busy is asked four times" {
   })
 }
 
+test "it's still asked four times for the last pages of a long list" {
+  Peers.scripts["repairs"] = List.filled(90, [])
+  Peers.busy_answers = [503, 503, 503]
+  with_servers(() => { expect listed() == ("flat", "2") })
+}
+
 test "whatever fails, the lists are right or there are none" {
   Peers.repairs.push(Repair { bike: "flat", completed_at: minute(morning + 1) })
   with_servers(() => {

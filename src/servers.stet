@@ -28,9 +28,10 @@ pub fn Workshop.from_settings() -> Workshop {
   Workshop { api: client(url, auth) }
 }
 
-// Every call only reads, so one that fails can be made again.
+// Every call only reads, so one that fails can be made again. The calls are made one at a time, so
+// their retries can't swamp a server, and need no budget.
 fn client(url: Url, take auth: web.Auth?) -> web.Client {
-  retry = web.Retry { max_attempts: 4, statuses: [429, 500, 502, 503, 504] }
+  retry = web.Retry { max_attempts: 4, statuses: [429, 500, 502, 503, 504], budget: false }
   web.Client { site: web.site(url), auth, timeout: 30s, retry }
 }
 

@@ -39,11 +39,12 @@ fn highest_score(marks: [Mark], suspicions: [Suspicion]) -> i128 {
 
 pub data BadBike { bike: BikeId, marks: List<Mark> }
 pub data BadDock { dock: Dock, marks: List<Mark> }
-pub data Findings { bikes: List<BadBike>, docks: List<BadDock>, coverage: Coverage }
+pub data Findings { bikes: List<BadBike>, docks: List<BadDock> }
+pub data Verdict { listed: Findings, coverage: Coverage }
 
-pub fn find(entries: [Entry], repairs: [Repair], now: Moment, threshold: Threshold) -> Findings {
+pub fn find(entries: [Entry], repairs: [Repair], now: Moment, threshold: Threshold) -> Verdict {
   // Nothing from before a bike's latest completed repair counts against it.
-  claim every bad in result.bikes {
+  claim every bad in result.listed.bikes {
     every mark in bad.marks {
       every repair in repairs {
         if repair.bike == bad.bike and repair.completed_at is some(completed) {
@@ -54,17 +55,18 @@ pub fn find(entries: [Entry], repairs: [Repair], now: Moment, threshold: Thresho
   }
 
   // Whatever is blamed reaches the threshold, on refusals and quick returns that the feed shows.
-  claim every bad in result.bikes {
+  claim every bad in result.listed.bikes {
     total(bad.marks) >= threshold
       and every mark in bad.marks { mark.bike == bad.bike and is_witnessed(entries, mark) }
   }
 
-  claim every bad in result.docks {
+  claim every bad in result.listed.docks {
     total(bad.marks) >= threshold
       and every mark in bad.marks { mark.dock == bad.dock and is_witnessed(entries, mark) }
   }
 
-  judge(evidence.gather(entries, repairs, now), threshold)
+  readings = evidence.gather(entries, repairs, now)
+  Verdict { listed: judge(readings.sure, threshold), coverage: readings.coverage }
 }
 
 fn judge(gathered: Evidence, threshold: Threshold) -> Findings {
@@ -115,7 +117,7 @@ fn judge(gathered: Evidence, threshold: Threshold) -> Findings {
   }
 
   bikes = index.bad_bikes(index.excusing_docks(gathered.against_bikes))
-  Findings { bikes, docks, coverage: gathered.coverage }
+  Findings { bikes, docks }
 }
 
 // The evidence, by bike and by dock.

@@ -17,7 +17,6 @@ fn blamed(
     against_docks,
     about_bikes: suspicions,
     about_docks: suspicions,
-    coverage: Coverage {},
   }
 
   findings = judge(gathered, 12 * point)

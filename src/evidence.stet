@@ -3,7 +3,7 @@ import ./doubts { Doubt }
 import ./gaps
 import ./history { Coverage, Mark, Summary, Trouble }
 import ./records { BikeId, Dock, Repair }
-import ./timeline { Entry }
+import ./timeline { Entry, Outcome }
 import ./witness { is_witnessed }
 
 // Every bike waits its turn now and then, so marks have to expire or each would be listed in the
@@ -23,8 +23,11 @@ pub data Evidence {
   against_docks: List<Mark>,
   about_bikes: List<Suspicion> = [],
   about_docks: List<Suspicion> = [],
-  coverage: Coverage,
 }
+
+// `sure` allows for all that gaps may hide. `recorded` goes by the records alone, so it keeps the
+// marks that only hidden rides would clear, and has no suspicions.
+pub data Readings { sure: Evidence, recorded: Evidence, coverage: Coverage }
 
 pub spec fn follows_repairs(mark: Mark, repairs: [Repair]) -> Bool {
   every repair in repairs {
@@ -32,13 +35,19 @@ pub spec fn follows_repairs(mark: Mark, repairs: [Repair]) -> Bool {
   }
 }
 
-pub fn gather(entries: [Entry], repairs: [Repair], now: Moment) -> Evidence {
-  claim every mark in result.against_bikes { follows_repairs(mark, repairs) }
-  claim every mark in result.against_bikes { is_witnessed(entries, mark) }
-  claim every mark in result.against_docks { is_witnessed(entries, mark) }
+spec fn is_admissible(gathered: Evidence, entries: [Entry], repairs: [Repair]) -> Bool {
+  every mark in gathered.against_bikes { follows_repairs(mark, repairs) }
+    and every mark in gathered.against_bikes { is_witnessed(entries, mark) }
+    and every mark in gathered.against_docks { is_witnessed(entries, mark) }
+}
+
+pub fn gather(entries: [Entry], repairs: [Repair], now: Moment) -> Readings {
+  claim is_admissible(result.sure, entries, repairs)
+  claim is_admissible(result.recorded, entries, repairs)
+  claim result.recorded.about_bikes.is_empty() and result.recorded.about_docks.is_empty()
 
   repaired = latest_repairs(repairs)
-  known = known_rides(entries)
+  known = latest_rides(entries, with_doubtful: false)
 
   Summary { marks, coverage, dropped } = history.replay(entries, mark => {
     known.docks.keeps(mark.dock, mark.at) or known.bikes.keeps(mark.bike, mark.at)
@@ -52,6 +61,12 @@ pub fn gather(entries: [Entry], repairs: [Repair], now: Moment) -> Evidence {
   // another to the workshop and never be noticed.
   var against_docks = marks
   against_docks.retain(mark => known.docks.keeps(mark.dock, mark.at))
+
+  on_record = latest_rides(entries, with_doubtful: true)
+  recorded = Evidence {
+    against_bikes: against_bikes.filter(mark => on_record.bikes.keeps(mark.bike, mark.at)),
+    against_docks: against_docks.filter(mark => on_record.docks.keeps(mark.dock, mark.at)),
+  }
 
   feed_gaps = gaps.find(entries, now)
   var possible = Rides {}  // This only has the bikes and the docks that are in doubt.
@@ -73,7 +88,8 @@ pub fn gather(entries: [Entry], repairs: [Repair], now: Moment) -> Evidence {
   keep_or_suspect(edit against_docks, edit about_docks, it => possible.docks.keeps(it.dock, it.at))
 
   with_gaps = Coverage { ..coverage, interrupted_stations: feed_gaps.interrupted_stations() }
-  Evidence { against_bikes, against_docks, about_bikes, about_docks, coverage: with_gaps }
+  sure = Evidence { against_bikes, against_docks, about_bikes, about_docks }
+  Readings { sure, recorded, coverage: with_gaps }
 }
 
 fn hidden_by(doubt: Doubt) -> List<Suspicion> {
@@ -118,20 +134,28 @@ type Rides {
   docks: LatestRides<Dock> = LatestRides { needed: rides_to_clear_dock },
 }
 
-spec fn began_ride(entries: [Entry], bike: BikeId, at: Moment) -> Bool {
+spec fn counts_as_ride(outcome: Outcome, with_doubtful: Bool) -> Bool {
+  outcome is :ride or (with_doubtful and outcome is :unfinished | :unknown)
+}
+
+spec fn began_ride(entries: [Entry], bike: BikeId, at: Moment, with_doubtful: Bool) -> Bool {
   any entry in entries {
     match entry {
-      :event(event, some(:ride)) =>
-        event.change is :undocked(taken) and taken.bike == bike and event.at == at
-      :stray(trip, :ride) => trip.bike == bike and trip.start.at == at
+      :event(event, some(outcome)) => counts_as_ride(outcome, with_doubtful)
+        and event.change is :undocked(taken)
+        and taken.bike == bike
+        and event.at == at
+      :stray(trip, outcome) =>
+        counts_as_ride(outcome, with_doubtful) and trip.bike == bike and trip.start.at == at
       else => false
     }
   }
 }
 
-spec fn ride_left_dock(entries: [Entry], dock: Dock, at: Moment) -> Bool {
+spec fn ride_left_dock(entries: [Entry], dock: Dock, at: Moment, with_doubtful: Bool) -> Bool {
   any entry in entries {
-    entry is :event(event, some(:ride))
+    entry is :event(event, some(outcome))
+      and counts_as_ride(outcome, with_doubtful)
       and event.change is :undocked(taken)
       and event.station == dock.station
       and taken.dock == dock.id
@@ -139,30 +163,36 @@ spec fn ride_left_dock(entries: [Entry], dock: Dock, at: Moment) -> Bool {
   }
 }
 
-fn known_rides(entries: [Entry]) -> Rides {
+// A departure is doubtful if its trip is missing or has no end.
+fn latest_rides(entries: [Entry], with_doubtful: Bool) -> Rides {
   // Neither a staff move nor a quick return is ever a sign that a bike or a dock is fine.
   claim every bike, times in result.bikes.times {
-    every at in times { began_ride(entries, bike, at) }
+    every at in times { began_ride(entries, bike, at, with_doubtful) }
   }
 
   claim every dock, times in result.docks.times {
-    every at in times { ride_left_dock(entries, dock, at) }
+    every at in times { ride_left_dock(entries, dock, at, with_doubtful) }
   }
 
   var rides = Rides {}
   for entry in reverse entries {
     match entry {
-      :event(event, some(:ride)) => {
+      :event(event, some(outcome)) if is_ride(outcome, with_doubtful) => {
         :undocked(taken) = event.change else panic("only an undocking has an outcome")
         rides.bikes.add(taken.bike, event.at)
         rides.docks.add(Dock { station: event.station, id: taken.dock }, event.at)
       }
-      :stray(trip, :ride) => rides.bikes.add(trip.bike, trip.start.at)
+      :stray(trip, outcome) if is_ride(outcome, with_doubtful) =>
+        rides.bikes.add(trip.bike, trip.start.at)
       else => {}
     }
   }
 
   rides
+}
+
+fn is_ride(outcome: Outcome, with_doubtful: Bool) -> Bool {
+  if outcome.is_in_doubt() { with_doubtful } else { outcome.may_be_ride }
 }
 
 // A ride that a gap may hide has to count, or the gap would leave more marks than the whole feed.

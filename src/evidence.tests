@@ -3,11 +3,11 @@ import ./records { Event, Trip }
 import ./samples { docked, event, minute, trip, undocked }
 import ./worlds { World }
 
-// What a taker does with bike a in dock 1. The last two are rides that the feed has only half of.
-type Use = quick | ride | staff | trip_lost | event_lost
+// What a taker does with bike a in dock 1. The last three are rides that the feed has only part of.
+type Use = quick | ride | staff | trip_lost | event_lost | end_lost
 
 // The uses are at minutes 0, 10, 20 and so on.
-fn evidence_of(uses: [Use], repairs: [Repair] = []) -> Evidence {
+fn readings_of(uses: [Use], repairs: [Repair] = []) -> Readings {
   var events = List<Event>(), trips = List<Trip>()
   for index, use in uses {
     start = index * 10
@@ -21,6 +21,7 @@ fn evidence_of(uses: [Use], repairs: [Repair] = []) -> Evidence {
       :quick => trips.push(trip(id, "a", start, start + 1))
       :ride | :event_lost => trips.push(trip(id, "a", start, start + 9))
       :staff => trips.push(trip(id, "a", start, start + 9, by: :staff))
+      :end_lost => trips.push(Trip { ..trip(id, "a", start, start), end: none })
       :trip_lost => {}
     }
   }
@@ -28,6 +29,7 @@ fn evidence_of(uses: [Use], repairs: [Repair] = []) -> Evidence {
   gather(timeline.join(events, trips, 3m), repairs, minute(uses.size * 10))
 }
 
+fn evidence_of(uses: [Use], repairs: [Repair] = []) -> Evidence { readings_of(uses, repairs).sure }
 fn times(marks: [Mark]) -> List<Moment> { marks.map(mark => mark.at) }
 fn repair(bike: Str, at: Int) -> Repair { Repair { bike, completed_at: minute(at) } }
 
@@ -64,8 +66,19 @@ test "a ride clears a dock even if the feed has only its trip, or only its undoc
   expect evidence_of([:quick, :ride, lost]).against_docks.size == 1
 }
 
+test "on the records alone, part of a ride still counts for its bike" {
+  lost = each(Use.trip_lost, Use.event_lost, Use.end_lost)
+  expect readings_of([:quick, lost]).recorded.against_bikes.size == 1
+  expect readings_of([:quick, lost, lost]).recorded.against_bikes.is_empty()
+}
+
+test "it only counts for a dock if its undocking is on record" {
+  (lost, marks_left) = each((Use.trip_lost, 0), (Use.end_lost, 0), (Use.event_lost, 1))
+  expect readings_of([:quick, :ride, lost, :ride]).recorded.against_docks.size == marks_left
+}
+
 fn evidence_in(world: World) -> Evidence {
-  gather(timeline.join(world.events, world.trips, 3m), [], minute(world.now))
+  gather(timeline.join(world.events, world.trips, 3m), [], minute(world.now)).sure
 }
 
 test "losing records never keeps a mark that the whole feed clears" (seed: u64) {

@@ -1,6 +1,6 @@
 // The two lists that the warehouse gets.
 import json { Json }
-import ./blame { Findings }
+import ./blame { Findings, Verdict }
 import ./evidence as gathering
 import ./history { Coverage, Mark }
 import ./records { BikeId, DockId, Event, Repair, StationId, Trip }
@@ -67,9 +67,9 @@ pub fn make(
 
   events.retain(event => window.has(event.at))
   trips.retain(trip => window.has(trip.start.at))
-  (entries, findings) = examine(events, trips, repairs, window.to, tuning)
-  places = whereabouts.locate(Set.of(findings.bikes.map(bad => bad.bike)), entries, trips)
-  arrange(window, findings, places)
+  (entries, verdict) = examine(events, trips, repairs, window.to, tuning)
+  places = whereabouts.locate(Set.of(verdict.listed.bikes.map(bad => bad.bike)), entries, trips)
+  arrange(window, verdict.coverage, verdict.listed, places)
 }
 
 spec fn follows_repairs(listed: Bike, repairs: [Repair]) -> Bool {
@@ -86,9 +86,9 @@ fn examine(
   repairs: [Repair],
   now: Moment,
   tuning: Tuning,
-) -> (List<Entry>, Findings) {
+) -> (List<Entry>, Verdict) {
   // All that counts against a bike or a dock is a rider's doing, by the feed's own records.
-  claim every bad in result.1.bikes {
+  claim every bad in result.1.listed.bikes {
     every mark in bad.marks {
       mark.bike == bad.bike
         and is_witnessed(result.0, mark)
@@ -96,7 +96,7 @@ fn examine(
     }
   }
 
-  claim every bad in result.1.docks {
+  claim every bad in result.1.listed.docks {
     every mark in bad.marks {
       mark.dock == bad.dock
         and is_witnessed(result.0, mark)
@@ -104,17 +104,17 @@ fn examine(
     }
   }
 
-  claim every bad in result.1.bikes {
+  claim every bad in result.1.listed.bikes {
     every mark in bad.marks { gathering.follows_repairs(mark, repairs) }
   }
 
   claim if trips.all(trip => trip.by is :staff) {
-    result.1.bikes.is_empty() and result.1.docks.is_empty()
+    result.1.listed.bikes.is_empty() and result.1.listed.docks.is_empty()
   }
 
   entries = timeline.join(events, trips, tuning.quick_limit)
-  findings = blame.find(entries, repairs, now, tuning.threshold)
-  (entries, findings)
+  verdict = blame.find(entries, repairs, now, tuning.threshold)
+  (entries, verdict)
 }
 
 spec fn is_found(listed: Bike, findings: Findings) -> Bool {
@@ -132,7 +132,12 @@ spec fn sums_up(summed: Tally, marks: [Mark]) -> Bool {
 }
 
 // Stations are in order of name, and within one the strongest case comes first.
-fn arrange(window: Window, findings: Findings, places: Map<BikeId, Place>) -> Report {
+fn arrange(
+  window: Window,
+  coverage: Coverage,
+  findings: Findings,
+  places: Map<BikeId, Place>,
+) -> Report {
   // The lists have just the bikes and the docks that were found, with their own evidence.
   claim every pickup in result.pickups {
     not pickup.bikes.is_empty() and every listed in pickup.bikes {
@@ -191,7 +196,7 @@ fn arrange(window: Window, findings: Findings, places: Map<BikeId, Place>) -> Re
 
   docks.sort_by(it => (it.station[..], -it.evidence.points.units, it.dock[..]))
 
-  Report { from: window.from, to: window.to, coverage: findings.coverage, pickups, away, docks }
+  Report { from: window.from, to: window.to, coverage, pickups, away, docks }
 }
 
 fn by_station(present: [Bike]) -> List<Pickup> {

@@ -94,7 +94,9 @@ fn Progress.follow<T: Key + Copy>(edit self, page: [T], earlier: [T]) {
 }
 
 // A page that's only followed by empty ones isn't counted with them.
-fn Progress.stuck_pages(self) -> Int { @pages_since + if @was_repeated { 1 } else { 0 } }
+fn Progress.stuck_pages(self) -> Int {
+  @pages_since + if @was_repeated { 1 } else { 0 }
+}
 
 // Order and repeats make no difference. The first item nearly always settles it, with no copies.
 fn have_same_items<T: Key + Copy>(page: [T], other: [T]) -> Bool {

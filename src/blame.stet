@@ -40,33 +40,41 @@ fn highest_score(marks: [Mark], suspicions: [Suspicion]) -> i128 {
 pub data BadBike { bike: BikeId, marks: List<Mark> }
 pub data BadDock { dock: Dock, marks: List<Mark> }
 pub data Findings { bikes: List<BadBike>, docks: List<BadDock> }
-pub data Verdict { listed: Findings, coverage: Coverage }
+
+// What's unconfirmed isn't listed, but would be on the records alone.
+pub data Verdict { listed: Findings, unconfirmed: Findings, coverage: Coverage }
 
 pub fn find(entries: [Entry], repairs: [Repair], now: Moment, threshold: Threshold) -> Verdict {
-  // Nothing from before a bike's latest completed repair counts against it.
-  claim every bad in result.listed.bikes {
-    every mark in bad.marks {
-      every repair in repairs {
-        if repair.bike == bad.bike and repair.completed_at is some(completed) {
-          completed < mark.at
-        }
-      }
-    }
-  }
-
-  // Whatever is blamed reaches the threshold, on refusals and quick returns that the feed shows.
-  claim every bad in result.listed.bikes {
-    total(bad.marks) >= threshold
-      and every mark in bad.marks { mark.bike == bad.bike and is_witnessed(entries, mark) }
-  }
-
-  claim every bad in result.listed.docks {
-    total(bad.marks) >= threshold
-      and every mark in bad.marks { mark.dock == bad.dock and is_witnessed(entries, mark) }
-  }
+  claim follow_repairs(result.listed, repairs)
+  claim follow_repairs(result.unconfirmed, repairs)
+  claim are_founded(result.listed, entries, threshold)
+  claim are_founded(result.unconfirmed, entries, threshold)
+  claim are_apart(result.listed, result.unconfirmed)
 
   readings = evidence.gather(entries, repairs, now)
-  Verdict { listed: judge(readings.sure, threshold), coverage: readings.coverage }
+  listed = judge(readings.sure, threshold)
+
+  // The records alone leave a listed dock more marks and fewer excuses. So it's blamed here too,
+  // and no bike is for what happened in it.
+  unconfirmed = judge(readings.recorded, threshold).without(listed)
+  Verdict { listed, unconfirmed, coverage: readings.coverage }
+}
+
+fn Findings.without(self, other: Findings) -> Findings {
+  claim every bad: BadBike {
+    result.bikes.has(bad) == (@bikes.has(bad) and other.bikes.all(it => it.bike != bad.bike))
+  }
+
+  claim every bad: BadDock {
+    result.docks.has(bad) == (@docks.has(bad) and other.docks.all(it => it.dock != bad.dock))
+  }
+
+  bikes = Set.of(other.bikes.map(bad => bad.bike))
+  docks = Set.of(other.docks.map(bad => bad.dock))
+  Findings {
+    bikes: @bikes.filter(bad => not bikes.has(bad.bike)),
+    docks: @docks.filter(bad => not docks.has(bad.dock)),
+  }
 }
 
 fn judge(gathered: Evidence, threshold: Threshold) -> Findings {

@@ -1,4 +1,7 @@
+import random
 import ./history { Trouble }
+import ./samples { minute }
+import ./worlds
 
 fn marks(bike: Str, dock: Str, count: Size, trouble: Trouble = :quick_return) -> List<Mark> {
   place = Dock { station: "Quay", id: dock }
@@ -110,6 +113,19 @@ test "a dock isn't blamed for a bike that a whole feed might have found bad else
   expect blamed(both, suspicions: hidden("b", elsewhere, 3)) == ("", "")
   expect blamed(both, suspicions: hidden("b", elsewhere, 2)) == ("", "1")
   expect blamed(both, suspicions: hidden("b", "1", 3)) == ("", "1")
+}
+
+test "no bike is listed or unconfirmed for what happened in a dock that's either" (seed: u64) {
+  var rng = random.new(seed)
+  world = worlds.faulty_world(edit rng).with_gaps(edit rng)
+  entries = timeline.join(world.events, world.trips, 3m)
+  for points in [1, 2, 4] {
+    Verdict { listed, unconfirmed, .. } = find(entries, [], minute(world.now), points * point)
+    docks = (listed.docks + unconfirmed.docks).map(bad => bad.dock)
+    for bad in listed.bikes + unconfirmed.bikes {
+      expect bad.marks.filter(mark => docks.has(mark.dock)) == []
+    }
+  }
 }
 
 // ## Sizes

@@ -79,6 +79,37 @@ spec fn has_several_bikes(marks: [Mark]) -> Bool {
   }
 }
 
+// Nothing from before a bike's latest completed repair counts against it.
+pub spec fn follow_repairs(findings: Findings, repairs: [Repair]) -> Bool {
+  every bad in findings.bikes {
+    every mark in bad.marks {
+      every repair in repairs {
+        if repair.bike == bad.bike and repair.completed_at is some(completed) {
+          completed < mark.at
+        }
+      }
+    }
+  }
+}
+
+// Whatever is blamed reaches the threshold, on refusals and quick returns that the feed shows.
+pub spec fn are_founded(findings: Findings, entries: [Entry], threshold: Int) -> Bool {
+  every bad in findings.bikes {
+    total(bad.marks) >= threshold
+      and every mark in bad.marks { mark.bike == bad.bike and is_witnessed(entries, mark) }
+  }
+    and every bad in findings.docks {
+      total(bad.marks) >= threshold
+        and every mark in bad.marks { mark.dock == bad.dock and is_witnessed(entries, mark) }
+    }
+}
+
+// No bike or dock is in both.
+pub spec fn are_apart(first: Findings, second: Findings) -> Bool {
+  every bad in first.bikes { second.bikes.all(it => it.bike != bad.bike) }
+    and every bad in first.docks { second.docks.all(it => it.dock != bad.dock) }
+}
+
 // With no gaps, the only docks that excuse a bike are the ones that are listed.
 pub proof fn whole_feed_leaves_no_doubt(gathered: Evidence, dock: Dock, threshold: Int) {
   require gathered.about_bikes.is_empty() and gathered.about_docks.is_empty()

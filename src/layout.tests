@@ -8,6 +8,7 @@ fn empty() -> Report {
     pickups: [],
     away: [],
     docks: [],
+    unconfirmed: report.Lists { pickups: [], away: [], docks: [] },
   }
 }
 

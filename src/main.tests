@@ -146,15 +146,35 @@ test "the lists are laid out for people unless JSON is asked for" {
   })
 }
 
-test "the JSON has every member, with null for a dock that isn't known" {
-  // Staff take "flat" to Mill, where no dock reports it, and then take another bad bike away.
+// Staff take "flat" to Mill, where no dock reports it, and then take another bad bike away.
+fn scatter_bad_bikes() {
   Peers.trips.push(trip("van", "flat", morning + 21, morning + 22, to: "Mill", by: :staff))
   Peers.add(undocked("flat", "1", "van"))
   Peers.add(docked("bent", "3"))
   for _ in 0..3 { Peers.bounce("bent", "3") }
   Peers.add(undocked("bent", "3"))
+}
 
+test "the JSON has every member, with null for a dock that isn't known" {
+  scatter_bad_bikes()
   with_servers(() => { expect run_command("--json").stdout.bytes == expected_json })
+}
+
+test "what gaps take off the lists is unconfirmed, in the same form" {
+  scatter_bad_bikes()
+  Peers.add(snapshot(["", "second"]))
+  Peers.events.push(event(morning + 60, snapshot(["", "second"])))
+  for n in [0, 60] {
+    Peers.events.push(event(morning + n, docked("sound {n}", "{n}"), "Mill"))
+  }
+
+  with_servers(() => {
+    output = run_command("--json").stdout
+    lists = json.decode<Report>(output)
+    expect lists.confirmed().is_empty()
+    expect lists.unconfirmed == json.decode<Report>(expected_json).confirmed()
+    expect output.contains(`"dock": null`)
+  })
 }
 
 test "lists that a gap has emptied say so" {

@@ -1,7 +1,6 @@
-// The two lists that the warehouse gets.
+// The lists that the warehouse gets.
 import json { Json }
 import ./blame { Findings, Verdict }
-import ./evidence as gathering
 import ./history { Coverage, Mark }
 import ./records { BikeId, DockId, Event, Repair, StationId, Trip }
 import ./timeline { Entry }
@@ -29,6 +28,13 @@ pub data Pickup { station: StationId, bikes: List<Bike> }
 pub data Dock { station: StationId, dock: DockId, evidence: Tally, bikes: List<BikeId> }
 
 // `away` has the bad bikes that aren't at any station now.
+pub data Lists { pickups: List<Pickup>, away: List<Bike>, docks: List<Dock> }
+
+pub fn Lists.is_empty(self) -> Bool {
+  @pickups.is_empty() and @away.is_empty() and @docks.is_empty()
+}
+
+// The confirmed lists are at the top level of the JSON.
 pub data Report {
   from: Moment,
   to: Moment,
@@ -36,9 +42,12 @@ pub data Report {
   pickups: List<Pickup>,
   away: List<Bike>,
   docks: List<Dock>,
+  unconfirmed: Lists,
 }
 
 pub Report is Json { writes_null = true }
+
+pub fn Report.confirmed(self) -> Lists { Lists { pickups: @pickups, away: @away, docks: @docks } }
 
 pub data Window { from: Moment, to: Moment }
 
@@ -55,21 +64,47 @@ pub fn make(
 ) -> Report {
   // Staff alone can't get anything listed.
   claim if (old trips).all(trip => trip.by is :staff) {
-    result.pickups.is_empty() and result.away.is_empty() and result.docks.is_empty()
+    result.confirmed().is_empty() and result.unconfirmed.is_empty()
   }
 
-  // A listed bike's evidence begins after each of its completed repairs.
-  claim every pickup in result.pickups {
-    every bike in pickup.bikes { follows_repairs(bike, repairs) }
+  claim all_follow_repairs(result.confirmed(), repairs)
+  claim all_follow_repairs(result.unconfirmed, repairs)
+
+  // No bike or dock is both listed and unconfirmed.
+  claim every bike: BikeId {
+    not (has_bike(result.confirmed(), bike) and has_bike(result.unconfirmed, bike))
   }
 
-  claim every bike in result.away { follows_repairs(bike, repairs) }
+  claim every listed in result.docks {
+    result.unconfirmed.docks.all(it => it.station != listed.station or it.dock != listed.dock)
+  }
 
   events.retain(event => window.has(event.at))
   trips.retain(trip => window.has(trip.start.at))
   (entries, verdict) = examine(events, trips, repairs, window.to, tuning)
-  places = whereabouts.locate(Set.of(verdict.listed.bikes.map(bad => bad.bike)), entries, trips)
-  arrange(window, verdict.coverage, verdict.listed, places)
+  bikes = Set.of((verdict.listed.bikes + verdict.unconfirmed.bikes).map(bad => bad.bike))
+  places = whereabouts.locate(bikes, entries, trips)
+  Lists { pickups, away, docks } = arrange(verdict.listed, places)
+  Report {
+    from: window.from,
+    to: window.to,
+    coverage: verdict.coverage,
+    pickups,
+    away,
+    docks,
+    unconfirmed: arrange(verdict.unconfirmed, places),
+  }
+}
+
+spec fn has_bike(lists: Lists, bike: BikeId) -> Bool {
+  lists.away.any(it => it.bike == bike)
+    or lists.pickups.any(pickup => pickup.bikes.any(it => it.bike == bike))
+}
+
+// Whether each bike's evidence begins after each of its completed repairs.
+spec fn all_follow_repairs(lists: Lists, repairs: [Repair]) -> Bool {
+  lists.pickups.all(pickup => pickup.bikes.all(bike => follows_repairs(bike, repairs)))
+    and lists.away.all(bike => follows_repairs(bike, repairs))
 }
 
 spec fn follows_repairs(listed: Bike, repairs: [Repair]) -> Bool {
@@ -87,34 +122,30 @@ fn examine(
   now: Moment,
   tuning: Tuning,
 ) -> (List<Entry>, Verdict) {
-  // All that counts against a bike or a dock is a rider's doing, by the feed's own records.
-  claim every bad in result.1.listed.bikes {
-    every mark in bad.marks {
-      mark.bike == bad.bike
-        and is_witnessed(result.0, mark)
-        and is_by_rider(mark, old events, trips, tuning.quick_limit)
-    }
-  }
-
-  claim every bad in result.1.listed.docks {
-    every mark in bad.marks {
-      mark.dock == bad.dock
-        and is_witnessed(result.0, mark)
-        and is_by_rider(mark, old events, trips, tuning.quick_limit)
-    }
-  }
-
-  claim every bad in result.1.listed.bikes {
-    every mark in bad.marks { gathering.follows_repairs(mark, repairs) }
-  }
-
+  claim are_by_riders(result.1.listed, old events, trips, tuning.quick_limit)
+  claim are_by_riders(result.1.unconfirmed, old events, trips, tuning.quick_limit)
+  claim blame.are_founded(result.1.listed, result.0, tuning.threshold)
+  claim blame.are_founded(result.1.unconfirmed, result.0, tuning.threshold)
+  claim blame.follow_repairs(result.1.listed, repairs)
+  claim blame.follow_repairs(result.1.unconfirmed, repairs)
+  claim blame.are_apart(result.1.listed, result.1.unconfirmed)
   claim if trips.all(trip => trip.by is :staff) {
-    result.1.listed.bikes.is_empty() and result.1.listed.docks.is_empty()
+    blames_nothing(result.1.listed) and blames_nothing(result.1.unconfirmed)
   }
 
   entries = timeline.join(events, trips, tuning.quick_limit)
   verdict = blame.find(entries, repairs, now, tuning.threshold)
   (entries, verdict)
+}
+
+// Whether all that counts against a bike or a dock is a rider's doing, by the feed's own records.
+spec fn are_by_riders(found: Findings, events: [Event], trips: [Trip], limit: Duration) -> Bool {
+  found.bikes.all(bad => bad.marks.all(mark => is_by_rider(mark, events, trips, limit)))
+    and found.docks.all(bad => bad.marks.all(mark => is_by_rider(mark, events, trips, limit)))
+}
+
+spec fn blames_nothing(found: Findings) -> Bool {
+  found.bikes.is_empty() and found.docks.is_empty()
 }
 
 spec fn is_found(listed: Bike, findings: Findings) -> Bool {
@@ -132,12 +163,7 @@ spec fn sums_up(summed: Tally, marks: [Mark]) -> Bool {
 }
 
 // Stations are in order of name, and within one the strongest case comes first.
-fn arrange(
-  window: Window,
-  coverage: Coverage,
-  findings: Findings,
-  places: Map<BikeId, Place>,
-) -> Report {
+fn arrange(findings: Findings, places: Map<BikeId, Place>) -> Lists {
   // The lists have just the bikes and the docks that were found, with their own evidence.
   claim every pickup in result.pickups {
     not pickup.bikes.is_empty() and every listed in pickup.bikes {
@@ -146,10 +172,7 @@ fn arrange(
   }
 
   claim every listed in result.away { is_found(listed, findings) }
-  claim every bad in findings.bikes {
-    result.away.any(it => it.bike == bad.bike)
-      or result.pickups.any(pickup => pickup.bikes.any(it => it.bike == bad.bike))
-  }
+  claim every bad in findings.bikes { has_bike(result, bad.bike) }
 
   claim every listed in result.docks {
     any bad in findings.docks {
@@ -196,7 +219,7 @@ fn arrange(
 
   docks.sort_by(it => (it.station[..], -it.evidence.points.units, it.dock[..]))
 
-  Report { from: window.from, to: window.to, coverage, pickups, away, docks }
+  Lists { pickups, away, docks }
 }
 
 fn by_station(present: [Bike]) -> List<Pickup> {

@@ -56,5 +56,10 @@
         "second"
       ]
     }
-  ]
+  ],
+  "unconfirmed": {
+    "pickups": [],
+    "away": [],
+    "docks": []
+  }
 }

@@ -1,0 +1,157 @@
+// What whole reports show as unconfirmed.
+import ./blame
+import ./records { Change, Event, Mover, Repair, Trip }
+import ./report { Lists, Tuning, Window }
+import ./samples { docked, minute, snapshot, trip, undocked }
+
+// `now` is the minute of the next event.
+type Story {
+  now: Int = 0,
+  counters: Map<Text, Int> = Map(),
+  events: List<Event> = [],
+  trips: List<Trip> = [],
+  repairs: List<Repair> = [],
+}
+
+fn Story.add(edit self, change: Change, station: Str = "Quay") {
+  @counters.increment(station)
+  @events.push(Event { station, seq: @counters[station], at: minute(@now), change })
+  @now += 1
+}
+
+// Quay skips some numbers, and then sends a snapshot.
+fn Story.gap(edit self, skipped: Int = 2, bikes: [Str] = ["a", "b"]) {
+  @counters["Quay"] += skipped
+  @add(snapshot(bikes))
+}
+
+// The trip takes ten minutes, and ends in a dock of the same name.
+fn Story.ride(edit self, bike: Str, dock: Str, to: Str = "Quay", by: Mover = :rider) {
+  id = "trip {@now}"
+  @trips.push(trip(id, bike, @now, @now + 10, to, by))
+  @add(undocked(bike, dock, id))
+  @now += 9
+  @add(docked(bike, dock), to)
+}
+
+// Bike b stands in dock 2 while riders take bike a.
+fn passed_over(times: Int = 24) -> Story {
+  var story = Story {}
+  story.add(snapshot(["a", "b"]))
+  for _ in 0..times { story.ride("a", "1") }
+  story
+}
+
+// The second snapshot keeps those refusals from being dropped with a later gap.
+fn start(refusals: Int = 24) -> Story {
+  var story = passed_over(refusals)
+  story.add(snapshot(["a", "b"]))
+  story
+}
+
+// What's listed and what's unconfirmed, with the default options.
+fn Story.shown(self) -> (Text, Text) {
+  window = Window { from: minute(@now) - 24h * 7, to: minute(@now) }
+  tuning = Tuning { quick_limit: 3m, threshold: 12 * blame.point }
+  made = report.make(window, @events, @trips, @repairs, tuning)
+  (summary(made.confirmed()), summary(made.unconfirmed))
+}
+
+fn summary(lists: Lists) -> Text {
+  present = lists.pickups
+    .flat_map(pickup => copy pickup.bikes)
+    .map(it => "{it.bike} at {it.station} {it.dock else "?"}: {score(it.evidence)}")
+  away = lists.away.map(it => "{it.bike} gone from {it.station}: {score(it.evidence)}")
+  docks =
+    lists.docks.map(it => "{it.station} {it.dock} with {it.bikes.join(" ")}: {score(it.evidence)}")
+  (present + away + docks).join(", ")
+}
+
+fn score(tally: report.Tally) -> Text { "{tally.points} for {tally.passed_over}" }
+
+const b_in_dock = "b at Quay 2: 12.0 for 24"
+
+test "a bike that a gap takes off the list is unconfirmed" {
+  var story = start()
+  story.gap(skipped: 0)
+  expect story.shown() == (b_in_dock, "")
+
+  story.gap()
+  expect story.shown() == ("", b_in_dock)
+}
+
+test "a gap doesn't make up for a refusal too few" {
+  var story = start(refusals: 23)
+  story.gap()
+  expect story.shown() == ("", "")
+}
+
+test "refusals around a gap still don't count" {
+  var story = passed_over()
+  story.gap()
+  expect story.shown() == ("", "")
+}
+
+test "two departures on record clear an unconfirmed bike, though one has no trip" {
+  var story = start()
+  story.gap()
+  story.ride("b", "2")
+  expect story.shown() == ("", b_in_dock)
+
+  story.ride("b", "2")
+  _ = story.trips.pop()
+  expect story.shown() == ("", "")
+}
+
+test "staff trips don't clear it, even with no end" {
+  var story = start()
+  story.gap()
+  for _ in 0..2 { story.ride("b", "2", by: :staff) }
+  if each(false, true) {
+    for edit moved in story.trips[24..] { moved.end = none }
+  }
+
+  expect story.shown() == ("", b_in_dock)
+}
+
+test "a repair clears it" {
+  var story = start()
+  story.gap()
+  story.repairs.push(Repair { bike: "b", completed_at: story.trips[0].end?.at })
+  expect story.shown() == ("", "")
+}
+
+test "a bad bike that vanishes from its dock is unconfirmed, with its last station" {
+  var story = start()
+  story.add(snapshot(["a"]))
+  expect story.shown() == ("", "b gone from Quay: 12.0 for 24")
+}
+
+test "a dock is unconfirmed in place of the bikes that stuck in it" {
+  var story = passed_over()
+  story.ride("b", "2", to: "Mill", by: :staff)
+  story.add(docked("c", "2"))
+  for _ in 0..24 { story.ride("a", "1") }
+  story.add(snapshot(["a", "c"]))
+  story.add(snapshot(["", "b"]), "Mill")
+  story.gap(skipped: 3, bikes: ["a", "c"])
+  expect story.shown() == ("", "Quay 2 with b c: 24.0 for 48")
+}
+
+test "a bike is unconfirmed when the feed is three hours stale" {
+  var story = passed_over(0)
+  for hour in 1..=4 {
+    for ride in 0..6 {
+      story.now = (hour - 1) * 60 + ride * 10
+      story.ride("a", "1")
+    }
+
+    story.now = hour * 60
+    story.add(snapshot(["a", "b"]))
+  }
+
+  expect story.shown() == (b_in_dock, "")
+
+  story.now = 7 * 60
+  expect story.shown() == ("", b_in_dock)
+}

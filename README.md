@@ -25,6 +25,8 @@ For a real city, set `FEED_URL` and `WORKSHOP_URL`, and run `tmp/main`. If a ser
 | `--quick-return TIME` | 3m | The longest trip back to its own station that's a quick return |
 | `--json` | | Print the lists as JSON |
 
+After those lists come any bikes and docks that are **unconfirmed**: the records alone would list them, but records that the feed lacks might clear them. They're in up to three sections, with the same columns: `UNCONFIRMED BIKES`, `UNCONFIRMED BIKES THAT AREN'T AT A STATION NOW` and `UNCONFIRMED DOCKS`.
+
 It exits with 1 if a server can't be read, and then prints no list. It exits with 2 for a bad option or setting, and with 3 if the output can't be written. A week of a million trips takes 15 to 20 seconds and 2 GB.
 
 ## How it decides
@@ -37,7 +39,14 @@ It exits with 1 if a server can't be read, and then prints no list. It exits wit
 - **A ride that a gap may hide counts as a ride.** A bike's points start again when the feed loses track of it. A whole station's do when it loses two events between snapshots, or one since its last, that trips and snapshots don't account for. The report says at how many stations that happened.
 - **Points that a gap may hide can excuse, but never accuse.** A bike isn't listed for what happened in a dock that a whole feed might have listed, nor a dock for a bike that might have been bad elsewhere.
 
-src/golden/report.json shows the form of the JSON. Every member is always there, and a bike's `dock` is null if it isn't known.
+A bike or a dock is **unconfirmed** if it isn't listed, but would be without those last two rules.
+- The evidence is the same. Refusals around a gap still don't count, and repairs still clear a bike.
+- Only a departure on record makes points expire. One whose trip is missing, or is a rider's with no end, counts as a proper ride. A trip whose undocking is lost counts for its bike, and for no dock.
+- Points that a gap or an unfinished trip may hide excuse nothing.
+- No bike is unconfirmed for what happened in a listed or unconfirmed dock.
+- A bad bike that vanished from its dock is shown as not at a station, with its last one.
+
+src/golden/report.json shows the form of the JSON. Every member is always there, and a bike's `dock` is null if it isn't known. `unconfirmed` has its own `pickups`, `away` and `docks`, in the same forms.
 
 ## Limits
 - **A gap may hide an excuse.** A bike that's in the same dock on both sides of a gap is taken to have had that dock to itself, and to have earned no points elsewhere. If it left and came back with no record, blame can shift between a bike and a dock.

@@ -2,7 +2,7 @@
 import time
 import unicode
 import ./history { Coverage }
-import ./report { Bike, Report, Tally }
+import ./report { Bike, Dock, Lists, Pickup, Report, Tally }
 
 pub fn text(lists: Report) -> Text {
   var out = "Evidence from {minute(lists.from)} to {minute(lists.to)}. Times are in UTC.\n"
@@ -12,36 +12,54 @@ pub fn text(lists: Report) -> Text {
     out.add("At {stations}, points start again after a gap that may hide rides.\n")
   }
 
-  bikes = lists.pickups.flat_map(pickup => copy pickup.bikes)
-  out.add(
-    section(
-      "BIKES TO PICK UP",
-      ["Station", "Dock", "Bike", "Points", "Last seen", "Why"],
-      bikes.map(it => [it.station, it.dock else "?", it.bike] + bike_cells(it)),
-    )
-  )
-
+  out.add(pickup_section("BIKES TO PICK UP", lists.pickups))
   if not lists.away.is_empty() {
-    out.add(
-      section(
-        "BAD BIKES THAT AREN'T AT A STATION NOW",
-        ["Last station", "Bike", "Points", "Last seen", "Why"],
-        lists.away.map(it => [it.station, it.bike] + bike_cells(it)),
-      )
-    )
+    out.add(away_section("BAD BIKES THAT AREN'T AT A STATION NOW", lists.away))
   }
 
-  out.add(
-    section("DOCKS TO CHECK", ["Station", "Dock", "Points", "Bikes", "Why"], lists.docks.map(it => {
-      [it.station, it.dock, "{it.evidence.points}", it.bikes.join(", "), reason(it.evidence)]
-    }))
-  )
+  out.add(dock_section("DOCKS TO CHECK", lists.docks))
+  out.add(unconfirmed_sections(lists.unconfirmed))
 
-  if bikes.any(it => it.docks_tried == 1) or lists.away.any(it => it.docks_tried == 1) {
+  if needs_footnote(lists.confirmed()) or needs_footnote(lists.unconfirmed) {
     out.add("\n* All of this happened in one dock. If the bike seems fine, try that dock.\n")
   }
 
   out
+}
+
+fn unconfirmed_sections(lists: Lists) -> Text {
+  if lists.is_empty() { return "" }
+
+  var out = "\nRecords that the feed lacks might clear these.\n"
+  if not lists.pickups.is_empty() { out.add(pickup_section("UNCONFIRMED BIKES", lists.pickups)) }
+  if not lists.away.is_empty() {
+    out.add(away_section("UNCONFIRMED BIKES THAT AREN'T AT A STATION NOW", lists.away))
+  }
+
+  if not lists.docks.is_empty() { out.add(dock_section("UNCONFIRMED DOCKS", lists.docks)) }
+  out
+}
+
+fn pickup_section(title: Str, pickups: [Pickup]) -> Text {
+  bikes = pickups.flat_map(pickup => copy pickup.bikes)
+  rows = bikes.map(it => [it.station, it.dock else "?", it.bike] + bike_cells(it))
+  section(title, ["Station", "Dock", "Bike", "Points", "Last seen", "Why"], rows)
+}
+
+fn away_section(title: Str, bikes: [Bike]) -> Text {
+  rows = bikes.map(it => [it.station, it.bike] + bike_cells(it))
+  section(title, ["Last station", "Bike", "Points", "Last seen", "Why"], rows)
+}
+
+fn dock_section(title: Str, docks: [Dock]) -> Text {
+  section(title, ["Station", "Dock", "Points", "Bikes", "Why"], docks.map(it => {
+    [it.station, it.dock, "{it.evidence.points}", it.bikes.join(", "), reason(it.evidence)]
+  }))
+}
+
+fn needs_footnote(lists: Lists) -> Bool {
+  lists.pickups.any(pickup => pickup.bikes.any(it => it.docks_tried == 1))
+    or lists.away.any(it => it.docks_tried == 1)
 }
 
 // Without this, a feed that was down would look like a fleet in good health.

@@ -8,7 +8,7 @@ fn empty() -> Report {
     pickups: [],
     away: [],
     docks: [],
-    unconfirmed: report.Lists { pickups: [], away: [], docks: [] },
+    unconfirmed: Lists { pickups: [], away: [], docks: [] },
   }
 }
 
@@ -42,6 +42,54 @@ test "a bike that's away is listed apart, and its name can't control the termina
     Quay          a\u{fffd}\u{fffd}     12.5  1970-01-01 00:05  1 refusal, 3 quick returns since 1970-01-01
     """)
 
-  pickup = report.Pickup { station: "Quay", bikes: [bike] }
+  pickup = Pickup { station: "Quay", bikes: [bike] }
   expect text(Report { ..empty(), pickups: [pickup] }).contains("Quay     ?     a")
+}
+
+fn one_of_each() -> Lists {
+  at = samples.minute(5)
+  evidence = Tally { points: 12.0, passed_over: 24, quick_returns: 0, since: at }
+  bike = Bike { bike: "a", station: "Quay", dock: "1", last_seen: at, evidence, docks_tried: 1 }
+  Lists {
+    pickups: [Pickup { station: "Quay", bikes: [bike] }],
+    away: [Bike { ..bike, bike: "b", dock: none }],
+    docks: [Dock { station: "Mill", dock: "2", evidence, bikes: ["c", "d"] }],
+  }
+}
+
+test "the unconfirmed sections follow the lists, under one warning" {
+  expect text(Report { ..empty(), unconfirmed: one_of_each() }) == text(empty()) + """
+
+    Records that the feed lacks might clear these.
+
+    UNCONFIRMED BIKES: 1
+    Station  Dock  Bike  Points  Last seen         Why
+    Quay     1     a       12.0  1970-01-01 00:05  24 refusals since 1970-01-01 *
+
+    UNCONFIRMED BIKES THAT AREN'T AT A STATION NOW: 1
+    Last station  Bike  Points  Last seen         Why
+    Quay          b       12.0  1970-01-01 00:05  24 refusals since 1970-01-01 *
+
+    UNCONFIRMED DOCKS: 1
+    Station  Dock  Points  Bikes  Why
+    Mill     2       12.0  c, d   24 refusals since 1970-01-01
+
+    * All of this happened in one dock. If the bike seems fine, try that dock.
+
+    """
+}
+
+test "an empty one is left out, and so are a warning and a footnote that nothing needs" {
+  (pickups, away, docks) = (each(0, 1), each(0, 1), each(0, 1))
+  var unconfirmed = one_of_each()
+  unconfirmed.pickups.truncate(pickups)
+  unconfirmed.away.truncate(away)
+  unconfirmed.docks.truncate(docks)
+
+  printed = text(Report { ..empty(), unconfirmed })
+  expect printed.count("UNCONFIRMED BIKES:") == pickups
+  expect printed.count("UNCONFIRMED BIKES THAT") == away
+  expect printed.count("UNCONFIRMED DOCKS") == docks
+  expect printed.contains("might clear these") == (pickups + away + docks > 0)
+  expect printed.contains("* All of this") == (pickups + away > 0)
 }

@@ -68,6 +68,15 @@ test "that doesn't depend on how many snapshots it sent first" {
   expect unexplained(events, now: limit + each(1, 9_000)) >= round_trip
 }
 
+test "a station that has shown no pace is held to the city's median" {
+  others = [(600, "Mill"), (60, "Park"), (150, "Fen"), (1_440, "Hill"), (90, "Ford")].flat_map(
+    ((period, station)) => steady(period).map(it => Event { ..it, station })
+  )
+  events = [numbered(0, 0)] + others
+  expect unexplained(events, now: 300) == 0
+  expect unexplained(events, now: 301) == any_number
+}
+
 test "a silent station isn't supposed to have the bikes that are away" {
   entries = timeline.join(steady(60), [], 3m)
   expect not find(entries, minute(999)).may_hide_visit(0, entries.size)

@@ -155,3 +155,16 @@ test "a bike is unconfirmed when the feed is three hours stale" {
   story.now = 7 * 60
   expect story.shown() == ("", b_in_dock)
 }
+
+test "a silent station with no pace of its own isn't believed for as long as the slowest one" {
+  var story = passed_over()
+  end = story.now - 1 + 3 * 60
+  for (station, period) in [("Mill", 60), ("Park", 60), ("Fen", 24 * 60)] {
+    for ago in reverse 0..=2 * 24 * 60 / period {
+      story.now = end - 1 - ago * period
+      story.add(snapshot([]), station)
+    }
+  }
+
+  expect story.shown() == ("", b_in_dock)
+}

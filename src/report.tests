@@ -83,12 +83,12 @@ fn Story.ride(edit self, bike: Str, dock: Str, times: Int) {
 fn Story.listed(self, after: Duration = 1m) -> List<Text> {
   window = Window { from: minute(0), to: @events[@events.size - 1].at + after }
   usual = Tuning { quick_limit: 30s, threshold: 12 * blame.point }
-  all_listed(make(window, @events, @trips, [], usual))
+  all_listed(make(window, @events, @trips, [], usual).confirmed())
 }
 
-fn all_listed(report: Report) -> List<Text> {
-  bikes = report.pickups.flat_map(pickup => copy pickup.bikes) + report.away
-  bikes.map(it => "{it.bike}") + report.docks.map(it => "{it.station} {it.dock}")
+fn all_listed(lists: Lists) -> List<Text> {
+  bikes = lists.pickups.flat_map(pickup => copy pickup.bikes) + lists.away
+  bikes.map(it => "{it.bike}") + lists.docks.map(it => "{it.station} {it.dock}")
 }
 
 test "a bike that two rides clear isn't listed when the second is lost" {
@@ -221,7 +221,9 @@ fn report_of(world: World, points: Int) -> Report {
   make(window, world.events, world.trips, [], settings)
 }
 
-fn listed_in(world: World, points: Int) -> List<Text> { all_listed(report_of(world, points)) }
+fn listed_in(world: World, points: Int) -> List<Text> {
+  all_listed(report_of(world, points).confirmed())
+}
 
 test "neither the order of the records nor their repeats change the report" (seed: u64) {
   var rng = random.new(seed)
@@ -264,7 +266,8 @@ test "a feed that contradicts itself still gives lists, with nothing on them twi
     }
   }
 
-  listed = listed_in(world, 1)
+  report = report_of(world, 1)
+  listed = all_listed(report.confirmed()) + all_listed(report.unconfirmed)
   expect Set.of(listed).size == listed.size
 }
 

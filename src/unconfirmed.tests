@@ -1,8 +1,14 @@
 // What whole reports show as unconfirmed.
-import ./blame
-import ./records { Change, Event, Mover, Repair, Trip }
-import ./report { Lists, Tuning, Window }
+import random
+import ./blame { point }
+import ./history { Mark }
+import ./records { Change, Dock, Event, Mover, Repair, Trip }
+import ./report { Lists, Report, Tuning, Window }
 import ./samples { docked, minute, snapshot, trip, undocked }
+import ./timeline
+import ./worlds { World }
+
+// ## Examples
 
 // `now` is the minute of the next event.
 type Story {
@@ -52,7 +58,7 @@ fn start(refusals: Int = 24) -> Story {
 // What's listed and what's unconfirmed, with the default options.
 fn Story.shown(self) -> (Text, Text) {
   window = Window { from: minute(@now) - 24h * 7, to: minute(@now) }
-  tuning = Tuning { quick_limit: 3m, threshold: 12 * blame.point }
+  tuning = Tuning { quick_limit: 3m, threshold: 12 * point }
   made = report.make(window, @events, @trips, @repairs, tuning)
   (summary(made.confirmed()), summary(made.unconfirmed))
 }
@@ -167,4 +173,114 @@ test "a silent station with no pace of its own isn't believed for as long as the
   }
 
   expect story.shown() == ("", b_in_dock)
+}
+
+// ## A plain model of README.md's rules
+
+// A departure on record that counts as a proper ride. It has no dock if its undocking is lost.
+data Ride { at: Moment, bike: Text, dock: Dock? }
+
+fn rides_on_record(world: World) -> List<Ride> {
+  var rides = List<Ride>(), undocked_trips = Set<Text>()
+  for event in world.events {
+    :undocked(taken) = event.change else continue
+    id = taken.trip else continue
+    undocked_trips.add(id)
+    if world.trips.any(it => it.id == id and (it.by is :staff or worlds.was_quick(it))) { continue }
+
+    dock = Dock { station: event.station, id: taken.dock }
+    rides.push(Ride { at: event.at, bike: taken.bike, dock })
+  }
+
+  for stray in world.trips.filter(it => not undocked_trips.has(it.id)) {
+    if stray.by is :rider and not worlds.was_quick(stray) {
+      rides.push(Ride { at: stray.start.at, bike: stray.bike, dock: none })
+    }
+  }
+
+  rides
+}
+
+fn worth(marks: [Mark]) -> Int {
+  marks.sum(mark => if mark.trouble is :passed_over(among) { point / among } else { 4 * point })
+}
+
+// The bikes and docks that the records alone would list, each with its tenths of a point.
+fn plainly_blamed(world: World, repairs: [Repair], threshold: Int) -> Map<Text, Int> {
+  marks = history.replay(timeline.join(world.events, world.trips, 3m), _ => true).marks
+  rides = rides_on_record(world)
+  on_docks = marks.filter(mark => rides.count(it => it.dock == mark.dock and it.at >= mark.at) < 3)
+  on_bikes = marks
+    .filter(mark => rides.count(it => it.bike == mark.bike and it.at >= mark.at) < 2)
+    .filter(mark => {
+      not repairs.any(it => it.bike == mark.bike and it.completed_at is some(at) and at >= mark.at)
+    })
+
+  var blamed = Map<Text, Int>(), bad_docks = Set<Dock>()
+  for dock, here in on_docks.group_by(it => it.dock) {
+    case = here.filter(mark => {
+      worth(on_bikes.filter(it => it.bike == mark.bike and it.dock != dock)) < threshold
+    })
+
+    worst = case.group_by(it => it.bike).map((_, own) => worth(own)).max() else 0
+    if worth(case) - worst >= threshold {
+      blamed["{dock.station} {dock.id}"] = worth(case) * 10 / point
+      bad_docks.add(dock)
+    }
+  }
+
+  for bike, case in on_bikes.filter(it => not bad_docks.has(it.dock)).group_by(it => it.bike) {
+    if worth(case) >= threshold { blamed[bike] = worth(case) * 10 / point }
+  }
+
+  blamed
+}
+
+fn tenths(lists: Lists) -> Map<Text, Int> {
+  bikes = lists.pickups.flat_map(pickup => copy pickup.bikes) + lists.away
+  Map.of_pairs(
+    bikes.map(it => ("{it.bike}", it.evidence.points.units))
+      + lists.docks.map(it => ("{it.station} {it.dock}", it.evidence.points.units))
+  )
+}
+
+fn report_of(world: World, repairs: [Repair], threshold: Int) -> Report {
+  window = Window { from: minute(0), to: minute(world.now + 1) }
+  report.make(window, world.events, world.trips, repairs, Tuning { quick_limit: 3m, threshold })
+}
+
+fn some_repairs(world: World, edit rng: random.Rng) -> List<Repair> {
+  List.filled_by(rng.below(4), _ => Repair {
+    bike: "bike {rng.below(6)}",
+    completed_at: minute(rng.below(world.now)),
+  })
+}
+
+test "just what the records alone would list, and isn't listed, is unconfirmed" (seed: u64) {
+  var rng = random.new(seed)
+  world = worlds.faulty_world(edit rng)
+  repairs = some_repairs(world, edit rng)
+  for points in [1, 2, 4, 8, 12] {
+    var partial = world.with_gaps(edit rng)
+    if rng.below(3) == 0 { partial.now += 24 * 60 }  // The feed is stale too.
+
+    made = report_of(partial, repairs, points * point)
+    var expected = plainly_blamed(partial, repairs, points * point)
+    for name, _ in tenths(made.confirmed()) {
+      expect expected.has(name)
+      expected.swap_remove(name)
+    }
+
+    expect tenths(made.unconfirmed) == expected
+  }
+}
+
+test "with a whole feed whose trips have all ended, nothing is unconfirmed" (seed: u64) {
+  var rng = random.new(seed)
+  var world = worlds.faulty_world(edit rng)
+  world.end_trips()
+  repairs = some_repairs(world, edit rng)
+  for points in [1, 2, 4, 8, 12] {
+    expect report_of(world, repairs, points * point).unconfirmed.is_empty()
+  }
 }

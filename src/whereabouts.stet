@@ -1,5 +1,5 @@
 // Finds where the van should look for a bike. This is a best guess, so it reads across gaps.
-import ./records { BikeId, Dock, DockId, Event, StationId, Trip }
+import ./records { BikeId, Dock, DockId, Event, Parked, Slot, StationId, Trip }
 import ./timeline { Entry }
 
 // A bike is `at_station` if a trip ended there but no dock reported it. It's `gone` if it has left
@@ -15,15 +15,19 @@ pub fn locate(wanted: Set<BikeId>, entries: [Entry], trips: [Trip]) -> Map<BikeI
     if entry is :event(event, _) { search.follow(event) }
   }
 
+  var missing = search.missing_from_docks()
   for trip in trips.filter(it => wanted.has(it.bike)).sorted_by(it => it.start.at) {
     // A trip is over once its bike has docked, however much later the operator closes it.
     if search.last_docked.get(trip.bike) is some(at) and at > trip.start.at { continue }
-    if edit search.places.get(trip.bike) is some(place) { place.follow(trip) }
+    edit place = search.places.get(trip.bike) else continue
+    if trip.start.at >= place.seen_at { missing.swap_remove(trip.bike) }
+    place.follow(trip)
   }
 
   var places = Map<BikeId, Place>()
   for bike, place in search.places {
-    places[bike] = if search.has_vanished(place) { Place { ..place, spot: :gone } } else { place }
+    is_gone = missing.has(bike) or search.has_vanished(place)
+    places[bike] = if is_gone { Place { ..place, spot: :gone } } else { place }
   }
 
   places
@@ -32,12 +36,14 @@ pub fn locate(wanted: Set<BikeId>, entries: [Entry], trips: [Trip]) -> Map<BikeI
 type Search {
   wanted: Set<BikeId>,
   places: Map<BikeId, Place> = Map(),
+  standing: Map<StationId, List<Slot>> = Map(),  // The wanted bikes, by each station's last word.
   last_snapshot: Map<StationId, Moment> = Map(),
   last_filled: Map<Dock, Moment> = Map(),
   last_docked: Map<BikeId, Moment> = Map(),
 }
 
 fn Search.follow(edit self, event: Event) {
+  @update_standing(event)
   match event.change {
     :snapshot(snapshot) => {
       @last_snapshot[event.station] = event.at
@@ -57,6 +63,33 @@ fn Search.see(edit self, bike: BikeId, spot: Spot, event: Event) {
   if @wanted.has(bike) {
     @places[bike] = Place { station: event.station, spot, seen_at: event.at }
   }
+}
+
+fn Search.update_standing(edit self, event: Event) {
+  edit here = @standing.get_or_insert(event.station, [])
+  match event.change {
+    :snapshot(snapshot) => here = snapshot.bikes
+      .filter(it => @wanted.has(it.bike))
+      .map(it => Slot { dock: it.dock, bike: it.bike })
+    :docked(Parked { dock, bike, .. })
+        | :locked(Slot { dock, bike })
+        | :unlocked(Slot { dock, bike }) => {
+      here.retain(it => it.dock != dock)
+      if @wanted.has(bike) { here.push(Slot { dock, bike }) }
+    }
+    :undocked(taken) => here.retain(it => it.dock != taken.dock)
+  }
+}
+
+// The bikes that were last seen in a dock that no longer has them.
+fn Search.missing_from_docks(self) -> Set<BikeId> {
+  var missing = Set<BikeId>()
+  for bike, place in @places {
+    :in_dock(dock) = place.spot else continue
+    if not @standing[place.station].has(Slot { dock, bike }) { missing.add(bike) }
+  }
+
+  missing
 }
 
 // Whether a later snapshot left the bike out, or another bike has since taken its dock.

@@ -1,5 +1,5 @@
 import random
-import ./samples { docked, event, minute, snapshot, trip, undocked }
+import ./samples { docked, event, locked, minute, snapshot, trip, undocked, unlocked }
 import ./worlds
 
 // Bike a begins in dock 1 at Quay.
@@ -24,6 +24,17 @@ test "a bike that's been taken out is gone" {
 
 test "a bike is gone if a snapshot leaves it out, or another has its dock" {
   expect place_after([event(5, each(snapshot([]), docked("b", "1")))]) == place("Quay", :gone, 0)
+}
+
+test "so it is if the other's docking is lost, or the news comes in the same second" {
+  change =
+    each(undocked("b", "1"), locked("b", "1"), unlocked("b", "1"), docked("b", "1"), snapshot([]))
+  news = Event { ..event(5, change), at: minute(each(5, 0)) }
+  expect place_after([news]) == place("Quay", :gone, 0)
+}
+
+test "that doesn't show it gone if a trip took it out of that dock and back to the station" {
+  expect place_after([event(20, undocked("b", "1"))], [trip("t", "a", each(0, 1), 9)]).spot != :gone
 }
 
 test "a trip says where a bike went when its dock didn't" {
@@ -59,6 +70,34 @@ test "if the docks report every move, each bike is found however late its trips 
       expect found.station == truth.station and found.spot == :in_dock(truth.dock)
     } else {
       expect found.spot is :gone
+    }
+  }
+}
+
+// The bike that's in the dock, by the station's last word on it.
+fn last_holder(events: [Event], dock: Dock) -> BikeId? {
+  for latest in reverse events.filter(it => it.station == dock.station) {
+    match latest.change {
+      :snapshot(all) => return all.bikes.first_where(it => it.dock == dock.id)?.bike
+      :docked(parked) if parked.dock == dock.id => return parked.bike
+      :locked(slot) | :unlocked(slot) if slot.dock == dock.id => return slot.bike
+      :undocked(taken) if taken.dock == dock.id => return none
+      else => {}
+    }
+  }
+
+  none
+}
+
+test "whatever events are lost, no bike is put in a dock that's known to lack it" (seed: u64) {
+  var rng = random.new(seed)
+  world = worlds.faulty_world(edit rng).with_gaps(edit rng)
+  bikes = Set.of(world.trips.map(it => it.bike))
+  for _ in 0..10 {
+    events = copy world.events.first_items(rng.below(world.events.size))
+    for bike, found in locate(bikes, timeline.join(events, [], 3m), []) {
+      :in_dock(id) = found.spot else continue
+      expect last_holder(events, Dock { station: found.station, id }) == bike
     }
   }
 }

@@ -12,18 +12,21 @@ sys.path.insert(0, str(pathlib.Path(__file__).resolve().parent.parent / "demo"))
 from city import HOUR, City, stamp
 
 
-def listed(city):
+def report_of(city):
     result = city.run([os.environ["PROGRAM"], "--json"], capture_output=True)
     assert result.returncode == 0, result.stderr
-    report = json.loads(result.stdout)
+    return json.loads(result.stdout)
+
+
+def listed(report):
     bikes = [bike for pickup in report["pickups"] for bike in pickup["bikes"]] + report["away"]
     return {bike["bike"]: bike for bike in bikes}, {(dock["station"], dock["dock"]) for dock in report["docks"]}
 
 
-def with_outage(city, hours_ago):
-    """The same city, with 8 hours of events and trips lost at every station."""
+def with_outage(city, hours_ago, hours=8):
+    """The same city, with some hours of events and trips lost at every station."""
     start = time.time() - hours_ago * HOUR
-    first, last = stamp(start), stamp(start + 8 * HOUR)
+    first, last = stamp(start), stamp(start + hours * HOUR)
     partial = copy.copy(city)
     partial.lists = {
         **city.lists,
@@ -35,7 +38,7 @@ def with_outage(city, hours_ago):
 
 # In the demo's city it finds every fault, blames nothing else, and sends the van to the right docks.
 town = City()
-bikes, docks = listed(town)
+bikes, docks = listed(report_of(town))
 assert bikes.keys() == town.broken.keys(), (bikes, town.broken)
 assert docks == town.jammed, (docks, town.jammed)
 for name, bike in bikes.items():
@@ -43,7 +46,7 @@ for name, bike in bikes.items():
 
 # Among 4,800 bikes and 168,000 trips, chance hides a few faults and frames a few sound bikes.
 city = City(stations=400)
-bikes, docks = listed(city)
+bikes, docks = listed(report_of(city))
 for found, real in (bikes.keys(), city.broken.keys()), (docks, city.jammed):
     right = len(found & real)
     assert right >= 0.9 * len(real) and right >= 0.95 * len(found), (right, len(real), len(found))
@@ -51,9 +54,19 @@ for found, real in (bikes.keys(), city.broken.keys()), (docks, city.jammed):
 # Among 1,800 bikes, an outage puts nothing on a list. An early one hides jammed docks' refusals, a
 # late one hides the rides that clear sound bikes, and the last is still going on.
 city = City(stations=150)
-bikes, docks = listed(city)
+bikes, docks = listed(report_of(city))
 for hours_ago in 150, 20, 8:
-    bikes_left, docks_left = listed(with_outage(city, hours_ago))
+    bikes_left, docks_left = listed(report_of(with_outage(city, hours_ago)))
     assert bikes_left.keys() <= bikes.keys() and docks_left <= docks, hours_ago
     if hours_ago == 150:
         assert len(bikes_left) >= 0.8 * len(bikes), (len(bikes_left), len(bikes))
+
+# When two hours of yesterday are lost, or the feed is three hours stale, the van still has
+# somewhere to go.
+for hours_ago, hours in (20, 2), (3, 3):
+    report = report_of(with_outage(city, hours_ago, hours))
+    (sure_bikes, sure_docks), (other_bikes, other_docks) = listed(report), listed(report["unconfirmed"])
+    assert not sure_bikes.keys() & other_bikes.keys() and not sure_docks & other_docks, hours_ago
+    for shown, whole in (sure_bikes.keys() | other_bikes.keys(), bikes.keys()), (sure_docks | other_docks, docks):
+        right = len(shown & whole)
+        assert right >= 0.9 * len(whole) and right >= 0.9 * len(shown), (hours_ago, right, len(whole), len(shown))

@@ -16,6 +16,8 @@ That runs it against a made-up city, and then says which faults were planted the
     Station     Dock  Points  Bikes         Why
     Station 12  8       33.3  B0152, B0234  364 refusals since 2027-01-01
 
+Those are the confirmed lists, and "listed" below means on one of them. After them come any bikes and docks that are **unconfirmed**: the records alone would list them, but records that the feed lacks might clear them. They're in up to three sections, with the same columns: `UNCONFIRMED BIKES`, `UNCONFIRMED BIKES THAT AREN'T AT A STATION NOW` and `UNCONFIRMED DOCKS`.
+
 For a real city, set `FEED_URL` and `WORKSHOP_URL`, and run `tmp/main`. If a server needs a bearer token, set `FEED_TOKEN` or `WORKSHOP_TOKEN`. A token is only sent over https, or to the same machine.
 
 | Option | Default | Meaning |
@@ -25,9 +27,7 @@ For a real city, set `FEED_URL` and `WORKSHOP_URL`, and run `tmp/main`. If a ser
 | `--quick-return TIME` | 3m | The longest trip back to its own station that's a quick return |
 | `--json` | | Print the lists as JSON |
 
-After those lists come any bikes and docks that are **unconfirmed**: the records alone would list them, but records that the feed lacks might clear them. They're in up to three sections, with the same columns: `UNCONFIRMED BIKES`, `UNCONFIRMED BIKES THAT AREN'T AT A STATION NOW` and `UNCONFIRMED DOCKS`.
-
-It exits with 1 if a server can't be read, and then prints no list. It exits with 2 for a bad option or setting, and with 3 if the output can't be written. A week of a million trips takes 15 to 20 seconds and 2 GB.
+It exits with 1 if a server can't be read, and then prints no list. It exits with 2 for a bad option or setting, and with 3 if the output can't be written. A week of a million trips takes about half a minute and 2.3 GB.
 
 ## How it decides
 - **A refusal** is worth 1/n of a point, when a rider chose among n available bikes. So a point is one ride that the bike should have had, at a busy station or a quiet one.
@@ -82,16 +82,18 @@ A locked bike is reserved or out of service. An undocking with no `trip` is a st
 
 ## What's proved, and what's tested
 Proved:
-- **Riders, and not staff.** Each refusal or quick return that counts against a listed bike or dock comes from an undocking in the feed, at that station and time, whose own trip is a rider's. If all trips are by staff, nothing is listed. Only a rider's trip that has ended, and wasn't a quick return, is taken as a known sign that a bike or a dock is fine. The rides that a gap may hide are only tested.
+- **Riders, and not staff.** Each refusal or quick return that counts against a listed or unconfirmed bike or dock comes from an undocking in the feed, at that station and time, whose own trip is a rider's. If all trips are by staff, nothing is listed or unconfirmed. A staff move or a quick return is never taken as a ride on record, and only a rider's trip that has ended is a known ride. Which of those two kinds each list goes by, and the rides that a gap may hide, are only tested.
 - **Passing over.** For each such refusal, the rider took another bike. The station had reported this one unlocked in that dock, and since then had neither skipped a number nor said otherwise. The proof takes the events in the order that the program put them in. That no trip or other station had the bike at the time is only tested.
 - **Quick returns.** A trip is one just when a rider brings the bike back to the same station within the limit.
-- **Repairs.** All the evidence against a listed bike is later than each of its completed repairs.
+- **Repairs.** All the evidence against a listed or unconfirmed bike is later than each of its completed repairs.
 - **Points.** A quick return is worth 4, and a refusal among n bikes 1/n, rounded up by less than an 80-billionth. That n is right is only tested.
 - **Blame.** Given the evidence that hasn't expired, and what gaps may hide, a bike or a dock is listed just when the rules above say so. It reaches the threshold on its own evidence, and its points and counts are the totals of that. A listed dock has evidence from at least two bikes, and none of a listed bike's is from a listed dock.
+- **Unconfirmed.** No bike or dock is both listed and unconfirmed. Each unconfirmed one reaches the threshold on refusals and quick returns that the feed shows.
 - **Whole answers.** No list is printed unless the events, the trips and the repairs were all read, with no page failing, and each for the whole time that the lists cover. How that time is put in the URLs is only tested.
 
 Only tested:
-- **That a gap puts nothing on a list.** Random small cities check that losing records adds no refusal or quick return, makes none weigh more, keeps none from expiring and lists nothing new. For the last two, trips lose their ends too, and each station keeps its first and last snapshot. The check of the lists leaves out a bike that leaves a dock and comes back to it with no record of either (see Limits). A city of 1,800 bikes is checked with three outages of 8 hours.
+- **That a gap puts nothing on a confirmed list.** Random small cities check that losing records adds no refusal or quick return, makes none weigh more, keeps none from expiring and lists nothing new. For the last two, trips lose their ends too, and each station keeps its first and last snapshot. The check of the lists leaves out a bike that leaves a dock and comes back to it with no record of either (see Limits). A city of 1,800 bikes is checked with three outages of 8 hours.
+- **That just the right bikes and docks are unconfirmed.** Random small cities with gaps are compared with a plain model of the rules. They also check that no bike is unconfirmed for what happened in a listed or unconfirmed dock, and that nothing is unconfirmed with a whole feed whose trips have all ended. In a city of 1,800 bikes that loses two hours, or is three hours stale, at least 90% of what was listed is still shown.
 - **That no evidence is missed, and that rides make it expire.** Random small cities check that a whole feed gives just what happened, in any order and with repeats, and that just what no rides cleared is left.
 - **That the rules find real faults.** In a made-up city of 4,800 bikes, at least 90% of the planted faults are listed, and at least 95% of what's listed is really broken. It hasn't been tried on a real city's data.
 - That each step hands all of its results to the next. Blaming and making the lists are proved one at a time.

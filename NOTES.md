@@ -1,13 +1,13 @@
 # Notes
 
 ## Open questions
-- **Should other endless lists be stopped too?** A server that takes turns with two different pages, always with a new cursor, is still read forever. So is one that keeps making up items. To count every page that has nothing new would stop the first, but would also refuse a long list that's sent twice. A limit on a list's pages, or on the run's time, would stop both.
+None.
 
 ## Rules that must always hold
 Every rule on this page covers the unconfirmed bikes and docks too, unless it says otherwise.
 
 1. A bike counts as passed over only when it was available and a rider took another from that station.
-2. A gap in the feed adds no evidence. On the confirmed lists, it also keeps none from expiring and lists nothing new, except as README.md's first two limits say.
+2. A gap in the feed adds no evidence. On the confirmed lists, it also keeps none from expiring and lists nothing new, except as README.md's first two limits say. That doesn't cover the batteries to swap, which go by the latest word on record.
 3. Nothing from before a bike's latest completed repair counts against it.
 4. A staff move is never a refusal, a quick return or a sign that a bike is fine.
 5. One bad bike never gets a dock blamed, and no bike is picked up for what happened in a dock that's blamed.
@@ -15,17 +15,22 @@ Every rule on this page covers the unconfirmed bikes and docks too, unless it sa
 7. No bike or dock is both listed and unconfirmed, and what's unconfirmed changes nothing on the confirmed lists.
 8. An unconfirmed bike or dock reaches the threshold on recorded refusals and quick returns alone.
 9. With a whole feed whose trips have all ended, nothing is unconfirmed.
+10. No refusal counts against a bike or its dock while that bike was flat, or when the rider took another kind.
+11. No bike is both a pickup and a battery to swap.
+12. A feed with no kinds or charges is judged as one kind that's never flat, and its text has no Kind column and no batteries.
 
 ## Other rules
 - A refusal or a quick return counts from the moment that the rider took a bike. One at the very moment of a repair is cleared by it.
-- A repair that's dated in the future is believed, with a warning on standard error.
+- A repair that's dated in the future is believed, with a warning on standard error. It keeps its bike off the batteries to swap too.
+- A `kind` on an undocking is ignored, whatever its value, and so is a `kind` or a `charge` on a locking or an unlocking.
 - A station's refusals don't count for as long as it lists a bike that's on a trip, or that another station lists. A trip with no end, or a station that then skips a number or falls silent, only contradicts it once.
 - Collecting a reserved bike passes over nothing.
 - A quick return needs both its trip and its undocking. A gap nearby doesn't drop it as it does a refusal, though the rides that the gap may hide can clear it from the confirmed lists.
 - An undocking whose trip is missing, ends before it starts, or is for another bike or station adds no evidence. It counts as a proper ride, since it may have been one.
 - A rider's trip with no end passes over the other bikes. It counts as a proper ride, and as a quick return that a gap may hide. Its bike may have gone anywhere.
+- An undocking whose charge is below the limit hides no points for a quick return, even if its trip is missing or has no end. But the refusals that a gap or a missing trip may hide are reckoned for every bike at the station, even one that was last reported as locked, flat or of another kind. They only ever excuse.
 - For what's unconfirmed, only a departure on record makes points expire, and points that a gap or an unfinished trip may hide excuse nothing. A staff trip with no end is still no ride, and nor is a quick return whose undocking is lost.
-- If a trip is sent twice, its last copy is used, unless only an earlier one has an end. Two different events with the same number, or a number that goes back, are a gap of any size.
+- If a trip is sent twice, its last copy is used, unless only an earlier one has an end. Two different events with the same number, even if only a kind or a charge differs, or a number that goes back, are a gap of any size.
 - A lost event is accounted for if a trip began or ended there during the gap, or if a snapshot was due. That supposes that the trips' and the stations' clocks agree.
 - A snapshot is due at the slowest pace that the station has kept, and at most hourly. None is due until it has shown that pace 12 times.
 - A station that has had no event and no trip for two such periods is in a gap until it's heard from, however few snapshots it has sent. If it has shown no pace, the city's median is used, and if no station has, no silence is seen. Only its own docks and bikes are cleared, and only from the confirmed lists.

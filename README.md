@@ -52,6 +52,7 @@ src/golden/report.json shows the form of the JSON. Every member is always there,
 - **A gap may hide an excuse.** A bike that's in the same dock on both sides of a gap is taken to have had that dock to itself, and to have earned no points elsewhere. If it left and came back with no record, blame can shift between a bike and a dock.
 - **Gaps at either end of `--days` aren't looked for.** None is seen before a station's first event, or in a silence of up to two snapshot periods after its last. So such a gap can get a sound bike listed.
 - **The servers have to send what the next section says.** Without numbered events no gap could be seen, and without snapshots a bike that never moves would never appear.
+- **Only some endless lists are stopped.** A server that takes turns with two different pages, always with a new cursor, is read forever. So is one that keeps making up items.
 - **Riders are taken to choose among all available bikes.** In a fleet that mixes electric and plain bikes, the less popular kind is listed too often.
 - **A bike's repair doesn't clear its dock.** So two broken bikes in a row in one dock get the dock listed in place of the second. And two that did badly in the same two docks get both docks listed once they're repaired.
 

@@ -260,6 +260,23 @@ test "there's no list if a page can't be understood" {
   })
 }
 
+// The feed's only event is a snapshot of bike b, with these members too.
+fn send_bike_with(members: Str) {
+  change = `{"type":"snapshot","bikes":[{"dock":"1","bike":"b",` + members + "}]}"
+  sent = `{"station":"Quay","seq":1,"at":"2027-03-01T08:59:00Z","change":` + change + "}"
+  Peers.scripts["dock-events"] = [[sent]]
+}
+
+test "nor is there if a kind or a charge can't be, though either may be null" {
+  with_servers(() => {
+    send_bike_with(each(`"charge":101`, `"charge":-1`, `"charge":19.5`, `"kind":""`, `"kind":7`))
+    expect_refusal("can't read the dock events")
+
+    send_bike_with(`"kind":null,"charge":null`)
+    expect listed() == ("", "")
+  })
+}
+
 test "pages that never end are refused" {
   with_servers(() => {
     set_peer_behavior("feed", Behavior { body: `{"items":[],"next":"a&b=+0"}` })

@@ -7,6 +7,8 @@ pub type BikeId = Name
 pub type StationId = Name
 pub type DockId = Name  // This only has to be unique within its station.
 pub type TripId = Name
+pub type Kind = Name
+pub type Charge = Int where 0 <= it <= 100  // In percent.
 
 pub data Dock { station: StationId, id: DockId }
 
@@ -27,10 +29,16 @@ pub Change is Json { tag = :member("type") }
 pub data Snapshot { bikes: List<Parked> }
 
 // A locked bike is reserved or out of service, so a rider who walks up can't take it.
-pub data Parked { dock: DockId, bike: BikeId, locked: Bool = false }
+pub data Parked {
+  dock: DockId,
+  bike: BikeId,
+  locked: Bool = false,
+  kind: Kind? = none,
+  charge: Charge? = none,
+}
 
 // There's no trip if staff took the bike without recording one.
-pub data Undocked { dock: DockId, bike: BikeId, trip: TripId? }
+pub data Undocked { dock: DockId, bike: BikeId, trip: TripId?, charge: Charge? = none }
 
 pub data Slot { dock: DockId, bike: BikeId }
 

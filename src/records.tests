@@ -28,3 +28,42 @@ test "the samples in README.md are read as it says" {
   expect trip.by is :staff and trip.end is none
   expect json.decode<Repair>(`{"bike": "B7"}`).completed_at is none
 }
+
+// A snapshot, a docking and an undocking, each of whose bikes has these members too.
+fn changes_with(members: Str) -> List<Change?> {
+  bike = `"dock":"1","bike":"a",` + members
+  [
+    `{"type":"snapshot","bikes":[{` + bike + "}]}",
+    `{"type":"docked",` + bike + "}",
+    `{"type":"undocked",` + bike + "}",
+  ].map(text => json.try_decode<Change>(text))
+}
+
+test "a bike may have a kind and a charge, and an undocking a charge" {
+  charge: Charge = each(0, 19, 100)
+  parked = Parked { dock: "1", bike: "a", kind: "electric", charge }
+  expect changes_with(`"kind":"electric","charge":` + "{charge}") == [
+    :snapshot(Snapshot { bikes: [parked] }),
+    :docked(parked),
+    :undocked(Undocked { dock: "1", bike: "a", trip: none, charge }),
+  ]
+}
+
+test "a kind or a charge of null is none" {
+  parked = Parked { dock: "1", bike: "a", kind: none, charge: none }
+  expect changes_with(`"kind":null,"charge":null`) == [
+    :snapshot(Snapshot { bikes: [parked] }),
+    :docked(parked),
+    :undocked(Undocked { dock: "1", bike: "a", trip: none, charge: none }),
+  ]
+}
+
+test "any other charge is refused" {
+  charge = each("101", "-1", "19.5", `"19"`, "true")
+  expect changes_with(`"charge":` + charge) == [none, none, none]
+}
+
+test "so is any other kind, except on an undocking, where it isn't read" {
+  kind = each(`""`, "7", "[]")
+  expect changes_with(`"kind":` + kind).map(it => it is none) == [true, true, false]
+}

@@ -103,17 +103,21 @@ pub fn Stretch.follow(edit self, event: Event, is_by_rider: Bool) -> Bool {
   true
 }
 
+// Kinds and charges may change at any time, so they contradict nothing.
 fn is_possible(change: Change, bikes: [Parked]) -> Bool {
   match change {
     :snapshot(snapshot) => in_dock_order(snapshot.bikes) == in_dock_order(bikes)
     :docked(new) => not bikes.any(parked => parked.bike == new.bike or parked.dock == new.dock)
     :undocked(gone) => bikes.any(parked => parked.bike == gone.bike and parked.dock == gone.dock)
-    :locked(slot) => bikes.has(Parked { dock: slot.dock, bike: slot.bike, locked: false })
-    :unlocked(slot) => bikes.has(Parked { dock: slot.dock, bike: slot.bike, locked: true })
+    :locked(slot) =>
+      bikes.any(it => it.bike == slot.bike and it.dock == slot.dock and not it.locked)
+    :unlocked(slot) => bikes.any(it => it.bike == slot.bike and it.dock == slot.dock and it.locked)
   }
 }
 
-fn in_dock_order(bikes: [Parked]) -> List<Parked> { bikes.sorted_by(parked => parked.dock[..]) }
+fn in_dock_order(bikes: [Parked]) -> List<(Str, Str, Bool)> {
+  bikes.map(parked => (parked.dock[..], parked.bike[..], parked.locked)).sorted()
+}
 
 fn with_lock(bikes: [Parked], slot: Slot, locked: Bool) -> List<Parked> {
   bikes.map(parked => if parked.bike == slot.bike { Parked { ..parked, locked } } else { parked })

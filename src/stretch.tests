@@ -53,6 +53,30 @@ test "a snapshot may list the bikes in any order" {
   expect passed_over([undocked("a", "1"), docked("d", "1"), snapshot(["d", "b", "c"])]) == ["bc"]
 }
 
+test "a change of kind or charge is no contradiction, but a change of lock is" {
+  parked = Parked { dock: "1", bike: "a", kind: "electric", charge: 90 }
+  first = event(0, :snapshot(Snapshot { bikes: [parked] }))
+  var stretch = Stretch.begin(first) else panic("that's a snapshot")
+  later = Parked {
+    ..parked,
+    locked: each(false, true),
+    kind: each(some("plain"), none),
+    charge: each(some(5), none),
+  }
+
+  expect stretch.follow(event(1, :snapshot(Snapshot { bikes: [later] })), true) == not later.locked
+}
+
+test "locking and unlocking change neither a bike's kind nor its charge" {
+  parked = Parked { dock: "4", bike: "d", kind: "electric", charge: 90 }
+  var stretch = three_bikes()
+  for index, change in [Change.docked(parked), locked("d", "4"), unlocked("d", "4")] {
+    expect stretch.follow(event(index + 1, change), true)
+  }
+
+  expect stretch.bikes.has(parked)
+}
+
 test "only a sound snapshot begins a stretch" {
   crowded = Snapshot { bikes: [Parked { dock: "1", bike: "a" }, Parked { dock: "1", bike: "b" }] }
   change = each(docked("a", "1"), snapshot(["a", "a"]), Change.snapshot(crowded))

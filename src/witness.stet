@@ -18,10 +18,9 @@ pub spec fn is_available(entries: [Entry], count: Int, bike: BikeId, dock: Dock)
   :event(event, _) = entries[count - 1] else return was_available
   if event.station != dock.station { return was_available }
 
-  free = Parked { dock: dock.id, bike, locked: false }
   match event.change {
-    :snapshot(snapshot) => snapshot.bikes.has(free)
-    :docked(parked) if parked.bike == bike or parked.dock == dock.id => parked == free
+    :snapshot(snapshot) => snapshot.bikes.any(parked => is_free(parked, bike, dock))
+    :docked(parked) if parked.bike == bike or parked.dock == dock.id => is_free(parked, bike, dock)
     :unlocked(slot) if slot.bike == bike => slot.dock == dock.id
     :locked(slot) if slot.bike == bike => false
     :undocked(taken) if taken.bike == bike => false
@@ -29,6 +28,10 @@ pub spec fn is_available(entries: [Entry], count: Int, bike: BikeId, dock: Dock)
       and latest_seq(entries, count - 1, dock.station) is some(seq)
       and event.seq == seq + 1
   }
+}
+
+spec fn is_free(parked: Parked, bike: BikeId, dock: Dock) -> Bool {
+  parked.bike == bike and parked.dock == dock.id and not parked.locked
 }
 
 // Whether this entry is a rider taking another bike from the station, while this one is available.

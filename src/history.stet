@@ -5,7 +5,7 @@ import ./stretch { Stretch }
 import ./timeline { Entry, Outcome, Position }
 import ./witness { is_available, is_witnessed, latest_seq, was_passed_over }
 
-// `among` counts the bikes that the rider could have taken, including the one they took.
+// `among` counts the bikes that the rider passed over, and the one they took.
 pub type Trouble = passed_over(among: Choices) | quick_return
 pub type Choices = Int where it >= 2
 

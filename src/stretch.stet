@@ -4,7 +4,7 @@
 // contradicts itself. Only inside one is it known what stood in the docks.
 import ./records { BikeId, Change, Event, Parked, Slot }
 
-// A rider's departure, with the other bikes that they could have taken.
+// A rider's departure, with the other bikes that would have suited them as well.
 pub data Choice { at: Moment, passed_over: List<Parked> }
 
 pub type Stretch {
@@ -46,17 +46,17 @@ pub fn Stretch.follow(edit self, event: Event, is_by_rider: Bool) -> Bool {
   claim if result { @seq == event.seq }
 
   // A choice is recorded just when a rider takes a bike that anyone could have taken, and it names
-  // just the other such bikes.
+  // just the other such bikes of its kind.
   claim if result
       and is_by_rider
       and event.change is :undocked(taken)
-      and (old @bikes).any(parked => parked.bike == taken.bike and not parked.locked) {
+      and (old @bikes).first_where(it => it.bike == taken.bike and not it.locked) is some(chosen) {
     @choices
       == old @choices + [
         Choice {
           at: event.at,
           passed_over: (old @bikes).filter(
-            parked => parked.bike != taken.bike and not parked.locked
+            parked => parked.bike != taken.bike and not parked.locked and parked.kind == chosen.kind
           ),
         },
       ]
@@ -91,8 +91,9 @@ pub fn Stretch.follow(edit self, event: Event, is_by_rider: Bool) -> Bool {
     :unlocked(slot) => @bikes = with_lock(@bikes, slot, false)
     :undocked(taken) => {
       // Someone who collects a reserved bike didn't choose among the ones that are here now.
-      if is_by_rider and @bikes.any(parked => parked.bike == taken.bike and not parked.locked) {
-        passed_over = @bikes.filter(parked => parked.bike != taken.bike and not parked.locked)
+      if is_by_rider
+          and @bikes.first_where(it => it.bike == taken.bike and not it.locked) is some(chosen) {
+        passed_over = @bikes.filter(parked => is_passed_over(parked, chosen))
         @choices.push(Choice { at: event.at, passed_over })
       }
 
@@ -101,6 +102,10 @@ pub fn Stretch.follow(edit self, event: Event, is_by_rider: Bool) -> Bool {
   }
 
   true
+}
+
+fn is_passed_over(parked: Parked, chosen: Parked) -> Bool {
+  parked.bike != chosen.bike and not parked.locked and parked.kind == chosen.kind
 }
 
 // Kinds and charges may change at any time, so they contradict nothing.

@@ -1,7 +1,7 @@
 // Scores the marks, and decides whether a bike or a dock is to blame for them.
 import ./evidence { Evidence, Suspicion }
 import ./history { Coverage, Mark, Trouble }
-import ./records { BikeId, Dock, Repair }
+import ./records { BikeId, Charge, Dock, Repair }
 import ./timeline { Entry }
 import ./witness { is_witnessed }
 
@@ -44,14 +44,20 @@ pub data Findings { bikes: List<BadBike>, docks: List<BadDock> }
 // What's unconfirmed isn't listed, but would be on the records alone.
 pub data Verdict { listed: Findings, unconfirmed: Findings, coverage: Coverage }
 
-pub fn find(entries: [Entry], repairs: [Repair], now: Moment, threshold: Threshold) -> Verdict {
+pub fn find(
+  entries: [Entry],
+  repairs: [Repair],
+  now: Moment,
+  threshold: Threshold,
+  low_charge: Charge,
+) -> Verdict {
   claim follow_repairs(result.listed, repairs)
   claim follow_repairs(result.unconfirmed, repairs)
   claim are_founded(result.listed, entries, threshold)
   claim are_founded(result.unconfirmed, entries, threshold)
   claim are_apart(result.listed, result.unconfirmed)
 
-  readings = evidence.gather(entries, repairs, now)
+  readings = evidence.gather(entries, repairs, now, low_charge)
   listed = judge(readings.sure, threshold)
 
   // The records alone leave a listed dock more marks and fewer excuses. So it's blamed here too,

@@ -120,7 +120,7 @@ test "no bike is listed or unconfirmed for what happened in a dock that's either
   world = worlds.faulty_world(edit rng).with_gaps(edit rng)
   entries = timeline.join(world.events, world.trips, 3m)
   for points in [1, 2, 4] {
-    Verdict { listed, unconfirmed, .. } = find(entries, [], minute(world.now), points * point)
+    Verdict { listed, unconfirmed, .. } = find(entries, [], minute(world.now), points * point, 20)
     docks = (listed.docks + unconfirmed.docks).map(bad => bad.dock)
     for bad in listed.bikes + unconfirmed.bikes {
       expect bad.marks.filter(mark => docks.has(mark.dock)) == []

@@ -7,7 +7,7 @@ import ./worlds
 // Bikes a and b begin in docks 1 and 2 at Quay, and a number that isn't given is lost.
 fn doubts_after(events: List<Event>, trips: List<Trip>) -> List<Doubt> {
   entries = timeline.join([event(0, snapshot(["a", "b"]))] + events, trips, 3m)
-  find(entries, gaps.find(entries, minute(30)), history.replay(entries, _ => false).dropped)
+  find(entries, gaps.find(entries, minute(30)), history.replay(entries, 20, _ => false).dropped)
 }
 
 // The total for each bike and each of Quay's docks, as in "a=1 2=any".

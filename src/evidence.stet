@@ -2,7 +2,7 @@
 import ./doubts { Doubt }
 import ./gaps
 import ./history { Coverage, Mark, Summary, Trouble }
-import ./records { BikeId, Dock, Repair }
+import ./records { BikeId, Charge, Dock, Repair }
 import ./timeline { Entry, Outcome }
 import ./witness { is_witnessed }
 
@@ -41,7 +41,7 @@ spec fn is_admissible(gathered: Evidence, entries: [Entry], repairs: [Repair]) -
     and every mark in gathered.against_docks { is_witnessed(entries, mark) }
 }
 
-pub fn gather(entries: [Entry], repairs: [Repair], now: Moment) -> Readings {
+pub fn gather(entries: [Entry], repairs: [Repair], now: Moment, low_charge: Charge) -> Readings {
   claim is_admissible(result.sure, entries, repairs)
   claim is_admissible(result.recorded, entries, repairs)
   claim result.recorded.about_bikes.is_empty() and result.recorded.about_docks.is_empty()
@@ -49,7 +49,7 @@ pub fn gather(entries: [Entry], repairs: [Repair], now: Moment) -> Readings {
   repaired = latest_repairs(repairs)
   known = latest_rides(entries, with_doubtful: false)
 
-  Summary { marks, coverage, dropped } = history.replay(entries, mark => {
+  Summary { marks, coverage, dropped } = history.replay(entries, low_charge, mark => {
     known.docks.keeps(mark.dock, mark.at) or known.bikes.keeps(mark.bike, mark.at)
   })
 

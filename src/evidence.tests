@@ -26,7 +26,7 @@ fn readings_of(uses: [Use], repairs: [Repair] = []) -> Readings {
     }
   }
 
-  gather(timeline.join(events, trips, 3m), repairs, minute(uses.size * 10))
+  gather(timeline.join(events, trips, 3m), repairs, minute(uses.size * 10), 20)
 }
 
 fn evidence_of(uses: [Use], repairs: [Repair] = []) -> Evidence { readings_of(uses, repairs).sure }
@@ -78,7 +78,7 @@ test "it only counts for a dock if its undocking is on record" {
 }
 
 fn evidence_in(world: World) -> Evidence {
-  gather(timeline.join(world.events, world.trips, 3m), [], minute(world.now)).sure
+  gather(timeline.join(world.events, world.trips, 3m), [], minute(world.now), 20).sure
 }
 
 test "losing records never keeps a mark that the whole feed clears" (seed: u64) {

@@ -1,6 +1,6 @@
 // Replays the whole city's events, and finds every refusal and quick return that they show.
 import ./disputes
-import ./records { BikeId, Dock, Event, Parked, StationId }
+import ./records { BikeId, Charge, Dock, Event, Parked, StationId }
 import ./stretch { Stretch }
 import ./timeline { Entry, Outcome, Position }
 import ./witness { is_available, is_witnessed, latest_seq, was_passed_over }
@@ -23,6 +23,7 @@ pub data Summary { marks: List<Mark>, coverage: Coverage, dropped: Set<Position>
 // count among just the bikes seen since would make each refusal look more surprising than it was.
 type City {
   entries: ProofOnly<List<Entry>>,
+  low_charge: Charge,
   done: Position = 0,  // How many of the entries have been read.
   stretches: Map<StationId, Stretch> = Map(),
   marks: List<Mark> = [],
@@ -53,11 +54,11 @@ spec fn has_real_choices(stretch: Stretch, station: StationId, entries: [Entry])
 // Returns only the marks that are wanted, since a large city has too many to keep. If one isn't
 // wanted, earlier refusals of that bike in that dock may be left out without asking. The marks come
 // in no particular order, as a refusal is held back until its stretch is over.
-pub fn replay(entries: [Entry], is_wanted: fn(Mark) -> Bool) -> Summary {
+pub fn replay(entries: [Entry], low_charge: Charge, is_wanted: fn(Mark) -> Bool) -> Summary {
   claim every mark in result.marks { is_witnessed(entries, mark) }
 
   disputed = disputes.find(entries)
-  var city = City { entries: proof_only(entries) }
+  var city = City { entries: proof_only(entries), low_charge }
   for position, entry in entries {
     invariant city.entries == entries and city.done == position
 
@@ -97,7 +98,7 @@ fn City.advance(edit self, entry: Entry) {
 
   if entry is :event(event, outcome)
       and edit @stretches.get(event.station) is some(stretch)
-      and not follow(edit stretch, event, outcome, @entries, @done) {
+      and not follow(edit stretch, event, outcome, @low_charge, @entries, @done) {
     @stretches.swap_remove(event.station)
   }
 
@@ -108,6 +109,7 @@ fn follow(
   edit stretch: Stretch,
   event: Event,
   outcome: Outcome?,
+  low_charge: Charge,
   entries: ProofOnly<List<Entry>>,
   position: Position,
 ) -> Bool {
@@ -115,7 +117,7 @@ fn follow(
   proved require is_faithful(stretch, event.station, entries, position)
   claim if result { is_faithful(stretch, event.station, entries, position + 1) }
 
-  stretch.follow(event, is_riders(outcome))
+  stretch.follow(event, is_riders(outcome), low_charge)
 }
 
 // A snapshot ends one stretch and begins the next.

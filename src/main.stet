@@ -1,4 +1,4 @@
-// unridden [--days N] [--threshold POINTS] [--quick-return TIME] [--json]
+// unridden [--days N] [--threshold POINTS] [--quick-return TIME] [--low-charge N] [--json]
 //
 // Lists the shared bikes that riders keep passing over or returning at once, and the docks that
 // seem to be at fault. FEED_URL and WORKSHOP_URL say where the two servers are.
@@ -7,7 +7,7 @@ import io
 import json
 import ./blame
 import ./layout
-import ./records { Repair }
+import ./records { Charge, Repair }
 import ./report { Report, Tuning, Window }
 import ./servers { Feed, Workshop }
 
@@ -17,6 +17,7 @@ data Options is cli.Cli {
   days: Days = 7,                 // how many days to look back
   threshold: Points = 12,         // the points at which a bike or a dock is listed
   quick_return: QuickLimit = 3m,  // the longest trip back to its own station that's a quick return
+  low_charge: Charge = 20,        // the charge, in percent, below which a bike is flat
   json: Bool,                     // print the lists as JSON
 }
 
@@ -68,7 +69,12 @@ fn read_report(options: Options) -> Report {
 
   warn_of_future_repairs(repairs, Clock.now())
 
-  tuning = Tuning { quick_limit: options.quick_return, threshold: options.threshold * blame.point }
+  tuning = Tuning {
+    quick_limit: options.quick_return,
+    threshold: options.threshold * blame.point,
+    low_charge: options.low_charge,
+  }
+
   report.make(window, events, trips, repairs, tuning)
 }
 

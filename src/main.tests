@@ -245,6 +245,13 @@ test "a bad option or a missing setting exits with 2" {
   })
 }
 
+test "--low-charge has to be from 0 to 100" {
+  (value, exit_code) = each(("0", 0), ("100", 0), ("101", 2), ("-1", 2), ("19.5", 2))
+  with_servers(() => {
+    expect run_command("--low-charge {value}").exit_code == exit_code
+  })
+}
+
 test "there's no list without the repairs" {
   with_servers(() => {
     set_peer("workshop", :status(each(401, 404, 503)))

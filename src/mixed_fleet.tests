@@ -1,8 +1,9 @@
 // What whole reports show of a fleet with kinds and charges.
 import ./blame { point }
+import ./history { Coverage }
 import ./records { Change, Charge, Event, Mover, Parked, Repair, Snapshot, Trip, Undocked }
 import ./report { Lists, Report, Tuning, Window }
-import ./samples { minute, trip }
+import ./samples { locked, minute, trip, unlocked }
 
 // Bikes a, b and c, each in its own dock.
 fn a(kind: Str? = "electric", charge: Charge? = none) -> Parked {
@@ -68,14 +69,18 @@ fn after_rides(bikes: List<Parked>, minutes: Int = 10) -> Story {
   story
 }
 
-fn Story.report(self) -> Report {
+fn Story.report(self, low_charge: Charge = 20) -> Report {
   window = Window { from: minute(@now) - 24h * 7, to: minute(@now) }
-  report.make(window, @events, @trips, @repairs, Tuning { quick_limit: 3m, threshold: 12 * point })
+  report.make(window, @events, @trips, @repairs, Tuning {
+    quick_limit: 3m,
+    threshold: 12 * point,
+    low_charge,
+  })
 }
 
 // What's listed, where nothing is unconfirmed.
-fn Story.listed(self) -> Text {
-  made = @report()
+fn Story.listed(self, low_charge: Charge = 20) -> Text {
+  made = @report(low_charge)
   expect made.unconfirmed.is_empty()
   summary(made.confirmed())
 }
@@ -119,6 +124,49 @@ test "a bike's kind is that of its latest snapshot or docking, even if that give
   expect story.report().coverage.reconstructed == 30
 }
 
+fn three_charges() -> Story { after_rides([a(charge: 90), b(charge: 20), c(charge: 19)]) }
+
+test "a bike isn't passed over while its charge is below the limit, but the choice is still known" {
+  (low_charge, expected) = each((20, b_passed_over), (19, ""), (21, ""))
+  expect three_charges().listed(low_charge) == expected
+  expect three_charges().report(low_charge).coverage
+    == Coverage { departures: 24, reconstructed: 24 }
+}
+
+// Bike b is passed over 12 times before it goes flat, and 12 times after it's charged.
+fn flat_for_a_while() -> Story {
+  var story = Story {}
+  for (charge, times) in [(50, 12), (5, 30), (100, 12), (100, 0)] {
+    story.snapshot([a(charge: 90), b(charge: charge)])
+    story.ride(a(charge: 90), times)
+  }
+
+  story
+}
+
+test "neither going flat nor being charged clears points" {
+  var story = flat_for_a_while()
+  expect story.listed() == b_passed_over
+  expect story.report().coverage == Coverage { departures: 54, reconstructed: 54 }
+
+  story.snapshot([a(charge: 90), b(charge: 5)])
+  expect story.listed() == b_passed_over
+}
+
+test "the bike that's taken is one of the choice, even if it's flat" {
+  story = after_rides([a(charge: 10), b(charge: 90)], minutes: 10)
+  expect story.listed() == b_passed_over
+}
+
+test "a flat bike is still flat once it's been locked and unlocked" {
+  var story = Story([a(charge: 90), b(charge: 5)])
+  story.add(locked("b", "2"))
+  story.add(unlocked("b", "2"))
+  story.ride(a(charge: 90), times: 24)
+  expect story.listed() == ""
+  expect story.listed(low_charge: 5) == b_passed_over
+}
+
 // Bike b is passed over in dock 2 and is taken to Mill. Then the next bike stands there as long.
 fn with_b_replaced(next: Parked) -> Story {
   var story = after_rides([a(charge: 90), b(charge: 90)])
@@ -129,7 +177,7 @@ fn with_b_replaced(next: Parked) -> Story {
   story
 }
 
-test "a dock isn't blamed for holding a bike of another kind" {
+test "a dock isn't blamed for holding a bike that's flat, or of another kind" {
   expect with_b_replaced(c(charge: 90)).listed() == "dock 2: 24.0 for 48+0"
-  expect with_b_replaced(c("plain")).listed() == "b at Mill: 12.0 for 24+0"
+  expect with_b_replaced(each(c(charge: 5), c("plain"))).listed() == "b at Mill: 12.0 for 24+0"
 }

@@ -10,6 +10,11 @@ pub type TripId = Name
 pub type Kind = Name
 pub type Charge = Int where 0 <= it <= 100  // In percent.
 
+// A bike that reports no charge is never flat.
+pub fn is_flat(charge: Charge?, low_charge: Charge) -> Bool {
+  charge is some(percent) and percent < low_charge
+}
+
 pub data Dock { station: StationId, id: DockId }
 
 // A station counts `seq` up by one for each event, so a number that's skipped is a gap.

@@ -2,7 +2,7 @@
 import json { Json }
 import ./blame { Findings, Verdict }
 import ./history { Coverage, Mark }
-import ./records { BikeId, DockId, Event, Repair, StationId, Trip }
+import ./records { BikeId, Charge, DockId, Event, Repair, StationId, Trip }
 import ./timeline { Entry }
 import ./whereabouts { Place }
 import ./witness { is_by_rider, is_witnessed }
@@ -53,7 +53,7 @@ pub data Window { from: Moment, to: Moment }
 
 pub fn Window.has(self, at: Moment) -> Bool { @from <= at < @to }
 
-pub data Tuning { quick_limit: Duration, threshold: blame.Threshold }
+pub data Tuning { quick_limit: Duration, threshold: blame.Threshold, low_charge: Charge }
 
 pub fn make(
   window: Window,
@@ -134,7 +134,7 @@ fn examine(
   }
 
   entries = timeline.join(events, trips, tuning.quick_limit)
-  verdict = blame.find(entries, repairs, now, tuning.threshold)
+  verdict = blame.find(entries, repairs, now, tuning.threshold, tuning.low_charge)
   (entries, verdict)
 }
 

@@ -3,7 +3,7 @@ import ./records { Change, Stop }
 import ./samples { docked, event, minute, snapshot, trip, undocked }
 import ./worlds { World }
 
-const tuning = Tuning { quick_limit: 3m, threshold: 4 * blame.point }
+const tuning = Tuning { quick_limit: 3m, threshold: 4 * blame.point, low_charge: 20 }
 
 // Bikes a, b and c each come straight back, b twice. Then staff move a to Mill and take c away.
 fn sample(window: Window) -> Report {
@@ -82,7 +82,7 @@ fn Story.ride(edit self, bike: Str, dock: Str, times: Int) {
 
 fn Story.listed(self, after: Duration = 1m) -> List<Text> {
   window = Window { from: minute(0), to: @events[@events.size - 1].at + after }
-  usual = Tuning { quick_limit: 30s, threshold: 12 * blame.point }
+  usual = Tuning { quick_limit: 30s, threshold: 12 * blame.point, low_charge: 20 }
   all_listed(make(window, @events, @trips, [], usual).confirmed())
 }
 
@@ -217,7 +217,7 @@ test "a bike that's in one dock on both sides of a gap is supposed to have had i
 
 fn report_of(world: World, points: Int) -> Report {
   window = Window { from: minute(0), to: minute(world.now + 1) }
-  settings = Tuning { quick_limit: 3m, threshold: points * blame.point }
+  settings = Tuning { quick_limit: 3m, threshold: points * blame.point, low_charge: 20 }
   make(window, world.events, world.trips, [], settings)
 }
 

@@ -2,7 +2,7 @@
 //
 // A stretch is a run of a station's events that begins with a snapshot, skips no number and never
 // contradicts itself. Only inside one is it known what stood in the docks.
-import ./records { BikeId, Change, Event, Parked, Slot }
+import ./records { BikeId, Change, Charge, Event, Parked, Slot, is_flat }
 
 // A rider's departure, with the other bikes that would have suited them as well.
 pub data Choice { at: Moment, passed_over: List<Parked> }
@@ -41,12 +41,12 @@ pub fn Stretch.begin(event: Event) -> Stretch? {
 
 // Applies the station's next event. It returns false if something must have been missed, and then
 // the caller has to drop the stretch with its choices, since any of them may be wrong.
-pub fn Stretch.follow(edit self, event: Event, is_by_rider: Bool) -> Bool {
+pub fn Stretch.follow(edit self, event: Event, is_by_rider: Bool, low_charge: Charge) -> Bool {
   claim result == (event.seq == old @seq + 1 and is_possible(event.change, old @bikes))
   claim if result { @seq == event.seq }
 
   // A choice is recorded just when a rider takes a bike that anyone could have taken, and it names
-  // just the other such bikes of its kind.
+  // just the other such bikes of its kind that aren't flat.
   claim if result
       and is_by_rider
       and event.change is :undocked(taken)
@@ -56,7 +56,10 @@ pub fn Stretch.follow(edit self, event: Event, is_by_rider: Bool) -> Bool {
         Choice {
           at: event.at,
           passed_over: (old @bikes).filter(
-            parked => parked.bike != taken.bike and not parked.locked and parked.kind == chosen.kind
+            parked => parked.bike != taken.bike
+              and not parked.locked
+              and parked.kind == chosen.kind
+              and not (parked.charge is some(charge) and charge < low_charge)
           ),
         },
       ]
@@ -93,7 +96,7 @@ pub fn Stretch.follow(edit self, event: Event, is_by_rider: Bool) -> Bool {
       // Someone who collects a reserved bike didn't choose among the ones that are here now.
       if is_by_rider
           and @bikes.first_where(it => it.bike == taken.bike and not it.locked) is some(chosen) {
-        passed_over = @bikes.filter(parked => is_passed_over(parked, chosen))
+        passed_over = @bikes.filter(parked => is_passed_over(parked, chosen, low_charge))
         @choices.push(Choice { at: event.at, passed_over })
       }
 
@@ -104,8 +107,11 @@ pub fn Stretch.follow(edit self, event: Event, is_by_rider: Bool) -> Bool {
   true
 }
 
-fn is_passed_over(parked: Parked, chosen: Parked) -> Bool {
-  parked.bike != chosen.bike and not parked.locked and parked.kind == chosen.kind
+fn is_passed_over(parked: Parked, chosen: Parked, low_charge: Charge) -> Bool {
+  parked.bike != chosen.bike
+    and not parked.locked
+    and parked.kind == chosen.kind
+    and not is_flat(parked.charge, low_charge)
 }
 
 // Kinds and charges may change at any time, so they contradict nothing.

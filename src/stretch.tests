@@ -8,7 +8,10 @@ fn three_bikes() -> Stretch {
 // The names of the bikes that were passed over at each choice.
 fn passed_over(changes: [Change], is_by_rider: Bool = true) -> List<Text> {
   var stretch = three_bikes()
-  for index, change in changes { expect stretch.follow(event(index + 1, change), is_by_rider) }
+  for index, change in changes {
+    expect stretch.follow(event(index + 1, change), is_by_rider, 20)
+  }
+
   stretch.choices.map(choice => choice.passed_over.map(parked => parked.bike).join(""))
 }
 
@@ -31,7 +34,7 @@ test "collecting a reserved bike isn't a choice" {
 
 test "a number that's skipped, repeated or reset ends the stretch" {
   var stretch = three_bikes()
-  expect not stretch.follow(event(each(2, 0, -5), undocked("a", "1")), true)
+  expect not stretch.follow(event(each(2, 0, -5), undocked("a", "1")), true, 20)
 }
 
 test "an event that can't have happened ends the stretch" {
@@ -46,7 +49,7 @@ test "an event that can't have happened ends the stretch" {
     snapshot(["b", "a", "c"]),
   )
   var stretch = three_bikes()
-  expect not stretch.follow(event(1, change), true)
+  expect not stretch.follow(event(1, change), true, 20)
 }
 
 test "a snapshot may list the bikes in any order" {
@@ -64,14 +67,15 @@ test "a change of kind or charge is no contradiction, but a change of lock is" {
     charge: each(some(5), none),
   }
 
-  expect stretch.follow(event(1, :snapshot(Snapshot { bikes: [later] })), true) == not later.locked
+  expect stretch.follow(event(1, :snapshot(Snapshot { bikes: [later] })), true, 20)
+    == not later.locked
 }
 
 test "locking and unlocking change neither a bike's kind nor its charge" {
   parked = Parked { dock: "4", bike: "d", kind: "electric", charge: 90 }
   var stretch = three_bikes()
   for index, change in [Change.docked(parked), locked("d", "4"), unlocked("d", "4")] {
-    expect stretch.follow(event(index + 1, change), true)
+    expect stretch.follow(event(index + 1, change), true, 20)
   }
 
   expect stretch.bikes.has(parked)

@@ -58,7 +58,7 @@ fn start(refusals: Int = 24) -> Story {
 // What's listed and what's unconfirmed, with the default options.
 fn Story.shown(self) -> (Text, Text) {
   window = Window { from: minute(@now) - 24h * 7, to: minute(@now) }
-  tuning = Tuning { quick_limit: 3m, threshold: 12 * point }
+  tuning = Tuning { quick_limit: 3m, threshold: 12 * point, low_charge: 20 }
   made = report.make(window, @events, @trips, @repairs, tuning)
   (summary(made.confirmed()), summary(made.unconfirmed))
 }
@@ -207,7 +207,7 @@ fn worth(marks: [Mark]) -> Int {
 
 // The bikes and docks that the records alone would list, each with its tenths of a point.
 fn plainly_blamed(world: World, repairs: [Repair], threshold: Int) -> Map<Text, Int> {
-  marks = history.replay(timeline.join(world.events, world.trips, 3m), _ => true).marks
+  marks = history.replay(timeline.join(world.events, world.trips, 3m), 20, _ => true).marks
   rides = rides_on_record(world)
   on_docks = marks.filter(mark => rides.count(it => it.dock == mark.dock and it.at >= mark.at) < 3)
   on_bikes = marks
@@ -246,7 +246,11 @@ fn tenths(lists: Lists) -> Map<Text, Int> {
 
 fn report_of(world: World, repairs: [Repair], threshold: Int) -> Report {
   window = Window { from: minute(0), to: minute(world.now + 1) }
-  report.make(window, world.events, world.trips, repairs, Tuning { quick_limit: 3m, threshold })
+  report.make(window, world.events, world.trips, repairs, Tuning {
+    quick_limit: 3m,
+    threshold,
+    low_charge: 20,
+  })
 }
 
 fn some_repairs(world: World, edit rng: random.Rng) -> List<Repair> {

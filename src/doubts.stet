@@ -1,6 +1,6 @@
 // Follows each bike and each dock, and says the most that may have happened to it unrecorded.
 import ./gaps { Gaps, any_number, round_trip }
-import ./records { BikeId, Dock, DockId, Event, StationId, Trip, Undocked }
+import ./records { BikeId, Charge, Dock, DockId, Event, StationId, Trip, Undocked, is_flat }
 import ./timeline { Arrival, Entry, Outcome, Position }
 
 // What may have happened, no later than `at`, to a bike, in a dock, or to that bike in that dock.
@@ -10,7 +10,7 @@ pub data Doubt {
   dock: Dock? = none,
   rides: Int = 0,
   refusals: Int = 0,
-  quick_returns: Int = 0,
+  quick_returns: Int = 0,  // Only those that would earn points.
 }
 
 // A bike is `anywhere` if it has left, and no trip says where for.
@@ -43,6 +43,7 @@ type Station {
 type Search {
   gaps: read Gaps,
   dropped: read Set<Position>,
+  low_charge: Charge,
   position: Position = 0,
   at: Moment,
   trails: Map<BikeId, Trail> = Map(),
@@ -51,9 +52,14 @@ type Search {
 }
 
 // `dropped` has the riders' undockings whose refusals weren't counted.
-pub fn find(entries: [Entry], gaps: Gaps, dropped: Set<Position>) -> List<Doubt> {
+pub fn find(
+  entries: [Entry],
+  gaps: Gaps,
+  dropped: Set<Position>,
+  low_charge: Charge,
+) -> List<Doubt> {
   first = entries.first() else return []
-  var search = Search { gaps, dropped, at: first.at() }
+  var search = Search { gaps, dropped, low_charge, at: first.at() }
   for entry in entries {
     search.at = entry.at()
     match entry {
@@ -86,7 +92,8 @@ fn Search.follow_undocking(edit self, station: StationId, taken: Undocked, outco
   @see_standing(taken.bike, station, taken.dock)
   if outcome.is_in_doubt() {
     dock = Dock { station, id: taken.dock }
-    @doubts.push(Doubt { at: @at, bike: taken.bike, dock, rides: 1, quick_returns: 1 })
+    quick_returns = if is_flat(taken.charge, @low_charge) { 0 } else { 1 }
+    @doubts.push(Doubt { at: @at, bike: taken.bike, dock, rides: 1, quick_returns })
   }
 
   if outcome is :unknown or @dropped.has(@position) {

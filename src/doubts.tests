@@ -7,7 +7,7 @@ import ./worlds
 // Bikes a and b begin in docks 1 and 2 at Quay, and a number that isn't given is lost.
 fn doubts_after(events: List<Event>, trips: List<Trip>) -> List<Doubt> {
   entries = timeline.join([event(0, snapshot(["a", "b"]))] + events, trips, 3m)
-  find(entries, gaps.find(entries, minute(30)), history.replay(entries, 20, _ => false).dropped)
+  find(entries, gaps.find(entries, minute(30)), history.replay(entries, 20, _ => false).dropped, 20)
 }
 
 // The total for each bike and each of Quay's docks, as in "a=1 2=any".
@@ -101,6 +101,18 @@ test "an undocking whose trip is lost may have been a quick return, and a refusa
   expect marks([event(1, undocked("a", "1", "t"))]) == ("b=1 2=1", "a=1 1=1")
 }
 
+test "a flat one may have been a ride, but no quick return that earns points" {
+  (charge, quick_returns) = each((19, ""), (20, "a=1 1=1"))
+  events = [event(1, :undocked(Undocked { dock: "1", bike: "a", trip: "t", charge }))]
+  trips: List<Trip> = if each(false, true) {
+    [Trip { ..trip("t", "a", 1, 2), end: none }]
+  } else {
+    []
+  }
+
+  expect marks(events, trips).1 == quick_returns and rides(events, trips) == "a=1 1=1"
+}
+
 test "a trip whose undocking is lost may have left marks, unless staff made it" {
   events = [event(2, docked("a", "1"))]
   expect marks(events, [trip("t", "a", 1, 2)]) == ("b=1 2=1", "a=1 1=1")
@@ -156,7 +168,7 @@ test "a station is interrupted just when a bike that never left it loses its poi
   feed_gaps = gaps.find(entries, minute(world.now + rng.below(200)))
 
   // A bike's past may be in doubt when it's first seen, but it has no points to lose yet.
-  cleared = find(entries, feed_gaps, Set())
+  cleared = find(entries, feed_gaps, Set(), 20)
     .filter(it => it.rides > 0 and it.at > minute(0))
     .filter_map(it => it.bike)
   expect feed_gaps.interrupted_stations() == Set.of(cleared).count(it => it.starts_with("idle"))

@@ -71,7 +71,7 @@ pub fn gather(entries: [Entry], repairs: [Repair], now: Moment, low_charge: Char
   feed_gaps = gaps.find(entries, now)
   var possible = Rides {}  // This only has the bikes and the docks that are in doubt.
   var about_bikes = List<Suspicion>(), about_docks = List<Suspicion>()
-  for doubt in doubts.find(entries, feed_gaps, dropped) {
+  for doubt in doubts.find(entries, feed_gaps, dropped, low_charge) {
     possible.suppose(doubt, known)
     if doubt.bike is some(bike)
         and is_after(doubt.at, repaired.get(bike))

@@ -1,6 +1,6 @@
 // Replays the whole city's events, and finds every refusal and quick return that they show.
 import ./disputes
-import ./records { BikeId, Charge, Dock, Event, Parked, StationId }
+import ./records { BikeId, Charge, Dock, Event, Parked, StationId, is_flat }
 import ./stretch { Stretch }
 import ./timeline { Entry, Outcome, Position }
 import ./witness { is_available, is_witnessed, latest_seq, was_passed_over }
@@ -69,7 +69,9 @@ pub fn replay(entries: [Entry], low_charge: Charge, is_wanted: fn(Mark) -> Bool)
         if is_riders(outcome) { city.pending.get_or_insert(event.station, []).push(position) }
         city.begin_stretch(event, is_wanted)
 
-        if outcome == :quick_return and event.change is :undocked(taken) {
+        if outcome == :quick_return
+            and event.change is :undocked(taken)
+            and not is_flat(taken.charge, low_charge) {
           dock = Dock { station: event.station, id: taken.dock }
           mark = Mark { at: event.at, bike: taken.bike, dock, trouble: :quick_return }
           prove is_witnessed(entries, mark)

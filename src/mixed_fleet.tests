@@ -153,8 +153,8 @@ test "neither going flat nor being charged clears points" {
   expect story.listed() == b_passed_over
 }
 
-test "the bike that's taken is one of the choice, even if it's flat" {
-  story = after_rides([a(charge: 10), b(charge: 90)], minutes: 10)
+test "the bike that's taken is one of the choice, even if it's flat and comes straight back" {
+  story = after_rides([a(charge: 10), b(charge: 90)], minutes: each(10, 1))
   expect story.listed() == b_passed_over
 }
 
@@ -165,6 +165,51 @@ test "a flat bike is still flat once it's been locked and unlocked" {
   story.ride(a(charge: 90), times: 24)
   expect story.listed() == ""
   expect story.listed(low_charge: 5) == b_passed_over
+}
+
+fn returned_at_once(times: Int) -> Story {
+  var story = Story([a(none, 20)])
+  story.ride(a(none, 20), times, minutes: 1)
+  story
+}
+
+const a_returned = "a at Quay: 12.0 for 0+3"
+
+test "a quick return goes by the charge on its own undocking" {
+  var story = returned_at_once(times: 2)
+  (charge, expected) = each((20, a_returned), (19, ""))
+  story.set_off(a(none, charge), minutes: 1)
+  story.add(:docked(a(none, 20)))
+  expect story.listed() == expected
+}
+
+test "so it counts if only the snapshot and the dockings say that the bike is flat" {
+  var story = Story([a(charge: 5)])
+  taken = each(a(), a(charge: 90))
+  for _ in 0..3 {
+    story.set_off(taken, minutes: 1)
+    story.add(:docked(a(charge: 5)))
+  }
+
+  expect story.listed() == a_returned
+}
+
+test "a flat bike's quick returns clear nothing, and its proper rides do" {
+  var story = returned_at_once(times: 3)
+  (minutes, expected) = each((1, a_returned), (10, ""))
+  story.ride(a(none, 19), times: 2, minutes)
+  expect story.listed() == expected
+}
+
+test "a flat bike's lost trips don't excuse the bad bike that had its dock" {
+  var story = returned_at_once(times: 3)
+  story.set_off(a(), minutes: 1, by: :staff)
+  story.add(:docked(Parked { ..a(), dock: "2" }))
+  flat = Parked { ..b(charge: 5), dock: "1" }
+  story.add(:docked(flat))
+  story.ride(flat, times: 3, minutes: 1)
+  story.trips.truncate(4)
+  expect story.listed() == a_returned
 }
 
 // Bike b is passed over in dock 2 and is taken to Mill. Then the next bike stands there as long.

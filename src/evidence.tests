@@ -114,7 +114,7 @@ fn rides_since(world: World, mark: Mark) -> (Int, Int) {
   at_station = world.events.filter(it => it.station == mark.dock.station).map(it => it.change)
   (
     rides.count(ride => ride.bike == mark.bike),
-    rides.count(ride => at_station.has(undocked(ride.bike, mark.dock.id, ride.id))),
+    rides.count(ride => at_station.any(it => worlds.began_in_dock(ride, mark.dock.id, it))),
   )
 }
 

@@ -1,12 +1,33 @@
 // Small random cities that know what really happened.
 import random
 import ./history { Mark, Trouble }
-import ./records { Change, Dock, Event, Parked, Snapshot, Stop, Trip }
-import ./samples { docked, locked, minute, undocked, unlocked }
+import ./records { Change, Charge, Dock, Event, Kind, Parked, Snapshot, Stop, Trip, Undocked }
+import ./samples { locked, minute, undocked, unlocked }
 
 const station_names: List<Text> = ["Quay", "Mill"]
 
-pub data Standing { station: Text, dock: Text, bike: Text, is_locked: Bool = false }
+pub data Standing {
+  station: Text,
+  dock: Text,
+  bike: Text,
+  is_locked: Bool = false,
+  kind: Kind? = none,
+  charge: Charge? = none,
+}
+
+fn Standing.parked(self) -> Parked {
+  Parked { dock: @dock, bike: @bike, locked: @is_locked, kind: @kind, charge: @charge }
+}
+
+// Of these, the first two are flat at the default limit.
+const charges: List<Charge?> = [0, 19, 20, 50, 100, none]
+fn is_low(charge: Charge?) -> Bool { charge == 0 or charge == 19 }
+
+fn Standing.vary(edit self, edit rng: random.Rng) {
+  kinds: List<Kind?> = ["electric", "electric", "electric", "electric", "plain", none]
+  @kind = kinds[rng.below(kinds.size)]
+  @charge = charges[rng.below(charges.size)]
+}
 
 pub data World {
   now: Int = 0,
@@ -15,6 +36,12 @@ pub data World {
   events: List<Event> = [],
   trips: List<Trip> = [],
   truth: List<Mark> = [],
+  mixer: random.Rng? = none,  // This draws the kinds and charges, if the fleet has any.
+}
+
+// Every test of these cities runs on a fleet with no kinds or charges, and on a mixed one.
+fn World.new(edit rng: random.Rng) -> World {
+  World { mixer: if each(false, true) { random.new(u64(rng.below(1_000_000))) } else { none } }
 }
 
 fn World.report(edit self, station: Text, change: Change) {
@@ -23,10 +50,20 @@ fn World.report(edit self, station: Text, change: Change) {
 }
 
 fn World.report_all(edit self, station: Text) {
-  bikes = @standing
-    .filter(it => it.station == station)
-    .map(it => Parked { dock: it.dock, bike: it.bike, locked: it.is_locked })
+  for edit spot in @standing {
+    if spot.station == station and edit @mixer is some(rng) and rng.below(3) == 0 {
+      spot.vary(edit rng)
+    }
+  }
+
+  bikes = @standing.filter(it => it.station == station).map(it => it.parked())
   @report(station, :snapshot(Snapshot { bikes }))
+}
+
+fn World.park(edit self, take spot: Standing) {
+  if edit @mixer is some(rng) { spot.vary(edit rng) }
+  @report(spot.station, :docked(spot.parked()))
+  @standing.push(spot)
 }
 
 fn World.witness(edit self, spot: Standing, trouble: Trouble) {
@@ -41,7 +78,8 @@ fn World.take_out(edit self, index: Int, taker: Taker) {
   if taker is :staff_without_trip { return @report(spot.station, undocked(spot.bike, spot.dock)) }
 
   id = "trip {@now}"
-  @report(spot.station, undocked(spot.bike, spot.dock, id))
+  charge = if edit @mixer is some(rng) { charges[rng.below(charges.size)] } else { none }
+  @report(spot.station, :undocked(Undocked { dock: spot.dock, bike: spot.bike, trip: id, charge }))
   @trips.push(Trip {
     id,
     bike: spot.bike,
@@ -50,9 +88,11 @@ fn World.take_out(edit self, index: Int, taker: Taker) {
     end: Stop { station: spot.station, at: minute(@now + if taker is :rider { 9 } else { 1 }) },
   })
 
-  if taker is :unhappy_rider { @witness(spot, :quick_return) }
+  if taker is :unhappy_rider and not is_low(charge) { @witness(spot, :quick_return) }
   if taker is :staff_with_trip or spot.is_locked { return }
-  others = @standing.filter(it => it.station == spot.station and not it.is_locked)
+  others = @standing
+    .filter(it => it.station == spot.station and not it.is_locked)
+    .filter(it => it.kind == spot.kind and not is_low(it.charge))
   for other in others { @witness(other, :passed_over(among: others.size + 1)) }
 }
 
@@ -70,7 +110,7 @@ fn World.toggle_lock(edit self, index: Int) {
 
 // Six bikes move at random between two stations, each of which begins and ends with a snapshot.
 pub fn busy_world(edit rng: random.Rng) -> World {
-  var world = World {}
+  var world = World(edit rng)
   for station in station_names { world.report_all(station) }
   for _ in 0..120 {
     world.now += 10
@@ -86,8 +126,7 @@ pub fn busy_world(edit rng: random.Rng) -> World {
         world.toggle_lock(index)
       }
     } else if not world.standing.any(it => it.station == station and it.dock == dock) {
-      world.standing.push(Standing { station, dock, bike })
-      world.report(station, docked(bike, dock))
+      world.park(Standing { station, dock, bike })
     }
   }
 
@@ -102,7 +141,7 @@ pub fn busy_world(edit rng: random.Rng) -> World {
 pub fn faulty_world(edit rng: random.Rng) -> World {
   stations = station_names + ["Park"]
   periods = stations.map(_ => [20, 60, 60, 150][rng.below(4)])
-  var world = World {}
+  var world = World(edit rng)
   for _ in 0..40 + rng.below(200) {
     for index, station in stations {
       if world.now % periods[index] == 0 { world.report_all(station) }
@@ -120,7 +159,7 @@ pub fn faulty_world(edit rng: random.Rng) -> World {
     if world.trips.last() is some(trip) and trip.start.at == minute(world.now - 3) {
       is_jammed = world.events.last() is some(event)
         and event.station == "Quay"
-        and event.change == undocked(trip.bike, "0", trip.id)
+        and began_in_dock(trip, "0", event.change)
       if rng.below(5) < if is_jammed or bike == "bike 0" { 4 } else { 1 } {
         world.bring_back(Standing { station: trip.start.station, dock: "{rng.below(3)}", bike })
       }
@@ -149,14 +188,13 @@ fn World.handle(edit self, index: Int, edit rng: random.Rng) {
 // Nothing happens if the dock is taken.
 fn World.bring_back(edit self, spot: Standing) {
   if @standing.any(it => it.station == spot.station and it.dock == spot.dock) { return }
-  @standing.push(spot)
-  @report(spot.station, docked(spot.bike, spot.dock))
+  @park(spot)
   if edit @trips.last_where(it => it.bike == spot.bike and it.end is none) is some(trip) {
     trip.end = Stop { station: spot.station, at: minute(@now) }
     if not was_quick(trip) { return }
 
     for event in @events {
-      if event.change is :undocked(taken) and taken.trip == trip.id {
+      if event.change is :undocked(taken) and taken.trip == trip.id and not is_low(taken.charge) {
         dock = Dock { station: event.station, id: taken.dock }
         @truth.push(Mark { at: event.at, bike: trip.bike, dock, trouble: :quick_return })
       }
@@ -169,6 +207,13 @@ pub fn World.end_trips(edit self) {
   for trip in @trips.filter(it => it.end is none) {
     @bring_back(Standing { station: "Quay", dock: "for {trip.bike}", bike: trip.bike })
   }
+}
+
+pub fn began_in_dock(trip: Trip, dock: Str, change: Change) -> Bool {
+  change is :undocked(taken)
+    and taken.trip == trip.id
+    and taken.bike == trip.bike
+    and taken.dock == dock
 }
 
 pub fn was_quick(trip: Trip) -> Bool {

@@ -42,13 +42,29 @@ fn unconfirmed_sections(lists: Lists) -> Text {
 
 fn pickup_section(title: Str, pickups: [Pickup]) -> Text {
   bikes = pickups.flat_map(pickup => copy pickup.bikes)
-  rows = bikes.map(it => [it.station, it.dock else "?", it.bike] + bike_cells(it))
-  section(title, ["Station", "Dock", "Bike", "Points", "Last seen", "Why"], rows)
+  bike_section(title, bikes, ["Station", "Dock"], it => [it.station, it.dock else "?"])
 }
 
 fn away_section(title: Str, bikes: [Bike]) -> Text {
-  rows = bikes.map(it => [it.station, it.bike] + bike_cells(it))
-  section(title, ["Last station", "Bike", "Points", "Last seen", "Why"], rows)
+  bike_section(title, bikes, ["Last station"], it => [it.station])
+}
+
+fn bike_section(
+  title: Str,
+  bikes: [Bike],
+  place_heading: List<Text>,
+  place_cells: fn(Bike) -> List<Text>,
+) -> Text {
+  has_kinds = bikes.any(it => it.kind is not none)
+  rows = bikes.map(bike => {
+    var cells = place_cells(bike) + [bike.bike]
+    if has_kinds { cells.push(bike.kind else "-") }
+    cells + bike_cells(bike)
+  })
+
+  var heading = place_heading + ["Bike"]
+  if has_kinds { heading.push("Kind") }
+  section(title, heading + ["Points", "Last seen", "Why"], rows)
 }
 
 fn dock_section(title: Str, docks: [Dock]) -> Text {

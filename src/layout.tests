@@ -29,6 +29,7 @@ test "a bike that's away is listed apart, and its name can't control the termina
   evidence = Tally { points: 12.5, passed_over: 1, quick_returns: 3, since: at }
   bike = Bike {
     bike: "a\u{1b}\n",
+    kind: none,
     station: "Quay",
     dock: none,
     last_seen: at,
@@ -49,7 +50,16 @@ test "a bike that's away is listed apart, and its name can't control the termina
 fn one_of_each() -> Lists {
   at = samples.minute(5)
   evidence = Tally { points: 12.0, passed_over: 24, quick_returns: 0, since: at }
-  bike = Bike { bike: "a", station: "Quay", dock: "1", last_seen: at, evidence, docks_tried: 1 }
+  bike = Bike {
+    bike: "a",
+    kind: none,
+    station: "Quay",
+    dock: "1",
+    last_seen: at,
+    evidence,
+    docks_tried: 1,
+  }
+
   Lists {
     pickups: [Pickup { station: "Quay", bikes: [bike] }],
     away: [Bike { ..bike, bike: "b", dock: none }],
@@ -92,4 +102,40 @@ test "an empty one is left out, and so are a warning and a footnote that nothing
   expect printed.count("UNCONFIRMED DOCKS") == docks
   expect printed.contains("might clear these") == (pickups + away + docks > 0)
   expect printed.contains("* All of this") == (pickups + away > 0)
+}
+
+test "a section of bikes has a Kind column if one of them has a kind" {
+  unknown = one_of_each().away[0]
+  bikes = [Bike { ..unknown, bike: "a", kind: "electric" }, unknown]
+  pickup = Pickup { station: "Quay", bikes }
+  expect text(Report { ..empty(), pickups: [pickup], away: bikes }).contains("""
+    BIKES TO PICK UP: 2
+    Station  Dock  Bike  Kind      Points  Last seen         Why
+    Quay     ?     a     electric    12.0  1970-01-01 00:05  24 refusals since 1970-01-01 *
+    Quay     ?     b     -           12.0  1970-01-01 00:05  24 refusals since 1970-01-01 *
+
+    BAD BIKES THAT AREN'T AT A STATION NOW: 2
+    Last station  Bike  Kind      Points  Last seen         Why
+    Quay          a     electric    12.0  1970-01-01 00:05  24 refusals since 1970-01-01 *
+    Quay          b     -           12.0  1970-01-01 00:05  24 refusals since 1970-01-01 *
+    """)
+}
+
+test "each of the four sections decides that for itself" {
+  chosen = each(0..4)
+  var bikes = List.filled(4, one_of_each().away[0])
+  bikes[chosen].kind = "plain"
+  printed = text(Report {
+    ..empty(),
+    pickups: [Pickup { station: "Quay", bikes: [bikes[0]] }],
+    away: [bikes[1]],
+    unconfirmed: Lists {
+      pickups: [Pickup { station: "Quay", bikes: [bikes[2]] }],
+      away: [bikes[3]],
+      docks: [],
+    },
+  })
+
+  headings = printed.lines().filter(it => it.contains("Last seen"))
+  expect headings.map(it => it.contains("Kind")) == List.filled_by(4, index => index == chosen)
 }

@@ -3,7 +3,7 @@ import ./blame { point }
 import ./history { Coverage }
 import ./records { Change, Charge, Event, Mover, Parked, Repair, Snapshot, Trip, Undocked }
 import ./report { Lists, Report, Tuning, Window }
-import ./samples { locked, minute, trip, unlocked }
+import ./samples { locked, minute, trip, undocked, unlocked }
 
 // Bikes a, b and c, each in its own dock.
 fn a(kind: Str? = "electric", charge: Charge? = none) -> Parked {
@@ -225,4 +225,36 @@ fn with_b_replaced(next: Parked) -> Story {
 test "a dock isn't blamed for holding a bike that's flat, or of another kind" {
   expect with_b_replaced(c(charge: 90)).listed() == "dock 2: 24.0 for 48+0"
   expect with_b_replaced(each(c(charge: 5), c("plain"))).listed() == "b at Mill: 12.0 for 24+0"
+}
+
+// ## Kinds on the lists
+
+test "a bike is listed with its present kind, which a lock doesn't change" {
+  var story = after_rides([a(), b(), c("plain")])
+  story.add(locked("b", "2"))
+  expect story.report().pickups[0].bikes[0].kind == "electric"
+
+  latest = Parked { ..each(b("cargo"), b(none)), locked: true }
+  story.snapshot([a(), latest, c("plain")])
+  expect story.report().pickups[0].bikes[0].kind == latest.kind
+}
+
+test "a bike that's away or unconfirmed keeps the kind that it was last given" {
+  var story = after_rides([a(), b()])
+  story.snapshot([a(), b()])
+  var removed = copy story
+  removed.add(undocked("b", "2"))
+  expect removed.report().away[0].kind == "electric"
+
+  story.snapshot([a()])
+  expect story.report().unconfirmed.away[0].kind == "electric"
+}
+
+test "a bike that only an undocking names is listed with no kind" {
+  var story = Story {}
+  story.set_off(a(), minutes: 1)
+  tuning = Tuning { quick_limit: 3m, threshold: 4 * point, low_charge: 20 }
+  made =
+    report.make(Window { from: minute(0), to: minute(2) }, story.events, story.trips, [], tuning)
+  expect made.pickups[0].bikes[0].kind is none
 }

@@ -1,8 +1,9 @@
 // The lists that the warehouse gets.
 import json { Json }
 import ./blame { Findings, Verdict }
+import ./conditions { Condition }
 import ./history { Coverage, Mark }
-import ./records { BikeId, Charge, DockId, Event, Repair, StationId, Trip }
+import ./records { BikeId, Charge, DockId, Event, Kind, Repair, StationId, Trip }
 import ./timeline { Entry }
 import ./whereabouts { Place }
 import ./witness { is_by_rider, is_witnessed }
@@ -14,6 +15,7 @@ pub data Tally { points: Points, passed_over: Int, quick_returns: Int, since: Mo
 // `docks_tried` counts the docks in which the bike did badly. If it's 1, the dock may be at fault.
 pub data Bike {
   bike: BikeId,
+  kind: Kind?,
   station: StationId,
   dock: DockId?,
   last_seen: Moment,
@@ -83,8 +85,9 @@ pub fn make(
   trips.retain(trip => window.has(trip.start.at))
   (entries, verdict) = examine(events, trips, repairs, window.to, tuning)
   bikes = Set.of((verdict.listed.bikes + verdict.unconfirmed.bikes).map(bad => bad.bike))
+  fleet = conditions.latest(entries)
   places = whereabouts.locate(bikes, entries, trips)
-  Lists { pickups, away, docks } = arrange(verdict.listed, places)
+  Lists { pickups, away, docks } = arrange(verdict.listed, places, fleet)
   Report {
     from: window.from,
     to: window.to,
@@ -92,7 +95,7 @@ pub fn make(
     pickups,
     away,
     docks,
-    unconfirmed: arrange(verdict.unconfirmed, places),
+    unconfirmed: arrange(verdict.unconfirmed, places, fleet),
   }
 }
 
@@ -163,7 +166,7 @@ spec fn sums_up(summed: Tally, marks: [Mark]) -> Bool {
 }
 
 // Stations are in order of name, and within one the strongest case comes first.
-fn arrange(findings: Findings, places: Map<BikeId, Place>) -> Lists {
+fn arrange(findings: Findings, places: Map<BikeId, Place>, fleet: Map<BikeId, Condition>) -> Lists {
   // The lists have just the bikes and the docks that were found, with their own evidence.
   claim every pickup in result.pickups {
     not pickup.bikes.is_empty() and every listed in pickup.bikes {
@@ -196,6 +199,7 @@ fn arrange(findings: Findings, places: Map<BikeId, Place>) -> Lists {
     place = places.get(bad.bike) else panic("each mark comes from an event that names its bike")
     bike = Bike {
       bike: bad.bike,
+      kind: fleet.get(bad.bike)?.kind,
       station: place.station,
       dock: if place.spot is :in_dock(id) { id } else { none },
       last_seen: place.seen_at,

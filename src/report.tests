@@ -35,6 +35,7 @@ test "bikes are listed at the station where they are now" {
   expect report.away.map(it => it.bike) == ["c"]
   expect report.pickups[1].bikes[0] == Bike {
     bike: "b",
+    kind: none,
     station: "Quay",
     dock: "4",
     last_seen: minute(6),

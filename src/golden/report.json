@@ -12,6 +12,7 @@
       "bikes": [
         {
           "bike": "flat",
+          "kind": null,
           "station": "Mill",
           "dock": null,
           "last_seen": "2027-02-27T08:22:00.000Z",
@@ -29,6 +30,7 @@
   "away": [
     {
       "bike": "bent",
+      "kind": null,
       "station": "Quay",
       "dock": null,
       "last_seen": "2027-02-27T08:29:00.000Z",

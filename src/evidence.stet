@@ -113,7 +113,7 @@ fn keep_or_suspect(
 
 fn is_after(at: Moment, cleared_at: Moment?) -> Bool { at > (cleared_at else return true) }
 
-fn latest_repairs(repairs: [Repair]) -> Map<BikeId, Moment> {
+pub fn latest_repairs(repairs: [Repair]) -> Map<BikeId, Moment> {
   claim every repair in repairs {
     if repair.completed_at is some(completed) {
       result.get(repair.bike) is some(latest) and completed <= latest

@@ -8,6 +8,7 @@ fn empty() -> Report {
     pickups: [],
     away: [],
     docks: [],
+    batteries: [],
     unconfirmed: Lists { pickups: [], away: [], docks: [] },
   }
 }

@@ -284,6 +284,24 @@ test "nor is there if a kind or a charge can't be, though either may be null" {
   })
 }
 
+test "a battery is to be swapped below --low-charge, which is 20 by default" {
+  (charge, arguments, count) = each(
+    (19, "", 1),
+    (20, "", 0),
+    (19, "--low-charge 19", 0),
+    (20, "--low-charge 21", 1),
+    (0, "--low-charge 0", 0),
+  )
+  send_bike_with(`"charge":` + "{charge}")
+  battery = `{"station":"Quay","dock":"1","bike":"b","charge":`
+    + "{charge}"
+    + `,"reported":"2027-03-01T08:59:00.000Z"}`
+  with_servers(() => {
+    output = json.parse(run_command("--json {arguments}").stdout)
+    expect output.at("batteries").tree() == json.parse("[{battery.repeat(count)}]").tree()
+  })
+}
+
 test "pages that never end are refused" {
   with_servers(() => {
     set_peer_behavior("feed", Behavior { body: `{"items":[],"next":"a&b=+0"}` })

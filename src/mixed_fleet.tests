@@ -258,3 +258,122 @@ test "a bike that only an undocking names is listed with no kind" {
     report.make(Window { from: minute(0), to: minute(2) }, story.events, story.trips, [], tuning)
   expect made.pickups[0].bikes[0].kind is none
 }
+
+// ## Batteries to swap
+
+// Each is given with the minute at which it was reported.
+fn Story.batteries(self, low_charge: Charge = 20) -> List<Text> {
+  @report(low_charge).batteries.map(it => {
+    "{it.bike} at {it.station} {it.dock}: {it.charge}% at {it.reported.seconds() / 60}"
+  })
+}
+
+test "a bike with no charge is never a battery to swap" {
+  bikes: List<Parked> =
+    each([a(), b(), c("plain")], [a(none), b(none), c("plain")], [a(none), b(none), c(none)])
+  expect after_rides(bikes).batteries(each(20, 100)) == []
+}
+
+test "each bike below the limit is one" {
+  expect three_charges().batteries() == ["c at Quay 3: 19% at 0"]
+  expect three_charges().batteries(low_charge: 19) == []
+  expect three_charges().batteries(low_charge: 21)
+    == ["c at Quay 3: 19% at 0", "b at Quay 2: 20% at 0"]
+  expect Story([b(charge: 0)]).batteries(low_charge: 0) == []
+}
+
+test "they're in order of station, then charge, then bike" {
+  var story = Story([c(charge: 10), Parked { ..b(charge: 10), dock: "9" }, a(charge: 11)])
+  story.add(:docked(Parked { dock: "4", bike: "d", charge: 9 }))
+  story.add(:docked(Parked { dock: "5", bike: "e", charge: 19 }), "Mill")
+  expect story.report().batteries.map(it => it.bike) == ["e", "d", "b", "c", "a"]
+}
+
+test "a pickup is left out, but an unconfirmed bike stays in" {
+  var story = flat_for_a_while()
+  var with_gap = copy story
+  story.snapshot([a(charge: 90), b(charge: 5)])
+  expect story.listed() == b_passed_over and story.batteries() == []
+
+  with_gap.counters["Quay"] += 2
+  with_gap.snapshot([a(charge: 90), b(charge: 5)])
+  made = with_gap.report()
+  expect made.confirmed().is_empty() and summary(made.unconfirmed) == b_passed_over
+  expect with_gap.batteries() == ["b at Quay 2: 5% at {with_gap.now - 1}"]
+}
+
+test "a docking reports a charge too" {
+  story = after_rides([a(charge: 10), b(charge: 90)], minutes: each(10, 1))
+  expect story.batteries() == ["a at Quay 1: 10% at {story.now - 1}"]
+  expect with_b_replaced(c(charge: 5)).batteries() == ["c at Quay 2: 5% at 276"]
+  expect with_b_replaced(c("plain")).batteries() == []
+}
+
+test "an undocking doesn't, even if only a lock shows that the bike is back" {
+  var story = returned_at_once(times: 2)
+  story.set_off(a(none, 19), minutes: 1)
+  story.add(each(Change.docked(a(none, 20)), locked("a", "1")))
+  expect story.batteries() == []
+}
+
+test "a flat bike that rides have cleared is only a battery to swap" {
+  var story = returned_at_once(times: 3)
+  story.ride(a(none, 19), times: 2, minutes: 1)
+  expect story.batteries() == []
+
+  story.ride(a(none, 19), times: 2)
+  expect story.listed() == "" and story.batteries() == ["a at Quay 1: 19% at {story.now - 1}"]
+}
+
+fn flat_and_locked() -> Story {
+  var story = Story([b(none, 5)])
+  story.add(locked("b", "2"))
+  story
+}
+
+const b_flat = "b at Quay 2: 5% at 0"
+
+test "a locked bike is one too, as reported before it was locked" {
+  expect flat_and_locked().batteries() == [b_flat]
+}
+
+test "it's left out if its latest repair is at or after that report" {
+  var story = flat_and_locked()
+  story.repairs = [
+    Repair { bike: "b", completed_at: minute(0) - 1s },
+    Repair { bike: "b", completed_at: none },
+    Repair { bike: "a", completed_at: minute(1) },
+  ]
+  expect story.batteries() == [b_flat]
+
+  story.repairs.insert(each(0, 3), Repair { bike: "b", completed_at: minute(each(0, 1, 999_999)) })
+  expect story.batteries() == []
+}
+
+test "or once it has left its dock, or a snapshot gives it no charge" {
+  var story = flat_and_locked()
+  story.add(
+    each(
+      undocked("b", "2"),
+      Change.snapshot(Snapshot { bikes: [] }),
+      Change.snapshot(Snapshot { bikes: [Parked { ..b(none), locked: true }] }),
+      Change.docked(Parked { ..c(), dock: "2" }),
+    )
+  )
+  expect story.batteries() == []
+}
+
+test "or if only a trip says where it is" {
+  var story = flat_and_locked()
+  story.trips.push(trip("t", "b", 2, 9, to: each("Quay", "Mill")))
+  story.now = 10
+  expect story.batteries() == []
+}
+
+test "a station that has fallen silent still has its batteries to swap" {
+  var story = Story([b(charge: 6)])
+  story.snapshot([b(charge: 5)])
+  story.now += 24 * 60
+  expect story.report().coverage.interrupted_stations == 1
+  expect story.batteries() == ["b at Quay 2: 5% at 1"]
+}

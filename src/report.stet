@@ -1,9 +1,10 @@
 // The lists that the warehouse gets.
 import json { Json }
+import ./batteries { Battery }
 import ./blame { Findings, Verdict }
 import ./conditions { Condition }
 import ./history { Coverage, Mark }
-import ./records { BikeId, Charge, DockId, Event, Kind, Repair, StationId, Trip }
+import ./records { BikeId, Charge, DockId, Event, Kind, Repair, StationId, Trip, is_flat }
 import ./timeline { Entry }
 import ./whereabouts { Place }
 import ./witness { is_by_rider, is_witnessed }
@@ -44,6 +45,7 @@ pub data Report {
   pickups: List<Pickup>,
   away: List<Bike>,
   docks: List<Dock>,
+  batteries: List<Battery>,
   unconfirmed: Lists,
 }
 
@@ -84,10 +86,12 @@ pub fn make(
   events.retain(event => window.has(event.at))
   trips.retain(trip => window.has(trip.start.at))
   (entries, verdict) = examine(events, trips, repairs, window.to, tuning)
-  bikes = Set.of((verdict.listed.bikes + verdict.unconfirmed.bikes).map(bad => bad.bike))
   fleet = conditions.latest(entries)
-  places = whereabouts.locate(bikes, entries, trips)
+  blamed = (verdict.listed.bikes + verdict.unconfirmed.bikes).map(bad => bad.bike)
+  flat = fleet.filter((_, it) => is_flat(it.charge, tuning.low_charge)).keys()
+  places = whereabouts.locate(Set.of(blamed + flat), entries, trips)
   Lists { pickups, away, docks } = arrange(verdict.listed, places, fleet)
+  picked_up = Set.of(pickups.flat_map(pickup => pickup.bikes.map(it => it.bike)))
   Report {
     from: window.from,
     to: window.to,
@@ -95,6 +99,7 @@ pub fn make(
     pickups,
     away,
     docks,
+    batteries: batteries.to_swap(fleet, places, picked_up, repairs, tuning.low_charge),
     unconfirmed: arrange(verdict.unconfirmed, places, fleet),
   }
 }

@@ -59,6 +59,7 @@
       ]
     }
   ],
+  "batteries": [],
   "unconfirmed": {
     "pickups": [],
     "away": [],

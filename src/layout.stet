@@ -1,6 +1,7 @@
 // Lays a report out for people to read.
 import time
 import unicode
+import ./batteries { Battery }
 import ./history { Coverage }
 import ./report { Bike, Dock, Lists, Pickup, Report, Tally }
 
@@ -18,6 +19,7 @@ pub fn text(lists: Report) -> Text {
   }
 
   out.add(dock_section("DOCKS TO CHECK", lists.docks))
+  if not lists.batteries.is_empty() { out.add(battery_section(lists.batteries)) }
   out.add(unconfirmed_sections(lists.unconfirmed))
 
   if needs_footnote(lists.confirmed()) or needs_footnote(lists.unconfirmed) {
@@ -73,6 +75,12 @@ fn dock_section(title: Str, docks: [Dock]) -> Text {
   }))
 }
 
+fn battery_section(flat: [Battery]) -> Text {
+  section("BATTERIES TO SWAP", ["Station", "Dock", "Bike", "Charge", "Reported"], flat.map(it => {
+    [it.station, it.dock, it.bike, "{it.charge}%", minute(it.reported)]
+  }))
+}
+
 fn needs_footnote(lists: Lists) -> Bool {
   lists.pickups.any(pickup => pickup.bikes.any(it => it.docks_tried == 1))
     or lists.away.any(it => it.docks_tried == 1)
@@ -91,7 +99,8 @@ fn coverage_line(coverage: Coverage) -> Text {
 // format_table also makes the servers' names safe to show on a terminal.
 fn section(title: Str, heading: List<Text>, rows: List<List<Text>>) -> Text {
   if rows.is_empty() { return "\n{title}: none\n" }
-  alignments = heading.map(name => if name == "Points" { unicode.Align.right } else { :left })
+  alignments =
+    heading.map(name => if name is "Points" | "Charge" { unicode.Align.right } else { :left })
   "\n{title}: {rows.size}\n" + unicode.format_table([heading] + rows, alignments)
 }
 

@@ -140,3 +140,25 @@ test "each of the four sections decides that for itself" {
   headings = printed.lines().filter(it => it.contains("Last seen"))
   expect headings.map(it => it.contains("Kind")) == List.filled_by(4, index => index == chosen)
 }
+
+test "the batteries to swap come after the docks, and before anything unconfirmed" {
+  battery = Battery {
+    station: "Quay",
+    dock: "3",
+    bike: "c",
+    charge: 7,
+    reported: samples.minute(5),
+  }
+
+  flat = [battery, Battery { ..battery, dock: "2", bike: "b", charge: 19 }]
+  expect text(Report { ..empty(), batteries: flat, unconfirmed: one_of_each() }).contains("""
+    DOCKS TO CHECK: none
+
+    BATTERIES TO SWAP: 2
+    Station  Dock  Bike  Charge  Reported
+    Quay     3     c         7%  1970-01-01 00:05
+    Quay     2     b        19%  1970-01-01 00:05
+
+    Records that the feed lacks might clear these.
+    """)
+}

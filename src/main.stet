@@ -1,7 +1,7 @@
 // unridden [--days N] [--threshold POINTS] [--quick-return TIME] [--low-charge N] [--json]
 //
-// Lists the shared bikes that riders keep passing over or returning at once, and the docks that
-// seem to be at fault. FEED_URL and WORKSHOP_URL say where the two servers are.
+// Lists the shared bikes that riders keep passing over or returning at once, the docks that seem to
+// be at fault, and the flat batteries. FEED_URL and WORKSHOP_URL say where the two servers are.
 import cli
 import io
 import json
@@ -11,8 +11,8 @@ import ./records { Charge, Repair }
 import ./report { Report, Tuning, Window }
 import ./servers { Feed, Workshop }
 
-// Lists the bikes that nobody will ride, and the docks that seem to be at fault. Set FEED_URL and
-// WORKSHOP_URL, and FEED_TOKEN and WORKSHOP_TOKEN if the servers need them.
+// Lists the bikes that nobody will ride, the docks that seem to be at fault, and the batteries to
+// swap. Set FEED_URL and WORKSHOP_URL, and FEED_TOKEN and WORKSHOP_TOKEN if the servers need them.
 data Options is cli.Cli {
   days: Days = 7,                 // how many days to look back
   threshold: Points = 12,         // the points at which a bike or a dock is listed

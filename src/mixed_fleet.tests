@@ -1,9 +1,15 @@
 // What whole reports show of a fleet with kinds and charges.
+import random
+import ./batteries { Battery }
 import ./blame { point }
 import ./history { Coverage }
+import ./layout
 import ./records { Change, Charge, Event, Mover, Parked, Repair, Snapshot, Trip, Undocked }
 import ./report { Lists, Report, Tuning, Window }
 import ./samples { locked, minute, trip, undocked, unlocked }
+import ./timeline
+import ./whereabouts
+import ./worlds { World }
 
 // Bikes a, b and c, each in its own dock.
 fn a(kind: Str? = "electric", charge: Charge? = none) -> Parked {
@@ -376,4 +382,76 @@ test "a station that has fallen silent still has its batteries to swap" {
   story.now += 24 * 60
   expect story.report().coverage.interrupted_stations == 1
   expect story.batteries() == ["b at Quay 2: 5% at 1"]
+}
+
+// ## Random cities
+
+// A city with gaps, whose feed stops at any event.
+fn patchy_world(edit rng: random.Rng) -> World {
+  var world = worlds.faulty_world(edit rng).with_gaps(edit rng)
+  world.events.truncate(world.events.size - rng.below(world.events.size / 2))
+  world
+}
+
+fn report_of(world: World, repairs: [Repair], points: Int, low_charge: Charge) -> Report {
+  window = Window { from: minute(0), to: minute(world.now + 1) }
+  tuning = Tuning { quick_limit: 3m, threshold: points * point, low_charge }
+  report.make(window, world.events, world.trips, repairs, tuning)
+}
+
+fn last_word(world: World, bike: Text) -> (Parked, Moment)? {
+  for event in reverse world.events {
+    if event.change is :docked(parked) and parked.bike == bike { return (parked, event.at) }
+    if event.change is :snapshot(all)
+        and all.bikes.first_where(it => it.bike == bike) is some(parked) {
+      return (parked, event.at)
+    }
+  }
+
+  none
+}
+
+// README.md's rule. Where a bike is now has its own tests.
+fn plain_battery(world: World, bike: Text, repairs: [Repair], low_charge: Charge) -> Battery? {
+  (parked, reported) = try last_word(world, bike)
+  charge = try parked.charge
+  if charge >= low_charge { return none }
+  if repairs.any(it => it.bike == bike and it.completed_at is some(at) and at >= reported) {
+    return none
+  }
+
+  entries = timeline.join(world.events, world.trips, 3m)
+  place = copy whereabouts.locate(Set.of([bike]), entries, world.trips)[bike]
+  :in_dock(dock) = place.spot else return none
+  Battery { station: place.station, dock, bike, charge, reported }
+}
+
+test "the kinds and the batteries go by the latest word on record, gap or not" (seed: u64) {
+  var rng = random.new(seed)
+  world = patchy_world(edit rng)
+  repairs = worlds.some_repairs(world, edit rng)
+  low_charge: Charge = each(20, 100)
+  made = report_of(world, repairs, [1, 4][rng.below(2)], low_charge)
+  pickups = made.pickups.flat_map(pickup => copy pickup.bikes)
+  expected = List
+    .filled_by(6, n => "bike {n}")
+    .filter(bike => not pickups.any(it => it.bike == bike))
+    .filter_map(bike => plain_battery(world, bike, repairs, low_charge))
+  expect made.batteries.sorted_by(it => it.bike[..]) == expected
+
+  unconfirmed = made.unconfirmed.pickups.flat_map(pickup => copy pickup.bikes)
+  for shown in pickups + made.away + unconfirmed + made.unconfirmed.away {
+    expect shown.kind
+      == if last_word(world, shown.bike) is some((parked, _)) { parked.kind } else { none }
+  }
+}
+
+test "with no kinds or charges, the text has no sign of them" (seed: u64, low_charge: Charge) {
+  var rng = random.new(seed)
+  world = patchy_world(edit rng)
+  if world.mixer is not none { return }
+
+  printed = layout.text(report_of(world, [], 1, low_charge))
+  expect printed == layout.text(report_of(world, [], 1, low_charge: 0))
+  expect not printed.contains("Kind") and not printed.contains("BATTERIES")
 }

@@ -253,17 +253,10 @@ fn report_of(world: World, repairs: [Repair], threshold: Int) -> Report {
   })
 }
 
-fn some_repairs(world: World, edit rng: random.Rng) -> List<Repair> {
-  List.filled_by(rng.below(4), _ => Repair {
-    bike: "bike {rng.below(6)}",
-    completed_at: minute(rng.below(world.now)),
-  })
-}
-
 test "just what the records alone would list, and isn't listed, is unconfirmed" (seed: u64) {
   var rng = random.new(seed)
   world = worlds.faulty_world(edit rng)
-  repairs = some_repairs(world, edit rng)
+  repairs = worlds.some_repairs(world, edit rng)
   for points in [1, 2, 4, 8, 12] {
     var partial = world.with_gaps(edit rng)
     if rng.below(3) == 0 { partial.now += 24 * 60 }  // The feed is stale too.
@@ -283,7 +276,7 @@ test "with a whole feed whose trips have all ended, nothing is unconfirmed" (see
   var rng = random.new(seed)
   var world = worlds.faulty_world(edit rng)
   world.end_trips()
-  repairs = some_repairs(world, edit rng)
+  repairs = worlds.some_repairs(world, edit rng)
   for points in [1, 2, 4, 8, 12] {
     expect report_of(world, repairs, points * point).unconfirmed.is_empty()
   }

@@ -1,7 +1,9 @@
 // Small random cities that know what really happened.
 import random
 import ./history { Mark, Trouble }
-import ./records { Change, Charge, Dock, Event, Kind, Parked, Snapshot, Stop, Trip, Undocked }
+import ./records {
+  Change, Charge, Dock, Event, Kind, Parked, Repair, Snapshot, Stop, Trip, Undocked,
+}
 import ./samples { locked, minute, undocked, unlocked }
 
 const station_names: List<Text> = ["Quay", "Mill"]
@@ -219,6 +221,13 @@ pub fn began_in_dock(trip: Trip, dock: Str, change: Change) -> Bool {
 pub fn was_quick(trip: Trip) -> Bool {
   end = trip.end else return false
   trip.by is :rider and end.station == trip.start.station and end.at - trip.start.at <= 3m
+}
+
+pub fn some_repairs(world: World, edit rng: random.Rng) -> List<Repair> {
+  List.filled_by(rng.below(4), _ => Repair {
+    bike: "bike {rng.below(6)}",
+    completed_at: minute(rng.below(world.now)),
+  })
 }
 
 // Shuffles the records and repeats some. A trip may be repeated as it was while it was under way.

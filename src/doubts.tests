@@ -102,7 +102,7 @@ test "an undocking whose trip is lost may have been a quick return, and a refusa
 }
 
 test "a flat one may have been a ride, but no quick return that earns points" {
-  (charge, quick_returns) = each((19, ""), (20, "a=1 1=1"))
+  (charge, quick_returns) = each((Charge(19), ""), (20, "a=1 1=1"))
   events = [event(1, :undocked(Undocked { dock: "1", bike: "a", trip: "t", charge }))]
   trips: List<Trip> = if each(false, true) {
     [Trip { ..trip("t", "a", 1, 2), end: none }]

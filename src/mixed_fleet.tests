@@ -133,7 +133,7 @@ test "a bike's kind is that of its latest snapshot or docking, even if that give
 fn three_charges() -> Story { after_rides([a(charge: 90), b(charge: 20), c(charge: 19)]) }
 
 test "a bike isn't passed over while its charge is below the limit, but the choice is still known" {
-  (low_charge, expected) = each((20, b_passed_over), (19, ""), (21, ""))
+  (low_charge, expected) = each((Charge(20), b_passed_over), (19, ""), (21, ""))
   expect three_charges().listed(low_charge) == expected
   expect three_charges().report(low_charge).coverage
     == Coverage { departures: 24, reconstructed: 24 }
@@ -142,7 +142,7 @@ test "a bike isn't passed over while its charge is below the limit, but the choi
 // Bike b is passed over 12 times before it goes flat, and 12 times after it's charged.
 fn flat_for_a_while() -> Story {
   var story = Story {}
-  for (charge, times) in [(50, 12), (5, 30), (100, 12), (100, 0)] {
+  for (charge, times) in [(Charge(50), 12), (5, 30), (100, 12), (100, 0)] {
     story.snapshot([a(charge: 90), b(charge: charge)])
     story.ride(a(charge: 90), times)
   }
@@ -183,7 +183,7 @@ const a_returned = "a at Quay: 12.0 for 0+3"
 
 test "a quick return goes by the charge on its own undocking" {
   var story = returned_at_once(times: 2)
-  (charge, expected) = each((20, a_returned), (19, ""))
+  (charge, expected) = each((Charge(20), a_returned), (19, ""))
   story.set_off(a(none, charge), minutes: 1)
   story.add(:docked(a(none, 20)))
   expect story.listed() == expected

@@ -8,7 +8,7 @@ pub type StationId = Name
 pub type DockId = Name  // This only has to be unique within its station.
 pub type TripId = Name
 pub type Kind = Name
-pub type Charge = Int where 0 <= it <= 100  // In percent.
+pub type Charge = u8 where it <= 100  // In percent.
 
 // A bike that reports no charge is never flat.
 pub fn is_flat(charge: Charge?, low_charge: Charge) -> Bool {

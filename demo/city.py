@@ -24,15 +24,20 @@ PAGE = 2000
 # How likely a rider is to take such a bike, compared with a sound one, and to bring it straight back.
 FAULTS = {None: (1, 0.02), "flat tire": (0.02, 0.9), "slipping gears": (1, 0.85)}
 
+# The same for an electric bike, compared with a plain one, and for one whose battery is flat.
+CHARGED = (3, 0)
+FLAT = (0.05, 0.7)
+LOW_CHARGE = 20
+
 
 def stamp(at):
     return time.strftime("%Y-%m-%dT%H:%M:%SZ", time.gmtime(at))
 
 
 class City:
-    """The last week, with hourly snapshots, staff moves, repairs and a feed that loses records."""
+    """The last week, with hourly snapshots, staff moves, repairs, battery swaps and a feed that loses records."""
 
-    def __init__(self, stations=20, rides_per_bike_per_day=5, seed=1):
+    def __init__(self, stations=20, rides_per_bike_per_day=5, seed=1, electric=0.4):
         self.random = random.Random(seed)
         self.lists = {"/dock-events": [], "/trips": [], "/repairs": []}
         self.docks = {f"Station {n + 1:02}": {} for n in range(stations)}
@@ -47,6 +52,8 @@ class City:
         bikes = [f"B{n + 1:04}" for n in range(stations * BIKES_PER_STATION)]
         for n, bike in enumerate(bikes):
             self.docks[self.names[n % stations]][str(n // stations + 1)] = bike
+        electric_bikes = self.random.sample(bikes, round(len(bikes) * electric))
+        self.charges = {bike: self.random.randint(LOW_CHARGE, 100) for bike in electric_bikes}
 
         end = int(time.time()) - 60
         start = end - 7 * DAY + HOUR
@@ -87,8 +94,19 @@ class City:
             event = {"station": station, "seq": self.seq[station], "at": stamp(self.now), "change": change}
             self.record("/dock-events", event)
 
+    def charge(self, bike):
+        return {"charge": self.charges[bike]} if bike in self.charges else {}
+
+    def parked(self, dock, bike):
+        """A city with no electric bikes sends no kinds."""
+        kind = {"kind": "electric" if bike in self.charges else "plain"} if self.charges else {}
+        return {"dock": dock, "bike": bike, **kind, **self.charge(bike)}
+
+    def is_flat(self, bike):
+        return bike in self.charges and self.charges[bike] < LOW_CHARGE
+
     def snapshot(self, station):
-        bikes = [{"dock": dock, "bike": bike} for dock, bike in self.docks[station].items()]
+        bikes = [self.parked(dock, bike) for dock, bike in self.docks[station].items()]
         self.report(station, type="snapshot", bikes=bikes)
 
     def break_bike(self, bike, fault):
@@ -98,15 +116,32 @@ class City:
         del self.broken[bike]
         self.record("/repairs", {"bike": bike, "completed_at": stamp(self.now)})
 
+    def drain(self, bike, seconds):
+        was_flat = self.is_flat(bike)
+        self.charges[bike] = max(self.charges[bike] - seconds // 300, 0)
+        if self.is_flat(bike) and not was_flat:
+            self.plan(self.now + self.random.randrange(HOUR, 36 * HOUR), self.swap_battery, bike)
+
+    def swap_battery(self, bike):
+        self.charges[bike] = 100
+
+    def habits(self, bike):
+        """How likely a rider is to take this bike, and to bring it straight back."""
+        appeal, returns = FAULTS[self.broken.get(bike)]
+        if bike not in self.charges:
+            return appeal, returns
+        battery = FLAT if self.is_flat(bike) else CHARGED
+        return appeal * battery[0], max(returns, battery[1])
+
     def ride(self):
         station = self.random.choice(self.names)
         docks = [dock for dock in self.docks[station] if (station, dock) not in self.jammed]
-        faults = [FAULTS[self.broken.get(self.docks[station][dock])] for dock in docks]
-        appeal = [fault[0] for fault in faults]
+        habits = [self.habits(self.docks[station][dock]) for dock in docks]
+        appeal = [habit[0] for habit in habits]
         if self.random.random() >= sum(appeal):
             return
         [n] = self.random.choices(range(len(docks)), appeal)
-        if self.random.random() < faults[n][1]:
+        if self.random.random() < habits[n][1]:
             self.leave(station, docks[n], "rider", station, self.random.randint(20, 150))
         else:
             self.leave(station, docks[n], "rider", self.destination(), self.random.randint(300, 1800))
@@ -125,7 +160,9 @@ class City:
         bike = self.docks[station].pop(dock)
         self.trips += 1
         trip = {"id": f"T{self.trips}", "bike": bike, "by": by, "start": {"station": station, "at": stamp(self.now)}}
-        self.report(station, type="undocked", dock=dock, bike=bike, trip=trip["id"])
+        self.report(station, type="undocked", dock=dock, bike=bike, trip=trip["id"], **self.charge(bike))
+        if by == "rider" and bike in self.charges:
+            self.drain(bike, seconds)
         self.plan(self.now + seconds, self.arrive, trip, destination)
 
     def arrive(self, trip, station):
@@ -134,7 +171,7 @@ class City:
             return self.plan(self.now + 300, self.arrive, trip, self.destination())
         dock = self.random.choice(free)
         self.docks[station][dock] = trip["bike"]
-        self.report(station, type="docked", dock=dock, bike=trip["bike"])
+        self.report(station, type="docked", **self.parked(dock, trip["bike"]))
         self.record("/trips", {**trip, "end": {"station": station, "at": stamp(self.now)}})
 
     def run(self, command, port=0, **options):
@@ -172,4 +209,5 @@ if __name__ == "__main__":
     code = city.run(sys.argv[1:]).returncode
     print("\nReally broken:", ", ".join(f"{bike} ({fault})" for bike, fault in sorted(city.broken.items())), file=sys.stderr)
     print("Really jammed:", ", ".join(f"{name} dock {dock}" for name, dock in sorted(city.jammed)), file=sys.stderr)
+    print("Really flat:", ", ".join(sorted(filter(city.is_flat, city.charges))), file=sys.stderr)
     sys.exit(code)

@@ -2,7 +2,6 @@
 # Runs the built program against made-up cities, and compares its lists with what was really wrong.
 import copy
 import json
-import os
 import pathlib
 import sys
 import time
@@ -10,17 +9,7 @@ import time
 sys.dont_write_bytecode = True
 sys.path.insert(0, str(pathlib.Path(__file__).resolve().parent.parent / "demo"))
 from city import HOUR, City, stamp
-
-
-def report_of(city):
-    result = city.run([os.environ["PROGRAM"], "--json"], capture_output=True)
-    assert result.returncode == 0, result.stderr
-    return json.loads(result.stdout)
-
-
-def listed(report):
-    bikes = [bike for pickup in report["pickups"] for bike in pickup["bikes"]] + report["away"]
-    return {bike["bike"]: bike for bike in bikes}, {(dock["station"], dock["dock"]) for dock in report["docks"]}
+from reports import listed, report_of
 
 
 def with_outage(city, hours_ago, hours=8):
@@ -36,16 +25,20 @@ def with_outage(city, hours_ago, hours=8):
     return partial
 
 
-# In the demo's city it finds every fault, blames nothing else, and sends the van to the right docks.
-town = City()
-bikes, docks = listed(report_of(town))
-assert bikes.keys() == town.broken.keys(), (bikes, town.broken)
-assert docks == town.jammed, (docks, town.jammed)
-for name, bike in bikes.items():
-    assert town.docks[bike["station"]][bike["dock"]] == name, bike
+# In the demo's city, with or without its electric bikes, it finds every fault, blames nothing else,
+# and sends the van to the right docks.
+for town in City(electric=0), City():
+    report = report_of(town)
+    bikes, docks = listed(report)
+    assert bikes.keys() == town.broken.keys(), (bikes, town.broken)
+    assert docks == town.jammed, (docks, town.jammed)
+    assert bool(report["batteries"]) == bool(town.charges)
+    places = {bike: (station, dock) for station, here in town.docks.items() for dock, bike in here.items()}
+    for bike in [*bikes.values(), *report["batteries"]]:
+        assert places.get(bike["bike"]) == (None if bike in report["away"] else (bike["station"], bike["dock"])), bike
 
 # Among 4,800 bikes and 168,000 trips, chance hides a few faults and frames a few sound bikes.
-city = City(stations=400)
+city = City(stations=400, electric=0)
 bikes, docks = listed(report_of(city))
 for found, real in (bikes.keys(), city.broken.keys()), (docks, city.jammed):
     right = len(found & real)
@@ -53,7 +46,7 @@ for found, real in (bikes.keys(), city.broken.keys()), (docks, city.jammed):
 
 # Among 1,800 bikes, an outage puts nothing on a list. An early one hides jammed docks' refusals, a
 # late one hides the rides that clear sound bikes, and the last is still going on.
-city = City(stations=150)
+city = City(stations=150, electric=0)
 bikes, docks = listed(report_of(city))
 for hours_ago in 150, 20, 8:
     bikes_left, docks_left = listed(report_of(with_outage(city, hours_ago)))

@@ -53,8 +53,8 @@ pub fn find(
 ) -> Verdict {
   claim follow_repairs(result.listed, repairs)
   claim follow_repairs(result.unconfirmed, repairs)
-  claim are_founded(result.listed, entries, threshold)
-  claim are_founded(result.unconfirmed, entries, threshold)
+  claim are_founded(result.listed, entries, threshold, low_charge)
+  claim are_founded(result.unconfirmed, entries, threshold, low_charge)
   claim are_apart(result.listed, result.unconfirmed)
 
   readings = evidence.gather(entries, repairs, now, low_charge)

@@ -93,15 +93,22 @@ pub spec fn follow_repairs(findings: Findings, repairs: [Repair]) -> Bool {
 }
 
 // Whatever is blamed reaches the threshold, on refusals and quick returns that the feed shows.
-pub spec fn are_founded(findings: Findings, entries: [Entry], threshold: Int) -> Bool {
+pub spec fn are_founded(
+  findings: Findings,
+  entries: [Entry],
+  threshold: Int,
+  low_charge: Charge,
+) -> Bool {
   bikes_are = every bad in findings.bikes {
-    total(bad.marks) >= threshold
-      and every mark in bad.marks { mark.bike == bad.bike and is_witnessed(entries, mark) }
+    total(bad.marks) >= threshold and every mark in bad.marks {
+      mark.bike == bad.bike and is_witnessed(entries, mark, low_charge)
+    }
   }
 
   docks_are = every bad in findings.docks {
-    total(bad.marks) >= threshold
-      and every mark in bad.marks { mark.dock == bad.dock and is_witnessed(entries, mark) }
+    total(bad.marks) >= threshold and every mark in bad.marks {
+      mark.dock == bad.dock and is_witnessed(entries, mark, low_charge)
+    }
   }
 
   bikes_are and docks_are

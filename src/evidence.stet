@@ -35,15 +35,20 @@ pub spec fn follows_repairs(mark: Mark, repairs: [Repair]) -> Bool {
   }
 }
 
-spec fn is_admissible(gathered: Evidence, entries: [Entry], repairs: [Repair]) -> Bool {
+spec fn is_admissible(
+  gathered: Evidence,
+  entries: [Entry],
+  repairs: [Repair],
+  low_charge: Charge,
+) -> Bool {
   every mark in gathered.against_bikes { follows_repairs(mark, repairs) }
-    and every mark in gathered.against_bikes { is_witnessed(entries, mark) }
-    and every mark in gathered.against_docks { is_witnessed(entries, mark) }
+    and every mark in gathered.against_bikes { is_witnessed(entries, mark, low_charge) }
+    and every mark in gathered.against_docks { is_witnessed(entries, mark, low_charge) }
 }
 
 pub fn gather(entries: [Entry], repairs: [Repair], now: Moment, low_charge: Charge) -> Readings {
-  claim is_admissible(result.sure, entries, repairs)
-  claim is_admissible(result.recorded, entries, repairs)
+  claim is_admissible(result.sure, entries, repairs, low_charge)
+  claim is_admissible(result.recorded, entries, repairs, low_charge)
   claim result.recorded.about_bikes.is_empty() and result.recorded.about_docks.is_empty()
 
   repaired = latest_repairs(repairs)

@@ -3,7 +3,7 @@ import ./disputes
 import ./records { BikeId, Charge, Dock, Event, Parked, StationId, is_flat }
 import ./stretch { Stretch }
 import ./timeline { Entry, Outcome, Position }
-import ./witness { is_available, is_witnessed, latest_seq, was_passed_over }
+import ./witness { is_available, is_witnessed, last_report, latest_seq, was_passed_over }
 
 // `among` counts the bikes that the rider passed over, and the one they took.
 pub type Trouble = passed_over(among: Choices) | quick_return
@@ -31,22 +31,46 @@ type City {
   pending: Map<StationId, List<Position>> = Map(),  // Riders' undockings since the last snapshot.
   dropped: Set<Position> = Set(),
 }
-  claim every station, stretch in @stretches { is_faithful(stretch, station, @entries, @done) }
-  claim every mark in @marks { is_witnessed(@entries, mark) }
+  claim every station, stretch in @stretches {
+    is_faithful(stretch, station, @entries, @done, @low_charge)
+  }
+  claim every mark in @marks { is_witnessed(@entries, mark, @low_charge) }
 
 // Whether the first `count` entries bear out all that the stretch says of its station.
-spec fn is_faithful(stretch: Stretch, station: StationId, entries: [Entry], count: Int) -> Bool {
+spec fn is_faithful(
+  stretch: Stretch,
+  station: StationId,
+  entries: [Entry],
+  count: Int,
+  low_charge: Charge,
+) -> Bool {
   latest_seq(entries, count, station) == stretch.seq
     and every parked in stretch.bikes {
       parked.locked or is_available(entries, count, parked.bike, Dock { station, id: parked.dock })
     }
-    and has_real_choices(stretch, station, entries)
+    and every parked in stretch.bikes {
+      last_report(entries, count, parked.bike, station) is some(reported)
+        and reported.kind == parked.kind
+        and reported.charge == parked.charge
+    }
+    and has_real_choices(stretch, station, entries, low_charge)
 }
 
-spec fn has_real_choices(stretch: Stretch, station: StationId, entries: [Entry]) -> Bool {
+spec fn has_real_choices(
+  stretch: Stretch,
+  station: StationId,
+  entries: [Entry],
+  low_charge: Charge,
+) -> Bool {
   every choice in stretch.choices {
     every parked in choice.passed_over {
-      was_passed_over(entries, choice.at, parked.bike, Dock { station, id: parked.dock })
+      was_passed_over(
+        entries,
+        choice.at,
+        parked.bike,
+        Dock { station, id: parked.dock },
+        low_charge,
+      )
     }
   }
 }
@@ -55,12 +79,12 @@ spec fn has_real_choices(stretch: Stretch, station: StationId, entries: [Entry])
 // wanted, earlier refusals of that bike in that dock may be left out without asking. The marks come
 // in no particular order, as a refusal is held back until its stretch is over.
 pub fn replay(entries: [Entry], low_charge: Charge, is_wanted: fn(Mark) -> Bool) -> Summary {
-  claim every mark in result.marks { is_witnessed(entries, mark) }
+  claim every mark in result.marks { is_witnessed(entries, mark, low_charge) }
 
   disputed = disputes.find(entries)
   var city = City { entries: proof_only(entries), low_charge }
   for position, entry in entries {
-    invariant city.entries == entries and city.done == position
+    invariant city.entries == entries and city.done == position and city.low_charge == low_charge
 
     city.advance(entry)
     match entry {
@@ -74,7 +98,7 @@ pub fn replay(entries: [Entry], low_charge: Charge, is_wanted: fn(Mark) -> Bool)
             and not is_flat(taken.charge, low_charge) {
           dock = Dock { station: event.station, id: taken.dock }
           mark = Mark { at: event.at, bike: taken.bike, dock, trouble: :quick_return }
-          prove is_witnessed(entries, mark)
+          prove is_witnessed(entries, mark, low_charge)
           if is_wanted(mark) { city.marks.push(mark) }
         }
       }
@@ -116,8 +140,10 @@ fn follow(
   position: Position,
 ) -> Bool {
   proved require entries.get(position) == :event(event, outcome)
-  proved require is_faithful(stretch, event.station, entries, position)
-  claim if result { is_faithful(stretch, event.station, entries, position + 1) }
+  proved require is_faithful(stretch, event.station, entries, position, low_charge)
+  claim if result {
+    is_faithful(stretch, event.station, entries, position + 1, low_charge)
+  }
 
   stretch.follow(event, is_riders(outcome), low_charge)
 }

@@ -132,8 +132,8 @@ fn examine(
 ) -> (List<Entry>, Verdict) {
   claim are_by_riders(result.1.listed, old events, trips, tuning.quick_limit)
   claim are_by_riders(result.1.unconfirmed, old events, trips, tuning.quick_limit)
-  claim blame.are_founded(result.1.listed, result.0, tuning.threshold)
-  claim blame.are_founded(result.1.unconfirmed, result.0, tuning.threshold)
+  claim blame.are_founded(result.1.listed, result.0, tuning.threshold, tuning.low_charge)
+  claim blame.are_founded(result.1.unconfirmed, result.0, tuning.threshold, tuning.low_charge)
   claim blame.follow_repairs(result.1.listed, repairs)
   claim blame.follow_repairs(result.1.unconfirmed, repairs)
   claim blame.are_apart(result.1.listed, result.1.unconfirmed)

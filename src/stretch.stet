@@ -15,11 +15,11 @@ pub type Stretch {
   claim every choice in @choices {
     every parked in choice.passed_over { not parked.locked }
   }
-  claim is_one_dock_each(@bikes)
+  claim is_one_record_each(@bikes)
 
-spec fn is_one_dock_each(bikes: [Parked]) -> Bool {
+spec fn is_one_record_each(bikes: [Parked]) -> Bool {
   every first in bikes {
-    every second in bikes { first.bike != second.bike or first.dock == second.dock }
+    every second in bikes { first.bike != second.bike or first == second }
   }
 }
 
@@ -40,7 +40,8 @@ pub fn Stretch.begin(event: Event) -> Stretch? {
 }
 
 // Applies the station's next event. It returns false if something must have been missed, and then
-// the caller has to drop the stretch with its choices, since any of them may be wrong.
+// the caller has to drop the stretch with its choices, since any of them may be wrong. A snapshot
+// is a stretch's last event, and the caller has to begin the next one from it.
 pub fn Stretch.follow(edit self, event: Event, is_by_rider: Bool, low_charge: Charge) -> Bool {
   claim result == (event.seq == old @seq + 1 and is_possible(event.change, old @bikes))
   claim if result { @seq == event.seq }
@@ -88,7 +89,7 @@ pub fn Stretch.follow(edit self, event: Event, is_by_rider: Bool, low_charge: Ch
   @seq = event.seq
 
   match event.change {
-    :snapshot(_) => {}
+    :snapshot(_) => @bikes.clear()  // Their kinds and charges are out of date.
     :docked(parked) => @bikes.push(parked)
     :locked(slot) => @bikes = with_lock(@bikes, slot, true)
     :unlocked(slot) => @bikes = with_lock(@bikes, slot, false)

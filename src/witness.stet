@@ -1,6 +1,6 @@
 // What the feed has to show for a mark to be real. Only claims use this.
 import ./history { Mark }
-import ./records { BikeId, Dock, Event, Parked, StationId, Trip }
+import ./records { BikeId, Charge, Dock, Event, Parked, StationId, Trip }
 import ./timeline { Entry, Outcome, has_riders_trip, is_from_feed }
 
 // The number of the station's latest event among the first `count` entries.
@@ -34,13 +34,33 @@ spec fn is_free(parked: Parked, bike: BikeId, dock: Dock) -> Bool {
   parked.bike == bike and parked.dock == dock.id and not parked.locked
 }
 
-// Whether this entry is a rider taking another bike from the station, while this one is available.
+// The bike as it was in the station's latest snapshot or docking, among the first `count` entries.
+pub spec fn last_report(entries: [Entry], count: Int, bike: BikeId, station: StationId) -> Parked? {
+  if not 0 < count <= entries.size { return none }
+  if entries[count - 1] is :event(event, _) and event.station == station {
+    if event.change is :snapshot(snapshot) {
+      return snapshot.bikes.first_where(it => it.bike == bike)
+    }
+
+    if event.change is :docked(parked) and parked.bike == bike { return parked }
+  }
+
+  last_report(entries, count - 1, bike, station)
+}
+
+spec fn has_enough(charge: Charge?, low_charge: Charge) -> Bool {
+  if charge is some(percent) { percent >= low_charge }
+}
+
+// Whether this entry is a rider taking another bike of the same kind from the station, while this
+// one is available and isn't flat.
 pub spec fn shows_refusal(
   entries: [Entry],
   position: Int,
   at: Moment,
   bike: BikeId,
   dock: Dock,
+  low_charge: Charge,
 ) -> Bool {
   entries.get(position) is some(:event(event, some(:ride | :quick_return | :unfinished)))
     and event.station == dock.station
@@ -48,13 +68,29 @@ pub spec fn shows_refusal(
     and event.change is :undocked(taken)
     and taken.bike != bike
     and is_available(entries, position + 1, bike, dock)
+    and last_report(entries, position, bike, dock.station) is some(refused)
+    and last_report(entries, position, taken.bike, dock.station) is some(chosen)
+    and refused.kind == chosen.kind
+    and has_enough(refused.charge, low_charge)
 }
 
-pub spec fn was_passed_over(entries: [Entry], at: Moment, bike: BikeId, dock: Dock) -> Bool {
-  any position in 0..entries.size { shows_refusal(entries, position, at, bike, dock) }
+pub spec fn was_passed_over(
+  entries: [Entry],
+  at: Moment,
+  bike: BikeId,
+  dock: Dock,
+  low_charge: Charge,
+) -> Bool {
+  any position in 0..entries.size { shows_refusal(entries, position, at, bike, dock, low_charge) }
 }
 
-pub spec fn came_straight_back(entries: [Entry], at: Moment, bike: BikeId, dock: Dock) -> Bool {
+pub spec fn came_straight_back(
+  entries: [Entry],
+  at: Moment,
+  bike: BikeId,
+  dock: Dock,
+  low_charge: Charge,
+) -> Bool {
   any entry in entries {
     entry is :event(event, some(:quick_return))
       and event.station == dock.station
@@ -62,13 +98,14 @@ pub spec fn came_straight_back(entries: [Entry], at: Moment, bike: BikeId, dock:
       and event.change is :undocked(taken)
       and taken.bike == bike
       and taken.dock == dock.id
+      and has_enough(taken.charge, low_charge)
   }
 }
 
-pub spec fn is_witnessed(entries: [Entry], mark: Mark) -> Bool {
+pub spec fn is_witnessed(entries: [Entry], mark: Mark, low_charge: Charge) -> Bool {
   match mark.trouble {
-    :passed_over(_) => was_passed_over(entries, mark.at, mark.bike, mark.dock)
-    :quick_return => came_straight_back(entries, mark.at, mark.bike, mark.dock)
+    :passed_over(_) => was_passed_over(entries, mark.at, mark.bike, mark.dock, low_charge)
+    :quick_return => came_straight_back(entries, mark.at, mark.bike, mark.dock, low_charge)
   }
 }
 

@@ -12,6 +12,10 @@ pub data Battery {
   reported: Moment,
 }
 
+pub spec fn is_repaired_since(bike: BikeId, reported: Moment, repairs: [Repair]) -> Bool {
+  repairs.any(it => it.bike == bike and it.completed_at is some(at) and at >= reported)
+}
+
 // `places` has to have each flat bike. Stations are in order of name, and within one the lowest
 // charge comes first.
 pub fn to_swap(
@@ -21,6 +25,34 @@ pub fn to_swap(
   repairs: [Repair],
   low_charge: Charge,
 ) -> List<Battery> {
+  claim every battery in result {
+    battery.charge < low_charge
+      and not picked_up.has(battery.bike)
+      and not is_repaired_since(battery.bike, battery.reported, repairs)
+  }
+
+  // Each is shown with its own bike's charge and dock.
+  claim every battery in result {
+    fleet.get(battery.bike) is some(condition)
+      and condition.charge == battery.charge
+      and condition.reported == battery.reported
+      and places.get(battery.bike) is some(place)
+      and place.station == battery.station
+      and place.spot == :in_dock(battery.dock)
+  }
+
+  // No flat bike is left in its dock for any other reason.
+  claim every bike, condition in fleet {
+    if condition.charge is some(charge)
+        and charge < low_charge
+        and places.get(bike) is some(place)
+        and place.spot is :in_dock(_) {
+      result.any(it => it.bike == bike)
+        or picked_up.has(bike)
+        or is_repaired_since(bike, condition.reported, repairs)
+    }
+  }
+
   repaired = evidence.latest_repairs(repairs)
   var found = List<Battery>()
   for bike, condition in fleet {

@@ -125,6 +125,10 @@ pub fn latest_repairs(repairs: [Repair]) -> Map<BikeId, Moment> {
     }
   }
 
+  claim every bike, latest in result {
+    repairs.any(it => it.bike == bike and it.completed_at == latest)
+  }
+
   var latest = Map<BikeId, Moment>()
   for repair in repairs {
     completed = repair.completed_at else continue

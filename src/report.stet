@@ -83,6 +83,17 @@ pub fn make(
     result.unconfirmed.docks.all(it => it.station != listed.station or it.dock != listed.dock)
   }
 
+  // No bike is both a pickup and a battery to swap.
+  claim every battery in result.batteries {
+    every pickup in result.pickups { pickup.bikes.all(it => it.bike != battery.bike) }
+  }
+
+  // Nobody is sent to a battery that was reported as fine, or that the workshop has had since.
+  claim every battery in result.batteries {
+    battery.charge < tuning.low_charge
+      and not batteries.is_repaired_since(battery.bike, battery.reported, repairs)
+  }
+
   events.retain(event => window.has(event.at))
   trips.retain(trip => window.has(trip.start.at))
   (entries, verdict) = examine(events, trips, repairs, window.to, tuning)

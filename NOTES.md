@@ -22,7 +22,7 @@ Every rule on this page covers the unconfirmed bikes and docks too, unless it sa
 ## Other rules
 - A refusal or a quick return counts from the moment that the rider took a bike. One at the very moment of a repair is cleared by it.
 - A repair that's dated in the future is believed, with a warning on standard error. It keeps its bike off the batteries to swap too.
-- A `kind` on an undocking is ignored, whatever its value, and so is a `kind` or a `charge` on a locking or an unlocking.
+- A `charge` may be written as `19.0`, but one with an exponent fails the run. A `kind` on an undocking is ignored, whatever its value, and so is a `kind` or a `charge` on a locking or an unlocking.
 - A station's refusals don't count for as long as it lists a bike that's on a trip, or that another station lists. A trip with no end, or a station that then skips a number or falls silent, only contradicts it once.
 - Collecting a reserved bike passes over nothing.
 - A quick return needs both its trip and its undocking. A gap nearby doesn't drop it as it does a refusal, though the rides that the gap may hide can clear it from the confirmed lists.

@@ -1,22 +1,28 @@
 # Bikes Nobody Will Ride
 
-Many broken city bikes are never reported, because riders simply take the next one. This command reads the operator's feed and the workshop's repairs, and prints two lists: the bikes to pick up, by station, and the docks that seem to be at fault.
+Many broken city bikes are never reported, because riders simply take the next one. This command reads the operator's feed and the workshop's repairs, and lists the bikes to pick up, by station, the docks that seem to be at fault, and any batteries to swap.
 
     stet build
     python3 demo/city.py tmp/main
 
-That runs it against a made-up city, and then says which faults were planted there. The lists look like this:
+That runs it against a made-up city of electric and plain bikes, and then says which faults were planted there and which batteries are flat. The lists look like this:
 
-    BIKES TO PICK UP: 6
-    Station     Dock  Bike   Points  Last seen         Why
-    Station 03  19    B0222    13.9  2027-01-08 01:34  21 refusals, 3 quick returns since 2027-01-07
-    Station 12  7     B0083    25.8  2027-01-08 01:05  282 refusals since 2027-01-02
+    BIKES TO PICK UP: 5
+    Station     Dock  Bike   Kind      Points  Last seen         Why
+    Station 14  2     B0109  electric    21.9  2027-01-08 09:22  10 refusals, 5 quick returns since 2027-01-08
+    Station 15  24    B0093  plain       59.7  2027-01-08 08:59  117 refusals, 11 quick returns since 2027-01-03
     …
     DOCKS TO CHECK: 2
     Station     Dock  Points  Bikes         Why
-    Station 12  8       33.3  B0152, B0234  364 refusals since 2027-01-01
+    Station 03  4       39.7  B0043, B0063  203 refusals since 2027-01-01
+    …
+    BATTERIES TO SWAP: 24
+    Station     Dock  Bike   Charge  Reported
+    Station 01  14    B0175     11%  2027-01-08 08:59
 
-Those are the confirmed lists, and "listed" below means on one of them. After them come any bikes and docks that are **unconfirmed**: the records alone would list them, but records that the feed lacks might clear them. They're in up to three sections, with the same columns: `UNCONFIRMED BIKES`, `UNCONFIRMED BIKES THAT AREN'T AT A STATION NOW` and `UNCONFIRMED DOCKS`.
+Those bikes and docks are the confirmed lists, and "listed" below means on one of them. After the batteries come any bikes and docks that are **unconfirmed**: the records alone would list them, but records that the feed lacks might clear them. They're in up to three sections, with the same columns: `UNCONFIRMED BIKES`, `UNCONFIRMED BIKES THAT AREN'T AT A STATION NOW` and `UNCONFIRMED DOCKS`.
+
+A section of bikes only has a Kind column if one of its bikes has a kind. It shows each bike's present kind, or `-`.
 
 For a real city, set `FEED_URL` and `WORKSHOP_URL`, and run `tmp/main`. If a server needs a bearer token, set `FEED_TOKEN` or `WORKSHOP_TOKEN`. A token is only sent over https, or to the same machine.
 
@@ -25,14 +31,18 @@ For a real city, set `FEED_URL` and `WORKSHOP_URL`, and run `tmp/main`. If a ser
 | `--days N` | 7 | How far to look back |
 | `--threshold N` | 12 | The points at which a bike or a dock is listed |
 | `--quick-return TIME` | 3m | The longest trip back to its own station that's a quick return |
+| `--low-charge N` | 20 | The charge, from 0 to 100, below which a bike is flat |
 | `--json` | | Print the lists as JSON |
 
-It exits with 1 if a server can't be read, and then prints no list. It exits with 2 for a bad option or setting, and with 3 if the output can't be written. A week of a million trips takes about half a minute and 2.3 GB.
+It exits with 1 if a server can't be read, and then prints no list. It exits with 2 for a bad option or setting, and with 3 if the output can't be written. A week of a million trips takes about half a minute and 2.5 GB.
 
 ## How it decides
-- **A refusal** is worth 1/n of a point, when a rider chose among n available bikes. So a point is one ride that the bike should have had, at a busy station or a quiet one.
-- **A quick return** is worth 4 points, against the bike and the dock that it was taken from.
-- **Points expire.** A bike's count only since its latest repair and its second-last proper ride. A dock's count since its third-last proper ride.
+- **A bike's kind and charge** are those of its latest snapshot or docking, even if that gives none. Locking and unlocking change neither, and a change in either is no contradiction and no gap. Kinds are compared exactly, and bikes with no kind are one kind together.
+- **A bike is flat** while its charge is below `--low-charge`. One with no charge isn't.
+- **A rider passes over** the available bikes that aren't flat and are of the kind that they took.
+- **A refusal** is worth 1/n of a point, where n counts those bikes and the one taken, even if that one is flat. So a point is one ride that the bike should have had, at a busy station or a quiet one.
+- **A quick return** is worth 4 points, against the bike and the dock that it was taken from. It's worth none if the charge on its own undocking is below the limit. It's then still no proper ride, and still passes over other bikes.
+- **Points expire.** A bike's count only since its latest repair and its second-last proper ride. A dock's count since its third-last proper ride. A ride counts on any charge, and neither going flat nor being charged clears points.
 - **A dock is listed** if it reaches the threshold even without its worst bike, and without any bike that reaches it in other docks.
 - **A bike is listed** if it reaches the threshold outside the listed docks. One bike in one dock can't be told from a jammed dock, so it's listed with a `*`.
 - **Gaps.** If a station skips an event's number, or contradicts itself, another station or a trip, none of its refusals count from the snapshot before that to the snapshot after. The report says how many departures were left.
@@ -46,14 +56,20 @@ A bike or a dock is **unconfirmed** if it isn't listed, but would be without tho
 - No bike is unconfirmed for what happened in a listed or unconfirmed dock.
 - A bad bike that vanished from its dock is shown as not at a station, with its last one.
 
-src/golden/report.json shows the form of the JSON. Every member is always there, and a bike's `dock` is null if it isn't known. `unconfirmed` has its own `pickups`, `away` and `docks`, in the same forms.
+**The batteries to swap** are those of the flat bikes, locked or not, that are in a known dock now, by the rules that place a pickup. This list blames nothing, so it goes by the latest word on record, gap or not.
+- A bike in `BIKES TO PICK UP` is left out, since the van takes it anyway. An unconfirmed bike stays in.
+- A bike is also left out if its latest completed repair is at or after the time under Reported, which is that of its latest snapshot or docking.
+- They're in order of station, then lowest charge, then bike. The section isn't printed if it's empty.
+
+src/golden/report.json shows the form of the JSON. Every member is always there, and a bike's `dock` or `kind` is null if it isn't known. `batteries` is one list in the printed order, whose items have `station`, `dock`, `bike`, `charge` (a number) and `reported`. `unconfirmed` has its own `pickups`, `away` and `docks`, in the same forms.
 
 ## Limits
 - **A gap may hide an excuse.** A bike that's in the same dock on both sides of a gap is taken to have had that dock to itself, and to have earned no points elsewhere. If it left and came back with no record, blame can shift between a bike and a dock.
 - **Gaps at either end of `--days` aren't looked for.** None is seen before a station's first event, or in a silence of up to two snapshot periods after its last. So such a gap can get a sound bike listed.
 - **The servers have to send what the next section says.** Without numbered events no gap could be seen, and without snapshots a bike that never moves would never appear.
 - **Only some endless lists are stopped.** A server that takes turns with two different pages, always with a new cursor, is read forever. So is one that keeps making up items.
-- **Riders are taken to choose among all available bikes.** In a fleet that mixes electric and plain bikes, the less popular kind is listed too often.
+- **A bike that's alone of its kind at a station earns no refusals there.** Only its quick returns count against it or its dock.
+- **A kind that's seldom ridden earns points slowly.** So a jammed dock that holds such bikes takes longer to be listed, and until then a sound bike that's stuck in it may be.
 - **A bike's repair doesn't clear its dock.** So two broken bikes in a row in one dock get the dock listed in place of the second. And two that did badly in the same two docks get both docks listed once they're repaired.
 
 ## What the servers send
@@ -71,6 +87,10 @@ Each answers a GET with `{"items": […], "next": "…"}`. While `next` isn't nu
 
 A locked bike is reserved or out of service. An undocking with no `trip` is a staff move.
 
+A bike in a snapshot or a docking may have a `kind`, which is a non-empty string, and a `charge`, which is a whole number from 0 to 100. An undocking may have a `charge`. Each may be missing or null, and any other value fails the run.
+
+    {"type": "docked", "dock": "4", "bike": "B8", "kind": "electric", "charge": 64}
+
 `FEED_URL/trips?from=…&to=…` has the trips that began in that time. `by` is `rider` or `staff`, and a trip that's under way has no `end`.
 
     {"id": "T3", "bike": "B7", "by": "rider",
@@ -84,19 +104,22 @@ A locked bike is reserved or out of service. An undocking with no `trip` is a st
 ## What's proved, and what's tested
 Proved:
 - **Riders, and not staff.** Each refusal or quick return that counts against a listed or unconfirmed bike or dock comes from an undocking in the feed, at that station and time, whose own trip is a rider's. If all trips are by staff, nothing is listed or unconfirmed. A staff move or a quick return is never taken as a ride on record, and only a rider's trip that has ended is a known ride. Which of those two kinds each list goes by, and the rides that a gap may hide, are only tested.
-- **Passing over.** For each such refusal, the rider took another bike. The station had reported this one unlocked in that dock, and since then had neither skipped a number nor said otherwise. The proof takes the events in the order that the program put them in. That no trip or other station had the bike at the time is only tested.
-- **Quick returns.** A trip is one just when a rider brings the bike back to the same station within the limit.
+- **Passing over.** For each such refusal, the rider took another bike. The station had reported this one unlocked in that dock, and since then had neither skipped a number nor said otherwise. By the station's latest snapshot or docking of each, the two were of one kind, and this one wasn't flat. The proof takes the events in the order that the program put them in. That no trip or other station had the bike at the time is only tested.
+- **Quick returns.** A trip is one just when a rider brings the bike back to the same station within the limit. None counts against a bike or a dock if its undocking's charge is below `--low-charge`.
 - **Repairs.** All the evidence against a listed or unconfirmed bike is later than each of its completed repairs.
 - **Points.** A quick return is worth 4, and a refusal among n bikes 1/n, rounded up by less than an 80-billionth. That n is right is only tested.
 - **Blame.** Given the evidence that hasn't expired, and what gaps may hide, a bike or a dock is listed just when the rules above say so. It reaches the threshold on its own evidence, and its points and counts are the totals of that. A listed dock has evidence from at least two bikes, and none of a listed bike's is from a listed dock.
 - **Unconfirmed.** No bike or dock is both listed and unconfirmed. Each unconfirmed one reaches the threshold on refusals and quick returns that the feed shows.
+- **Batteries.** No bike is both a pickup and a battery to swap. Given each bike's latest charge and where it is now, its battery is to be swapped just when the rules above say so. Finding that charge and that place is only tested.
 - **Whole answers.** No list is printed unless the events, the trips and the repairs were all read, with no page failing, and each for the whole time that the lists cover. How that time is put in the URLs is only tested.
 
-Only tested:
+Only tested, where the random small cities have both plain and mixed fleets:
 - **That a gap puts nothing on a confirmed list.** Random small cities check that losing records adds no refusal or quick return, makes none weigh more, keeps none from expiring and lists nothing new. For the last two, trips lose their ends too, and each station keeps its first and last snapshot. The check of the lists leaves out a bike that leaves a dock and comes back to it with no record of either (see Limits). A city of 1,800 bikes is checked with three outages of 8 hours.
 - **That just the right bikes and docks are unconfirmed.** Random small cities with gaps are compared with a plain model of the rules. They also check that no bike is unconfirmed for what happened in a listed or unconfirmed dock, and that nothing is unconfirmed with a whole feed whose trips have all ended. In a city of 1,800 bikes that loses two hours, or is three hours stale, at least 90% of what was listed is still shown.
 - **That no evidence is missed, and that rides make it expire.** Random small cities check that a whole feed gives just what happened, in any order and with repeats, and that just what no rides cleared is left.
-- **That the rules find real faults.** In a made-up city of 4,800 bikes, at least 90% of the planted faults are listed, and at least 95% of what's listed is really broken. It hasn't been tried on a real city's data.
+- **That the rules find real faults.** In a made-up city of 4,800 bikes, at least 90% of the planted faults are listed, and at least 95% of what's listed is really broken. With 40% of them electric the same holds, except that only 70% of the jammed docks have to be listed. It hasn't been tried on a real city's data.
+- **That a feed with no kinds or charges prints no sign of them,** and the same text at any `--low-charge`.
+- **Each bike's present kind and charge.** Random small cities with gaps are compared with a plain model.
 - That each step hands all of its results to the next. Blaming and making the lists are proved one at a time.
 - The options, where a bike is now, and how the lists are ordered and printed.
 - The calls to the servers, that every page is asked for, and that a list is given up after 100 stuck pages.

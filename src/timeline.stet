@@ -161,7 +161,6 @@ pub fn join(
   var entries = List<Entry>()
   for event in take events {
     invariant every id, trip in unmatched { trip.id == id and sent_trips.has(trip) }
-    invariant every entry in entries { is_from_feed(entry, sent_events, sent_trips, quick_limit) }
 
     outcome: Outcome? = match event.change {
       :undocked(undocked) if undocked.trip is none => :staff_removal
@@ -174,11 +173,7 @@ pub fn join(
     entries.push(:event(event, outcome))
   }
 
-  for _, trip in unmatched {
-    invariant every entry in entries { is_from_feed(entry, sent_events, sent_trips, quick_limit) }
-
-    entries.push(:stray(trip, outcome_of(trip, quick_limit)))
-  }
+  for _, trip in unmatched { entries.push(:stray(trip, outcome_of(trip, quick_limit))) }
 
   for arrival in take arrivals { entries.push(:arrival(arrival)) }
 

@@ -10,7 +10,7 @@ Every rule on this page covers the unconfirmed bikes and docks too, unless it sa
 2. A gap in the feed adds no evidence. On the confirmed lists, it also keeps none from expiring and lists nothing new, except as README.md's first two limits say. That doesn't cover the batteries to swap, which go by the latest word on record.
 3. Nothing from before a bike's latest completed repair counts against it.
 4. A staff move is never a refusal, a quick return or a sign that a bike is fine.
-5. One bad bike never gets a dock blamed, and no bike is picked up for what happened in a dock that's blamed.
+5. One bad bike never gets a dock blamed, and no bike is picked up for what happened in a dock that's blamed. One bike's points are only enough if the workshop then found no fault in it.
 6. The warehouse never gets a list that was made from only part of the servers' answers.
 7. No bike or dock is both listed and unconfirmed, and what's unconfirmed changes nothing on the confirmed lists.
 8. An unconfirmed bike or dock reaches the threshold on recorded refusals and quick returns alone.
@@ -18,10 +18,17 @@ Every rule on this page covers the unconfirmed bikes and docks too, unless it sa
 10. No refusal counts against a bike or its dock while that bike was flat, or when the rider took another kind.
 11. No bike is both a pickup and a battery to swap.
 12. A feed with no kinds or charges is judged as one kind that's never flat, and its text has no Kind column and no batteries.
+13. A bike in which no fault was found starts again from no points.
+14. If no record has `no_fault` true, every list is just as it would be without that field.
 
 ## Other rules
 - A refusal or a quick return counts from the moment that the rider took a bike. One at the very moment of a repair is cleared by it.
-- A repair that's dated in the future is believed, with a warning on standard error. It keeps its bike off the batteries to swap too.
+- A repair that's dated in the future is believed, with a warning on standard error. It keeps its bike off the batteries to swap too, and its `no_fault` counts already.
+- A finding of no fault covers all of its bike's points since the repair before it, in every dock, even those that rides had cleared from the bike. A later repair doesn't undo it. The bike's other points in a dock are left out as before, if they're the worst.
+- If two repairs of a bike are completed at the same moment and only one has `no_fault` true, a fault was found.
+- A bike that reaches the threshold in other docks after it was found sound, or may have in a gap, is still left out of a dock altogether.
+- Points that a gap may hide are covered by a finding of no fault if they may date from the time that it covers. If a bike stays in its dock through the finding, that goes for all the refusals that may be hidden in that stay. They only ever excuse.
+- A `no_fault` that isn't true, false or null fails the run even on a record with no `completed_at`.
 - A `charge` may be written as `19.0`, but one with an exponent fails the run. A `kind` on an undocking is ignored, whatever its value, and so is a `kind` or a `charge` on a locking or an unlocking.
 - A station's refusals don't count for as long as it lists a bike that's on a trip, or that another station lists. A trip with no end, or a station that then skips a number or falls silent, only contradicts it once.
 - Collecting a reserved bike passes over nothing.

@@ -284,6 +284,14 @@ test "nor is there if a kind or a charge can't be, though either may be null" {
   })
 }
 
+test "there's no list if a no_fault is neither true, false nor null, even on an open repair" {
+  completed_at = each(`"2027-03-01T08:00:00Z"`, "null")
+  no_fault = each(`"true"`, "1", "0", "[]")
+  sent = `{"bike":"flat","completed_at":` + completed_at + `,"no_fault":` + no_fault + "}"
+  Peers.scripts["repairs"] = [[sent]]
+  with_servers(() => expect_refusal("can't read the repairs"))
+}
+
 test "a battery is to be swapped below --low-charge, which is 20 by default" {
   (charge, arguments, count) = each(
     (19, "", 1),

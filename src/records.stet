@@ -54,6 +54,19 @@ pub data Stop { station: StationId, at: Moment }
 pub data Trip { id: TripId, bike: BikeId, by: Mover, start: Stop, end: Stop? }
 pub Trip is Json
 
-// A repair that's still open has no `completed_at`.
-pub data Repair { bike: BikeId, completed_at: Moment? }
-pub Repair is Json
+// A repair that's still open has no `completed_at`. `no_fault` says that the bike was found sound.
+pub data Repair { bike: BikeId, completed_at: Moment?, no_fault: Bool = false }
+
+// A `no_fault` that's missing, null or false makes the same record.
+pub data SentRepair { bike: BikeId, completed_at: Moment?, no_fault: Bool? }
+pub SentRepair is Json
+
+pub Repair is StandIn {
+  fn stand_in(self) -> SentRepair {
+    SentRepair { bike: @bike, completed_at: @completed_at, no_fault: @no_fault }
+  }
+
+  fn from_stand_in(take sent: SentRepair) -> Repair? {
+    Repair { bike: sent.bike, completed_at: sent.completed_at, no_fault: sent.no_fault == true }
+  }
+}

@@ -67,3 +67,15 @@ test "so is any other kind, except on an undocking, where it isn't read" {
   kind = each(`""`, "7", "[]")
   expect changes_with(`"kind":` + kind).map(it => it is none) == [true, true, false]
 }
+
+test "a repair is an ordinary one unless its no_fault is true" {
+  (member, no_fault) = each(
+    ("", false),
+    (`,"no_fault":null`, false),
+    (`,"no_fault":false`, false),
+    (`,"no_fault":true`, true),
+  )
+  sent = `{"bike":"B7","completed_at":"1970-01-01T00:01:00Z"` + member + "}"
+  expect json.decode<Repair>(sent)
+    == Repair { bike: "B7", completed_at: Moment.from_seconds(60), no_fault }
+}

@@ -316,7 +316,7 @@ fn Index.marks_elsewhere(self, bike: BikeId, dock: Dock) -> List<Mark> {
 }
 
 // A broken bike that stays in one dock looks just like a jammed dock, so the dock's score has to
-// reach the threshold even without its worst bike.
+// reach the threshold even without its worst bike. What a bike was acquitted of always stays in.
 fn is_bad_without_any_one_bike(
   marks: [Mark],
   suspicions: [Suspicion],
@@ -327,7 +327,7 @@ fn is_bad_without_any_one_bike(
   spare = highest_score(marks, suspicions) - threshold
   if spare < 0 { return false }
 
-  against = marks.group_by(it => it.bike)
+  against = marks.filter(it => not it.is_acquitted).group_by(it => it.bike)
   about = suspicions.group_by(it => it.bike)
   prove every bike: BikeId {
     total_without(bike, marks, suspicions)

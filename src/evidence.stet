@@ -1,4 +1,5 @@
 // Decides which marks still count, given the repairs and the proper rides that came after them.
+import ./acquittals
 import ./doubts { Doubt }
 import ./gaps
 import ./history { Coverage, Mark, Summary, Trouble }
@@ -66,6 +67,8 @@ pub fn gather(entries: [Entry], repairs: [Repair], now: Moment, low_charge: Char
   // another to the workshop and never be noticed.
   var against_docks = marks
   against_docks.retain(mark => known.docks.keeps(mark.dock, mark.at))
+  acquitted = acquittals.find(repairs)
+  for edit mark in against_docks { mark.is_acquitted = acquitted.cover(mark.bike, mark.at) }
 
   on_record = latest_rides(entries, with_doubtful: true)
   recorded = Evidence {

@@ -9,8 +9,9 @@ import ./witness { is_available, is_witnessed, last_report, latest_seq, was_pass
 pub type Trouble = passed_over(among: Choices) | quick_return
 pub type Choices = Int where it >= 2
 
-// One piece of evidence. It doesn't yet say whether the bike or the dock was to blame.
-pub data Mark { at: Moment, bike: BikeId, dock: Dock, trouble: Trouble }
+// One piece of evidence. It doesn't yet say whether the bike or the dock was to blame, unless
+// its bike's next repair found no fault. That's only looked up for the marks against a dock.
+pub data Mark { at: Moment, bike: BikeId, dock: Dock, trouble: Trouble, is_acquitted: Bool = false }
 
 // How many times riders took a bike, and for how many of those their choice could be reconstructed.
 // A station is interrupted if it has a gap that makes all of its points start again.

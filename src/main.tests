@@ -206,6 +206,18 @@ test "a repair takes a bike off the list, even if it's on a later page" {
   with_servers(() => { expect listed() == ("", "2") })
 }
 
+test "a bike that the workshop finds sound gets its dock listed in its place" {
+  (member, docks) = each(
+    (`,"no_fault":true`, "2 1"),
+    (`,"no_fault":false`, "2"),
+    (`,"no_fault":null`, "2"),
+    ("", "2"),
+  )
+  sent = `{"bike":"flat","completed_at":"2027-03-01T08:00:00Z"` + member + "}"
+  Peers.scripts["repairs"] = [[sent]]
+  with_servers(() => { expect listed() == ("", docks) })
+}
+
 test "a repair that's dated in the future is believed, with a warning" {
   Peers.repairs.push(Repair { bike: "flat", completed_at: minute(morning) + 24h * 365 })
   with_servers(() => {

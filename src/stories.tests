@@ -1,7 +1,7 @@
 // Tells what happened at Quay an event at a time, and sums up the report on it.
 import ./blame { point }
 import ./records { Change, Event, Mover, Repair, Trip }
-import ./report { Lists, Tuning, Window }
+import ./report { Lists, Report, Tuning, Window }
 import ./samples { docked, minute, snapshot, trip, undocked }
 
 // `now` is the minute of the next event.
@@ -25,12 +25,19 @@ pub fn Story.gap(edit self, skipped: Int = 2, bikes: [Str] = ["a", "b"]) {
   @add(snapshot(bikes))
 }
 
-// The trip takes ten minutes, and ends in a dock of the same name.
-pub fn Story.ride(edit self, bike: Str, dock: Str, to: Str = "Quay", by: Mover = :rider) {
+// The trip ends in a dock of the same name.
+pub fn Story.ride(
+  edit self,
+  bike: Str,
+  dock: Str,
+  to: Str = "Quay",
+  by: Mover = :rider,
+  minutes: Int = 10,
+) {
   id = "trip {@now}"
-  @trips.push(trip(id, bike, @now, @now + 10, to, by))
+  @trips.push(trip(id, bike, @now, @now + minutes, to, by))
   @add(undocked(bike, dock, id))
-  @now += 9
+  @now += minutes - 1
   @add(docked(bike, dock), to)
 }
 
@@ -42,11 +49,16 @@ pub fn passed_over(times: Int = 24) -> Story {
   story
 }
 
-// What's listed and what's unconfirmed, with the default options.
-pub fn Story.shown(self) -> (Text, Text) {
+// The options are the defaults.
+pub fn Story.report(self) -> Report {
   window = Window { from: minute(@now) - 24h * 7, to: minute(@now) }
   tuning = Tuning { quick_limit: 3m, threshold: 12 * point, low_charge: 20 }
-  made = report.make(window, @events, @trips, @repairs, tuning)
+  report.make(window, @events, @trips, @repairs, tuning)
+}
+
+// What's listed and what's unconfirmed.
+pub fn Story.shown(self) -> (Text, Text) {
+  made = @report()
   (summary(made.confirmed()), summary(made.unconfirmed))
 }
 

@@ -1,0 +1,184 @@
+// What whole reports show once the workshop has found no fault in a bike.
+import ./records { Repair }
+import ./samples { docked, minute, snapshot, undocked }
+import ./stories { Story, passed_over }
+
+// Staff take the bike from its dock, and its repair is completed a minute later.
+fn Story.send_in(edit self, bike: Str, dock: Str = "2", no_fault: Bool = true) {
+  @add(undocked(bike, dock))
+  @repairs.push(Repair { bike, completed_at: minute(@now), no_fault })
+  @now += 1
+}
+
+// Bike b stands in dock 2 while riders take bike a, and is then found sound.
+fn found_sound(refusals: Int = 24) -> Story {
+  var story = passed_over(refusals)
+  story.send_in("b")
+  story
+}
+
+// A bike is put in a dock, and stands there while riders take bike a.
+fn Story.strand(edit self, bike: Str, refusals: Int, dock: Str = "2") {
+  @add(docked(bike, dock))
+  for _ in 0..refusals { @ride("a", "1") }
+}
+
+// What's listed after a last snapshot, where nothing is unconfirmed.
+fn Story.listed(self, bikes: [Str] = ["a"]) -> Text {
+  var story = copy self
+  story.add(snapshot(bikes))
+  (listed, unconfirmed) = story.shown()
+  expect unconfirmed == ""
+  listed
+}
+
+const dock_with_b = "Quay 2 with b: 12.0 for 24"
+
+// ## The dock
+
+test "a dock is listed on the points of one bike that was found sound" {
+  expect found_sound().listed() == dock_with_b
+  expect found_sound(refusals: 23).listed() == ""
+}
+
+test "it isn't after an ordinary repair, or while the repair is open" {
+  var story = passed_over()
+  story.send_in("b", no_fault: false)
+  expect story.listed() == ""
+
+  story.repairs = [Repair { bike: "b", completed_at: none, no_fault: true }]
+  expect story.listed() == "b gone from Quay: 12.0 for 24"
+}
+
+test "quick returns are the dock's too" {
+  var story = Story {}
+  story.add(snapshot(["", "b"]))
+  for _ in 0..3 { story.ride("b", "2", minutes: 1) }
+  story.send_in("b")
+  expect story.listed([]) == "Quay 2 with b: 12.0 for 0"
+  expect story.report().docks[0].evidence.quick_returns == 3
+}
+
+test "the worst of the dock's other bikes is still left out, unless it's found sound too" {
+  var story = found_sound()
+  story.strand("c", refusals: 4)
+  expect story.listed(["a", "c"]) == "Quay 2 with b c: 14.0 for 28"
+
+  story = found_sound(refusals: 20)
+  story.strand("c", refusals: 4)
+  expect story.listed(["a", "c"]) == ""
+
+  story.send_in("c")
+  expect story.listed() == "Quay 2 with b c: 12.0 for 24"
+}
+
+test "a bike that sticks in the listed dock next isn't picked up" {
+  var story = found_sound()
+  story.strand("c", refusals: 30)
+  expect story.listed(["a", "c"]) == "Quay 2 with b c: 27.0 for 54"
+}
+
+test "three rides still clear the dock" {
+  var story = found_sound()
+  story.add(docked("c", "2"))
+  for _ in 0..2 { story.ride("c", "2") }
+  expect story.listed(["a", "c"]) == dock_with_b
+
+  story.ride("c", "2")
+  expect story.listed(["a", "c"]) == ""
+}
+
+test "a dock that a gap takes off the list is unconfirmed" {
+  var story = found_sound()
+  story.add(snapshot(["a"]))
+  story.gap(bikes: ["a"])
+  expect story.shown() == ("", dock_with_b)
+}
+
+test "a bike that's bad in other docks since it was found sound is still left out" {
+  var story = found_sound()
+  story.strand("b", refusals: 23, dock: "3")
+  expect story.listed(["a", "", "b"]) == dock_with_b
+
+  story.ride("a", "1")
+  expect story.listed(["a", "", "b"]) == "b at Quay 3: 12.0 for 24"
+}
+
+// ## Which points a finding covers
+
+test "the bike starts again from no points, and its new ones don't blame the dock" {
+  var story = found_sound(refusals: 23)
+  story.strand("b", refusals: 23)
+  expect story.listed(["a", "b"]) == ""
+
+  story.ride("a", "1")
+  expect story.listed(["a", "b"]) == "b at Quay 2: 12.0 for 24"
+}
+
+test "a finding doesn't cover the points from before an earlier repair" {
+  var story = passed_over(30)
+  story.send_in("b", no_fault: false)
+  (refusals, expected) = each((23, ""), (24, "Quay 2 with b: 27.0 for 54"))
+  story.strand("b", refusals)
+  story.send_in("b")
+  expect story.listed() == expected
+}
+
+test "a later repair doesn't undo it, and two findings add up" {
+  var story = found_sound()
+  story.strand("b", refusals: 2)
+  story.send_in("b", no_fault: false)
+  expect story.listed() == "Quay 2 with b: 13.0 for 26"
+
+  story = found_sound(refusals: 12)
+  story.strand("b", refusals: 12)
+  story.send_in("b")
+  story.repairs.reverse()
+  expect story.listed() == dock_with_b
+}
+
+test "it covers a refusal at its very moment" {
+  var story = passed_over()
+  (early, expected) = each((0s, dock_with_b), (1s, ""))
+  completed_at = story.trips[23].start.at - early
+  story.repairs = [Repair { bike: "b", completed_at, no_fault: true }]
+  expect story.listed(["a", "b"]) == expected
+}
+
+test "if two repairs are completed at once, the one that found a fault is believed" {
+  var story = found_sound()
+  (no_fault, expected) = each((false, ""), (true, dock_with_b))
+  story.repairs.insert(each(0, 1), Repair { ..story.repairs[0], no_fault })
+  expect story.listed() == expected
+}
+
+test "a finding that's dated in the future is believed" {
+  var story = passed_over()
+  story.repairs = [Repair { bike: "b", completed_at: minute(999_999), no_fault: true }]
+  expect story.listed(["a", "b"]) == dock_with_b
+}
+
+// This is one of README.md's limits, if the bike was really broken.
+test "each dock keeps its own share of the points" {
+  var story = passed_over()
+  story.add(undocked("b", "2"))
+  (refusals, also) = each((23, ""), (24, ", Quay 3 with b: 12.0 for 24"))
+  story.strand("b", refusals, dock: "3")
+  story.send_in("b", dock: "3")
+  expect story.listed() == dock_with_b + also
+}
+
+test "the bike's rides from another dock don't clear this one, before the finding or after" {
+  var story = passed_over()
+  is_before = each(true, false)
+  story.add(undocked("b", "2"))
+  story.add(docked("b", "3"))
+  if not is_before {
+    story.send_in("b", dock: "3")
+    story.add(docked("b", "3"))
+  }
+
+  for _ in 0..2 { story.ride("b", "3") }
+  story.send_in("b", dock: "3")
+  expect story.listed() == dock_with_b
+}

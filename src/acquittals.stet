@@ -24,9 +24,12 @@ fn completions(repairs: [Repair], no_fault: Bool) -> Map<BikeId, List<Moment>> {
 
 // Trouble brings a bike in for its next repair, so only that one can acquit it. If two are
 // completed at once, the one that found a fault is believed.
-pub fn Acquittals.cover(self, bike: BikeId, at: Moment) -> Bool {
-  found_sound = first_since(@sound.get(bike) else [], at) else return false
-  found_sound < (first_since(@faulty.get(bike) else [], at) else return true)
+pub fn Acquittals.cover(self, bike: BikeId, at: Moment) -> Bool { @may_cover(bike, at, at) }
+
+// The same, for trouble that may have been at any moment from one time to another.
+pub fn Acquittals.may_cover(self, bike: BikeId, from: Moment, to: Moment) -> Bool {
+  found_sound = first_since(@sound.get(bike) else [], from) else return false
+  found_sound < (first_since(@faulty.get(bike) else [], to) else return true)
 }
 
 fn first_since(times: [Moment], from: Moment) -> Moment? {

@@ -328,7 +328,7 @@ fn is_bad_without_any_one_bike(
   if spare < 0 { return false }
 
   against = marks.filter(it => not it.is_acquitted).group_by(it => it.bike)
-  about = suspicions.group_by(it => it.bike)
+  about = suspicions.filter(it => not it.is_acquitted).group_by(it => it.bike)
   prove every bike: BikeId {
     total_without(bike, marks, suspicions)
       == threshold + spare - total(against.get(bike) else []) - suspected(about.get(bike) else [])

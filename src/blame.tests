@@ -119,8 +119,10 @@ test "no bike is listed or unconfirmed for what happened in a dock that's either
   var rng = random.new(seed)
   world = worlds.faulty_world(edit rng).with_gaps(edit rng)
   entries = timeline.join(world.events, world.trips, 3m)
+  repairs: List<Repair> = if each(false, true) { worlds.some_repairs(world, edit rng) } else { [] }
   for points in [1, 2, 4] {
-    Verdict { listed, unconfirmed, .. } = find(entries, [], minute(world.now), points * point, 20)
+    Verdict { listed, unconfirmed, .. } =
+      find(entries, repairs, minute(world.now), points * point, 20)
     docks = (listed.docks + unconfirmed.docks).map(bad => bad.dock)
     for bad in listed.bikes + unconfirmed.bikes {
       expect bad.marks.filter(mark => docks.has(mark.dock)) == []

@@ -6,6 +6,7 @@ import ./timeline { Arrival, Entry, Outcome, Position }
 // What may have happened, no later than `at`, to a bike, in a dock, or to that bike in that dock.
 pub data Doubt {
   at: Moment,
+  since: Position? = none,  // For a stay's refusals, the entry that they can't have come before.
   bike: BikeId? = none,
   dock: Dock? = none,
   rides: Int = 0,
@@ -170,7 +171,7 @@ fn Search.see_standing(edit self, bike: BikeId, station: StationId, id: DockId) 
     @doubts[index].at = @at
   } else {
     stay.running_doubt = @doubts.size
-    @doubts.push(Doubt { at: @at, bike, dock: Dock { station, id }, refusals })
+    @doubts.push(Doubt { at: @at, since, bike, dock: Dock { station, id }, refusals })
   }
 }
 
@@ -193,7 +194,7 @@ fn Search.begin_stay(edit self, bike: BikeId, station: StationId, id: DockId, is
 
   refusals = @stations[station].choices_between(arrived, @position)
   if refusals > 0 {
-    @doubts.push(Doubt { at: @at, bike, dock: Dock { station, id }, refusals })
+    @doubts.push(Doubt { at: @at, since: arrived, bike, dock: Dock { station, id }, refusals })
   }
 }
 

@@ -124,7 +124,7 @@ test "a refusal that's dropped with a gap may have been real, and the lost event
   expect marks(events, [trip("t", "a", 1, 9, to: "Mill")]) == ("b=2 1=1 2=2", "1=1")
 }
 
-test "a stay's hidden refusals add up across snapshots, and are dated by the last" {
+test "a stay's hidden refusals add up across snapshots, from the first to the last" {
   events = [
     event(1, undocked("a", "1", "t")),
     event(2, docked("a", "1")),
@@ -134,7 +134,7 @@ test "a stay's hidden refusals add up across snapshots, and are dated by the las
   ]
   dock = Dock { station: "Quay", id: "2" }
   expect doubts_after(events, []).filter(it => it.bike == "b")
-    == [Doubt { at: minute(5), bike: "b", dock, refusals: 2 }]
+    == [Doubt { at: minute(5), since: 0, bike: "b", dock, refusals: 2 }]
 }
 
 test "a bike that came and went during a gap may have been passed over in any free dock" {

@@ -16,7 +16,13 @@ const rides_to_clear_dock = 3
 
 // Marks that a whole feed might have had. They can excuse a bike or a dock, but never accuse one.
 // They have no bike or no dock if it could have been any.
-pub data Suspicion { bike: BikeId?, dock: Dock?, trouble: Trouble, count: Size }
+pub data Suspicion {
+  bike: BikeId?,
+  dock: Dock?,
+  trouble: Trouble,
+  count: Size,
+  is_acquitted: Bool = false,
+}
 
 // A mark or a suspicion may be in both of its lists.
 pub data Evidence {
@@ -88,7 +94,9 @@ pub fn gather(entries: [Entry], repairs: [Repair], now: Moment, low_charge: Char
     }
 
     if doubt.dock is some(dock) and known.docks.keeps(dock, doubt.at) {
-      about_docks.append(hidden_by(doubt))
+      from = if doubt.since is some(position) { entries[position].at() } else { doubt.at }
+      is_acquitted = doubt.bike is some(bike) and acquitted.may_cover(bike, from, doubt.at)
+      about_docks.append(hidden_by(doubt, is_acquitted))
     }
   }
 
@@ -100,11 +108,17 @@ pub fn gather(entries: [Entry], repairs: [Repair], now: Moment, low_charge: Char
   Readings { sure, recorded, coverage: with_gaps }
 }
 
-fn hidden_by(doubt: Doubt) -> List<Suspicion> {
+fn hidden_by(doubt: Doubt, is_acquitted: Bool = false) -> List<Suspicion> {
   // A refusal weighs the most when there were only two bikes.
   [(Trouble.passed_over(among: 2), doubt.refusals), (Trouble.quick_return, doubt.quick_returns)]
     .filter(((_, count)) => count > 0)
-    .map(((trouble, count)) => Suspicion { bike: doubt.bike, dock: doubt.dock, trouble, count })
+    .map(((trouble, count)) => Suspicion {
+      bike: doubt.bike,
+      dock: doubt.dock,
+      trouble,
+      count,
+      is_acquitted,
+    })
 }
 
 fn keep_or_suspect(
@@ -113,7 +127,8 @@ fn keep_or_suspect(
   is_sure: fn(Mark) -> Bool,
 ) {
   for mark in marks.filter(it => not is_sure(it)) {
-    suspicions.push(Suspicion { bike: mark.bike, dock: mark.dock, trouble: mark.trouble, count: 1 })
+    Mark { bike, dock, trouble, is_acquitted, .. } = mark
+    suspicions.push(Suspicion { bike, dock, trouble, count: 1, is_acquitted })
   }
 
   marks.retain(it => is_sure(it))

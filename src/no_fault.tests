@@ -182,3 +182,89 @@ test "the bike's rides from another dock don't clear this one, before the findin
   story.send_in("b", dock: "3")
   expect story.listed() == dock_with_b
 }
+
+// ## Gaps
+
+// The feed lacks these rides' trips, so their refusals are only suspected.
+fn Story.hide_refusals(edit self, count: Int) {
+  for _ in 0..count {
+    @ride("a", "1")
+    _ = @trips.pop()
+  }
+}
+
+// What's shown once bike c has earned the threshold, half in dock 3 and then half in dock 2.
+fn Story.shown_after_c(self) -> (Text, Text) {
+  var story = copy self
+  story.strand("c", refusals: 12, dock: "3")
+  story.add(undocked("c", "3"))
+  story.strand("c", refusals: 12)
+  story.add(snapshot(["a", "c"]))
+  story.shown()
+}
+
+const c_in_dock = "c at Quay 2: 12.0 for 24"
+
+// What's shown once bike b, which is still in dock 2, has been passed over 24 times more.
+fn Story.shown_after_more_of_b(self) -> (Text, Text) {
+  var story = copy self
+  story.add(snapshot(["a", "b"]))
+  for _ in 0..24 { story.ride("a", "1") }
+  story.add(snapshot(["a", "b"]))
+  story.shown()
+}
+
+// The workshop sees to the bike where it stands.
+fn Story.repair_in_place(edit self, bike: Str, no_fault: Bool = true) {
+  @repairs.push(Repair { bike, completed_at: minute(@now), no_fault })
+  @now += 1
+}
+
+const b_in_dock = "b at Quay 2: 12.0 for 24"
+
+test "refusals that a gap may hide never get the dock listed" {
+  var story = passed_over(23)
+  story.hide_refusals(30)
+  story.send_in("b")
+  expect story.listed() == ""
+}
+
+test "but the next bike isn't listed if they might have" {
+  var story = passed_over(20)
+  (hidden, expected) = each((3, (c_in_dock, "")), (4, ("", c_in_dock)))
+  story.hide_refusals(hidden)
+  story.send_in("b")
+  expect story.shown_after_c() == expected
+}
+
+test "nor is the same bike, even if the feed only shows after the finding that it never left" {
+  var story = passed_over(0)
+  story.hide_refusals(24)
+  (no_fault, expected) = each((false, (b_in_dock, "")), (true, ("", b_in_dock)))
+  story.repair_in_place("b", no_fault)
+  expect story.shown_after_more_of_b() == expected
+}
+
+test "what may be hidden after the finding, or before an earlier repair, doesn't excuse it" {
+  var story = passed_over(0)
+  if each(false, true) {
+    story.hide_refusals(24)
+    story.add(snapshot(["a", "b"]))
+    story.repair_in_place("b", no_fault: false)
+    story.repair_in_place("b")
+  } else {
+    story.repair_in_place("b")
+    story.add(snapshot(["a", "b"]))
+    story.hide_refusals(24)
+  }
+
+  expect story.shown_after_more_of_b() == (b_in_dock, "")
+}
+
+test "the bike is kept off the list too if only hidden rides may have cleared the dock" {
+  var story = passed_over()
+  story.add(snapshot(["a", "b"]))
+  story.gap(skipped: 3)
+  story.repair_in_place("b")
+  expect story.shown_after_more_of_b() == ("", "Quay 2 with b: 24.0 for 48")
+}

@@ -216,20 +216,23 @@ test "a bike that's in one dock on both sides of a gap is supposed to have had i
   expect story.listed() == ["a"]
 }
 
-fn report_of(world: World, points: Int) -> Report {
+fn report_of(world: World, points: Int, repairs: [Repair] = []) -> Report {
   window = Window { from: minute(0), to: minute(world.now + 1) }
   settings = Tuning { quick_limit: 3m, threshold: points * blame.point, low_charge: 20 }
-  make(window, world.events, world.trips, [], settings)
+  make(window, world.events, world.trips, repairs, settings)
 }
 
-fn listed_in(world: World, points: Int) -> List<Text> {
-  all_listed(report_of(world, points).confirmed())
+fn listed_in(world: World, points: Int, repairs: [Repair] = []) -> List<Text> {
+  all_listed(report_of(world, points, repairs).confirmed())
 }
 
 test "neither the order of the records nor their repeats change the report" (seed: u64) {
   var rng = random.new(seed)
   world = worlds.faulty_world(edit rng).with_gaps(edit rng)
   expect report_of(world.with_repeats(edit rng), 1) == report_of(world, 1)
+
+  repairs = worlds.some_repairs(world, edit rng)
+  expect report_of(world, 1, repairs.reversed() + repairs) == report_of(world, 1, repairs)
 }
 
 test "losing records puts no bike or dock on a list" (seed: u64) {
@@ -243,6 +246,19 @@ test "losing records puts no bike or dock on a list" (seed: u64) {
     // The test above has that case, and evidence.tests checks that it adds no evidence either.
     if world.has_unseen_round_trip(partial) { continue }
     expect listed_in(partial, points).filter(it => not whole.has(it)) == []
+  }
+}
+
+test "nor does it when the workshop often finds no fault" (seed: u64) {
+  var rng = random.new(seed)
+  world = worlds.faulty_world(edit rng)
+  repairs = List.filled_by(6, _ => worlds.some_repairs(world, edit rng)).flat_map(it => copy it)
+  points = [1, 2, 4, 8, 12][rng.below(5)]
+  whole = listed_in(world, points, repairs)
+  for _ in 0..10 {
+    partial = world.with_gaps(edit rng)
+    if world.has_unseen_round_trip(partial) { continue }
+    expect listed_in(partial, points, repairs).filter(it => not whole.has(it)) == []
   }
 }
 

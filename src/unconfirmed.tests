@@ -148,6 +148,14 @@ fn worth(marks: [Mark]) -> Int {
   marks.sum(mark => if mark.trouble is :passed_over(among) { point / among } else { 4 * point })
 }
 
+// Whether the first of the bike's repairs since the mark found no fault.
+fn was_found_sound(mark: Mark, repairs: [Repair]) -> Bool {
+  later =
+    repairs.filter(it => it.bike == mark.bike and it.completed_at is some(at) and at >= mark.at)
+  next = later.filter_map(it => it.completed_at).min() else return false
+  later.filter(it => it.completed_at == next).all(it => it.no_fault)
+}
+
 // The bikes and docks that the records alone would list, each with its tenths of a point.
 fn plainly_blamed(world: World, repairs: [Repair], threshold: Int) -> Map<Text, Int> {
   marks = history.replay(timeline.join(world.events, world.trips, 3m), 20, _ => true).marks
@@ -165,7 +173,8 @@ fn plainly_blamed(world: World, repairs: [Repair], threshold: Int) -> Map<Text, 
       worth(on_bikes.filter(it => it.bike == mark.bike and it.dock != dock)) < threshold
     })
 
-    worst = case.group_by(it => it.bike).map((_, own) => worth(own)).max() else 0
+    unexplained = case.filter(mark => not was_found_sound(mark, repairs))
+    worst = unexplained.group_by(it => it.bike).map((_, own) => worth(own)).max() else 0
     if worth(case) - worst >= threshold {
       blamed["{dock.station} {dock.id}"] = worth(case) * 10 / point
       bad_docks.add(dock)

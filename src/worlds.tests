@@ -227,6 +227,7 @@ pub fn some_repairs(world: World, edit rng: random.Rng) -> List<Repair> {
   List.filled_by(rng.below(4), _ => Repair {
     bike: "bike {rng.below(6)}",
     completed_at: minute(rng.below(world.now)),
+    no_fault: rng.below(2) == 0,
   })
 }
 

@@ -1,4 +1,5 @@
 // Scores the marks, and decides whether a bike or a dock is to blame for them.
+import ./acquittals
 import ./evidence { Evidence, Suspicion }
 import ./history { Coverage, Mark, Trouble }
 import ./records { BikeId, Charge, Dock, Repair }
@@ -56,6 +57,14 @@ pub fn find(
   claim are_founded(result.listed, entries, threshold, low_charge)
   claim are_founded(result.unconfirmed, entries, threshold, low_charge)
   claim are_apart(result.listed, result.unconfirmed)
+  claim follow_findings(result.listed, repairs, threshold)
+  claim follow_findings(result.unconfirmed, repairs, threshold)
+
+  // A bike that was never found sound can't get a dock blamed by itself.
+  claim every bad in result.listed.docks + result.unconfirmed.docks {
+    has_several_bikes(bad.marks)
+      or repairs.any(it => it.no_fault and bad.marks.all(mark => mark.bike == it.bike))
+  }
 
   readings = evidence.gather(entries, repairs, now, low_charge)
   listed = judge(readings.sure, threshold)
@@ -96,8 +105,8 @@ fn judge(gathered: Evidence, threshold: Threshold) -> Findings {
     }
   }
 
-  // One bike never gets a dock blamed.
-  claim every bad in result.docks { has_several_bikes(bad.marks) }
+  // One bike never gets a dock blamed, unless it was acquitted of enough.
+  claim every bad in result.docks { is_more_than_one_bad_bike(bad.marks, threshold) }
 
   // A dock that's blamed reaches the threshold, on marks that were made in it.
   claim every bad in result.docks {
@@ -126,7 +135,7 @@ fn judge(gathered: Evidence, threshold: Threshold) -> Findings {
 
   index = Index.of(gathered, threshold)
   docks = index.bad_docks()
-  prove every bad in docks { has_several_bikes(bad.marks) } by {
+  prove every bad in docks { is_more_than_one_bad_bike(bad.marks, threshold) } by {
     one_bike_is_not_enough(bad.marks, threshold)
   }
 
@@ -327,8 +336,8 @@ fn is_bad_without_any_one_bike(
   spare = highest_score(marks, suspicions) - threshold
   if spare < 0 { return false }
 
-  against = marks.filter(it => not it.is_acquitted).group_by(it => it.bike)
-  about = suspicions.filter(it => not it.is_acquitted).group_by(it => it.bike)
+  against = marks.group_by(it => suspect(it.bike, it.is_acquitted))
+  about = suspicions.group_by(it => suspect(it.bike, it.is_acquitted))
   prove every bike: BikeId {
     total_without(bike, marks, suspicions)
       == threshold + spare - total(against.get(bike) else []) - suspected(about.get(bike) else [])
@@ -338,6 +347,11 @@ fn is_bad_without_any_one_bike(
 
   bikes_in(marks, suspicions)
     .all(bike => highest_score(against.get(bike) else [], about.get(bike) else []) <= spare)
+}
+
+// The bike that may be to blame for some trouble in a dock.
+fn suspect(bike: BikeId?, is_acquitted: Bool) -> BikeId? {
+  if is_acquitted { none } else { bike }
 }
 
 // Each bike that they name, once.

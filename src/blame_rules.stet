@@ -17,9 +17,11 @@ spec fn suspected_elsewhere(gathered: Evidence, bike: BikeId, dock: Dock) -> Int
   suspected(gathered.about_bikes.filter(it => it.bike == bike).filter(it => it.dock != dock))
 }
 
+// What a bike was acquitted of stays in.
 spec fn total_without(bike: BikeId, marks: [Mark], suspicions: [Suspicion]) -> Int {
   opaque
-  total(marks.filter(it => it.bike != bike)) + suspected(suspicions.filter(it => it.bike != bike))
+  total(marks.filter(it => it.bike != bike or it.is_acquitted))
+    + suspected(suspicions.filter(it => it.bike != bike or it.is_acquitted))
 }
 
 spec fn reaches_without_any_bike(marks: [Mark], suspicions: [Suspicion], threshold: Int) -> Bool {
@@ -79,6 +81,10 @@ spec fn has_several_bikes(marks: [Mark]) -> Bool {
   }
 }
 
+spec fn is_more_than_one_bad_bike(marks: [Mark], threshold: Int) -> Bool {
+  has_several_bikes(marks) or total(marks.filter(it => it.is_acquitted)) >= threshold
+}
+
 // Nothing from before a bike's latest completed repair counts against it.
 pub spec fn follow_repairs(findings: Findings, repairs: [Repair]) -> Bool {
   every bad in findings.bikes {
@@ -88,6 +94,15 @@ pub spec fn follow_repairs(findings: Findings, repairs: [Repair]) -> Bool {
           completed < mark.at
         }
       }
+    }
+  }
+}
+
+// One bike only gets a dock blamed on trouble in which the workshop then found no fault.
+spec fn follow_findings(findings: Findings, repairs: [Repair], threshold: Int) -> Bool {
+  every bad in findings.docks {
+    is_more_than_one_bad_bike(bad.marks, threshold) and every mark in bad.marks {
+      mark.is_acquitted == acquittals.is_acquitted(mark.bike, mark.at, repairs)
     }
   }
 }
@@ -126,14 +141,22 @@ pub proof fn whole_feed_leaves_no_doubt(gathered: Evidence, dock: Dock, threshol
   claim may_be_at_fault(gathered, dock, threshold) == is_at_fault(gathered, dock, threshold)
 }
 
+// If nothing is acquitted, the whole of each bike is left out in turn.
+pub proof fn no_finding_changes_nothing(bike: BikeId, marks: [Mark], suspicions: [Suspicion]) {
+  require marks.all(it => not it.is_acquitted) and suspicions.all(it => not it.is_acquitted)
+  claim total_without(bike, marks, suspicions)
+    == total(marks.filter(it => it.bike != bike))
+      + suspected(suspicions.filter(it => it.bike != bike))
+}
+
 proof fn totals_split(bike: BikeId, marks: [Mark], suspicions: [Suspicion]) {
   claim total(marks) + suspected(suspicions)
     == total_without(bike, marks, suspicions)
-      + total(marks.filter(it => it.bike == bike))
-      + suspected(suspicions.filter(it => it.bike == bike))
+      + total(marks.filter(it => suspect(it.bike, it.is_acquitted) == bike))
+      + suspected(suspicions.filter(it => suspect(it.bike, it.is_acquitted) == bike))
 }
 
 proof fn one_bike_is_not_enough(marks: [Mark], threshold: Int) {
   require threshold > 0 and reaches_without_any_bike(marks, [], threshold)
-  claim has_several_bikes(marks)
+  claim is_more_than_one_bad_bike(marks, threshold)
 }

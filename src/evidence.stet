@@ -53,9 +53,21 @@ spec fn is_admissible(
     and every mark in gathered.against_docks { is_witnessed(entries, mark, low_charge) }
 }
 
+// Whether just those marks against docks are acquitted that the workshop's records acquit.
+spec fn follows_findings(gathered: Evidence, repairs: [Repair]) -> Bool {
+  every mark in gathered.against_docks {
+    mark.is_acquitted == acquittals.is_acquitted(mark.bike, mark.at, repairs)
+  }
+}
+
 pub fn gather(entries: [Entry], repairs: [Repair], now: Moment, low_charge: Charge) -> Readings {
   claim is_admissible(result.sure, entries, repairs, low_charge)
   claim is_admissible(result.recorded, entries, repairs, low_charge)
+  claim follows_findings(result.sure, repairs) and follows_findings(result.recorded, repairs)
+  claim if repairs.all(it => not it.no_fault) {
+    result.sure.about_docks.all(it => not it.is_acquitted)
+  }
+
   claim result.recorded.about_bikes.is_empty() and result.recorded.about_docks.is_empty()
 
   repaired = latest_repairs(repairs)

@@ -44,6 +44,7 @@ It exits with 1 if a server can't be read, and then prints no list. It exits wit
 - **A quick return** is worth 4 points, against the bike and the dock that it was taken from. It's worth none if the charge on its own undocking is below the limit. It's then still no proper ride, and still passes over other bikes.
 - **Points expire.** A bike's count only since its latest repair and its second-last proper ride. A dock's count since its third-last proper ride. A ride counts on any charge, and neither going flat nor being charged clears points.
 - **A dock is listed** if it reaches the threshold even without its worst bike, and without any bike that reaches it in other docks.
+- **If the workshop finds no fault in a bike,** the trouble that brought it in was the dock's. So the points that it earned there since its previous repair aren't left out as the worst bike's, and can be enough on their own. The worst of the dock's other bikes is still left out, and this one counts among those for any other points. The dock's points expire as usual, and the bike starts again from none, as after any repair.
 - **A bike is listed** if it reaches the threshold outside the listed docks. One bike in one dock can't be told from a jammed dock, so it's listed with a `*`.
 - **Gaps.** If a station skips an event's number, or contradicts itself, another station or a trip, none of its refusals count from the snapshot before that to the snapshot after. The report says how many departures were left.
 - **A ride that a gap may hide counts as a ride.** A bike's points start again when the feed loses track of it. A whole station's do when it loses two events between snapshots, or one since its last, that trips and snapshots don't account for. The report says at how many stations that happened.
@@ -71,6 +72,8 @@ src/golden/report.json shows the form of the JSON. Every member is always there,
 - **A bike that's alone of its kind at a station earns no refusals there.** Only its quick returns count against it or its dock.
 - **A kind that's seldom ridden earns points slowly.** So a jammed dock that holds such bikes takes longer to be listed, and until then a sound bike that's stuck in it may be.
 - **A bike's repair doesn't clear its dock.** So two broken bikes in a row in one dock get the dock listed in place of the second. And two that did badly in the same two docks get both docks listed once they're repaired.
+- **The workshop is believed.** So a fault that it misses can get a sound dock listed, or several if the bike did badly in each.
+- **A bike that's found sound can still be in doubt.** If no trip says where staff took it, a later gap at any station may hide a visit in which it did badly. Its dock may then be only unconfirmed.
 
 ## What the servers send
 Each answers a GET with `{"items": […], "next": "…"}`. While `next` isn't null, missing or empty, the call is repeated with `&cursor=` and its value. Times are RFC 3339, and ids are strings. Items may be repeated or out of order. But the run fails once 100 pages in a row of one list hold the same items, or none, and the last still has a `next`.
@@ -100,24 +103,28 @@ A bike in a snapshot or a docking may have a `kind`, which is a non-empty string
 `WORKSHOP_URL/repairs?from=…` has the repairs that were completed since then. One with no `completed_at` is ignored.
 
     {"bike": "B7", "completed_at": "2027-01-06T15:30:00Z"}
+    {"bike": "B9", "completed_at": "2027-01-06T15:45:00Z", "no_fault": true}
+
+`no_fault` is true if the workshop found nothing wrong with the bike. If it's missing, null or false, the repair is an ordinary one, and any other value fails the run.
 
 ## What's proved, and what's tested
 Proved:
 - **Riders, and not staff.** Each refusal or quick return that counts against a listed or unconfirmed bike or dock comes from an undocking in the feed, at that station and time, whose own trip is a rider's. If all trips are by staff, nothing is listed or unconfirmed. A staff move or a quick return is never taken as a ride on record, and only a rider's trip that has ended is a known ride. Which of those two kinds each list goes by, and the rides that a gap may hide, are only tested.
 - **Passing over.** For each such refusal, the rider took another bike. The station had reported this one unlocked in that dock, and since then had neither skipped a number nor said otherwise. By the station's latest snapshot or docking of each, the two were of one kind, and this one wasn't flat. The proof takes the events in the order that the program put them in. That no trip or other station had the bike at the time is only tested.
 - **Quick returns.** A trip is one just when a rider brings the bike back to the same station within the limit. None counts against a bike or a dock if its undocking's charge is below `--low-charge`.
-- **Repairs.** All the evidence against a listed or unconfirmed bike is later than each of its completed repairs.
+- **Repairs.** All the evidence against a listed or unconfirmed bike is later than each of its completed repairs, whether or not they found a fault.
+- **No fault found.** A refusal or a quick return is spared from being left out with a dock's worst bike just when its bike was found sound then or later, with no ordinary repair in between. If no record has `no_fault` true, nothing is spared. Which of the points that a gap may hide are spared is only tested.
 - **Points.** A quick return is worth 4, and a refusal among n bikes 1/n, rounded up by less than an 80-billionth. That n is right is only tested.
-- **Blame.** Given the evidence that hasn't expired, and what gaps may hide, a bike or a dock is listed just when the rules above say so. It reaches the threshold on its own evidence, and its points and counts are the totals of that. A listed dock has evidence from at least two bikes, and none of a listed bike's is from a listed dock.
+- **Blame.** Given the evidence that hasn't expired, and what gaps may hide, a bike or a dock is listed just when the rules above say so. It reaches the threshold on its own evidence, and its points and counts are the totals of that. A listed dock has evidence from at least two bikes, or reaches the threshold on points that were spared. None of a listed bike's evidence is from a listed dock.
 - **Unconfirmed.** No bike or dock is both listed and unconfirmed. Each unconfirmed one reaches the threshold on refusals and quick returns that the feed shows.
 - **Batteries.** No bike is both a pickup and a battery to swap. Given each bike's latest charge and where it is now, its battery is to be swapped just when the rules above say so. Finding that charge and that place is only tested.
 - **Whole answers.** No list is printed unless the events, the trips and the repairs were all read, with no page failing, and each for the whole time that the lists cover. How that time is put in the URLs is only tested.
 
 Only tested, where the random small cities have both plain and mixed fleets:
-- **That a gap puts nothing on a confirmed list.** Random small cities check that losing records adds no refusal or quick return, makes none weigh more, keeps none from expiring and lists nothing new. For the last two, trips lose their ends too, and each station keeps its first and last snapshot. The check of the lists leaves out a bike that leaves a dock and comes back to it with no record of either (see Limits). A city of 1,800 bikes is checked with three outages of 8 hours.
+- **That a gap puts nothing on a confirmed list.** Random small cities check that losing records adds no refusal or quick return, makes none weigh more, keeps none from expiring and lists nothing new. For the last two, trips lose their ends too, and each station keeps its first and last snapshot. The check of the lists is also made with findings of no fault. It leaves out a bike that leaves a dock and comes back to it with no record of either (see Limits). A city of 1,800 bikes is checked with three outages of 8 hours.
 - **That just the right bikes and docks are unconfirmed.** Random small cities with gaps are compared with a plain model of the rules. They also check that no bike is unconfirmed for what happened in a listed or unconfirmed dock, and that nothing is unconfirmed with a whole feed whose trips have all ended. In a city of 1,800 bikes that loses two hours, or is three hours stale, at least 90% of what was listed is still shown.
 - **That no evidence is missed, and that rides make it expire.** Random small cities check that a whole feed gives just what happened, in any order and with repeats, and that just what no rides cleared is left.
-- **That the rules find real faults.** In a made-up city of 4,800 bikes, at least 90% of the planted faults are listed, and at least 95% of what's listed is really broken. With 40% of them electric the same holds, except that only 70% of the jammed docks have to be listed. It hasn't been tried on a real city's data.
+- **That the rules find real faults.** In a made-up city of 4,800 bikes, at least 90% of the planted faults are listed, and at least 95% of what's listed is really broken. With 40% of them electric the same holds, except that only 70% of the jammed docks have to be listed. Once the workshop has seen the listed bikes, 80% are, including each that sent it a sound bike. It hasn't been tried on a real city's data.
 - **That a feed with no kinds or charges prints no sign of them,** and the same text at any `--low-charge`.
 - **Each bike's present kind and charge.** Random small cities with gaps are compared with a plain model.
 - That each step hands all of its results to the next. Blaming and making the lists are proved one at a time.

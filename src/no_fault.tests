@@ -268,3 +268,14 @@ test "the bike is kept off the list too if only hidden rides may have cleared th
   story.repair_in_place("b")
   expect story.shown_after_more_of_b() == ("", "Quay 2 with b: 24.0 for 48")
 }
+
+// This is one of README.md's limits.
+test "the dock is only unconfirmed if the bike may since have visited another station unseen" {
+  var story = found_sound()
+  (skipped, expected) = each((1, (dock_with_b, "")), (2, ("", dock_with_b)))
+  story.add(snapshot([]), "Mill")
+  story.counters["Mill"] += skipped
+  story.add(snapshot([]), "Mill")
+  story.add(snapshot(["a"]))
+  expect story.shown() == expected
+}

@@ -108,25 +108,28 @@ A bike in a snapshot or a docking may have a `kind`, which is a non-empty string
 `no_fault` is true if the workshop found nothing wrong with the bike. If it's missing, null or false, the repair is an ordinary one, and any other value fails the run.
 
 ## What's proved, and what's tested
+The proofs take the records as the program has read and ordered them, and most cover one step at a time. Reading the JSON, and handing each step's results to the next, are only tested.
+
 Proved:
-- **Riders, and not staff.** Each refusal or quick return that counts against a listed or unconfirmed bike or dock comes from an undocking in the feed, at that station and time, whose own trip is a rider's. If all trips are by staff, nothing is listed or unconfirmed. A staff move or a quick return is never taken as a ride on record, and only a rider's trip that has ended is a known ride. Which of those two kinds each list goes by, and the rides that a gap may hide, are only tested.
-- **Passing over.** For each such refusal, the rider took another bike. The station had reported this one unlocked in that dock, and since then had neither skipped a number nor said otherwise. By the station's latest snapshot or docking of each, the two were of one kind, and this one wasn't flat. The proof takes the events in the order that the program put them in. That no trip or other station had the bike at the time is only tested.
+- **Riders, and not staff.** Each refusal or quick return that counts against a listed or unconfirmed bike or dock comes from an undocking in the feed, at that station and time, whose own trip is a rider's. If all trips are by staff, nothing is listed or unconfirmed.
+- **Proper rides.** A departure is only known to be a proper ride if its trip is a rider's, has ended and wasn't a quick return. One whose trip is missing or unfinished clears points too, even if it was really a staff move or a quick return. That a staff move or a quick return that the feed does show clears nothing is only tested.
+- **Passing over.** For each refusal that counts, the rider took another bike. The station had reported this one unlocked in that dock, and since then had neither skipped a number nor said otherwise. By the station's latest snapshot or docking of each, the two were of one kind, and this one wasn't flat. That no trip or other station had the bike at the time is only tested.
 - **Quick returns.** A trip is one just when a rider brings the bike back to the same station within the limit. None counts against a bike or a dock if its undocking's charge is below `--low-charge`.
 - **Repairs.** All the evidence against a listed or unconfirmed bike is later than each of its completed repairs, whether or not they found a fault.
-- **No fault found.** A refusal or a quick return is spared from being left out with a dock's worst bike just when its bike was found sound then or later, with no ordinary repair in between. If no record has `no_fault` true, nothing is spared. Which of the points that a gap may hide are spared is only tested.
+- **No fault found.** A recorded refusal or quick return is *spared* just when its bike was found sound then or later, with no ordinary repair in between. Spared points stay in their dock's sum when its worst bike is left out. If no record has `no_fault` true, nothing is spared.
 - **Points.** A quick return is worth 4, and a refusal among n bikes 1/n, rounded up by less than an 80-billionth. That n is right is only tested.
-- **Blame.** Given the evidence that hasn't expired, and what gaps may hide, a bike or a dock is listed just when the rules above say so. It reaches the threshold on its own evidence, and its points and counts are the totals of that. A listed dock has evidence from at least two bikes, or reaches the threshold on points that were spared. None of a listed bike's evidence is from a listed dock.
+- **Blame.** Given which evidence still counts and what gaps may hide, a bike or a dock is listed just when the rules above say so. Working out those two things is only tested. Whatever is listed reaches the threshold on its own evidence, and its points and counts are the totals of that. A listed dock has evidence from at least two bikes, or reaches the threshold on spared points. None of a listed bike's evidence is from a listed dock.
 - **Unconfirmed.** No bike or dock is both listed and unconfirmed. Each unconfirmed one reaches the threshold on refusals and quick returns that the feed shows.
-- **Batteries.** No bike is both a pickup and a battery to swap. Given each bike's latest charge and where it is now, its battery is to be swapped just when the rules above say so. Finding that charge and that place is only tested.
-- **Whole answers.** No list is printed unless the events, the trips and the repairs were all read, with no page failing, and each for the whole time that the lists cover. How that time is put in the URLs is only tested.
+- **Batteries.** No bike is both a pickup and a battery to swap. Given each bike's latest charge, where it is now and which bikes the van takes, its battery is to be swapped just when the rules above say so. Finding that charge and that place, and that an unconfirmed bike stays in, are only tested.
+- **No list if a page can't be read.** A list is only printed if the events, the trips and the repairs were each asked for, over the whole time that it covers, and no page failed. That every page is asked for and kept, and how the time is put in the URLs, are only tested.
 
 Only tested, where the random small cities have both plain and mixed fleets:
-- **That a gap puts nothing on a confirmed list.** Random small cities check that losing records adds no refusal or quick return, makes none weigh more, keeps none from expiring and lists nothing new. For the last two, trips lose their ends too, and each station keeps its first and last snapshot. The check of the lists is also made with findings of no fault. It leaves out a bike that leaves a dock and comes back to it with no record of either (see Limits). A city of 1,800 bikes is checked with three outages of 8 hours.
-- **That just the right bikes and docks are unconfirmed.** Random small cities with gaps are compared with a plain model of the rules. They also check that no bike is unconfirmed for what happened in a listed or unconfirmed dock, and that nothing is unconfirmed with a whole feed whose trips have all ended. In a city of 1,800 bikes that loses two hours, or is three hours stale, at least 90% of what was listed is still shown.
+- **That a gap puts nothing on a confirmed list.** Random small cities check that losing records adds no refusal or quick return, makes none weigh more, keeps none from expiring and lists nothing new. For the last two, trips lose their ends too, and each station keeps its first and last snapshot. So they never try a station whose events stop for good. The check of the lists is also made with findings of no fault. It leaves out a bike that leaves a dock and comes back to it with no record of either (see Limits). A city of 1,800 bikes is checked with three outages of 8 hours.
+- **That just the right bikes and docks are unconfirmed.** Random small cities with gaps are compared with a plain model of the rules. They also check that no bike is unconfirmed for what happened in a listed or unconfirmed dock, and that nothing is unconfirmed with a whole feed whose trips have all ended. Those feeds begin with each station's snapshot, which a real run seldom does. In a city of 1,800 bikes that loses two hours, or is three hours stale, at least 90% of what was listed is still shown.
 - **That no evidence is missed, and that rides make it expire.** Random small cities check that a whole feed gives just what happened, in any order and with repeats, and that just what no rides cleared is left.
 - **That the rules find real faults.** In a made-up city of 4,800 bikes, at least 90% of the planted faults are listed, and at least 95% of what's listed is really broken. With 40% of them electric the same holds, except that only 70% of the jammed docks have to be listed. Once the workshop has seen the listed bikes, 80% are, including each that sent it a sound bike. It hasn't been tried on a real city's data.
 - **That a feed with no kinds or charges prints no sign of them,** and the same text at any `--low-charge`.
 - **Each bike's present kind and charge.** Random small cities with gaps are compared with a plain model.
-- That each step hands all of its results to the next. Blaming and making the lists are proved one at a time.
+- Which of the points that a gap may hide are spared.
 - The options, where a bike is now, and how the lists are ordered and printed.
-- The calls to the servers, that every page is asked for, and that a list is given up after 100 stuck pages.
+- The calls to the servers, and that a list is given up after 100 stuck pages.

@@ -38,3 +38,48 @@ Each of these follows README.md or NOTES.md, and each was seen.
 - **Two broken bikes in a row get their dock listed,** and the second isn't picked up.
 - **`Retry-After` changes the four tries.** With 3600 the run fails after one call. With 60 it waits a minute between tries, and prints nothing meanwhile.
 - **Trips with no ends take far more memory.** When none of 560,000 had one, the run took 8 GB.
+
+## 2027-01-08, second review, of cc79931
+This one looked where the first didn't, again through the built program. The code is the same, so the three bugs above are still open.
+
+- **Places, batteries and ties.** In 20,000 random small cities with whole feeds, every pickup and battery was in its true dock, and no battery was missed. They had reservations, trips under way and thresholds from 2 to 12, and half had their times rounded to the minute. Moving the trips' clock two seconds either way changed no list.
+- **Outages.** Copies of those cities lost single records, hours of one station's events, or hours of several stations' events and trips at once. Where all trips had ended, none listed anything new. Each station kept its first event, and all from its last snapshot on.
+- **Calls.** Tokens with one server and with two, redirects, gzip, chunks, closed connections, repeated JSON members and 99 to 101 empty pages. No token went with the other's calls or into a message. I didn't try https.
+- **Text.** Names with wide letters, accents, line breaks and terminal escapes print safely, in the warning too.
+- **Size.** Larger stations, where the first review tried more trips.
+
+The options, the snapshots and "a ride" are as above. Unless it says otherwise, a case begins four days ago with a in Quay's dock 1, b in dock 2, and 30 rides. That alone makes b a pickup with 15.0 points.
+
+### Bugs
+**1. Large stations take far more time and memory than README.md says.**
+- Input: a whole week's feed of sound bikes, at stations of one size. Five times a day for each bike, a rider takes one at random and brings it back to its dock ten minutes later.
+- Right: README.md gives "about half a minute and 2.5 GB" for a million trips, whatever the stations' size. An eighth as many should take seconds.
+- Seen: the table, in which the time is the processor's. Stations of 60 bikes are ordinary, and need twice the memory. It only takes minutes at stations of many hundreds, which few cities have.
+
+| Stations | Bikes at each | Trips | Time | Memory |
+|-|-|-|-|-|
+| 300 | 12 | 126,000 | 2 s | 0.3 GB |
+| 4 | 900 | 126,000 | 193 s | 7.1 GB |
+| 1 | 1,000 | 35,000 | 54 s | 2.2 GB |
+| 476 | 60 | 999,600 | 41 s | 4.8 GB |
+
+**2. A snapshot that's sent twice, with its bikes in another order, clears its station's confirmed points.**
+- Input: one of Quay's snapshots, from five hours ago, is sent again with the same number, time, bikes and docks. One copy lists a and then b, and the other b and then a. Nothing is lost.
+- Right: b is a pickup with 15.0 points, as it is if the copies have one order. README.md lets items be repeated, and gives no meaning to the order of a snapshot's bikes. So these aren't NOTES.md's "two different events", and by rule 9 nothing is unconfirmed.
+- Seen: there's no pickup, b is unconfirmed, and Quay is counted as a station whose points start again after a gap.
+
+**3. If a bike leaves one station and docks at another at the same time, the lists depend on the stations' names.**
+- Input: Quay also has c, with a charge of 5. Ten minutes before the run, and after the last snapshots, riders take b and c to Mill's docks 1 and 2. Each trip's start, undocking, docking and end have one time. A feed that rounds to the minute could send that for two neighbouring stations.
+- Right: b is a pickup at Mill's dock 1 with 15.0 points, and c is a battery to swap in dock 2. The feed is whole, and the trips say which way the bikes went. That's also the answer if Mill is renamed Zoo, or the trips take a second.
+- Seen: there's no pickup and no battery. Bike b is unconfirmed and not at a station, with Quay as its last.
+- If b makes that move days earlier, as a ride or a staff move, it's shown at Mill, but only as unconfirmed with 14.0 points. This is rare, like the first review's bug 3, but here the bike changes station and isn't taken again.
+
+### For the owner to decide
+Each of these follows README.md or NOTES.md, or is a feed that they don't provide for, and each was seen.
+- **A jammed dock that riders keep trying hides itself.** Suppose that a failed release is sent as a 20-second trip with no undocking. With 60 rides, b is a pickup with 30.0 points. Add such a trip for b before every second ride, and every list is empty. The only sign is that the choice is known for 1 of 90 departures.
+- **A van's trip to the workshop misleads.** If a staff trip takes b to "Workshop", which sends no events, b is a pickup there, with `?` for its dock. If it's then found sound and docked at Mill with no trip, Quay's dock 2 is only unconfirmed. It's listed if both of the van's trips are recorded, or neither.
+- **A flat bike is picked up as broken if undockings have no charge.** Three quick returns list b with 12.0 points, though every snapshot and docking gives its charge as 3.
+- **One second on a station's clock clears its confirmed points.** It's enough that a snapshot is dated a second before the docking whose number it follows. So is a station that starts its numbers again, which some may do every night.
+- **A trip that has only just begun clears a bike.** After one proper ride, b is still a pickup. If a rider takes it again just before the run, it's on no list, not even as unconfirmed, though that may be a quick return.
+- **A closed station's batteries stay on the list.** A flat bike at a station that has been silent for four days is still to be swapped. Only its time under Reported shows that.
+- **One unknown kind of event stops every list.** A single `"type": "heartbeat"`, or an undocking with `"trip": ""`, fails each run until it's older than `--days`. Any redirect fails the run too, even to the same server.

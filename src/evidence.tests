@@ -136,3 +136,15 @@ test "a whole feed leaves just the marks that no rides cleared, and no suspicion
   settled = evidence_in(world)
   expect settled.about_bikes == [] and settled.about_docks == []
 }
+
+test "nor does it leave any suspicion wherever the days begin" (seed: u64) {
+  var rng = random.new(seed)
+  var world = worlds.faulty_world(edit rng)
+  world.end_trips()
+  for _ in 0..5 {
+    later = world.with_later_start(edit rng)
+    Readings { sure, recorded, .. } =
+      gather(timeline.join(later.events, later.trips, 3m), [], minute(later.now), 20)
+    expect sure == recorded
+  }
+}

@@ -249,6 +249,18 @@ test "losing records puts no bike or dock on a list" (seed: u64) {
   }
 }
 
+test "nor does it when the days begin between snapshots" (seed: u64) {
+  var rng = random.new(seed)
+  world = worlds.faulty_world(edit rng).with_later_start(edit rng)
+  points = [1, 2, 4, 8, 12][rng.below(5)]
+  whole = listed_in(world, points)
+  for _ in 0..10 {
+    partial = world.with_gaps(edit rng)
+    if world.has_unseen_round_trip(partial) { continue }
+    expect listed_in(partial, points).filter(it => not whole.has(it)) == []
+  }
+}
+
 test "nor does it when the workshop often finds no fault" (seed: u64) {
   var rng = random.new(seed)
   world = worlds.faulty_world(edit rng)

@@ -228,6 +228,7 @@ test "with a whole feed whose trips have all ended, nothing is unconfirmed" (see
   var rng = random.new(seed)
   var world = worlds.faulty_world(edit rng)
   world.end_trips()
+  if each(false, true) { world = world.with_later_start(edit rng) }
   repairs = worlds.some_repairs(world, edit rng)
   for points in [1, 2, 4, 8, 12] {
     expect report_of(world, repairs, points * point).unconfirmed.is_empty()

@@ -231,6 +231,13 @@ pub fn some_repairs(world: World, edit rng: random.Rng) -> List<Repair> {
   })
 }
 
+// What the feed has if the days begin at any moment of the first half.
+pub fn World.with_later_start(self, edit rng: random.Rng) -> World {
+  from = minute(rng.below(@now / 2))
+  events = @events.filter(it => it.at >= from)
+  World { ..self, events, trips: @trips.filter(it => it.start.at >= from) }
+}
+
 // Shuffles the records and repeats some. A trip may be repeated as it was while it was under way.
 pub fn World.with_repeats(self, edit rng: random.Rng) -> World {
   var events = @events + @events.filter(_ => rng.below(4) == 0)
@@ -256,7 +263,7 @@ pub fn World.with_gaps(self, edit rng: random.Rng) -> World {
   trip_percent = [0, 1, 4, 20][rng.below(4)]
   spares_trips = rng.below(2) == 0
   events = @events.filter(
-    it => it.at == minute(0)
+    it => @events.first_where(first => first.station == it.station)?.seq == it.seq
       or it.at == minute(@now)
       or (rng.below(100) >= event_percent and not outage.hides(it.station, it.at))
   )

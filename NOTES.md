@@ -14,7 +14,7 @@ Every rule on this page covers the unconfirmed bikes and docks too, unless it sa
 6. The warehouse never gets a list that was made from only part of the servers' answers.
 7. No bike or dock is both listed and unconfirmed, and what's unconfirmed changes nothing on the confirmed lists.
 8. An unconfirmed bike or dock reaches the threshold on recorded refusals and quick returns alone.
-9. With a whole feed whose trips have all ended, nothing is unconfirmed.
+9. With a whole feed whose trips have all ended, nothing is unconfirmed, wherever the days begin.
 10. No refusal counts against a bike or its dock while that bike was flat, or when the rider took another kind.
 11. No bike is both a pickup and a battery to swap.
 12. A feed with no kinds or charges is judged as one kind that's never flat, and its text has no Kind column and no batteries.
@@ -31,6 +31,7 @@ Every rule on this page covers the unconfirmed bikes and docks too, unless it sa
 - A `no_fault` that isn't true, false or null fails the run even on a record with no `completed_at`.
 - A `charge` may be written as `19.0`, but one with an exponent fails the run. A `kind` on an undocking is ignored, whatever its value, and so is a `kind` or a `charge` on a locking or an unlocking.
 - A station's refusals don't count for as long as it lists a bike that's on a trip, or that another station lists. A trip with no end, or a station that then skips a number or falls silent, only contradicts it once.
+- If the records show a gap anywhere before a station's first snapshot, all of its departures in that time may hide refusals. A skipped number or a contradiction shows one, and so does a trip whose undocking or docking there is lost. An undocking whose trip is missing doesn't, though it may still hide a quick return.
 - Collecting a reserved bike passes over nothing.
 - A quick return needs both its trip and its undocking. A gap nearby doesn't drop it as it does a refusal, though the rides that the gap may hide can clear it from the confirmed lists.
 - An undocking whose trip is missing, ends before it starts, or is for another bike or station adds no evidence. It counts as a proper ride, since it may have been one.

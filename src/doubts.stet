@@ -52,7 +52,7 @@ type Search {
   doubts: List<Doubt> = [],
 }
 
-// `dropped` has the riders' undockings whose refusals weren't counted.
+// `dropped` has the undockings whose refusals a whole feed might have counted.
 pub fn find(
   entries: [Entry],
   gaps: Gaps,
@@ -97,10 +97,7 @@ fn Search.follow_undocking(edit self, station: StationId, taken: Undocked, outco
     @doubts.push(Doubt { at: @at, bike: taken.bike, dock, rides: 1, quick_returns })
   }
 
-  if outcome is :unknown or @dropped.has(@position) {
-    @stations[station].unknown_choices.push(@position)
-  }
-
+  if @dropped.has(@position) { @stations[station].unknown_choices.push(@position) }
   @set_off(taken.bike, outcome)
 }
 

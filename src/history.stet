@@ -1,5 +1,6 @@
 // Replays the whole city's events, and finds every refusal and quick return that they show.
 import ./disputes
+import ./openings
 import ./records { BikeId, Charge, Dock, Event, Parked, StationId, is_flat }
 import ./stretch { Stretch }
 import ./timeline { Entry, Outcome, Position }
@@ -17,7 +18,7 @@ pub data Mark { at: Moment, bike: BikeId, dock: Dock, trouble: Trouble, is_acqui
 // A station is interrupted if it has a gap that makes all of its points start again.
 pub data Coverage { departures: Int = 0, reconstructed: Int = 0, interrupted_stations: Int = 0 }
 
-// `dropped` has the riders' undockings whose refusals were left out because of a gap.
+// `dropped` has the undockings whose refusals were left out because of a gap or a missing trip.
 pub data Summary { marks: List<Mark>, coverage: Coverage, dropped: Set<Position> }
 
 // A station has no stretch from the time that something is missed until its next snapshot. To
@@ -91,6 +92,7 @@ pub fn replay(entries: [Entry], low_charge: Charge, is_wanted: fn(Mark) -> Bool)
     match entry {
       :event(event, outcome) => {
         if is_riders(outcome) or outcome == :unknown { city.coverage.departures += 1 }
+        if outcome == :unknown { city.dropped.add(position) }
         if is_riders(outcome) { city.pending.get_or_insert(event.station, []).push(position) }
         city.begin_stretch(event, is_wanted)
 
@@ -113,7 +115,8 @@ pub fn replay(entries: [Entry], low_charge: Charge, is_wanted: fn(Mark) -> Bool)
   }
 
   for station in city.pending.keys() { city.finish(station, is_wanted) }
-  Summary { marks: city.marks, coverage: city.coverage, dropped: city.dropped }
+  dropped = city.dropped.difference(openings.unbroken(entries, disputed))
+  Summary { marks: city.marks, coverage: city.coverage, dropped }
 }
 
 fn is_riders(outcome: Outcome?) -> Bool { outcome is some(known) and known.is_by_rider }

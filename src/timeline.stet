@@ -1,5 +1,5 @@
 // Joins the stations' events to the trips, and puts both in order of time.
-import ./records { BikeId, Event, Stop, Trip, TripId, Undocked }
+import ./records { BikeId, Event, StationId, Stop, Trip, TripId, Undocked }
 
 // What became of a bike that left its dock. A rider's trip is `unfinished` if it's under way or its
 // end is lost. Nothing says where a `staff_removal` went. It's `unknown` if the feed lacks the
@@ -29,6 +29,14 @@ pub fn Entry.at(self) -> Moment {
     :event(event, _) => event.at
     :stray(trip, _) => trip.start.at
     :arrival(arrival) => arrival.stop.at
+  }
+}
+
+pub fn Entry.station(self) -> read StationId {
+  match self {
+    :event(event, _) => event.station
+    :stray(trip, _) => trip.start.station
+    :arrival(arrival) => arrival.stop.station
   }
 }
 

@@ -50,3 +50,40 @@ test "a bike isn't listed for a dock whose earlier refusals went with the first 
   story.events.retain(it => it.change is not :snapshot(_) or it.at > swapped)
   expect story.shown() == ("", b_for_100)
 }
+
+// ## After a station's last event
+
+test "a sound bike isn't picked up at a station whose events have stopped, though its trips go on" {
+  var week = Week()
+  week.rides(24)
+  week.wait(hour)
+  received = week.counters["Quay"]
+  _ = week.undock("b")
+  week.dock(Parked { dock: "2", bike: "c" })
+  week.rides(100, pause: (weeks.end - week.now) / 100 - 10)
+
+  var story = week.finish()
+  expect story.shown() == ("Quay 2 with b c: 62.0 for 124", "")
+
+  story.events.retain(it => it.station != "Quay" or it.seq <= received)
+  expect story.shown() == ("", "b at Quay 2: 12.0 for 24")
+  expect story.report().coverage.interrupted_stations == 1
+}
+
+const b_for_30 = "b at Quay 2: 15.0 for 30"
+
+test "a station is believed for two snapshot periods after its last event, whatever trips come" {
+  (age, expected) = each((110, (b_for_30, "")), (130, ("", b_for_30)))
+  last_snapshot = weeks.end - 3 * hour - 2
+  now = last_snapshot + age
+
+  var week = Week()
+  week.rides(30)
+  week.wait_until(now - 30)
+  week.rides(1)
+
+  var story = week.finish()
+  story.now = now
+  story.events.retain(it => it.station != "Quay" or it.at <= minute(last_snapshot))
+  expect story.shown() == expected
+}

@@ -92,6 +92,21 @@ test "losing records never keeps a mark that the whole feed clears" (seed: u64) 
   }
 }
 
+test "nor does a station whose events stop for good, whichever of its trips arrive" (seed: u64) {
+  var rng = random.new(seed)
+  world = worlds.faulty_world(edit rng)
+  whole = evidence_in(world)
+  for _ in 0..10 {
+    partial = world.with_gaps(edit rng).with_silence("Quay", edit rng) else continue
+    left = evidence_in(partial)
+    expect left.against_docks.filter(it => not whole.against_docks.has(it)) == []
+
+    // This is one of README.md's limits.
+    visitors = world.untraced_visitors(partial, "Quay")
+    expect left.against_bikes.all(it => whole.against_bikes.has(it) or visitors.has(it.bike))
+  }
+}
+
 test "a mark that only a doubtful ride clears is still a suspicion, until a repair or real rides" {
   uses = [Use.quick, :ride, :trip_lost]
   dock = Dock { station: "Quay", id: "1" }

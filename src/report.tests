@@ -261,6 +261,23 @@ test "nor does it when the days begin between snapshots" (seed: u64) {
   }
 }
 
+test "nor does it when a station's events stop for good" (seed: u64) {
+  var rng = random.new(seed)
+  world = worlds.faulty_world(edit rng)
+  points = [1, 2, 4, 8, 12][rng.below(5)]
+  whole = listed_in(world, points)
+  for _ in 0..10 {
+    partial = world.with_gaps(edit rng).with_silence("Quay", edit rng) else continue
+    made = report_of(partial, points)
+    expect made.coverage.interrupted_stations > 0
+
+    // These are two of README.md's limits.
+    if world.has_unseen_round_trip(partial) { continue }
+    if not world.untraced_visitors(partial, "Quay").is_empty() { continue }
+    expect all_listed(made.confirmed()).filter(it => not whole.has(it)) == []
+  }
+}
+
 test "nor does it when the workshop often finds no fault" (seed: u64) {
   var rng = random.new(seed)
   world = worlds.faulty_world(edit rng)

@@ -286,6 +286,42 @@ fn Outage.hides(self, station: Text, at: Moment) -> Bool {
   @from <= at < @to and (@station is none or @station == station)
 }
 
+// The station's events stop for good, more than two of the longest snapshot periods before the end.
+// Its trips still arrive, unless they're lost already.
+pub fn World.with_silence(self, station: Str, edit rng: random.Rng) -> World? {
+  last = @now - 2 * 150 - 1 - rng.below(100)
+  if last < 0 { return none }
+  World { ..self, events: @events.filter(it => it.station != station or it.at <= minute(last)) }
+}
+
+// The bikes that came to the station in its silence, after a departure that's on record but that
+// doesn't say where they were going.
+pub fn World.untraced_visitors(self, partial: World, station: Str) -> Set<Text> {
+  last_heard = partial.events.last_where(it => it.station == station)?.seq else 0
+  var untraced = Set<Text>(), visitors = Set<Text>()
+  for event in @events {
+    is_kept = partial.events.any(it => it.station == event.station and it.seq == event.seq)
+    match event.change {
+      :undocked(taken) => {
+        trip = partial.trips.first_where(it => it.id == taken.trip)
+        if trip?.end is not none {
+          untraced.swap_remove(taken.bike)
+        } else if is_kept or trip is not none {
+          untraced.add(taken.bike)
+        }
+      }
+      :docked(parked) => if is_kept {
+        untraced.swap_remove(parked.bike)
+      } else if event.station == station and event.seq > last_heard and untraced.has(parked.bike) {
+        visitors.add(parked.bike)
+      }
+      else => {}
+    }
+  }
+
+  visitors
+}
+
 // Whether some bike left a dock and later came back to it, with no record of the bike in between.
 pub fn World.has_unseen_round_trip(self, partial: World) -> Bool {
   kept_events = Set.of(partial.events.map(it => (it.station, it.seq)))

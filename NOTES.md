@@ -1,13 +1,13 @@
 # Notes
 
 ## Open questions
-None.
+- Should a silent station put a bike in doubt whose last trip is missing or has no end? The owner excepted a bike that staff took away with no trip (rule 2), and the feed says no more of where this one went. So it's treated the same, as it always was, and README.md's third limit names both. Otherwise one silent station would leave every bad bike that's being ridden unconfirmed, along with the docks that it did badly in.
 
 ## Rules that must always hold
 Every rule on this page covers the unconfirmed bikes and docks too, unless it says otherwise.
 
 1. A bike counts as passed over only when it was available and a rider took another from that station.
-2. A gap in the feed adds no evidence. On the confirmed lists, it also keeps none from expiring and lists nothing new, except as README.md's first two limits say. That doesn't cover the batteries to swap, which go by the latest word on record.
+2. A gap in the feed adds no evidence. On the confirmed lists, it also keeps none from expiring and lists nothing new, except as README.md's first three limits say. One of those is that a bike that staff took away with no trip may have been ridden at a station that's still silent. That doesn't cover the batteries to swap, which go by the latest word on record.
 3. Nothing from before a bike's latest completed repair counts against it.
 4. A staff move is never a refusal, a quick return or a sign that a bike is fine.
 5. One bad bike never gets a dock blamed, and no bike is picked up for what happened in a dock that's blamed. One bike's points are only enough if the workshop then found no fault in it.
@@ -41,7 +41,7 @@ Every rule on this page covers the unconfirmed bikes and docks too, unless it sa
 - If a trip is sent twice, its last copy is used, unless only an earlier one has an end. Two different events with the same number, even if only a kind or a charge differs, or a number that goes back, are a gap of any size.
 - A lost event is accounted for if a trip began or ended there during the gap, or if a snapshot was due. That supposes that the trips' and the stations' clocks agree.
 - A snapshot is due at the slowest pace that the station has kept, and at most hourly. None is due until it has shown that pace 12 times.
-- A station that has had no event and no trip for two such periods is in a gap until it's heard from, however few snapshots it has sent. If it has shown no pace, the city's median is used, and if no station has, no silence is seen. Only its own docks and bikes are cleared, and only from the confirmed lists.
+- A station that has sent no event for two such periods is in a gap until it sends one, whether or not trips still begin or end there, and however few snapshots it has sent. A place that has sent no event in all of the days isn't. If it has shown no pace, the city's median is used, and if no station has, no silence is seen. Only its own docks and bikes are cleared, and only from the confirmed lists.
 - A bike is listed at the station where it was last seen, with `?` for its dock if only a trip says that it's there. A trip's end is ignored for this once the bike has docked. One that has left is listed apart. So is one that's missing from a snapshot after its trip ended there. One that vanishes from its dock with no record can only be unconfirmed, and is shown apart with its last station. It has vanished once a snapshot leaves it out, or any event names another bike in its dock.
 - Stations are in order of name, and within one the most points come first. Points are rounded down. The note on `*` is printed once, after the last section.
 - A call that's lost or gets 429, 500, 502, 503 or 504 is tried four times in all, for up to 30 seconds each. A record that can't be understood, a page of over 16 MiB or a cursor that repeats fails the run.

@@ -67,7 +67,8 @@ src/golden/report.json shows the form of the JSON. Every member is always there,
 
 ## Limits
 - **A gap may hide an excuse.** A bike that's in the same dock on both sides of a gap is taken to have had that dock to itself, and to have earned no points elsewhere. If it left and came back with no record, blame can shift between a bike and a dock.
-- **Gaps at either end of `--days` aren't looked for.** None is seen before a station's first event, or in a silence of up to two snapshot periods after its last. So such a gap can get a sound bike listed.
+- **Gaps at either end of `--days` aren't looked for.** None is seen before a station's first event, or in a silence of up to two snapshot periods after its last. No silence is seen at all until some station has sent two snapshots with nothing lost between them. So such a gap can get a sound bike listed.
+- **A station that's still silent only puts its own bikes in doubt,** and those that trips bring there. A bike that staff took away with no trip may have been ridden there, and so may one whose trip is missing or has no end. It can then be listed, or get a dock listed, where a whole feed would have cleared it.
 - **The servers have to send what the next section says.** Without numbered events no gap could be seen, and without snapshots a bike that never moves would never appear.
 - **Only some endless lists are stopped.** A server that takes turns with two different pages, always with a new cursor, is read forever. So is one that keeps making up items.
 - **A bike that's alone of its kind at a station earns no refusals there.** Only its quick returns count against it or its dock.
@@ -79,7 +80,7 @@ src/golden/report.json shows the form of the JSON. Every member is always there,
 ## What the servers send
 Each answers a GET with `{"items": […], "next": "…"}`. While `next` isn't null, missing or empty, the call is repeated with `&cursor=` and its value. Times are RFC 3339, and ids are strings. Items may be repeated or out of order. But the run fails once 100 pages in a row of one list hold the same items, or none, and the last still has a `next`.
 
-`FEED_URL/dock-events?from=…&to=…` has the events. Each station counts `seq` up by one, and should send a snapshot of all its bikes about once an hour. One that's silent for two of its periods is in a gap.
+`FEED_URL/dock-events?from=…&to=…` has the events. Each station counts `seq` up by one, and should send a snapshot of all its bikes about once an hour. One that has sent no event for two of its periods is in a gap until it sends one, even if trips still begin or end there.
 
     {"station": "Quay", "seq": 41, "at": "2027-01-08T09:00:00Z", "change": CHANGE}
 
@@ -125,7 +126,7 @@ Proved:
 - **No list if a page can't be read.** A list is only printed if the events, the trips and the repairs were each asked for, over the whole time that it covers, and no page failed. That every page is asked for and kept, and how the time is put in the URLs, are only tested.
 
 Only tested, where the random small cities have both plain and mixed fleets:
-- **That a gap puts nothing on a confirmed list.** Random small cities check that losing records adds no refusal or quick return, makes none weigh more, keeps none from expiring and lists nothing new. For the last two, trips lose their ends too, and each station keeps its first and last snapshot. So they never try a station whose events stop for good. The check of the lists is also made with findings of no fault, and with days that begin between snapshots. It leaves out a bike that leaves a dock and comes back to it with no record of either (see Limits). A city of 1,800 bikes is checked with three outages of 8 hours.
+- **That a gap puts nothing on a confirmed list.** Random small cities check that losing records adds no refusal or quick return, makes none weigh more, keeps none from expiring and lists nothing new. For the last two, trips lose their ends too, each station keeps its first event, and a station's events may stop for good. The check of the lists is also made with findings of no fault, and with days that begin between snapshots. It leaves out a bike that leaves a dock and comes back to it with no record of either, and one that goes untraced to a silent station (see Limits). A city of 1,800 bikes is checked with three outages of 8 hours.
 - **That just the right bikes and docks are unconfirmed.** Random small cities with gaps are compared with a plain model of the rules. They also check that no bike is unconfirmed for what happened in a listed or unconfirmed dock, and that nothing is unconfirmed with a whole feed whose trips have all ended, wherever the days begin. In a city of 1,800 bikes that loses two hours, or is three hours stale, at least 90% of what was listed is still shown.
 - **That no evidence is missed, and that rides make it expire.** Random small cities check that a whole feed gives just what happened, in any order and with repeats, and that just what no rides cleared is left.
 - **That the rules find real faults.** In a made-up city of 4,800 bikes, at least 90% of the planted faults are listed, and at least 95% of what's listed is really broken. With 40% of them electric the same holds, except that only 70% of the jammed docks have to be listed. Once the workshop has seen the listed bikes, 80% are, including each that sent it a sound bike. It hasn't been tried on a real city's data.

@@ -90,7 +90,6 @@ type StationLog {
   // What trips say has happened since that event.
   departures: Int = 0,
   arrivals: List<BikeId> = [],
-  last_move: Moment? = none,
 
   last_snapshot: Moment? = none,
   waits: List<Duration> = [],  // The times between two snapshots with nothing lost between them.
@@ -109,11 +108,9 @@ fn read_logs(entries: [Entry]) -> Map<StationId, StationLog> {
       }
       :stray(trip, _) => if edit logs.get(trip.start.station) is some(log) {
         if log.can_explain(trip.start) { log.departures += 1 }
-        log.last_move = trip.start.at
       }
       :arrival(arrival) => if edit logs.get(arrival.stop.station) is some(log) {
         if log.can_explain(arrival.stop) { log.arrivals.push(arrival.bike) }
-        log.last_move = arrival.stop.at
       }
     }
   }
@@ -166,11 +163,10 @@ fn StationLog.skip_to(self, to: Position, at: Moment, lost: Int) -> Skip {
   Skip { from: @position, to, lost, silence: at - @at, last_snapshot: @last_snapshot }
 }
 
-// A station that has missed two snapshots is in a gap that no later number has shown yet. Trips are
-// supposed to account for it as long as they keep coming.
+// A station that has missed two snapshots is in a gap that no later number has shown yet. Trips
+// can't account for it, since staff move bikes without them.
 fn StationLog.skips_until(self, now: Moment, end: Position, usual_period: Duration?) -> List<Skip> {
-  silence = now - max(@at, @last_move else @at)
-  is_silent = (@period() else usual_period) is some(period) and silence > period * 2
+  is_silent = (@period() else usual_period) is some(period) and now - @at > period * 2
   @skips + if is_silent { [@skip_to(end, now, any_number)] } else { [] }
 }
 

@@ -54,9 +54,9 @@ test "the snapshots that were due explain lost events, at the slowest pace that 
 }
 
 test "a station that has fallen silent is in a gap once it has missed two snapshots" {
-  expect unexplained(steady(60), now: 120) == 0
-  expect unexplained(steady(60), now: 121) == any_number - 2
-  expect unexplained(steady(60), [trip("t", "a", 50, 60)], now: 180) == 0
+  trips: List<Trip> = if each(false, true) { [trip("t", "a", 50, 60)] } else { [] }
+  expect unexplained(steady(60), trips, now: 120) == 0
+  expect unexplained(steady(60), trips, now: 121) == any_number - 2
 }
 
 test "that doesn't depend on how many snapshots it sent first" {
@@ -75,6 +75,11 @@ test "a station that has shown no pace is held to the city's median" {
   events = [numbered(0, 0)] + others
   expect unexplained(events, now: 300) == 0
   expect unexplained(events, now: 301) == any_number
+}
+
+// This is one of README.md's limits.
+test "no silence is seen until some station has shown a pace" {
+  expect unexplained([numbered(0, 0), numbered(2, 60)], now: 9_000) == 1
 }
 
 test "a silent station isn't supposed to have the bikes that are away" {

@@ -287,11 +287,21 @@ fn Outage.hides(self, station: Text, at: Moment) -> Bool {
 }
 
 // The station's events stop for good, more than two of the longest snapshot periods before the end.
-// Its trips still arrive, unless they're lost already.
+// Its trips still arrive, unless they're lost already. Returns none if the city is too brief for
+// that, or is left with no pace of snapshots to see a silence by, as in README.md's limits.
 pub fn World.with_silence(self, station: Str, edit rng: random.Rng) -> World? {
   last = @now - 2 * 150 - 1 - rng.below(100)
-  if last < 0 { return none }
-  World { ..self, events: @events.filter(it => it.station != station or it.at <= minute(last)) }
+  events = @events.filter(it => it.station != station or it.at <= minute(last))
+  if last < 0 or not shows_pace(events) { return none }
+  World { ..self, events }
+}
+
+// Whether some station has two snapshots with nothing lost between them.
+fn shows_pace(events: [Event]) -> Bool {
+  events.group_by(it => it.station).any((_, own) => {
+    runs = List.filled_by(own.size, n => (own[n].seq - n, own[n].change is :snapshot(_)))
+    runs.any(run => run.1 and runs.count(it => it == run) >= 2)
+  })
 }
 
 // The bikes that came to the station in its silence, after a departure that's on record but that

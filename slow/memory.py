@@ -19,17 +19,22 @@ used = resource.getrusage(resource.RUSAGE_CHILDREN)
 print(used.ru_maxrss * 1024 / 1e9, used.ru_utime + used.ru_stime)
 """
 
-# The stations, the bikes and the trips at each, and the most GB that the run may take.
+# Each city, and the most GB that its run may take. A stale feed puts all of the evidence in doubt.
 CITIES = [
-    (60, 60, 2_100, 1 / 3),
+    (dict(stations=60, bikes=60, trips=2_100), 1 / 3),
+    (dict(stations=2_380, bikes=12, trips=420), 2.5),
+    (dict(stations=476, bikes=60, trips=2_100), 2.5),
+    (dict(stations=476, bikes=60, trips=2_100, hours_stale=3), 2.5),
+    (dict(stations=12, bikes=300, trips=10_500), None),
+    (dict(stations=4, bikes=900, trips=31_500), None),
 ]
 
 fits = True
-for stations, bikes, trips, limit in CITIES:
-    result = SoundCity(stations, bikes, trips).run([sys.executable, "-c", MEASURE, os.environ["PROGRAM"]], capture_output=True)
+for city, limit in CITIES:
+    result = SoundCity(**city).run([sys.executable, "-c", MEASURE, os.environ["PROGRAM"]], capture_output=True)
     assert result.returncode == 0, result.stderr
     memory, seconds = map(float, result.stdout.split())
     is_over = limit is not None and memory > limit
     fits &= not is_over
-    print(f"{stations * trips:,} trips at {stations:,} stations of {bikes}: {seconds:.0f} s, {memory:.2f} GB" + ", TOO MUCH" * is_over, flush=True)
+    print(f"{city}: {seconds:.0f} s, {memory:.2f} GB" + ", TOO MUCH" * is_over, flush=True)
 sys.exit(0 if fits else 1)

@@ -14,16 +14,17 @@ RIDE = 600
 class SoundCity(City):
     """At random times, a rider takes any of a station's bikes, and brings it back to its dock ten minutes later."""
 
-    def __init__(self, stations, bikes, trips, seed=1):
-        self.random = random.Random(seed)
+    def __init__(self, stations, bikes, trips, hours_stale=0):
+        self.random = random.Random(1)
         self.lists = {"/dock-events": [], "/trips": [], "/repairs": []}
-        end = int(time.time()) - 60
-        for n in range(stations):
-            self.add_station(f"Station {n + 1:03}", [f"B{n * bikes + m + 1:05}" for m in range(bikes)], trips, end)
 
-    def add_station(self, station, bikes, trips, end):
         # The hour's margin keeps the first records inside the days of a run that starts later.
-        start = end - 7 * DAY + HOUR
+        now = int(time.time()) - 60
+        start, end = now - 7 * DAY + HOUR, now - hours_stale * HOUR
+        for n in range(stations):
+            self.add_station(f"Station {n + 1:03}", [f"B{n * bikes + m + 1:05}" for m in range(bikes)], trips, start, end)
+
+    def add_station(self, station, bikes, trips, start, end):
         departures = [self.random.randrange(start + 1, end - RIDE) for _ in range(trips)]
         agenda = [(at, "snapshot") for at in range(start, end, HOUR)]
         agenda += [(at, "undocked") for at in departures] + [(at + RIDE, "docked") for at in departures]

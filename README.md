@@ -34,7 +34,19 @@ For a real city, set `FEED_URL` and `WORKSHOP_URL`, and run `tmp/main`. If a ser
 | `--low-charge N` | 20 | The charge, from 0 to 100, below which a bike is flat |
 | `--json` | | Print the lists as JSON |
 
-It exits with 1 if a server can't be read, and then prints no list. It exits with 2 for a bad option or setting, and with 3 if the output can't be written. A week of a million trips takes about half a minute and 2.5 GB.
+It exits with 1 if a server can't be read, and then prints no list. It exits with 2 for a bad option or setting, and with 3 if the output can't be written.
+
+A week of a million trips fits in 2.5 GB at stations of up to 60 bikes. Larger ones cost more, since each rider passes over more bikes. slow/memory.py measured these, with short ids, hourly snapshots and five rides a day for each bike. The time is the processor's.
+
+| Stations | Bikes at each | Trips | Time | Memory |
+|-|-|-|-|-|
+| 2,380 | 12 | 999,600 | 34 s | 1.9 GB |
+| 476 | 60 | 999,600 | 48 s | 2.2 GB |
+| 60 | 60 | 126,000 | 4 s | 0.3 GB |
+| 12 | 300 | 126,000 | 11 s | 0.8 GB |
+| 4 | 900 | 126,000 | 29 s | 2.1 GB |
+
+Memory grows with the fleet as well as the trips, and with each refusal that no rides have cleared.
 
 ## How it decides
 - **A bike's kind and charge** are those of its latest snapshot or docking, even if that gives none. Locking and unlocking change neither, and a change in either is no contradiction and no gap. Kinds are compared exactly, and bikes with no kind are one kind together.

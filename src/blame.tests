@@ -1,11 +1,11 @@
 import random
-import ./history { Trouble }
+import ./history { Trouble, mark_of }
 import ./samples { minute }
 import ./worlds
 
 fn marks(bike: Str, dock: Str, count: Size, trouble: Trouble = :quick_return) -> List<Mark> {
   place = Dock { station: "Quay", id: dock }
-  List.filled(count, Mark { at: Moment.epoch(), bike, dock: place, trouble })
+  List.filled(count, mark_of(Moment.epoch(), bike, place, trouble))
 }
 
 // The bikes and the docks that are blamed, with a threshold of three quick returns.

@@ -2,7 +2,7 @@
 import ./acquittals
 import ./doubts { Doubt }
 import ./gaps
-import ./history { Coverage, Mark, Summary, Trouble }
+import ./history { Coverage, Incident, Mark, Summary, Trouble }
 import ./records { BikeId, Charge, Dock, Repair }
 import ./timeline { Entry, Outcome }
 import ./witness { is_witnessed }
@@ -86,7 +86,9 @@ pub fn gather(entries: [Entry], repairs: [Repair], now: Moment, low_charge: Char
   var against_docks = marks
   against_docks.retain(mark => known.docks.keeps(mark.dock, mark.at))
   acquitted = acquittals.find(repairs)
-  for edit mark in against_docks { mark.is_acquitted = acquitted.cover(mark.bike, mark.at) }
+  for edit mark in against_docks {
+    mark = with_acquittal(mark, acquitted.cover(mark.bike, mark.at))
+  }
 
   on_record = latest_rides(entries, with_doubtful: true)
   recorded = Evidence {
@@ -120,6 +122,14 @@ pub fn gather(entries: [Entry], repairs: [Repair], now: Moment, low_charge: Char
   Readings { sure, recorded, coverage: with_gaps }
 }
 
+// The mark stays shared unless it has to change.
+fn with_acquittal(mark: Mark, is_acquitted: Bool) -> Mark {
+  claim result.value == Incident { ..mark.value, is_acquitted }
+
+  if mark.is_acquitted == is_acquitted { return mark }
+  Frozen.of(Incident { ..mark.value, is_acquitted })
+}
+
 fn hidden_by(doubt: Doubt, is_acquitted: Bool = false) -> List<Suspicion> {
   // A refusal weighs the most when there were only two bikes.
   [(Trouble.passed_over(among: 2), doubt.refusals), (Trouble.quick_return, doubt.quick_returns)]
@@ -138,12 +148,24 @@ fn keep_or_suspect(
   edit suspicions: List<Suspicion>,
   is_sure: fn(Mark) -> Bool,
 ) {
-  for mark in marks.filter(it => not is_sure(it)) {
-    Mark { bike, dock, trouble, is_acquitted, .. } = mark
-    suspicions.push(Suspicion { bike, dock, trouble, count: 1, is_acquitted })
+  claim every mark in marks { (old marks).has(mark) }
+  claim if (old marks).all(it => not it.is_acquitted)
+      and (old suspicions).all(it => not it.is_acquitted) {
+    suspicions.all(it => not it.is_acquitted)
   }
 
+  suspicions.append(as_suspicions(marks.filter(it => not is_sure(it))))
   marks.retain(it => is_sure(it))
+}
+
+// Marks that differ only in time make one suspicion, since an outage can put millions in doubt.
+fn as_suspicions(marks: [Mark]) -> List<Suspicion> {
+  claim if marks.all(it => not it.is_acquitted) { result.all(it => not it.is_acquitted) }
+
+  marks.group_by(it => (it.bike, it.dock, it.trouble, it.is_acquitted)).map((_, alike) => {
+    Incident { bike, dock, trouble, is_acquitted, .. } = alike[0].value
+    Suspicion { bike, dock, trouble, count: alike.size, is_acquitted }
+  })
 }
 
 fn is_after(at: Moment, cleared_at: Moment?) -> Bool { at > (cleared_at else return true) }

@@ -121,6 +121,13 @@ test "a mark that only a doubtful ride clears is still a suspicion, until a repa
   expect ridden.about_bikes == [] and ridden.about_docks == []
 }
 
+test "a gap turns each mark that it clears into a suspicion" {
+  uses = [Use.quick, :quick, :quick, :event_lost, :event_lost, :event_lost]
+  dock = Dock { station: "Quay", id: "1" }
+  expect evidence_of(uses).about_docks
+    == [Suspicion { bike: "a", dock, trouble: :quick_return, count: 3 }]
+}
+
 // How many proper rides began no earlier than a mark, by its bike and from its dock.
 fn rides_since(world: World, mark: Mark) -> (Int, Int) {
   rides = world.trips.filter(

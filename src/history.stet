@@ -1,7 +1,7 @@
 // Replays the whole city's events, and finds every refusal and quick return that they show.
 import ./disputes
 import ./openings
-import ./records { BikeId, Charge, Dock, Event, Parked, StationId, is_flat }
+import ./records { BikeId, Charge, Dock, Event, StationId, is_flat }
 import ./stretch { Stretch }
 import ./timeline { Entry, Outcome, Position }
 import ./witness { is_available, is_witnessed, last_report, latest_seq, was_passed_over }
@@ -12,7 +12,20 @@ pub type Choices = Int where it >= 2
 
 // One piece of evidence. It doesn't yet say whether the bike or the dock was to blame, unless
 // its bike's next repair found no fault. That's only looked up for the marks against a dock.
-pub data Mark { at: Moment, bike: BikeId, dock: Dock, trouble: Trouble, is_acquitted: Bool = false }
+pub data Incident {
+  at: Moment,
+  bike: BikeId,
+  dock: Dock,
+  trouble: Trouble,
+  is_acquitted: Bool = false,
+}
+
+// A large city has millions of marks, and each is on several lists, so the lists share them.
+pub type Mark = Frozen<Incident>
+
+pub fn mark_of(at: Moment, take bike: BikeId, take dock: Dock, trouble: Trouble) -> Mark {
+  Frozen.of(Incident { at, bike, dock, trouble })
+}
 
 // How many times riders took a bike, and for how many of those their choice could be reconstructed.
 // A station is interrupted if it has a gap that makes all of its points start again.
@@ -100,7 +113,7 @@ pub fn replay(entries: [Entry], low_charge: Charge, is_wanted: fn(Mark) -> Bool)
             and event.change is :undocked(taken)
             and not is_flat(taken.charge, low_charge) {
           dock = Dock { station: event.station, id: taken.dock }
-          mark = Mark { at: event.at, bike: taken.bike, dock, trouble: :quick_return }
+          mark = mark_of(event.at, taken.bike, dock, :quick_return)
           prove is_witnessed(entries, mark, low_charge)
           if is_wanted(mark) { city.marks.push(mark) }
         }
@@ -167,15 +180,16 @@ fn City.finish(edit self, station: StationId, is_wanted: fn(Mark) -> Bool) {
   stretch = @stretches.swap_remove(station) else return @dropped.extend(pending)
   @coverage.reconstructed += stretch.choices.size
 
-  var unwanted = List<read Parked>()
+  var unwanted = Set<(Str, Str)>()
   for choice in reverse stretch.choices {
     for parked in choice.passed_over {
-      if unwanted.any(it => it == parked) { continue }
+      slot = (parked.bike[..], parked.dock[..])
+      if unwanted.has(slot) { continue }
 
       trouble = Trouble.passed_over(among: choice.passed_over.size + 1)
       dock = Dock { station, id: parked.dock }
-      mark = Mark { at: choice.at, bike: parked.bike, dock, trouble }
-      if is_wanted(mark) { @marks.push(mark) } else { unwanted.push(parked) }
+      mark = mark_of(choice.at, parked.bike, dock, trouble)
+      if is_wanted(mark) { @marks.push(mark) } else { unwanted.add(slot) }
     }
   }
 }

@@ -1,5 +1,5 @@
 import random
-import ./records { Trip }
+import ./records { Parked, Trip }
 import ./samples { docked, event, minute, snapshot, trip, undocked }
 import ./worlds { World, busy_world }
 
@@ -17,7 +17,7 @@ fn opening() -> List<Event> {
 test "a refusal names the bike, its dock and the size of the choice" {
   dock = Dock { station: "Quay", id: "2" }
   expect marks_of(opening(), [trip("t", "a", 1, 30)])
-    == [Mark { at: minute(1), bike: "b", dock, trouble: :passed_over(among: 2) }]
+    == [mark_of(minute(1), "b", dock, :passed_over(among: 2))]
 }
 
 test "a departure whose trip is missing isn't a refusal" {

@@ -54,7 +54,7 @@ test "records from outside the window are ignored" {
 
 fn points_among_three(refusals: Size) -> Points {
   dock = records.Dock { station: "Quay", id: "1" }
-  mark = Mark { at: minute(0), bike: "a", dock, trouble: :passed_over(3) }
+  mark = history.mark_of(minute(0), "a", dock, :passed_over(3))
   tally(List.filled(refusals, mark)).points
 }
 

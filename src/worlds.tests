@@ -1,6 +1,6 @@
 // Small random cities that know what really happened.
 import random
-import ./history { Mark, Trouble }
+import ./history { Mark, Trouble, mark_of }
 import ./records {
   Change, Charge, Dock, Event, Kind, Parked, Repair, Snapshot, Stop, Trip, Undocked,
 }
@@ -70,7 +70,7 @@ fn World.park(edit self, take spot: Standing) {
 
 fn World.witness(edit self, spot: Standing, trouble: Trouble) {
   dock = Dock { station: spot.station, id: spot.dock }
-  @truth.push(Mark { at: minute(@now), bike: spot.bike, dock, trouble })
+  @truth.push(mark_of(minute(@now), spot.bike, dock, trouble))
 }
 
 type Taker = rider | unhappy_rider | staff_with_trip | staff_without_trip
@@ -198,7 +198,7 @@ fn World.bring_back(edit self, spot: Standing) {
     for event in @events {
       if event.change is :undocked(taken) and taken.trip == trip.id and not is_low(taken.charge) {
         dock = Dock { station: event.station, id: taken.dock }
-        @truth.push(Mark { at: event.at, bike: trip.bike, dock, trouble: :quick_return })
+        @truth.push(mark_of(event.at, trip.bike, dock, :quick_return))
       }
     }
   }

@@ -1,3 +1,5 @@
+import random
+
 test "an event is read with its time zone, and a bike is unlocked unless the feed says so" {
   change = `{"type":"docked","dock":"2","bike":"a"}`
   event = json.decode<Event>(
@@ -27,6 +29,31 @@ test "the samples in README.md are read as it says" {
   trip = json.decode<Trip>(`{"id": "T3", "bike": "B7", "by": "staff", ` + start + "}")
   expect trip.by is :staff and trip.end is none
   expect json.decode<Repair>(`{"bike": "B7"}`).completed_at is none
+}
+
+// With so few values, two bikes often differ in just one member, or not at all.
+fn any_bike(edit rng: random.Rng) -> Text {
+  choices: List<(Str, List<Str>)> = [
+    ("dock", [`"1"`, `"2"`]),
+    ("bike", [`"a"`, `"b"`]),
+    ("locked", ["false", "true"]),
+    ("kind", ["null", `"plain"`]),
+    ("charge", ["null", "0"]),
+  ]
+  "\{" + choices.map(((name, values)) => "\"{name}\":{values[rng.below(2)]}").join(",") + "}"
+}
+
+fn snapshot_of(bikes: [Text]) -> Change {
+  json.decode<Change>(`{"type":"snapshot","bikes":[` + bikes.join(",") + "]}")
+}
+
+test "two snapshots are read as the same just when they differ in no more than order" (seed: u64) {
+  var rng = random.new(seed)
+  bikes = List.filled_by(1 + rng.below(12), _ => any_bike(edit rng))
+  var others = copy bikes
+  if each(false, true) { others[0] = any_bike(edit rng) }
+  rng.shuffle(edit others)
+  expect (snapshot_of(others) == snapshot_of(bikes)) == (others.sorted() == bikes.sorted())
 }
 
 // A snapshot, a docking and an undocking, each of whose bikes has these members too.

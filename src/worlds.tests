@@ -238,11 +238,19 @@ pub fn World.with_later_start(self, edit rng: random.Rng) -> World {
   World { ..self, events, trips: @trips.filter(it => it.start.at >= from) }
 }
 
-// Shuffles the records and repeats some. A trip may be repeated as it was while it was under way.
+// Shuffles the records and repeats some. A trip may be repeated as it was while it was under way,
+// and each copy of a snapshot has its bikes in any order.
 pub fn World.with_repeats(self, edit rng: random.Rng) -> World {
   var events = @events + @events.filter(_ => rng.below(4) == 0)
   var trips = @trips + @trips.filter(_ => rng.below(4) == 0)
   trips.append(@trips.filter(_ => rng.below(4) == 0).map(it => Trip { ..it, end: none }))
+  for edit event in events {
+    :snapshot(all) = event.change else continue
+    var bikes = copy all.bikes
+    rng.shuffle(edit bikes)
+    event.change = :snapshot(Snapshot { bikes })
+  }
+
   rng.shuffle(edit events)
   rng.shuffle(edit trips)
   World { ..self, events, trips }

@@ -38,11 +38,11 @@ Every rule on this page covers the unconfirmed bikes and docks too, unless it sa
 - A rider's trip with no end passes over the other bikes. It counts as a proper ride, and as a quick return that a gap may hide. Its bike may have gone anywhere.
 - An undocking whose charge is below the limit hides no points for a quick return, even if its trip is missing or has no end. But the refusals that a gap or a missing trip may hide are reckoned for every bike at the station, even one that was last reported as locked, flat or of another kind. They only ever excuse.
 - For what's unconfirmed, only a departure on record makes points expire, and points that a gap or an unfinished trip may hide excuse nothing. A staff trip with no end is still no ride, and nor is a quick return whose undocking is lost.
-- If a trip is sent twice, its last copy is used, unless only an earlier one has an end. Two different events with the same number, even if only a kind or a charge differs, or a number that goes back, are a gap of any size.
+- If a trip is sent twice, its last copy is used, unless only an earlier one has an end. Copies of a snapshot whose bikes are in another order are one event. Two different events with the same number, even if only a kind or a charge differs, or a number that goes back, are a gap of any size.
 - A lost event is accounted for if a trip began or ended there during the gap, or if a snapshot was due. That supposes that the trips' and the stations' clocks agree.
 - A snapshot is due at the slowest pace that the station has kept, and at most hourly. None is due until it has shown that pace 12 times.
 - A station that has sent no event for two such periods is in a gap until it sends one, whether or not trips still begin or end there, and however few snapshots it has sent. A place that has sent no event in all of the days isn't. If it has shown no pace, the city's median is used, and if no station has, no silence is seen. Only its own docks and bikes are cleared, and only from the confirmed lists.
 - A bike is listed at the station where it was last seen, with `?` for its dock if only a trip says that it's there. A trip's end is ignored for this once the bike has docked. One that has left is listed apart. So is one that's missing from a snapshot after its trip ended there. One that vanishes from its dock with no record can only be unconfirmed, and is shown apart with its last station. It has vanished once a snapshot leaves it out, or any event names another bike in its dock.
 - Stations are in order of name, and within one the most points come first. Points are rounded down. The note on `*` is printed once, after the last section.
 - A call that's lost or gets 429, 500, 502, 503 or 504 is tried four times in all, for up to 30 seconds each. A record that can't be understood, a page of over 16 MiB or a cursor that repeats fails the run.
-- For the limit of 100 pages, the same items in another order are the same, and empty pages between two such pages count with them. A page that's only followed by empty ones isn't one of the 100.
+- For the limit of 100 pages, the same items in another order are the same, as are snapshots whose bikes are, and empty pages between two such pages count with them. A page that's only followed by empty ones isn't one of the 100.

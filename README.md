@@ -90,7 +90,7 @@ src/golden/report.json shows the form of the JSON. Every member is always there,
 - **A bike that's found sound can still be in doubt.** If no trip says where staff took it, a later gap at any station may hide a visit in which it did badly. Its dock may then be only unconfirmed.
 
 ## What the servers send
-Each answers a GET with `{"items": […], "next": "…"}`. While `next` isn't null, missing or empty, the call is repeated with `&cursor=` and its value. Times are RFC 3339, and ids are strings. Items may be repeated or out of order. But the run fails once 100 pages in a row of one list hold the same items, or none, and the last still has a `next`.
+Each answers a GET with `{"items": […], "next": "…"}`. While `next` isn't null, missing or empty, the call is repeated with `&cursor=` and its value. Times are RFC 3339, and ids are strings. Items may be repeated or out of order, and the order of a snapshot's bikes means nothing. But the run fails once 100 pages in a row of one list hold the same items, or none, and the last still has a `next`.
 
 `FEED_URL/dock-events?from=…&to=…` has the events. Each station counts `seq` up by one, and should send a snapshot of all its bikes about once an hour. One that has sent no event for two of its periods is in a gap until it sends one, even if trips still begin or end there.
 

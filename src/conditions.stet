@@ -14,7 +14,7 @@ pub fn latest(entries: [Entry]) -> Map<BikeId, Condition> {
   for entry in entries {
     :event(event, _) = entry else continue
     match event.change {
-      :snapshot(snapshot) => for parked in snapshot.bikes {
+      :snapshot(snapshot) => for parked in snapshot.bikes.list {
         found[parked.bike] = Condition.of(parked, event.at)
       }
       :docked(parked) => found[parked.bike] = Condition.of(parked, event.at)

@@ -60,7 +60,7 @@ fn Search.follow(edit self, event: Event, outcome: Outcome?) {
   station.is_at_run_end = @run_ends.has(@position)
 
   match event.change {
-    :snapshot(snapshot) => for parked in snapshot.bikes { @hold(parked.bike, event.station) }
+    :snapshot(snapshot) => for parked in snapshot.bikes.list { @hold(parked.bike, event.station) }
     :docked(parked) => {
       @bikes.get_or_insert(parked.bike, Bike {}).is_on_trip = false
       @hold(parked.bike, event.station)

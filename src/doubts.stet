@@ -79,7 +79,7 @@ pub fn find(
 fn Search.follow_event(edit self, event: Event, outcome: Outcome?) {
   match event.change {
     :snapshot(snapshot) => {
-      for parked in snapshot.bikes { @see_standing(parked.bike, event.station, parked.dock) }
+      for parked in snapshot.bikes.list { @see_standing(parked.bike, event.station, parked.dock) }
       @stations.get_or_insert(event.station, Station {}).last_snapshot = @position
     }
     :docked(parked) => @begin_stay(parked.bike, event.station, parked.dock, is_docking: true)

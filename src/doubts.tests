@@ -1,6 +1,6 @@
 import random
 import ./history
-import ./records { Parked }
+import ./records { Parked, Snapshot }
 import ./samples { docked, event, minute, snapshot, trip, undocked }
 import ./worlds
 
@@ -160,7 +160,7 @@ test "a station is interrupted just when a bike that never left it loses its poi
   if rng.below(2) == 0 { world.events.retain(it => it.at < minute(world.now)) }
   for edit event in world.events {
     if edit event.change is :snapshot(all) {
-      all.bikes.push(Parked { dock: "idle", bike: "idle at {event.station}" })
+      all = Snapshot(all.bikes.list + [Parked { dock: "idle", bike: "idle at {event.station}" }])
     }
   }
 

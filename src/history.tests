@@ -1,5 +1,5 @@
 import random
-import ./records { Parked, Trip }
+import ./records { Parked, Snapshot, Trip }
 import ./samples { docked, event, minute, snapshot, trip, undocked }
 import ./worlds { World, busy_world }
 
@@ -142,8 +142,8 @@ test "whatever a dock says, its bike isn't refused while it's known to be elsewh
   for edit wrong in world.events {
     if wrong.station != "Park"
         and edit wrong.change is :snapshot(all)
-        and not all.bikes.any(it => it.bike == ghost.bike) {
-      all.bikes.push(ghost)
+        and not all.bikes.list.any(it => it.bike == ghost.bike) {
+      all = Snapshot(all.bikes.list + [ghost])
     }
   }
 

@@ -45,7 +45,7 @@ fn Story.add(edit self, change: Change, station: Str = "Quay") {
   @now += 1
 }
 
-fn Story.snapshot(edit self, bikes: List<Parked>) { @add(:snapshot(Snapshot { bikes })) }
+fn Story.snapshot(edit self, bikes: List<Parked>) { @add(:snapshot(Snapshot(bikes))) }
 
 // The undocking has the bike's charge, and the trip ends at the next event.
 fn Story.set_off(edit self, parked: Parked, minutes: Int, to: Str = "Quay", by: Mover = :rider) {
@@ -361,8 +361,8 @@ test "or once it has left its dock, or a snapshot gives it no charge" {
   story.add(
     each(
       undocked("b", "2"),
-      Change.snapshot(Snapshot { bikes: [] }),
-      Change.snapshot(Snapshot { bikes: [Parked { ..b(none), locked: true }] }),
+      Change.snapshot(Snapshot([])),
+      Change.snapshot(Snapshot([Parked { ..b(none), locked: true }])),
       Change.docked(Parked { ..c(), dock: "2" }),
     )
   )
@@ -403,7 +403,7 @@ fn last_word(world: World, bike: Text) -> (Parked, Moment)? {
   for event in reverse world.events {
     if event.change is :docked(parked) and parked.bike == bike { return (parked, event.at) }
     if event.change is :snapshot(all)
-        and all.bikes.first_where(it => it.bike == bike) is some(parked) {
+        and all.bikes.list.first_where(it => it.bike == bike) is some(parked) {
       return (parked, event.at)
     }
   }

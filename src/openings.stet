@@ -46,7 +46,7 @@ fn Opening.follow(edit self, entry: Entry, position: Position) {
       @events[position] = event
       @is_over = event.change is :snapshot(_)
       match event.change {
-        :snapshot(snapshot) => for parked in snapshot.bikes { @find_standing(parked) }
+        :snapshot(snapshot) => for parked in snapshot.bikes.list { @find_standing(parked) }
         :docked(parked) => _ = @first_bikes.get_or_insert(parked.dock, none)
         :undocked(taken) => @find_standing(Parked { dock: taken.dock, bike: taken.bike })
         :locked(Slot { dock, bike }) => @find_standing(Parked { dock, bike })
@@ -69,7 +69,7 @@ fn Opening.is_consistent(self) -> Bool {
   events = @events.values()
   first = events.first() else return true
   seq = first.seq.checked_sub(1) else return false
-  change = Change.snapshot(Snapshot { bikes: @first_bikes.filter_map((_, it) => it) })
+  change = Change.snapshot(Snapshot(@first_bikes.filter_map((_, it) => it)))
   var supposed = Stretch.begin(Event { ..first, seq, change }) else return false
   for event in events {
     if not supposed.follow(event, is_by_rider: false, low_charge: 0) { return false }

@@ -31,7 +31,23 @@ pub type Change =
 pub Change is Json { tag = :member("type") }
 
 // Every bike that's at the station.
-pub data Snapshot { bikes: List<Parked> }
+pub data Snapshot { bikes: Lineup }
+
+// The order of a snapshot's bikes means nothing. So they're always kept in the same one, and two
+// copies are equal however they were sent.
+pub type Lineup { pub readonly list: List<Parked> }
+
+pub fn Snapshot.new(take list: List<Parked>) -> Snapshot {
+  list.sort_by(
+    it => (it.dock[..], it.bike[..], it.locked, it.kind else "", it.charge.map(n => Int(n)) else -1)
+  )
+  Snapshot { bikes: Lineup { list } }
+}
+
+pub Lineup is StandIn {
+  fn stand_in(self) -> List<Parked> { @list }
+  fn from_stand_in(take sent: List<Parked>) -> Lineup? { Snapshot(sent).bikes }
+}
 
 // A locked bike is reserved or out of service, so a rider who walks up can't take it.
 pub data Parked {

@@ -23,7 +23,7 @@ test "the samples in README.md are read as it says" {
     == :undocked(Undocked { dock: "1", bike: "B7", trip: none })
 
   snapshot = `{"type": "snapshot", "bikes": [{"dock": "2", "bike": "B9", "locked": true}]}`
-  expect json.decode<Change>(snapshot) == :snapshot(Snapshot { bikes: [reserved] })
+  expect json.decode<Change>(snapshot) == :snapshot(Snapshot([reserved]))
 
   start = `"start": {"station": "Quay", "at": "2027-01-08T09:05:00Z"}`
   trip = json.decode<Trip>(`{"id": "T3", "bike": "B7", "by": "staff", ` + start + "}")
@@ -70,7 +70,7 @@ test "a bike may have a kind and a charge, and an undocking a charge" {
   charge: Charge = each(0, 19, 100)
   parked = Parked { dock: "1", bike: "a", kind: "electric", charge }
   expect changes_with(`"kind":"electric","charge":` + "{charge}") == [
-    :snapshot(Snapshot { bikes: [parked] }),
+    :snapshot(Snapshot([parked])),
     :docked(parked),
     :undocked(Undocked { dock: "1", bike: "a", trip: none, charge }),
   ]
@@ -79,7 +79,7 @@ test "a bike may have a kind and a charge, and an undocking a charge" {
 test "a kind or a charge of null is none" {
   parked = Parked { dock: "1", bike: "a", kind: none, charge: none }
   expect changes_with(`"kind":null,"charge":null`) == [
-    :snapshot(Snapshot { bikes: [parked] }),
+    :snapshot(Snapshot([parked])),
     :docked(parked),
     :undocked(Undocked { dock: "1", bike: "a", trip: none, charge: none }),
   ]

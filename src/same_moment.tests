@@ -17,7 +17,7 @@ fn with_second_copy(bikes: List<Parked>) -> Story {
   at = minute(weeks.end - 5 * hour - 2)
   first =
     story.events.first_where(it => it.station == "Quay" and it.at == at) else panic("it's due")
-  story.events.push(Event { ..first, change: :snapshot(Snapshot { bikes }) })
+  story.events.push(Event { ..first, change: :snapshot(Snapshot(bikes)) })
   story
 }
 

@@ -15,7 +15,7 @@ pub fn snapshot(bikes: [Str]) -> Change {
     if not bike.is_empty() { parked.push(Parked { dock: "{index + 1}", bike }) }
   }
 
-  :snapshot(Snapshot { bikes: parked })
+  :snapshot(Snapshot(parked))
 }
 
 pub fn locked(bike: Str, dock: Str) -> Change { :locked(Slot { dock, bike }) }

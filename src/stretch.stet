@@ -27,13 +27,13 @@ spec fn is_one_record_each(bikes: [Parked]) -> Bool {
 pub fn Stretch.begin(event: Event) -> Stretch? {
   claim if result is some(stretch) {
     event.change is :snapshot(snapshot)
-      and stretch.bikes == snapshot.bikes
+      and stretch.bikes == snapshot.bikes.list
       and stretch.seq == event.seq
       and stretch.choices.is_empty()
   }
 
   :snapshot(snapshot) = event.change else return none
-  bikes = snapshot.bikes
+  bikes = snapshot.bikes.list
   if Set.of(bikes.map(parked => parked.bike[..])).size < bikes.size { return none }
   if Set.of(bikes.map(parked => parked.dock[..])).size < bikes.size { return none }
   Stretch { seq: event.seq, bikes }
@@ -118,7 +118,7 @@ fn is_passed_over(parked: Parked, chosen: Parked, low_charge: Charge) -> Bool {
 // Kinds and charges may change at any time, so they contradict nothing.
 fn is_possible(change: Change, bikes: [Parked]) -> Bool {
   match change {
-    :snapshot(snapshot) => in_dock_order(snapshot.bikes) == in_dock_order(bikes)
+    :snapshot(snapshot) => in_dock_order(snapshot.bikes.list) == in_dock_order(bikes)
     :docked(new) => not bikes.any(parked => parked.bike == new.bike or parked.dock == new.dock)
     :undocked(gone) => bikes.any(parked => parked.bike == gone.bike and parked.dock == gone.dock)
     :locked(slot) =>

@@ -58,7 +58,7 @@ test "a snapshot may list the bikes in any order" {
 
 test "a change of kind or charge is no contradiction, but a change of lock is" {
   parked = Parked { dock: "1", bike: "a", kind: "electric", charge: 90 }
-  first = event(0, :snapshot(Snapshot { bikes: [parked] }))
+  first = event(0, :snapshot(Snapshot([parked])))
   var stretch = Stretch.begin(first) else panic("that's a snapshot")
   later = Parked {
     ..parked,
@@ -67,8 +67,7 @@ test "a change of kind or charge is no contradiction, but a change of lock is" {
     charge: each(some(5), none),
   }
 
-  expect stretch.follow(event(1, :snapshot(Snapshot { bikes: [later] })), true, 20)
-    == not later.locked
+  expect stretch.follow(event(1, :snapshot(Snapshot([later]))), true, 20) == not later.locked
 }
 
 test "locking and unlocking change neither a bike's kind nor its charge" {
@@ -82,7 +81,7 @@ test "locking and unlocking change neither a bike's kind nor its charge" {
 }
 
 test "only a sound snapshot begins a stretch" {
-  crowded = Snapshot { bikes: [Parked { dock: "1", bike: "a" }, Parked { dock: "1", bike: "b" }] }
+  crowded = Snapshot([Parked { dock: "1", bike: "a" }, Parked { dock: "1", bike: "b" }])
   change = each(docked("a", "1"), snapshot(["a", "a"]), Change.snapshot(crowded))
   expect Stretch.begin(event(0, change)) is none
 }

@@ -38,7 +38,7 @@ pub fn Week.wait_until(edit self, then: Int) {
   while @now < then {
     @now += 1
     if (@now + 2) % hour != 0 { continue }
-    for station, bikes in copy @standing { @add(station, :snapshot(Snapshot { bikes })) }
+    for station, bikes in copy @standing { @add(station, :snapshot(Snapshot(bikes))) }
   }
 }
 

@@ -47,7 +47,7 @@ fn Search.follow(edit self, event: Event) {
   match event.change {
     :snapshot(snapshot) => {
       @last_snapshot[event.station] = event.at
-      for parked in snapshot.bikes { @see(parked.bike, :in_dock(parked.dock), event) }
+      for parked in snapshot.bikes.list { @see(parked.bike, :in_dock(parked.dock), event) }
     }
     :docked(parked) => {
       @last_filled[Dock { station: event.station, id: parked.dock }] = event.at
@@ -68,7 +68,7 @@ fn Search.see(edit self, bike: BikeId, spot: Spot, event: Event) {
 fn Search.update_standing(edit self, event: Event) {
   edit here = @standing.get_or_insert(event.station, [])
   match event.change {
-    :snapshot(snapshot) => here = snapshot.bikes
+    :snapshot(snapshot) => here = snapshot.bikes.list
       .filter(it => @wanted.has(it.bike))
       .map(it => Slot { dock: it.dock, bike: it.bike })
     :docked(Parked { dock, bike, .. })

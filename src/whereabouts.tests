@@ -78,7 +78,7 @@ test "if the docks report every move, each bike is found however late its trips 
 fn last_holder(events: [Event], dock: Dock) -> BikeId? {
   for latest in reverse events.filter(it => it.station == dock.station) {
     match latest.change {
-      :snapshot(all) => return all.bikes.first_where(it => it.dock == dock.id)?.bike
+      :snapshot(all) => return all.bikes.list.first_where(it => it.dock == dock.id)?.bike
       :docked(parked) if parked.dock == dock.id => return parked.bike
       :locked(slot) | :unlocked(slot) if slot.dock == dock.id => return slot.bike
       :undocked(taken) if taken.dock == dock.id => return none

@@ -19,7 +19,7 @@ pub spec fn is_available(entries: [Entry], count: Int, bike: BikeId, dock: Dock)
   if event.station != dock.station { return was_available }
 
   match event.change {
-    :snapshot(snapshot) => snapshot.bikes.any(parked => is_free(parked, bike, dock))
+    :snapshot(snapshot) => snapshot.bikes.list.any(parked => is_free(parked, bike, dock))
     :docked(parked) if parked.bike == bike or parked.dock == dock.id => is_free(parked, bike, dock)
     :unlocked(slot) if slot.bike == bike => slot.dock == dock.id
     :locked(slot) if slot.bike == bike => false
@@ -39,7 +39,7 @@ pub spec fn last_report(entries: [Entry], count: Int, bike: BikeId, station: Sta
   if not 0 < count <= entries.size { return none }
   if entries[count - 1] is :event(event, _) and event.station == station {
     if event.change is :snapshot(snapshot) {
-      return snapshot.bikes.first_where(it => it.bike == bike)
+      return snapshot.bikes.list.first_where(it => it.bike == bike)
     }
 
     if event.change is :docked(parked) and parked.bike == bike { return parked }

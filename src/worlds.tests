@@ -59,7 +59,7 @@ fn World.report_all(edit self, station: Text) {
   }
 
   bikes = @standing.filter(it => it.station == station).map(it => it.parked())
-  @report(station, :snapshot(Snapshot { bikes }))
+  @report(station, :snapshot(Snapshot(bikes)))
 }
 
 fn World.park(edit self, take spot: Standing) {
@@ -246,9 +246,9 @@ pub fn World.with_repeats(self, edit rng: random.Rng) -> World {
   trips.append(@trips.filter(_ => rng.below(4) == 0).map(it => Trip { ..it, end: none }))
   for edit event in events {
     :snapshot(all) = event.change else continue
-    var bikes = copy all.bikes
+    var bikes = copy all.bikes.list
     rng.shuffle(edit bikes)
-    event.change = :snapshot(Snapshot { bikes })
+    event.change = :snapshot(Snapshot(bikes))
   }
 
   rng.shuffle(edit events)
@@ -360,7 +360,7 @@ pub fn World.has_unseen_round_trip(self, partial: World) -> Bool {
       }
       :locked(slot) | :unlocked(slot) => if is_kept { left_unseen.swap_remove(slot.bike) }
       :snapshot(snapshot) => if is_kept {
-        for parked in snapshot.bikes { left_unseen.swap_remove(parked.bike) }
+        for parked in snapshot.bikes.list { left_unseen.swap_remove(parked.bike) }
       }
     }
   }

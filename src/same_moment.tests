@@ -1,8 +1,8 @@
 // What whole reports show when several records have one time.
-import ./records { Event, Parked, Snapshot }
+import ./records { Event, Mover, Parked, Snapshot }
 import ./samples { minute }
 import ./stories { Story }
-import ./weeks { Week, a_and_b, hour }
+import ./weeks { Week, a_and_b, day, hour }
 
 const b_at_quay = "b at Quay 2: 15.0 for 30"
 
@@ -31,4 +31,60 @@ test "copies that say different things are" {
   var bikes = a_and_b()
   bikes[0].charge = 50
   expect with_second_copy(bikes).shown() == ("", b_at_quay)
+}
+
+// ## Trips of no length
+
+// Quay also has the flat bike c. After 30 rides, it's that many minutes before the end.
+fn with_flat_bike(other: Str, ago: Int) -> Week {
+  var week = Week(a_and_b() + [Parked { dock: "3", bike: "c", charge: 5 }], other: other)
+  week.rides(30)
+  week.wait_until(weeks.end - ago)
+  week
+}
+
+test "a bike that docks at the moment that it left is at its new station, whatever that's called" {
+  other = each("Mill", "Zoo")
+  by = each(Mover.all)
+
+  // The second of these is the moment of a snapshot.
+  var week = with_flat_bike(other, ago: each(1, 2, 10, 2 * day))
+  week.ride("b", to: other, dock: "1", minutes: 0, by: by)
+  week.ride("c", to: other, dock: "2", minutes: 0, by: by)
+
+  story = week.finish()
+  expect story.shown() == ("b at {other} 1: 15.0 for 30", "")
+  expect story.report().batteries.map(it => (it.station, it.dock, it.bike)) == [(other, "2", "c")]
+}
+
+test "so is one that staff move with no trip, or that makes several moves at once" {
+  (second, third) = each(("Mill", "Zoo"), ("Zoo", "Mill"), ("Mill", "Quay"), ("Zoo", "Quay"))
+  var week = with_flat_bike(second, ago: 1)
+  for station in [second, third] {
+    if each(false, true) {
+      week.ride("b", to: station, minutes: 0, by: :staff)
+    } else {
+      week.dock(week.undock("b").0, station)
+    }
+  }
+
+  expect week.finish().shown() == ("b at {third} 2: 15.0 for 30", "")
+}
+
+test "a trip of no length that's missing an event counts just as a longer one does" {
+  other = each("Mill", "Zoo")
+  var week = with_flat_bike(other, ago: 1)
+  week.ride("b", to: other, minutes: 0)
+
+  var story = week.finish()
+  (lost, dock) = each((2, "2"), (1, "?"))
+  story.events.remove(story.events.size - lost)
+  expect story.shown() == ("b at {other} {dock}: 15.0 for 30", "")
+}
+
+test "a quick return of no length doesn't clear a bike that's taken again at once" {
+  var week = Week([Parked { dock: "2", bike: "b" }])
+  for minutes in [1, 1, 0] { week.ride("b", minutes: minutes) }
+  week.ride("b", to: "Mill")
+  expect week.finish().shown() == ("b at Mill 2: 12.0 for 0", "")
 }

@@ -261,6 +261,18 @@ test "nor does it when the days begin between snapshots" (seed: u64) {
   }
 }
 
+test "nor does it when the times are rounded" (seed: u64) {
+  var rng = random.new(seed)
+  world = worlds.faulty_world(edit rng).rounded(edit rng)
+  points = [1, 2, 4, 8, 12][rng.below(5)]
+  whole = listed_in(world, points)
+  for _ in 0..10 {
+    partial = world.with_gaps(edit rng)
+    if world.has_unseen_round_trip(partial) { continue }
+    expect listed_in(partial, points).filter(it => not whole.has(it)) == []
+  }
+}
+
 test "nor does it when a station's events stop for good" (seed: u64) {
   var rng = random.new(seed)
   world = worlds.faulty_world(edit rng)

@@ -1,8 +1,13 @@
 // What whole reports show when several records have one time.
+import random
+import ./evidence { Readings }
 import ./records { Event, Mover, Parked, Snapshot }
 import ./samples { minute }
 import ./stories { Story }
 import ./weeks { Week, a_and_b, day, hour }
+import ./timeline
+import ./whereabouts
+import ./worlds { World }
 
 const b_at_quay = "b at Quay 2: 15.0 for 30"
 
@@ -87,4 +92,51 @@ test "a quick return of no length doesn't clear a bike that's taken again at onc
   for minutes in [1, 1, 0] { week.ride("b", minutes: minutes) }
   week.ride("b", to: "Mill")
   expect week.finish().shown() == ("b at Mill 2: 12.0 for 0", "")
+}
+
+// ## Random cities whose times are rounded
+
+test "a whole feed still shows every rider's choice, and leaves no doubt" (seed: u64) {
+  var rng = random.new(seed)
+  var exact = worlds.faulty_world(edit rng)
+  exact.end_trips()
+  world = exact.rounded(edit rng).with_repeats(edit rng)
+  Readings { sure, recorded, coverage } =
+    evidence.gather(timeline.join(world.events, world.trips, 3m), [], minute(world.now), 20)
+  expect coverage.reconstructed == exact.trips.count(it => it.by is :rider)
+  expect sure == recorded
+}
+
+// What the feed has of the city at the time of one of its events.
+fn stopped_early(world: World, edit rng: random.Rng) -> World {
+  events = copy world.events.first_items(1 + rng.below(world.events.size))
+  now = events[events.size - 1].at
+  var trips = world.trips.filter(it => it.start.at <= now)
+  for edit trip in trips {
+    if trip.end is some(end) and end.at > now { trip.end = none }
+  }
+
+  World { ..world, events, trips }
+}
+
+test "each bike is in the dock that it last came to, unless it has left again" (seed: u64) {
+  var rng = random.new(seed)
+  whole = worlds.faulty_world(edit rng)
+  for _ in 0..5 {
+    world = stopped_early(whole, edit rng).rounded(edit rng)
+
+    // These events are still in the order in which they happened.
+    var expected = Map<Text, (Text, Text)>()
+    for event in world.events {
+      if event.change is :docked(parked) { expected[parked.bike] = (event.station, parked.dock) }
+      if event.change is :undocked(taken) { expected.swap_remove(taken.bike) }
+    }
+
+    bikes = Set.of(world.trips.map(it => it.bike))
+    entries = timeline.join(world.events, world.trips, 3m)
+    for bike, place in whereabouts.locate(bikes, entries, world.trips) {
+      found = if place.spot is :in_dock(dock) { some((place.station, dock)) } else { none }
+      expect found == expected.get(bike) and place.spot is not :at_station
+    }
+  }
 }

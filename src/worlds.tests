@@ -238,6 +238,20 @@ pub fn World.with_later_start(self, edit rng: random.Rng) -> World {
   World { ..self, events, trips: @trips.filter(it => it.start.at >= from) }
 }
 
+// What a feed sends that rounds its times down. The cities are slow, so it takes several minutes to
+// give a bike several moves at once.
+pub fn World.rounded(self, edit rng: random.Rng) -> World {
+  step = 1m * [5, 10, 20, 40][rng.below(4)]
+  var world = copy self
+  for edit event in world.events { event.at = event.at.round_down(step) }
+  for edit trip in world.trips {
+    trip.start.at = trip.start.at.round_down(step)
+    if edit trip.end is some(end) { end.at = end.at.round_down(step) }
+  }
+
+  world
+}
+
 // Shuffles the records and repeats some. A trip may be repeated as it was while it was under way,
 // and each copy of a snapshot has its bikes in any order.
 pub fn World.with_repeats(self, edit rng: random.Rng) -> World {
@@ -272,7 +286,7 @@ pub fn World.with_gaps(self, edit rng: random.Rng) -> World {
   spares_trips = rng.below(2) == 0
   events = @events.filter(
     it => @events.first_where(first => first.station == it.station)?.seq == it.seq
-      or it.at == minute(@now)
+      or it.at == @events.last()?.at
       or (rng.below(100) >= event_percent and not outage.hides(it.station, it.at))
   )
   var trips = @trips.filter(

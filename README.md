@@ -58,6 +58,7 @@ Memory grows with the fleet as well as the trips, and with each refusal that no 
 - **A dock is listed** if it reaches the threshold even without its worst bike, and without any bike that reaches it in other docks.
 - **If the workshop finds no fault in a bike,** the trouble that brought it in was the dock's. So the points that it earned there since its previous repair aren't left out as the worst bike's, and can be enough on their own. The worst of the dock's other bikes is still left out, and this one counts among those for any other points. The dock's points expire as usual, and the bike starts again from none, as after any repair.
 - **A bike is listed** if it reaches the threshold outside the listed docks. One bike in one dock can't be told from a jammed dock, so it's listed with a `*`.
+- **Events with one time** keep each station's own order. A bike leaves one dock before it comes to the next and follows its trips, so a trip of no length is like any other. Where that allows more than one order, the stations take turns by name, and each goes as far as it can.
 - **Gaps.** If a station skips an event's number, or contradicts itself, another station or a trip, none of its refusals count from the snapshot before that to the snapshot after. The report says how many departures were left.
 - **The time before a station's first snapshot** is no gap, unless the records show one there. Its departures pass over nothing and hide no refusals, but still count as proper rides and quick returns.
 - **A ride that a gap may hide counts as a ride.** A bike's points start again when the feed loses track of it. A whole station's do when it loses two events between snapshots, or one since its last, that trips and snapshots don't account for. The report says at how many stations that happened.
@@ -141,6 +142,7 @@ Only tested, where the random small cities have both plain and mixed fleets:
 - **That a gap puts nothing on a confirmed list.** Random small cities check that losing records adds no refusal or quick return, makes none weigh more, keeps none from expiring and lists nothing new. For the last two, trips lose their ends too, each station keeps its first event, and a station's events may stop for good. The check of the lists is also made with findings of no fault, and with days that begin between snapshots. It leaves out a bike that leaves a dock and comes back to it with no record of either, and one that goes untraced to a silent station (see Limits). A city of 1,800 bikes is checked with three outages of 8 hours.
 - **That just the right bikes and docks are unconfirmed.** Random small cities with gaps are compared with a plain model of the rules. They also check that no bike is unconfirmed for what happened in a listed or unconfirmed dock, and that nothing is unconfirmed with a whole feed whose trips have all ended, wherever the days begin. In a city of 1,800 bikes that loses two hours, or is three hours stale, at least 90% of what was listed is still shown.
 - **That no evidence is missed, and that rides make it expire.** Random small cities check that a whole feed gives just what happened, in any order and with repeats, and that just what no rides cleared is left.
+- **The order of events with one time, and of a snapshot's bikes.** Random small cities whose times are rounded check that a whole feed leaves no doubt, that each bike is in its true dock, and that a gap lists nothing new. Shuffling each copy of a snapshot changes no report.
 - **That the rules find real faults.** In a made-up city of 4,800 bikes, at least 90% of the planted faults are listed, and at least 95% of what's listed is really broken. With 40% of them electric the same holds, except that only 70% of the jammed docks have to be listed. Once the workshop has seen the listed bikes, 80% are, including each that sent it a sound bike. It hasn't been tried on a real city's data.
 - **That a feed with no kinds or charges prints no sign of them,** and the same text at any `--low-charge`.
 - **Each bike's present kind and charge.** Random small cities with gaps are compared with a plain model.

@@ -96,14 +96,19 @@ test "a quick return of no length doesn't clear a bike that's taken again at onc
 
 // ## Random cities whose times are rounded
 
+fn readings_of(world: World) -> Readings {
+  evidence.gather(timeline.join(world.events, world.trips, 3m), [], minute(world.now), 20)
+}
+
 test "a whole feed still shows every rider's choice, and leaves no doubt" (seed: u64) {
   var rng = random.new(seed)
   var exact = worlds.faulty_world(edit rng)
   exact.end_trips()
-  world = exact.rounded(edit rng).with_repeats(edit rng)
+  if each(false, true) { exact = exact.with_later_start(edit rng) }
+
   Readings { sure, recorded, coverage } =
-    evidence.gather(timeline.join(world.events, world.trips, 3m), [], minute(world.now), 20)
-  expect coverage.reconstructed == exact.trips.count(it => it.by is :rider)
+    readings_of(exact.rounded(edit rng).with_repeats(edit rng))
+  expect coverage == readings_of(exact).coverage
   expect sure == recorded
 }
 

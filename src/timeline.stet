@@ -1,5 +1,6 @@
 // Joins the stations' events to the trips, and puts both in order of time.
 import ./records { BikeId, Event, StationId, Stop, Trip, TripId, Undocked }
+import ./ties
 
 // What became of a bike that left its dock. A rider's trip is `unfinished` if it's under way or its
 // end is lost. Nothing says where a `staff_removal` went. It's `unknown` if the feed lacks the
@@ -165,6 +166,10 @@ pub fn join(
 
   var unmatched = newest_copies(trips)
   arrivals = unreported_arrivals(events, unmatched)
+  var hops = ties.Hops()
+  for id, trip in unmatched {
+    if trip.instant_end() is some(end) { hops[id] = end }
+  }
 
   var entries = List<Entry>()
   for event in take events {
@@ -185,11 +190,24 @@ pub fn join(
 
   for arrival in take arrivals { entries.push(:arrival(arrival)) }
 
-  entries.sort_by(entry => entry.at())
+  put_in_order(edit entries, hops)
   entries
 }
 
-// The events have to be in order of time.
+// This adds the arrivals of the trips of no length, since only the order shows which were reported.
+fn put_in_order(edit entries: List<Entry>, hops: ties.Hops) {
+  claim every entry in entries { (old entries).has(entry) or entry is :arrival(_) }
+
+  entries.sort_by(entry => entry.at())
+  ties.settle(edit entries, hops)
+
+  arrivals = ties.unreported_arrivals(entries, hops)
+  if arrivals.is_empty() { return }
+  entries.append(arrivals.map(it => Entry.arrival(it)))
+  entries.sort_by(entry => entry.at())
+}
+
+// The events have to be in order of time. Trips of no length are left out.
 fn unreported_arrivals(events: [Event], trips: Map<TripId, Trip>) -> List<Arrival> {
   var dockings = Map<BikeId, List<Moment>>()
   for event in events {
@@ -202,7 +220,7 @@ fn unreported_arrivals(events: [Event], trips: Map<TripId, Trip>) -> List<Arriva
     is_reported = dockings.get(trip.bike) is some(times)
       and times.get(times.partition_point(at => at <= trip.start.at)) is some(next)
       and next <= stop.at
-    if not is_reported and stop.at >= trip.start.at {
+    if not is_reported and stop.at > trip.start.at {
       arrivals.push(Arrival { bike: trip.bike, stop })
     }
   }

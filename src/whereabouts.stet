@@ -1,6 +1,6 @@
 // Finds where the van should look for a bike. This is a best guess, so it reads across gaps.
 import ./records { BikeId, Dock, DockId, Event, Parked, Slot, StationId, Trip }
-import ./timeline { Entry }
+import ./timeline { Arrival, Entry }
 
 // A bike is `at_station` if a trip ended there but no dock reported it. It's `gone` if it has left
 // the station or is missing from it.
@@ -10,15 +10,22 @@ pub data Place { station: StationId, spot: Spot, seen_at: Moment }
 
 // Returns where each of these bikes was last seen. One that no event names is left out.
 pub fn locate(wanted: Set<BikeId>, entries: [Entry], trips: [Trip]) -> Map<BikeId, Place> {
-  var search = Search { wanted }
+  var search = Search { wanted }, unreported = Set<Arrival>()
   for entry in entries {
     if entry is :event(event, _) { search.follow(event) }
+    if entry is :arrival(arrival) and wanted.has(arrival.bike) { unreported.add(arrival) }
   }
 
   var missing = search.missing_from_docks()
   for trip in trips.filter(it => wanted.has(it.bike)).sorted_by(it => it.start.at) {
     // A trip is over once its bike has docked, however much later the operator closes it.
     if search.last_docked.get(trip.bike) is some(at) and at > trip.start.at { continue }
+
+    // If it has no length, the times can't show that.
+    if trip.instant_end() is some(stop) and not unreported.has(Arrival { bike: trip.bike, stop }) {
+      continue
+    }
+
     edit place = search.places.get(trip.bike) else continue
     if trip.start.at >= place.seen_at { missing.swap_remove(trip.bike) }
     place.follow(trip)
@@ -103,7 +110,8 @@ fn Search.has_vanished(self, place: Place) -> Bool {
 fn Place.follow(edit self, trip: Trip) {
   stop = trip.end else trip.start
   was_reported = @spot is :in_dock(_) and @station == stop.station and trip.start.at <= @seen_at
-  if was_reported or stop.at <= @seen_at { return }
+  is_later = stop.at > @seen_at or (stop.at == @seen_at and trip.instant_end() is not none)
+  if was_reported or not is_later { return }
 
   spot: Spot = if trip.end is none { :gone } else { :at_station }
   self = Place { station: stop.station, spot, seen_at: stop.at }

@@ -23,7 +23,7 @@ Every rule on this page covers the unconfirmed bikes and docks too, unless it sa
 
 ## Other rules
 - A refusal or a quick return counts from the moment that the rider took a bike. One at the very moment of a repair is cleared by it.
-- A repair that's dated in the future is believed, with a warning on standard error. It keeps its bike off the batteries to swap too, and its `no_fault` counts already.
+- A repair that's dated in the future is believed, even if its year is mistyped, with a warning on standard error that only says that the bike can't be listed. It keeps its bike off the batteries to swap too, and its `no_fault` counts already, so it can get a dock listed.
 - A finding of no fault covers all of its bike's points since the repair before it, in every dock, even those that rides had cleared from the bike. A later repair doesn't undo it. The bike's other points in a dock are left out as before, if they're the worst.
 - If two repairs of a bike are completed at the same moment and only one has `no_fault` true, a fault was found.
 - A bike that reaches the threshold in other docks after it was found sound, or may have in a gap, is still left out of a dock altogether.
@@ -45,5 +45,6 @@ Every rule on this page covers the unconfirmed bikes and docks too, unless it sa
 - A station that has sent no event for two such periods is in a gap until it sends one, whether or not trips still begin or end there, and however few snapshots it has sent. A place that has sent no event in all of the days isn't. If it has shown no pace, the city's median is used, and if no station has, no silence is seen. Only its own docks and bikes are cleared, and only from the confirmed lists.
 - A bike is listed at the station where it was last seen, with `?` for its dock if only a trip says that it's there. A trip's end is ignored for this once the bike has docked. One that has left is listed apart. So is one that's missing from a snapshot after its trip ended there. One that vanishes from its dock with no record can only be unconfirmed, and is shown apart with its last station. It has vanished once a snapshot leaves it out, or any event names another bike in its dock.
 - Stations are in order of name, and within one the most points come first. Points are rounded down. The note on `*` is printed once, after the last section.
-- A call that's lost or gets 429, 500, 502, 503 or 504 is tried four times in all, for up to 30 seconds each. A record that can't be understood, a page of over 16 MiB or a cursor that repeats fails the run.
+- A call that's lost or gets 429, 500, 502, 503 or 504 is tried four times in all, for up to 30 seconds each. A `Retry-After` of a minute is waited for with no message, and one of an hour fails the run at once.
+- A record that can't be understood, any redirect, a page of over 16 MiB or a cursor that repeats fails the run. So one event of an unknown type, or an undocking whose `trip` is empty, fails every run until it's older than `--days`.
 - For the limit of 100 pages, the same items in another order are the same, as are snapshots whose bikes are, and empty pages between two such pages count with them. A page that's only followed by empty ones isn't one of the 100.

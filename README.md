@@ -87,8 +87,17 @@ src/golden/report.json shows the form of the JSON. Every member is always there,
 - **A bike that's alone of its kind at a station earns no refusals there.** Only its quick returns count against it or its dock.
 - **A kind that's seldom ridden earns points slowly.** So a jammed dock that holds such bikes takes longer to be listed, and until then a sound bike that's stuck in it may be.
 - **A bike's repair doesn't clear its dock.** So two broken bikes in a row in one dock get the dock listed in place of the second. And two that did badly in the same two docks get both docks listed once they're repaired.
-- **The workshop is believed.** So a fault that it misses can get a sound dock listed, or several if the bike did badly in each.
-- **A bike that's found sound can still be in doubt.** If no trip says where staff took it, a later gap at any station may hide a visit in which it did badly. Its dock may then be only unconfirmed.
+- **The workshop is believed.** So a fault that it misses can get a sound dock listed, or several if the bike did badly in each. The broken bike is then on no list for what it does in that dock, and a real repair doesn't take the dock off.
+- **A second jammed dock can hide the first.** If a bike that was found sound reaches the threshold in another dock, it's a pickup again, and its finding no longer lists the first.
+- **A bike that's found sound can still be in doubt.** If no trip says where staff took it, a later gap at any station may hide a visit in which it did badly. Its dock may then be only unconfirmed, even if that gap was over before the repair.
+- **A van's trip to a place that sends no events misleads.** A bad bike that a staff trip takes to the workshop is a pickup there, with `?` for its dock. If it's found sound and comes back with no trip, the dock that it stuck in is only unconfirmed.
+- **A quick return goes by its trip's times.** So trips that are closed late can turn quick returns into proper rides, though the docks have the true times.
+- **A trip that has only just begun counts as a proper ride.** So it can take a bike off every list, though it may yet be a quick return.
+- **A failed release mustn't be sent as a trip.** A trip with no undocking is a gap, so a jammed dock that riders keep trying would hide itself. The only sign is that few departures' choices are known.
+- **Undockings need their charges.** Without one, a flat bike's quick returns count, and it can be picked up as broken.
+- **A station's clock and numbers have to agree.** An event that's dated even a second before the one whose number it follows clears the station's confirmed points. So does starting the numbers again.
+- **A closed station's batteries stay on the list.** Only the time under Reported shows how long it has been silent.
+- **Trips with no ends take more memory.** If none has one, a run needs about twice as much at stations of 12 bikes, and far more at larger ones.
 
 ## What the servers send
 Each answers a GET with `{"items": […], "next": "…"}`. While `next` isn't null, missing or empty, the call is repeated with `&cursor=` and its value. Times are RFC 3339, and ids are strings. Items may be repeated or out of order, and the order of a snapshot's bikes means nothing. But the run fails once 100 pages in a row of one list hold the same items, or none, and the last still has a `next`.

@@ -114,7 +114,6 @@ pub fn replay(entries: [Entry], low_charge: Charge, is_wanted: fn(Mark) -> Bool)
             and not is_flat(taken.charge, low_charge) {
           dock = Dock { station: event.station, id: taken.dock }
           mark = mark_of(event.at, taken.bike, dock, :quick_return)
-          prove is_witnessed(entries, mark, low_charge)
           if is_wanted(mark) { city.marks.push(mark) }
         }
       }

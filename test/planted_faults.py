@@ -25,6 +25,15 @@ def with_outage(city, hours_ago, hours=8):
     return partial
 
 
+def docks_in_silence(city, report):
+    """The unconfirmed docks of the stations whose events have stopped, or of a bike that has since come to one."""
+    last_heard = {event["station"]: event["at"] for event in map(json.loads, city.lists["/dock-events"])}
+    silent = {station: at for station, at in last_heard.items() if at < stamp(time.time() - 2 * HOUR)}
+    trips = map(json.loads, city.lists["/trips"])
+    visitors = {trip["bike"] for trip in trips if (end := trip["end"])["station"] in silent and end["at"] > silent[end["station"]]}
+    return {(dock["station"], dock["dock"]) for dock in report["unconfirmed"]["docks"] if dock["station"] in silent or visitors & set(dock["bikes"])}
+
+
 # In the demo's city, with or without its electric bikes, it finds every fault, blames nothing else,
 # and sends the van to the right docks.
 for town in City(electric=0), City():
@@ -37,12 +46,14 @@ for town in City(electric=0), City():
     for bike in [*bikes.values(), *report["batteries"]]:
         assert places.get(bike["bike"]) == (None if bike in report["away"] else (bike["station"], bike["dock"])), bike
 
-# Among 4,800 bikes and 168,000 trips, chance hides a few faults and frames a few sound bikes.
+# Among 4,800 bikes and 168,000 trips, chance hides a few faults and frames a few sound bikes. A few
+# stations are silent at the end, and a dock that they put in doubt can only be unconfirmed.
 city = City(stations=400, electric=0)
-bikes, docks = listed(report_of(city))
-for found, real in (bikes.keys(), city.broken.keys()), (docks, city.jammed):
+report = report_of(city)
+bikes, docks = listed(report)
+for found, in_doubt, real in (bikes.keys(), set(), city.broken.keys()), (docks, docks_in_silence(city, report), city.jammed):
     right = len(found & real)
-    assert right >= 0.9 * len(real) and right >= 0.95 * len(found), (right, len(real), len(found))
+    assert right + len(in_doubt & real) >= 0.9 * len(real) and right >= 0.95 * len(found), (right, in_doubt, len(real), len(found))
 
 # Among 1,800 bikes, an outage puts nothing on a list. An early one hides jammed docks' refusals, a
 # late one hides the rides that clear sound bikes, and the last is still going on.

@@ -38,7 +38,7 @@ Every rule on this page covers the unconfirmed bikes and docks too, unless it sa
 - A rider's trip with no end passes over the other bikes. It counts as a proper ride, and as a quick return that a gap may hide. Its bike may have gone anywhere.
 - An undocking whose charge is below the limit hides no points for a quick return, even if its trip is missing or has no end. But the refusals that a gap or a missing trip may hide are reckoned for every bike at the station, even one that was last reported as locked, flat or of another kind. They only ever excuse.
 - For what's unconfirmed, only a departure on record makes points expire, and points that a gap or an unfinished trip may hide excuse nothing. A staff trip with no end is still no ride, and nor is a quick return whose undocking is lost.
-- A trip whose undocking is lost begins after the events of its moment, but before its own docking if it has no length. If no order fits the rest of a moment's events, the first station by name goes next. A choice is never taken back, so a bike that staff move twice at one time with no trips could be taken for a gap.
+- A trip whose undocking is lost begins after the events of its moment, but before its own docking if it has no length. If no order fits the rest of a moment's events, the first station by name goes next. A choice is never taken back, so a bike that staff move twice at one time with no trips could be taken for a gap, or shown with the wrong last station.
 - If a trip is sent twice, its last copy is used, unless only an earlier one has an end. Copies of a snapshot whose bikes are in another order are one event. Two different events with the same number, even if only a kind or a charge differs, or a number that goes back, are a gap of any size.
 - A lost event is accounted for if a trip began or ended there during the gap, or if a snapshot was due. That supposes that the trips' and the stations' clocks agree.
 - A snapshot is due at the slowest pace that the station has kept, and at most hourly. None is due until it has shown that pace 12 times.

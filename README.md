@@ -40,11 +40,11 @@ A week of a million trips fits in 2.5 GB at stations of up to 60 bikes. Larger o
 
 | Stations | Bikes at each | Trips | Time | Memory |
 |-|-|-|-|-|
-| 2,380 | 12 | 999,600 | 34 s | 1.9 GB |
-| 476 | 60 | 999,600 | 48 s | 2.2 GB |
+| 2,380 | 12 | 999,600 | 24 s | 1.9 GB |
+| 476 | 60 | 999,600 | 34 s | 2.2 GB |
 | 60 | 60 | 126,000 | 4 s | 0.3 GB |
-| 12 | 300 | 126,000 | 11 s | 0.8 GB |
-| 4 | 900 | 126,000 | 29 s | 2.1 GB |
+| 12 | 300 | 126,000 | 8 s | 0.8 GB |
+| 4 | 900 | 126,000 | 22 s | 2.1 GB |
 
 Memory grows with the fleet as well as the trips, and with each refusal that no rides have cleared.
 
@@ -97,7 +97,7 @@ src/golden/report.json shows the form of the JSON. Every member is always there,
 - **Undockings need their charges.** Without one, a flat bike's quick returns count, and it can be picked up as broken.
 - **A station's clock and numbers have to agree.** An event that's dated even a second before the one whose number it follows clears the station's confirmed points. So does starting the numbers again.
 - **A closed station's batteries stay on the list.** Only the time under Reported shows how long it has been silent.
-- **Trips with no ends take more memory.** If none has one, a run needs about twice as much at stations of 12 bikes, and far more at larger ones.
+- **Trips with no ends take more memory.** If none has one, a run needs about twice as much at stations of 12 bikes, and six times as much at stations of 60.
 
 ## What the servers send
 Each answers a GET with `{"items": […], "next": "…"}`. While `next` isn't null, missing or empty, the call is repeated with `&cursor=` and its value. Times are RFC 3339, and ids are strings. Items may be repeated or out of order, and the order of a snapshot's bikes means nothing. But the run fails once 100 pages in a row of one list hold the same items, or none, and the last still has a `next`.
@@ -152,7 +152,7 @@ Only tested, where the random small cities have both plain and mixed fleets:
 - **That just the right bikes and docks are unconfirmed.** Random small cities with gaps are compared with a plain model of the rules. They also check that no bike is unconfirmed for what happened in a listed or unconfirmed dock, and that nothing is unconfirmed with a whole feed whose trips have all ended, wherever the days begin. In a city of 1,800 bikes that loses two hours, or is three hours stale, at least 90% of what was listed is still shown.
 - **That no evidence is missed, and that rides make it expire.** Random small cities check that a whole feed gives just what happened, in any order and with repeats, and that just what no rides cleared is left.
 - **The order of events with one time, and of a snapshot's bikes.** Random small cities whose times are rounded check that a whole feed leaves no doubt, that each bike is in its true dock, and that a gap lists nothing new. Shuffling each copy of a snapshot changes no report.
-- **That the rules find real faults.** In a made-up city of 4,800 bikes, at least 90% of the planted faults are listed, and at least 95% of what's listed is really broken. With 40% of them electric the same holds, except that only 70% of the jammed docks have to be listed. Once the workshop has seen the listed bikes, 80% are, including each that sent it a sound bike. It hasn't been tried on a real city's data.
+- **That the rules find real faults.** In a made-up city of 4,800 bikes, at least 90% of the planted faults are listed, counting the docks that a silent station leaves unconfirmed, and at least 95% of what's listed is really broken. With 40% of the bikes electric the same holds, except that only 70% of the jammed docks have to be listed. Once the workshop has seen the listed bikes, 80% are, including each that sent it a sound bike. It hasn't been tried on a real city's data.
 - **That a feed with no kinds or charges prints no sign of them,** and the same text at any `--low-charge`.
 - **Each bike's present kind and charge.** Random small cities with gaps are compared with a plain model.
 - Which of the points that a gap may hide are spared.

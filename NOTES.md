@@ -7,7 +7,7 @@
 Every rule on this page covers the unconfirmed bikes and docks too, unless it says otherwise.
 
 1. A bike counts as passed over only when it was available and a rider took another from that station.
-2. A gap in the feed adds no evidence. On the confirmed lists, it also keeps none from expiring and lists nothing new, except as README.md's first three limits say. One of those is that a bike that staff took away with no trip may have been ridden at a station that's still silent. That doesn't cover the batteries to swap, which go by the latest word on record.
+2. A gap in the feed adds no evidence. On the confirmed lists, it also keeps none from expiring and lists nothing new, except as README.md's first three limits say. One of those is that a bike that staff took away with no trip may have been ridden at a station that's still silent. The rule doesn't cover the batteries to swap, which go by the latest word on record.
 3. Nothing from before a bike's latest completed repair counts against it.
 4. A staff move is never a refusal, a quick return or a sign that a bike is fine.
 5. One bad bike never gets a dock blamed, and no bike is picked up for what happened in a dock that's blamed. One bike's points are only enough if the workshop then found no fault in it.

@@ -1,50 +1,54 @@
 // What whole reports show of the feed's first and last hours.
 import ./history { Coverage }
 import ./records { Parked }
-import ./samples { minute }
-import ./weeks { Week, a_and_b, day, hour }
+import ./samples { docked, in_docks, minute }
+import ./stories { Story, a_and_b, day, hour, week }
 
 // ## Before a station's first snapshot
 
 // Quay also has 24 other bikes, which riders take to Mill in the first 48 minutes.
-fn busy_first_hour() -> Week {
+fn busy_first_hour() -> Story {
   others = List.filled_by(24, n => Parked { dock: "{n + 3}", bike: "other {n}" })
-  var week = Week(a_and_b() + others, from: 0)
-  for other in others { week.ride(other.bike, to: "Mill", minutes: 2) }
-  week
+  var story = Story.hourly(a_and_b() + others, from: 0)
+  story.pause = 0
+  for other in others { story.ride(other.bike, minutes: 2, to: "Mill") }
+  story.pause = 1
+  story
 }
 
 const b_for_100 = "b at Quay 2: 50.0 for 100"
 
 test "a busy first hour doesn't keep a broken bike off the pickup list" {
-  var week = busy_first_hour()
-  week.wait(2 * day)
-  week.rides(100)
-  expect week.finish().shown() == (b_for_100, "")
-  expect week.finish().report().coverage == Coverage { departures: 124, reconstructed: 100 }
+  var story = busy_first_hour()
+  story.wait(2 * day)
+  story.ride("a", times: 100)
+  expect story.at_end_of_week().shown() == (b_for_100, "")
+  expect story.at_end_of_week().report().coverage
+    == Coverage { departures: 124, reconstructed: 100 }
 }
 
 test "quick returns and proper rides count before the first snapshot" {
-  var week = Week([Parked { dock: "2", bike: "b" }], from: 0)
-  for _ in 0..3 { week.ride("b", minutes: 1) }
-  expect week.finish().shown() == ("b at Quay 2: 12.0 for 0", "")
+  var story = Story.hourly(in_docks(["", "b"]), from: 0)
+  story.pause = 0
+  story.ride("b", times: 3, minutes: 1)
+  expect story.at_end_of_week().shown() == ("b at Quay 2: 12.0 for 0 + 3 quick", "")
 
-  for _ in 0..2 { week.ride("b") }
-  expect week.finish().shown() == ("", "")
+  story.ride("b", times: 2)
+  expect story.at_end_of_week().shown() == ("", "")
 }
 
 test "a bike isn't listed for a dock whose earlier refusals went with the first snapshots" {
-  var week = Week([Parked { dock: "1", bike: "a" }, Parked { dock: "2", bike: "c" }], from: 0)
-  week.rides(1)
-  week.wait_until(hour)
-  week.rides(24)
-  _ = week.undock("c")
-  week.dock(Parked { dock: "2", bike: "b" })
-  swapped = minute(week.now)
-  week.wait(day)
-  week.rides(100)
+  var story = Story.hourly(in_docks(["a", "c"]), from: 0)
+  story.ride("a")
+  story.wait_until(hour)
+  story.ride("a", times: 24)
+  swapped = minute(story.now)
+  story.take_away("c")
+  story.add(docked("b", "2"))
+  story.wait(day)
+  story.ride("a", times: 100)
 
-  var story = week.finish()
+  story.wait_until(week)
   expect story.shown() == ("Quay 2 with b c: 62.0 for 124", "")
 
   story.events.retain(it => it.change is not :snapshot(_) or it.at > swapped)
@@ -54,15 +58,16 @@ test "a bike isn't listed for a dock whose earlier refusals went with the first 
 // ## After a station's last event
 
 test "a sound bike isn't picked up at a station whose events have stopped, though its trips go on" {
-  var week = Week()
-  week.rides(24)
-  week.wait(hour)
-  received = week.counters["Quay"]
-  _ = week.undock("b")
-  week.dock(Parked { dock: "2", bike: "c" })
-  week.rides(100, pause: (weeks.end - week.now) / 100 - 10)
+  var story = Story.hourly()
+  story.ride("a", times: 24)
+  story.wait(hour)
+  received = story.counters["Quay"]
+  story.take_away("b")
+  story.add(docked("c", "2"))
+  story.pause = (week - story.now) / 100 - 10
+  story.ride("a", times: 100)
 
-  var story = week.finish()
+  story.wait_until(week)
   expect story.shown() == ("Quay 2 with b c: 62.0 for 124", "")
 
   story.events.retain(it => it.station != "Quay" or it.seq <= received)
@@ -74,16 +79,15 @@ const b_for_30 = "b at Quay 2: 15.0 for 30"
 
 test "a station is believed for two snapshot periods after its last event, whatever trips come" {
   (age, expected) = each((110, (b_for_30, "")), (130, ("", b_for_30)))
-  last_snapshot = weeks.end - 3 * hour - 2
+  last_snapshot = week - 3 * hour - 2
   now = last_snapshot + age
 
-  var week = Week()
-  week.rides(30)
-  week.wait_until(now - 30)
-  week.rides(1)
+  var story = Story.hourly()
+  story.ride("a", times: 30)
+  story.wait_until(now - 30)
+  story.ride("a")
+  story.wait_until(now)
 
-  var story = week.finish()
-  story.now = now
   story.events.retain(it => it.station != "Quay" or it.at <= minute(last_snapshot))
   expect story.shown() == expected
 }

@@ -1,13 +1,18 @@
 // What whole reports show once the workshop has found no fault in a bike.
 import ./records { Repair }
-import ./samples { docked, minute, snapshot, undocked }
+import ./samples { docked, in_docks, minute }
 import ./stories { Story, passed_over }
 
-// Staff take the bike from its dock, and its repair is completed a minute later.
-fn Story.send_in(edit self, bike: Str, dock: Str = "2", no_fault: Bool = true) {
-  @add(undocked(bike, dock))
+// The workshop sees to the bike where it stands.
+fn Story.repair_in_place(edit self, bike: Str, no_fault: Bool = true) {
   @repairs.push(Repair { bike, completed_at: minute(@now), no_fault })
   @now += 1
+}
+
+// Staff take the bike from its dock, and its repair is completed a minute later.
+fn Story.send_in(edit self, bike: Str, no_fault: Bool = true) {
+  @take_away(bike)
+  @repair_in_place(bike, no_fault)
 }
 
 // Bike b stands in dock 2 while riders take bike a, and is then found sound.
@@ -20,16 +25,14 @@ fn found_sound(refusals: Int = 24) -> Story {
 // A bike is put in a dock, and stands there while riders take bike a.
 fn Story.strand(edit self, bike: Str, refusals: Int, dock: Str = "2") {
   @add(docked(bike, dock))
-  for _ in 0..refusals { @ride("a", "1") }
+  @ride("a", times: refusals)
 }
 
 // What's listed after a last snapshot, where nothing is unconfirmed.
-fn Story.listed(self, bikes: [Str] = ["a"]) -> Text {
+fn Story.listed_after_snapshot(self) -> Text {
   var story = copy self
-  story.add(snapshot(bikes))
-  (listed, unconfirmed) = story.shown()
-  expect unconfirmed == ""
-  listed
+  story.snapshot()
+  story.listed()
 }
 
 const dock_with_b = "Quay 2 with b: 12.0 for 24"
@@ -37,71 +40,69 @@ const dock_with_b = "Quay 2 with b: 12.0 for 24"
 // ## The dock
 
 test "a dock is listed on the points of one bike that was found sound" {
-  expect found_sound().listed() == dock_with_b
-  expect found_sound(refusals: 23).listed() == ""
+  expect found_sound().listed_after_snapshot() == dock_with_b
+  expect found_sound(refusals: 23).listed_after_snapshot() == ""
 }
 
 test "it isn't after an ordinary repair, or while the repair is open" {
   var story = passed_over()
   story.send_in("b", no_fault: false)
-  expect story.listed() == ""
+  expect story.listed_after_snapshot() == ""
 
   story.repairs = [Repair { bike: "b", completed_at: none, no_fault: true }]
-  expect story.listed() == "b gone from Quay: 12.0 for 24"
+  expect story.listed_after_snapshot() == "b gone from Quay: 12.0 for 24"
 }
 
 test "quick returns are the dock's too" {
-  var story = Story {}
-  story.add(snapshot(["", "b"]))
-  for _ in 0..3 { story.ride("b", "2", minutes: 1) }
+  var story = Story(in_docks(["", "b"]))
+  story.ride("b", times: 3, minutes: 1)
   story.send_in("b")
-  expect story.listed([]) == "Quay 2 with b: 12.0 for 0"
-  expect story.report().docks[0].evidence.quick_returns == 3
+  expect story.listed_after_snapshot() == "Quay 2 with b: 12.0 for 0 + 3 quick"
 }
 
 test "the worst of the dock's other bikes is still left out, unless it's found sound too" {
   var story = found_sound()
   story.strand("c", refusals: 4)
-  expect story.listed(["a", "c"]) == "Quay 2 with b c: 14.0 for 28"
+  expect story.listed_after_snapshot() == "Quay 2 with b c: 14.0 for 28"
 
   story = found_sound(refusals: 20)
   story.strand("c", refusals: 4)
-  expect story.listed(["a", "c"]) == ""
+  expect story.listed_after_snapshot() == ""
 
   story.send_in("c")
-  expect story.listed() == "Quay 2 with b c: 12.0 for 24"
+  expect story.listed_after_snapshot() == "Quay 2 with b c: 12.0 for 24"
 }
 
 test "a bike that sticks in the listed dock next isn't picked up" {
   var story = found_sound()
   story.strand("c", refusals: 30)
-  expect story.listed(["a", "c"]) == "Quay 2 with b c: 27.0 for 54"
+  expect story.listed_after_snapshot() == "Quay 2 with b c: 27.0 for 54"
 }
 
 test "three rides still clear the dock" {
   var story = found_sound()
   story.add(docked("c", "2"))
-  for _ in 0..2 { story.ride("c", "2") }
-  expect story.listed(["a", "c"]) == dock_with_b
+  story.ride("c", times: 2)
+  expect story.listed_after_snapshot() == dock_with_b
 
-  story.ride("c", "2")
-  expect story.listed(["a", "c"]) == ""
+  story.ride("c")
+  expect story.listed_after_snapshot() == ""
 }
 
 test "a dock that a gap takes off the list is unconfirmed" {
   var story = found_sound()
-  story.add(snapshot(["a"]))
-  story.gap(bikes: ["a"])
+  story.snapshot()
+  story.gap()
   expect story.shown() == ("", dock_with_b)
 }
 
 test "a bike that's bad in other docks since it was found sound is still left out" {
   var story = found_sound()
   story.strand("b", refusals: 23, dock: "3")
-  expect story.listed(["a", "", "b"]) == dock_with_b
+  expect story.listed_after_snapshot() == dock_with_b
 
-  story.ride("a", "1")
-  expect story.listed(["a", "", "b"]) == "b at Quay 3: 12.0 for 24"
+  story.ride("a")
+  expect story.listed_after_snapshot() == "b at Quay 3: 12.0 for 24"
 }
 
 // ## Which points a finding covers
@@ -109,10 +110,10 @@ test "a bike that's bad in other docks since it was found sound is still left ou
 test "the bike starts again from no points, and its new ones don't blame the dock" {
   var story = found_sound(refusals: 23)
   story.strand("b", refusals: 23)
-  expect story.listed(["a", "b"]) == ""
+  expect story.listed_after_snapshot() == ""
 
-  story.ride("a", "1")
-  expect story.listed(["a", "b"]) == "b at Quay 2: 12.0 for 24"
+  story.ride("a")
+  expect story.listed_after_snapshot() == "b at Quay 2: 12.0 for 24"
 }
 
 test "a finding doesn't cover the points from before an earlier repair" {
@@ -121,20 +122,20 @@ test "a finding doesn't cover the points from before an earlier repair" {
   (refusals, expected) = each((23, ""), (24, "Quay 2 with b: 27.0 for 54"))
   story.strand("b", refusals)
   story.send_in("b")
-  expect story.listed() == expected
+  expect story.listed_after_snapshot() == expected
 }
 
 test "a later repair doesn't undo it, and two findings add up" {
   var story = found_sound()
   story.strand("b", refusals: 2)
   story.send_in("b", no_fault: false)
-  expect story.listed() == "Quay 2 with b: 13.0 for 26"
+  expect story.listed_after_snapshot() == "Quay 2 with b: 13.0 for 26"
 
   story = found_sound(refusals: 12)
   story.strand("b", refusals: 12)
   story.send_in("b")
   story.repairs.reverse()
-  expect story.listed() == dock_with_b
+  expect story.listed_after_snapshot() == dock_with_b
 }
 
 test "it covers a refusal at its very moment" {
@@ -142,45 +143,45 @@ test "it covers a refusal at its very moment" {
   (early, expected) = each((0s, dock_with_b), (1s, ""))
   completed_at = story.trips[23].start.at - early
   story.repairs = [Repair { bike: "b", completed_at, no_fault: true }]
-  expect story.listed(["a", "b"]) == expected
+  expect story.listed_after_snapshot() == expected
 }
 
 test "if two repairs are completed at once, the one that found a fault is believed" {
   var story = found_sound()
   (no_fault, expected) = each((false, ""), (true, dock_with_b))
   story.repairs.insert(each(0, 1), Repair { ..story.repairs[0], no_fault })
-  expect story.listed() == expected
+  expect story.listed_after_snapshot() == expected
 }
 
 test "a finding that's dated in the future is believed" {
   var story = passed_over()
   story.repairs = [Repair { bike: "b", completed_at: minute(999_999), no_fault: true }]
-  expect story.listed(["a", "b"]) == dock_with_b
+  expect story.listed_after_snapshot() == dock_with_b
 }
 
 // This is one of README.md's limits, if the bike was really broken.
 test "each dock keeps its own share of the points" {
   var story = passed_over()
-  story.add(undocked("b", "2"))
+  story.take_away("b")
   (refusals, also) = each((23, ""), (24, ", Quay 3 with b: 12.0 for 24"))
   story.strand("b", refusals, dock: "3")
-  story.send_in("b", dock: "3")
-  expect story.listed() == dock_with_b + also
+  story.send_in("b")
+  expect story.listed_after_snapshot() == dock_with_b + also
 }
 
 test "the bike's rides from another dock don't clear this one, before the finding or after" {
   var story = passed_over()
   is_before = each(true, false)
-  story.add(undocked("b", "2"))
+  story.take_away("b")
   story.add(docked("b", "3"))
   if not is_before {
-    story.send_in("b", dock: "3")
+    story.send_in("b")
     story.add(docked("b", "3"))
   }
 
-  for _ in 0..2 { story.ride("b", "3") }
-  story.send_in("b", dock: "3")
-  expect story.listed() == dock_with_b
+  story.ride("b", times: 2)
+  story.send_in("b")
+  expect story.listed_after_snapshot() == dock_with_b
 }
 
 // ## Gaps
@@ -188,7 +189,7 @@ test "the bike's rides from another dock don't clear this one, before the findin
 // The feed lacks these rides' trips, so their refusals are only suspected.
 fn Story.hide_refusals(edit self, count: Int) {
   for _ in 0..count {
-    @ride("a", "1")
+    @ride("a")
     _ = @trips.pop()
   }
 }
@@ -197,9 +198,9 @@ fn Story.hide_refusals(edit self, count: Int) {
 fn Story.shown_after_c(self) -> (Text, Text) {
   var story = copy self
   story.strand("c", refusals: 12, dock: "3")
-  story.add(undocked("c", "3"))
+  story.take_away("c")
   story.strand("c", refusals: 12)
-  story.add(snapshot(["a", "c"]))
+  story.snapshot()
   story.shown()
 }
 
@@ -208,16 +209,10 @@ const c_in_dock = "c at Quay 2: 12.0 for 24"
 // What's shown once bike b, which is still in dock 2, has been passed over 24 times more.
 fn Story.shown_after_more_of_b(self) -> (Text, Text) {
   var story = copy self
-  story.add(snapshot(["a", "b"]))
-  for _ in 0..24 { story.ride("a", "1") }
-  story.add(snapshot(["a", "b"]))
+  story.snapshot()
+  story.ride("a", times: 24)
+  story.snapshot()
   story.shown()
-}
-
-// The workshop sees to the bike where it stands.
-fn Story.repair_in_place(edit self, bike: Str, no_fault: Bool = true) {
-  @repairs.push(Repair { bike, completed_at: minute(@now), no_fault })
-  @now += 1
 }
 
 const b_in_dock = "b at Quay 2: 12.0 for 24"
@@ -226,7 +221,7 @@ test "refusals that a gap may hide never get the dock listed" {
   var story = passed_over(23)
   story.hide_refusals(30)
   story.send_in("b")
-  expect story.listed() == ""
+  expect story.listed_after_snapshot() == ""
 }
 
 test "but the next bike isn't listed if they might have" {
@@ -238,7 +233,7 @@ test "but the next bike isn't listed if they might have" {
 }
 
 test "nor is the same bike, even if the feed only shows after the finding that it never left" {
-  var story = passed_over(0)
+  var story = Story()
   story.hide_refusals(24)
   (no_fault, expected) = each((false, (b_in_dock, "")), (true, ("", b_in_dock)))
   story.repair_in_place("b", no_fault)
@@ -246,15 +241,15 @@ test "nor is the same bike, even if the feed only shows after the finding that i
 }
 
 test "what may be hidden after the finding, or before an earlier repair, doesn't excuse it" {
-  var story = passed_over(0)
+  var story = Story()
   if each(false, true) {
     story.hide_refusals(24)
-    story.add(snapshot(["a", "b"]))
+    story.snapshot()
     story.repair_in_place("b", no_fault: false)
     story.repair_in_place("b")
   } else {
     story.repair_in_place("b")
-    story.add(snapshot(["a", "b"]))
+    story.snapshot()
     story.hide_refusals(24)
   }
 
@@ -263,7 +258,7 @@ test "what may be hidden after the finding, or before an earlier repair, doesn't
 
 test "the bike is kept off the list too if only hidden rides may have cleared the dock" {
   var story = passed_over()
-  story.add(snapshot(["a", "b"]))
+  story.snapshot()
   story.gap(skipped: 3)
   story.repair_in_place("b")
   expect story.shown_after_more_of_b() == ("", "Quay 2 with b: 24.0 for 48")
@@ -273,9 +268,8 @@ test "the bike is kept off the list too if only hidden rides may have cleared th
 test "the dock is only unconfirmed if the bike may since have visited another station unseen" {
   var story = found_sound()
   (skipped, expected) = each((1, (dock_with_b, "")), (2, ("", dock_with_b)))
-  story.add(snapshot([]), "Mill")
-  story.counters["Mill"] += skipped
-  story.add(snapshot([]), "Mill")
-  story.add(snapshot(["a"]))
+  story.snapshot("Mill")
+  story.gap(skipped, "Mill")
+  story.snapshot()
   expect story.shown() == expected
 }

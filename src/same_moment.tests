@@ -2,9 +2,8 @@
 import random
 import ./evidence { Readings }
 import ./records { Event, Mover, Parked, Snapshot }
-import ./samples { minute }
-import ./stories { Story }
-import ./weeks { Week, a_and_b, day, hour }
+import ./samples { docked, in_docks, minute }
+import ./stories { Story, a_and_b, day, hour, week }
 import ./timeline
 import ./whereabouts
 import ./worlds { World }
@@ -15,11 +14,11 @@ const b_at_quay = "b at Quay 2: 15.0 for 30"
 
 // Quay's snapshot of five hours ago is sent again, with these bikes.
 fn with_second_copy(bikes: List<Parked>) -> Story {
-  var week = Week()
-  week.rides(30)
+  var story = Story.hourly()
+  story.ride("a", times: 30)
+  story.wait_until(week)
 
-  var story = week.finish()
-  at = minute(weeks.end - 5 * hour - 2)
+  at = minute(week - 5 * hour - 2)
   first =
     story.events.first_where(it => it.station == "Quay" and it.at == at) else panic("it's due")
   story.events.push(Event { ..first, change: :snapshot(Snapshot(bikes)) })
@@ -40,12 +39,14 @@ test "copies that say different things are" {
 
 // ## Trips of no length
 
-// Quay also has the flat bike c. After 30 rides, it's that many minutes before the end.
-fn with_flat_bike(other: Str, ago: Int) -> Week {
-  var week = Week(a_and_b() + [Parked { dock: "3", bike: "c", charge: 5 }], other: other)
-  week.rides(30)
-  week.wait_until(weeks.end - ago)
-  week
+// Quay also has the flat bike c. After 30 rides, it's that many minutes before the end of the
+// week, and all the steps that follow have that time.
+fn with_flat_bike(other: Str, ago: Int) -> Story {
+  var story = Story.hourly(a_and_b() + [Parked { dock: "3", bike: "c", charge: 5 }], other: other)
+  story.ride("a", times: 30)
+  story.wait_until(week - ago)
+  story.pause = 0
+  story
 }
 
 test "a bike that docks at the moment that it left is at its new station, whatever that's called" {
@@ -53,45 +54,46 @@ test "a bike that docks at the moment that it left is at its new station, whatev
   by = each(Mover.all)
 
   // The second of these is the moment of a snapshot.
-  var week = with_flat_bike(other, ago: each(1, 2, 10, 2 * day))
-  week.ride("b", to: other, dock: "1", minutes: 0, by: by)
-  week.ride("c", to: other, dock: "2", minutes: 0, by: by)
-
-  story = week.finish()
+  var story = with_flat_bike(other, ago: each(1, 2, 10, 2 * day))
+  story.ride("b", minutes: 0, to: other, dock: "1", by: by)
+  story.ride("c", minutes: 0, to: other, dock: "2", by: by)
+  story.wait_until(week)
   expect story.shown() == ("b at {other} 1: 15.0 for 30", "")
   expect story.report().batteries.map(it => (it.station, it.dock, it.bike)) == [(other, "2", "c")]
 }
 
 test "so is one that staff move with no trip, or that makes several moves at once" {
   (second, third) = each(("Mill", "Zoo"), ("Zoo", "Mill"), ("Mill", "Quay"), ("Zoo", "Quay"))
-  var week = with_flat_bike(second, ago: 1)
+  var story = with_flat_bike(second, ago: 1)
   for station in [second, third] {
     if each(false, true) {
-      week.ride("b", to: station, minutes: 0, by: :staff)
+      story.ride("b", minutes: 0, to: station, by: :staff)
     } else {
-      week.dock(week.undock("b").0, station)
+      story.take_away("b")
+      story.add(docked("b", "2"), station)
     }
   }
 
-  expect week.finish().shown() == ("b at {third} 2: 15.0 for 30", "")
+  expect story.at_end_of_week().shown() == ("b at {third} 2: 15.0 for 30", "")
 }
 
 test "a trip of no length that's missing an event counts just as a longer one does" {
   other = each("Mill", "Zoo")
-  var week = with_flat_bike(other, ago: 1)
-  week.ride("b", to: other, minutes: 0)
+  var story = with_flat_bike(other, ago: 1)
+  story.ride("b", minutes: 0, to: other)
+  story.wait_until(week)
 
-  var story = week.finish()
   (lost, dock) = each((2, "2"), (1, "?"))
   story.events.remove(story.events.size - lost)
   expect story.shown() == ("b at {other} {dock}: 15.0 for 30", "")
 }
 
 test "a quick return of no length doesn't clear a bike that's taken again at once" {
-  var week = Week([Parked { dock: "2", bike: "b" }])
-  for minutes in [1, 1, 0] { week.ride("b", minutes: minutes) }
-  week.ride("b", to: "Mill")
-  expect week.finish().shown() == ("b at Mill 2: 12.0 for 0", "")
+  var story = Story.hourly(in_docks(["", "b"]))
+  story.pause = 0
+  for minutes in [1, 1, 0] { story.ride("b", minutes: minutes) }
+  story.ride("b", to: "Mill")
+  expect story.at_end_of_week().shown() == ("b at Mill 2: 12.0 for 0 + 3 quick", "")
 }
 
 // ## Random cities whose times are rounded

@@ -9,15 +9,16 @@ pub fn event(seq: Int, change: Change, station: Str = "Quay") -> Event {
 }
 
 // Puts the bikes in docks 1, 2 and so on. An empty name leaves its dock free.
-pub fn snapshot(bikes: [Str]) -> Change {
+pub fn in_docks(bikes: [Str]) -> List<Parked> {
   var parked = List<Parked>()
   for index, bike in bikes {
     if not bike.is_empty() { parked.push(Parked { dock: "{index + 1}", bike }) }
   }
 
-  :snapshot(Snapshot(parked))
+  parked
 }
 
+pub fn snapshot(bikes: [Str]) -> Change { :snapshot(Snapshot(in_docks(bikes))) }
 pub fn locked(bike: Str, dock: Str) -> Change { :locked(Slot { dock, bike }) }
 pub fn unlocked(bike: Str, dock: Str) -> Change { :unlocked(Slot { dock, bike }) }
 pub fn docked(bike: Str, dock: Str) -> Change { :docked(Parked { dock, bike }) }

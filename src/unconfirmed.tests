@@ -14,7 +14,7 @@ import ./worlds { World }
 // The second snapshot keeps those refusals from being dropped with a later gap.
 fn start(refusals: Int = 24) -> Story {
   var story = passed_over(refusals)
-  story.add(snapshot(["a", "b"]))
+  story.snapshot()
   story
 }
 
@@ -44,10 +44,10 @@ test "refusals around a gap still don't count" {
 test "two departures on record clear an unconfirmed bike, though one has no trip" {
   var story = start()
   story.gap()
-  story.ride("b", "2")
+  story.ride("b")
   expect story.shown() == ("", b_in_dock)
 
-  story.ride("b", "2")
+  story.ride("b")
   _ = story.trips.pop()
   expect story.shown() == ("", "")
 }
@@ -55,7 +55,7 @@ test "two departures on record clear an unconfirmed bike, though one has no trip
 test "staff trips don't clear it, even with no end" {
   var story = start()
   story.gap()
-  for _ in 0..2 { story.ride("b", "2", by: :staff) }
+  story.ride("b", times: 2, by: :staff)
   if each(false, true) {
     for edit moved in story.trips[24..] { moved.end = none }
   }
@@ -78,25 +78,25 @@ test "a bad bike that vanishes from its dock is unconfirmed, with its last stati
 
 test "a dock is unconfirmed in place of the bikes that stuck in it" {
   var story = passed_over()
-  story.ride("b", "2", to: "Mill", by: :staff)
+  story.ride("b", to: "Mill", by: :staff)
   story.add(docked("c", "2"))
-  for _ in 0..24 { story.ride("a", "1") }
-  story.add(snapshot(["a", "c"]))
-  story.add(snapshot(["", "b"]), "Mill")
-  story.gap(skipped: 3, bikes: ["a", "c"])
+  story.ride("a", times: 24)
+  story.snapshot()
+  story.snapshot("Mill")
+  story.gap(skipped: 3)
   expect story.shown() == ("", "Quay 2 with b c: 24.0 for 48")
 }
 
 test "a bike is unconfirmed when the feed is three hours stale" {
-  var story = passed_over(0)
+  var story = Story()
   for hour in 1..=4 {
     for ride in 0..6 {
       story.now = (hour - 1) * 60 + ride * 10
-      story.ride("a", "1")
+      story.ride("a")
     }
 
     story.now = hour * 60
-    story.add(snapshot(["a", "b"]))
+    story.snapshot()
   }
 
   expect story.shown() == (b_in_dock, "")
@@ -111,7 +111,7 @@ test "a silent station with no pace of its own isn't believed for as long as the
   for (station, period) in [("Mill", 60), ("Park", 60), ("Fen", 24 * 60)] {
     for ago in reverse 0..=2 * 24 * 60 / period {
       story.now = end - 1 - ago * period
-      story.add(snapshot([]), station)
+      story.snapshot(station)
     }
   }
 

@@ -4,9 +4,10 @@ import ./batteries { Battery }
 import ./blame { point }
 import ./history { Coverage }
 import ./layout
-import ./records { Change, Charge, Event, Mover, Parked, Repair, Snapshot, Trip, Undocked }
-import ./report { Lists, Report, Tuning, Window }
+import ./records { Change, Charge, Parked, Repair, Snapshot }
+import ./report { Report, Tuning, Window }
 import ./samples { locked, minute, trip, undocked, unlocked }
+import ./stories { Story, day }
 import ./timeline
 import ./whereabouts
 import ./worlds { World }
@@ -24,87 +25,14 @@ fn c(kind: Str? = "electric", charge: Charge? = none) -> Parked {
   Parked { dock: "3", bike: "c", kind, charge }
 }
 
-// `now` is the minute of the next event.
-type Story {
-  now: Int = 0,
-  counters: Map<Text, Int> = Map(),
-  events: List<Event> = [],
-  trips: List<Trip> = [],
-  repairs: List<Repair> = [],
-}
-
-fn Story.new(bikes: List<Parked>) -> Story {
-  var story = Story {}
-  story.snapshot(bikes)
-  story
-}
-
-fn Story.add(edit self, change: Change, station: Str = "Quay") {
-  @counters.increment(station)
-  @events.push(Event { station, seq: @counters[station], at: minute(@now), change })
-  @now += 1
-}
-
-fn Story.snapshot(edit self, bikes: List<Parked>) { @add(:snapshot(Snapshot(bikes))) }
-
-// The undocking has the bike's charge, and the trip ends at the next event.
-fn Story.set_off(edit self, parked: Parked, minutes: Int, to: Str = "Quay", by: Mover = :rider) {
-  id = "trip {@now}"
-  @trips.push(trip(id, parked.bike, @now, @now + minutes, to, by))
-  @add(:undocked(Undocked {
-    dock: parked.dock,
-    bike: parked.bike,
-    trip: id,
-    charge: parked.charge,
-  }))
-
-  @now += minutes - 1
-}
-
-fn Story.ride(edit self, parked: Parked, times: Int, minutes: Int = 10) {
-  for _ in 0..times {
-    @set_off(parked, minutes)
-    @add(:docked(parked))
-  }
-}
-
-// Riders take the first of the bikes 24 times.
+// Riders take bike a 24 times.
 fn after_rides(bikes: List<Parked>, minutes: Int = 10) -> Story {
   var story = Story(bikes)
-  story.ride(bikes[0], times: 24, minutes)
+  story.ride("a", times: 24, minutes)
   story
 }
 
-fn Story.report(self, low_charge: Charge = 20) -> Report {
-  window = Window { from: minute(@now) - 24h * 7, to: minute(@now) }
-  report.make(window, @events, @trips, @repairs, Tuning {
-    quick_limit: 3m,
-    threshold: 12 * point,
-    low_charge,
-  })
-}
-
-// What's listed, where nothing is unconfirmed.
-fn Story.listed(self, low_charge: Charge = 20) -> Text {
-  made = @report(low_charge)
-  expect made.unconfirmed.is_empty()
-  summary(made.confirmed())
-}
-
-fn summary(lists: Lists) -> Text {
-  expect lists.away.is_empty()
-  bikes = lists.pickups
-    .flat_map(pickup => copy pickup.bikes)
-    .map(it => "{it.bike} at {it.station}: {score(it.evidence)}")
-  (bikes + lists.docks.map(it => "dock {it.dock}: {score(it.evidence)}")).join(", ")
-}
-
-// The points, the refusals and the quick returns.
-fn score(tally: report.Tally) -> Text {
-  "{tally.points} for {tally.passed_over}+{tally.quick_returns}"
-}
-
-const b_passed_over = "b at Quay: 12.0 for 24+0"
+const b_passed_over = "b at Quay 2: 12.0 for 24"
 
 // ## What counts
 
@@ -121,11 +49,14 @@ test "kinds are compared exactly, and a bike that's alone of its kind earns no r
 
 test "a bike's kind is that of its latest snapshot or docking, even if that gives none" {
   var story = Story([a(), b("plain")])
-  story.ride(a(), times: 5)
-  story.snapshot([a(), b(none)])
+  story.ride("a", times: 5)
+  story.alter(b(none))
+  story.snapshot()
 
-  // The first of these riders still takes an electric bike.
-  story.ride(a(none), times: 25)
+  // This rider still takes an electric bike.
+  story.set_off("a")
+  story.add(:docked(a(none)))
+  story.ride("a", times: 24)
   expect story.listed() == b_passed_over
   expect story.report().coverage.reconstructed == 30
 }
@@ -135,16 +66,18 @@ fn three_charges() -> Story { after_rides([a(charge: 90), b(charge: 20), c(charg
 test "a bike isn't passed over while its charge is below the limit, but the choice is still known" {
   (low_charge, expected) = each((Charge(20), b_passed_over), (19, ""), (21, ""))
   expect three_charges().listed(low_charge) == expected
-  expect three_charges().report(low_charge).coverage
+  expect three_charges().report(low_charge: low_charge).coverage
     == Coverage { departures: 24, reconstructed: 24 }
 }
 
 // Bike b is passed over 12 times before it goes flat, and 12 times after it's charged.
 fn flat_for_a_while() -> Story {
-  var story = Story {}
-  for (charge, times) in [(Charge(50), 12), (5, 30), (100, 12), (100, 0)] {
-    story.snapshot([a(charge: 90), b(charge: charge)])
-    story.ride(a(charge: 90), times)
+  var story = Story([a(charge: 90), b(charge: 50)])
+  story.ride("a", times: 12)
+  for (charge, times) in [(Charge(5), 30), (100, 12), (100, 0)] {
+    story.alter(b(charge: charge))
+    story.snapshot()
+    story.ride("a", times)
   }
 
   story
@@ -155,7 +88,8 @@ test "neither going flat nor being charged clears points" {
   expect story.listed() == b_passed_over
   expect story.report().coverage == Coverage { departures: 54, reconstructed: 54 }
 
-  story.snapshot([a(charge: 90), b(charge: 5)])
+  story.alter(b(charge: 5))
+  story.snapshot()
   expect story.listed() == b_passed_over
 }
 
@@ -168,23 +102,24 @@ test "a flat bike is still flat once it's been locked and unlocked" {
   var story = Story([a(charge: 90), b(charge: 5)])
   story.add(locked("b", "2"))
   story.add(unlocked("b", "2"))
-  story.ride(a(charge: 90), times: 24)
+  story.ride("a", times: 24)
   expect story.listed() == ""
   expect story.listed(low_charge: 5) == b_passed_over
 }
 
 fn returned_at_once(times: Int) -> Story {
   var story = Story([a(none, 20)])
-  story.ride(a(none, 20), times, minutes: 1)
+  story.ride("a", times, minutes: 1)
   story
 }
 
-const a_returned = "a at Quay: 12.0 for 0+3"
+const a_returned = "a at Quay 1: 12.0 for 0 + 3 quick"
 
 test "a quick return goes by the charge on its own undocking" {
   var story = returned_at_once(times: 2)
   (charge, expected) = each((Charge(20), a_returned), (19, ""))
-  story.set_off(a(none, charge), minutes: 1)
+  story.alter(a(none, charge))
+  story.set_off("a", minutes: 1)
   story.add(:docked(a(none, 20)))
   expect story.listed() == expected
 }
@@ -193,7 +128,8 @@ test "so it counts if only the snapshot and the dockings say that the bike is fl
   var story = Story([a(charge: 5)])
   taken = each(a(), a(charge: 90))
   for _ in 0..3 {
-    story.set_off(taken, minutes: 1)
+    story.alter(taken)
+    story.set_off("a", minutes: 1)
     story.add(:docked(a(charge: 5)))
   }
 
@@ -203,34 +139,33 @@ test "so it counts if only the snapshot and the dockings say that the bike is fl
 test "a flat bike's quick returns clear nothing, and its proper rides do" {
   var story = returned_at_once(times: 3)
   (minutes, expected) = each((1, a_returned), (10, ""))
-  story.ride(a(none, 19), times: 2, minutes)
+  story.alter(a(none, 19))
+  story.ride("a", times: 2, minutes)
   expect story.listed() == expected
 }
 
 test "a flat bike's lost trips don't excuse the bad bike that had its dock" {
   var story = returned_at_once(times: 3)
-  story.set_off(a(), minutes: 1, by: :staff)
-  story.add(:docked(Parked { ..a(), dock: "2" }))
-  flat = Parked { ..b(charge: 5), dock: "1" }
-  story.add(:docked(flat))
-  story.ride(flat, times: 3, minutes: 1)
+  story.alter(a())
+  story.ride("a", minutes: 1, dock: "2", by: :staff)
+  story.add(:docked(Parked { ..b(charge: 5), dock: "1" }))
+  story.ride("b", times: 3, minutes: 1)
   story.trips.truncate(4)
-  expect story.listed() == a_returned
+  expect story.listed() == "a at Quay 2: 12.0 for 0 + 3 quick"
 }
 
 // Bike b is passed over in dock 2 and is taken to Mill. Then the next bike stands there as long.
 fn with_b_replaced(next: Parked) -> Story {
   var story = after_rides([a(charge: 90), b(charge: 90)])
-  story.set_off(b(charge: 90), minutes: 10, to: "Mill", by: :staff)
-  story.add(:docked(b(charge: 90)), "Mill")
+  story.ride("b", to: "Mill", by: :staff)
   story.add(:docked(Parked { ..next, dock: "2" }))
-  story.ride(a(charge: 90), times: 24)
+  story.ride("a", times: 24)
   story
 }
 
 test "a dock isn't blamed for holding a bike that's flat, or of another kind" {
-  expect with_b_replaced(c(charge: 90)).listed() == "dock 2: 24.0 for 48+0"
-  expect with_b_replaced(each(c(charge: 5), c("plain"))).listed() == "b at Mill: 12.0 for 24+0"
+  expect with_b_replaced(c(charge: 90)).listed() == "Quay 2 with b c: 24.0 for 48"
+  expect with_b_replaced(each(c(charge: 5), c("plain"))).listed() == "b at Mill 2: 12.0 for 24"
 }
 
 // ## Kinds on the lists
@@ -241,35 +176,35 @@ test "a bike is listed with its present kind, which a lock doesn't change" {
   expect story.report().pickups[0].bikes[0].kind == "electric"
 
   latest = Parked { ..each(b("cargo"), b(none)), locked: true }
-  story.snapshot([a(), latest, c("plain")])
+  story.alter(latest)
+  story.snapshot()
   expect story.report().pickups[0].bikes[0].kind == latest.kind
 }
 
 test "a bike that's away or unconfirmed keeps the kind that it was last given" {
   var story = after_rides([a(), b()])
-  story.snapshot([a(), b()])
+  story.snapshot()
   var removed = copy story
-  removed.add(undocked("b", "2"))
+  removed.take_away("b")
   expect removed.report().away[0].kind == "electric"
 
-  story.snapshot([a()])
+  story.add(:snapshot(Snapshot([a()])))
   expect story.report().unconfirmed.away[0].kind == "electric"
 }
 
 test "a bike that only an undocking names is listed with no kind" {
-  var story = Story {}
-  story.set_off(a(), minutes: 1)
-  tuning = Tuning { quick_limit: 3m, threshold: 4 * point, low_charge: 20 }
-  made =
-    report.make(Window { from: minute(0), to: minute(2) }, story.events, story.trips, [], tuning)
-  expect made.pickups[0].bikes[0].kind is none
+  var story = Story([a()])
+  story.events.clear()
+  story.set_off("a", minutes: 1)
+  story.wait(1)
+  expect story.report(points: 4).pickups[0].bikes[0].kind is none
 }
 
 // ## Batteries to swap
 
 // Each is given with the minute at which it was reported.
 fn Story.batteries(self, low_charge: Charge = 20) -> List<Text> {
-  @report(low_charge).batteries.map(it => {
+  @report(low_charge: low_charge).batteries.map(it => {
     "{it.bike} at {it.station} {it.dock}: {it.charge}% at {it.reported.seconds() / 60}"
   })
 }
@@ -297,14 +232,13 @@ test "they're in order of station, then charge, then bike" {
 
 test "a pickup is left out, but an unconfirmed bike stays in" {
   var story = flat_for_a_while()
+  story.alter(b(charge: 5))
   var with_gap = copy story
-  story.snapshot([a(charge: 90), b(charge: 5)])
+  story.snapshot()
   expect story.listed() == b_passed_over and story.batteries() == []
 
-  with_gap.counters["Quay"] += 2
-  with_gap.snapshot([a(charge: 90), b(charge: 5)])
-  made = with_gap.report()
-  expect made.confirmed().is_empty() and summary(made.unconfirmed) == b_passed_over
+  with_gap.gap()
+  expect with_gap.shown() == ("", b_passed_over)
   expect with_gap.batteries() == ["b at Quay 2: 5% at {with_gap.now - 1}"]
 }
 
@@ -317,17 +251,19 @@ test "a docking reports a charge too" {
 
 test "an undocking doesn't, even if only a lock shows that the bike is back" {
   var story = returned_at_once(times: 2)
-  story.set_off(a(none, 19), minutes: 1)
+  story.alter(a(none, 19))
+  story.set_off("a", minutes: 1)
   story.add(each(Change.docked(a(none, 20)), locked("a", "1")))
   expect story.batteries() == []
 }
 
 test "a flat bike that rides have cleared is only a battery to swap" {
   var story = returned_at_once(times: 3)
-  story.ride(a(none, 19), times: 2, minutes: 1)
+  story.alter(a(none, 19))
+  story.ride("a", times: 2, minutes: 1)
   expect story.batteries() == []
 
-  story.ride(a(none, 19), times: 2)
+  story.ride("a", times: 2)
   expect story.listed() == "" and story.batteries() == ["a at Quay 1: 19% at {story.now - 1}"]
 }
 
@@ -372,14 +308,15 @@ test "or once it has left its dock, or a snapshot gives it no charge" {
 test "or if only a trip says where it is" {
   var story = flat_and_locked()
   story.trips.push(trip("t", "b", 2, 9, to: each("Quay", "Mill")))
-  story.now = 10
+  story.wait_until(10)
   expect story.batteries() == []
 }
 
 test "a station that has fallen silent still has its batteries to swap" {
   var story = Story([b(charge: 6)])
-  story.snapshot([b(charge: 5)])
-  story.now += 24 * 60
+  story.alter(b(charge: 5))
+  story.snapshot()
+  story.wait(day)
   expect story.report().coverage.interrupted_stations == 1
   expect story.batteries() == ["b at Quay 2: 5% at 1"]
 }

@@ -111,6 +111,14 @@ pub fn Story.take_away(edit self, bike: Str) {
   @add(undocked(bike, parked.dock), station)
 }
 
+// The bike now has this kind and charge, which the feed only shows at its next event.
+pub fn Story.alter(edit self, changed: Parked) {
+  (station, _) = @find(changed.bike)
+  for edit parked in @standing[station] {
+    if parked.bike == changed.bike { parked = changed }
+  }
+}
+
 pub fn Story.wait(edit self, minutes: Int) { @wait_until(@now + minutes) }
 
 pub fn Story.wait_until(edit self, then: Int) {

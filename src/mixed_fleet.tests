@@ -1,11 +1,9 @@
 // What whole reports show of a fleet with kinds and charges.
 import random
 import ./batteries { Battery }
-import ./blame { point }
 import ./history { Coverage }
 import ./layout
 import ./records { Change, Charge, Parked, Repair, Snapshot }
-import ./report { Report, Tuning, Window }
 import ./samples { locked, minute, trip, undocked, unlocked }
 import ./stories { Story, day }
 import ./timeline
@@ -330,12 +328,6 @@ fn patchy_world(edit rng: random.Rng) -> World {
   world
 }
 
-fn report_of(world: World, repairs: [Repair], points: Int, low_charge: Charge) -> Report {
-  window = Window { from: minute(0), to: minute(world.now + 1) }
-  tuning = Tuning { quick_limit: 3m, threshold: points * point, low_charge }
-  report.make(window, world.events, world.trips, repairs, tuning)
-}
-
 fn last_word(world: World, bike: Text) -> (Parked, Moment)? {
   for event in reverse world.events {
     if event.change is :docked(parked) and parked.bike == bike { return (parked, event.at) }
@@ -368,7 +360,7 @@ test "the kinds and the batteries go by the latest word on record, gap or not" (
   world = patchy_world(edit rng)
   repairs = worlds.some_repairs(world, edit rng)
   low_charge: Charge = each(20, 100)
-  made = report_of(world, repairs, [1, 4][rng.below(2)], low_charge)
+  made = world.report([1, 4][rng.below(2)], repairs, low_charge)
   pickups = made.pickups.flat_map(pickup => copy pickup.bikes)
   expected = List
     .filled_by(6, n => "bike {n}")
@@ -388,7 +380,7 @@ test "with no kinds or charges, the text has no sign of them" (seed: u64, low_ch
   world = patchy_world(edit rng)
   if world.mixer is not none { return }
 
-  printed = layout.text(report_of(world, [], 1, low_charge))
-  expect printed == layout.text(report_of(world, [], 1, low_charge: 0))
+  printed = layout.text(world.report(1, low_charge: low_charge))
+  expect printed == layout.text(world.report(1, low_charge: 0))
   expect not printed.contains("Kind") and not printed.contains("BATTERIES")
 }

@@ -1,6 +1,7 @@
 import random
-import ./records { Change, Stop }
-import ./samples { docked, event, minute, snapshot, trip, undocked }
+import ./records { Stop }
+import ./samples { docked, event, in_docks, minute, snapshot, trip, undocked }
+import ./stories { Story, day, hour }
 import ./worlds { World }
 
 const tuning = Tuning { quick_limit: 3m, threshold: 4 * blame.point, low_charge: 20 }
@@ -65,174 +66,159 @@ test "points are rounded down to a tenth only once they're added up" {
 
 // ## Gaps
 
-// Quay's events, one a minute.
-type Story { events: List<Event> = [], trips: List<Trip> = [] }
+test "a bike that two rides clear isn't listed when the second is lost" {
+  var story = Story()
+  story.ride("b", times: 30)
+  story.ride("a")
+  expect story.listed() == "a at Quay 1: 15.0 for 30"
 
-fn Story.new(bikes: [Str]) -> Story { Story { events: [event(0, snapshot(bikes))] } }
-fn Story.add(edit self, change: Change) { @events.push(event(@events.size, change)) }
+  // This keeps the refusals from being dropped with the gap.
+  story.snapshot()
+  undocking = story.events.size
+  story.ride("a")
+  story.snapshot()
+  expect story.listed() == ""
 
-// The bike is back in its dock after a minute, which is a proper ride here.
-fn Story.ride(edit self, bike: Str, dock: Str, times: Int) {
-  for _ in 0..times {
-    at = @events.size
-    @trips.push(trip("trip {at}", bike, at, at + 1))
-    @add(undocked(bike, dock, "trip {at}"))
-    @add(docked(bike, dock))
+  _ = story.trips.pop()
+  story.events.remove_range(undocking, undocking + each(1, 2))
+  expect story.shown().0 == ""
+}
+
+test "nor is it listed when the second ride is lost along with the end of the first" {
+  var story = Story()
+  story.ride("b", times: 30)
+  story.snapshot()
+  docking = story.events.size + 1
+  story.ride("a", times: 2)
+
+  _ = story.trips.pop()
+  story.trips[30].end = none
+  story.events.remove_range(docking, docking + 2)
+  expect story.shown().0 == ""
+}
+
+test "a quick return whose end is lost doesn't shift a dock's blame to a bike" {
+  var story = Story(in_docks(["a"]))
+  story.ride("a", times: 3, minutes: 1)
+  story.take_away("a")
+  story.add(docked("b", "1"))
+  story.ride("b", times: 3, minutes: 1)
+  for edit quick in story.trips { quick.end = quick.start }  // The trips have no length.
+  expect story.listed() == "Quay 1 with a b: 24.0 for 0 + 6 quick"
+
+  story.trips[5].end = none
+  expect story.shown().0 == ""
+}
+
+// Bikes a and b stand in dock 1 in turn, and each is passed over 24 times.
+fn jammed_dock() -> Story {
+  var story = Story(in_docks(["a", "c"]))
+  for _ in 0..2 {
+    story.ride("c", times: 12)
+    story.snapshot()
   }
+
+  story.take_away("a")
+  story.add(docked("b", "1"))
+  story.ride("c", times: 24)
+  story.snapshot()
+  story
 }
 
-fn Story.listed(self, after: Duration = 1m) -> List<Text> {
-  window = Window { from: minute(0), to: @events[@events.size - 1].at + after }
-  usual = Tuning { quick_limit: 30s, threshold: 12 * blame.point, low_charge: 20 }
-  all_listed(make(window, @events, @trips, [], usual).confirmed())
+const dock_with_a_and_b = "Quay 1 with a b: 24.0 for 48"
+const a_in_dock = "a at Quay 1: 12.0 for 24"
+
+test "a dock that three rides clear isn't listed when one of their undockings is lost" {
+  var story = jammed_dock()
+  expect story.listed() == dock_with_a_and_b
+
+  first_undocking = story.events.size
+  story.ride("b", times: 3)
+  expect story.listed() == "a gone from Quay: 12.0 for 24"
+
+  story.events.remove(first_undocking + 2 * each(0..3))
+  expect story.report().docks.is_empty()
 }
+
+test "a gap that hides a dock's refusals doesn't get the bike that's stuck in it listed" {
+  var story = jammed_dock()
+  story.events.remove(1)
+  expect story.shown().0 == ""
+}
+
+test "a bike that stood through an outage is listed once it has earned the points again" {
+  var story = Story()
+  story.ride("b", times: 30)
+  story.snapshot()
+  story.ride("b", times: 24)
+  story.events.remove_range(1, 61)
+  story.trips.remove_range(0, 30)
+  expect story.listed() == a_in_dock
+}
+
+test "a bike isn't listed once its station has missed two snapshots" {
+  var story = Story()
+  for _ in 0..12 {
+    story.ride("b", times: 2)
+    story.snapshot()
+  }
+
+  last_snapshot = story.now - 1
+  story.wait_until(last_snapshot + 2 * hour)
+  expect story.listed() == a_in_dock
+
+  story.wait(1)
+  expect story.shown() == ("", a_in_dock)
+}
+
+test "nor is it listed again once most of those snapshots are too old to be read" {
+  var story = Story()
+  story.ride("b", times: 24)
+  period = story.now
+  story.snapshot()
+  story.wait_until(3 * period)
+  expect story.listed() == a_in_dock
+
+  story.wait_until(period + 6 * day)
+  expect story.shown() == ("", a_in_dock)
+}
+
+// This is one of README.md's limits. The feed is the same as if the bike had never moved.
+test "a bike that's in one dock on both sides of a gap is supposed to have had it to itself" {
+  var story = Story(in_docks(["a", "c"]))
+  story.take_away("a")
+  story.add(docked("b", "1"))
+  story.ride("c", times: 24)
+  story.take_away("b")
+  story.add(docked("a", "1"))
+  gap_end = story.events.size
+  story.snapshot()
+  story.ride("c", times: 24)
+  expect story.listed() == dock_with_a_and_b
+
+  story.events.remove_range(1, gap_end)
+  story.trips.remove_range(0, 24)
+  expect story.listed() == a_in_dock
+}
+
+// ## Random cities
 
 fn all_listed(lists: Lists) -> List<Text> {
   bikes = lists.pickups.flat_map(pickup => copy pickup.bikes) + lists.away
   bikes.map(it => "{it.bike}") + lists.docks.map(it => "{it.station} {it.dock}")
 }
 
-test "a bike that two rides clear isn't listed when the second is lost" {
-  var story = Story(["a", "b"])
-  story.ride("b", "2", times: 30)
-  story.ride("a", "1", times: 1)
-  expect story.listed() == ["a"]
-
-  // This keeps the refusals from being dropped with the gap.
-  story.add(snapshot(["a", "b"]))
-  undocking = story.events.size
-  story.ride("a", "1", times: 1)
-  story.add(snapshot(["a", "b"]))
-  expect story.listed() == []
-
-  _ = story.trips.pop()
-  story.events.remove_range(undocking, undocking + each(1, 2))
-  expect story.listed() == []
-}
-
-test "nor is it listed when the second ride is lost along with the end of the first" {
-  var story = Story(["a", "b"])
-  story.ride("b", "2", times: 30)
-  story.add(snapshot(["a", "b"]))
-  docking = story.events.size + 1
-  story.ride("a", "1", times: 2)
-
-  _ = story.trips.pop()
-  story.trips[30].end = none
-  story.events.remove_range(docking, docking + 2)
-  expect story.listed() == []
-}
-
-test "a quick return whose end is lost doesn't shift a dock's blame to a bike" {
-  var story = Story(["a"])
-  story.ride("a", "1", times: 3)
-  story.add(undocked("a", "1"))
-  story.add(docked("b", "1"))
-  story.ride("b", "1", times: 3)
-  for edit quick in story.trips { quick.end = quick.start }
-  expect story.listed() == ["Quay 1"]
-
-  story.trips[5].end = none
-  expect story.listed() == []
-}
-
-// Bikes a and b stand in dock 1 in turn, and each is passed over 24 times.
-fn jammed_dock() -> Story {
-  var story = Story(["a", "c"])
-  for _ in 0..2 {
-    story.ride("c", "2", times: 12)
-    story.add(snapshot(["a", "c"]))
-  }
-
-  story.add(undocked("a", "1"))
-  story.add(docked("b", "1"))
-  story.ride("c", "2", times: 24)
-  story.add(snapshot(["b", "c"]))
-  story
-}
-
-test "a dock that three rides clear isn't listed when one of their undockings is lost" {
-  var story = jammed_dock()
-  expect story.listed() == ["Quay 1"]
-
-  first_undocking = story.events.size
-  story.ride("b", "1", times: 3)
-  expect story.listed() == ["a"]
-
-  story.events.remove(first_undocking + 2 * each(0..3))
-  expect not story.listed().has("Quay 1")
-}
-
-test "a gap that hides a dock's refusals doesn't get the bike that's stuck in it listed" {
-  var story = jammed_dock()
-  story.events.remove(1)
-  expect story.listed() == []
-}
-
-test "a bike that stood through an outage is listed once it has earned the points again" {
-  var story = Story(["a", "b"])
-  story.ride("b", "2", times: 30)
-  story.add(snapshot(["a", "b"]))
-  story.ride("b", "2", times: 24)
-  story.events.remove_range(1, 61)
-  story.trips.remove_range(0, 30)
-  expect story.listed() == ["a"]
-}
-
-test "a bike isn't listed once its station has missed two snapshots" {
-  var story = Story(["a", "b"])
-  for _ in 0..12 {
-    story.ride("b", "2", times: 2)
-    story.add(snapshot(["a", "b"]))
-  }
-
-  expect story.listed(after: 2h) == ["a"]
-  expect story.listed(after: 121m) == []
-}
-
-test "nor is it listed again once most of those snapshots are too old to be read" {
-  var story = Story(["a", "b"])
-  story.ride("b", "2", times: 24)
-  story.add(snapshot(["a", "b"]))
-  expect story.listed(after: 2h) == ["a"]
-  expect story.listed(after: 24h * 6) == []
-}
-
-// This is one of README.md's limits. The feed is the same as if the bike had never moved.
-test "a bike that's in one dock on both sides of a gap is supposed to have had it to itself" {
-  var story = Story(["a", "c"])
-  story.add(undocked("a", "1"))
-  story.add(docked("b", "1"))
-  story.ride("c", "2", times: 24)
-  story.add(undocked("b", "1"))
-  story.add(docked("a", "1"))
-  gap_end = story.events.size
-  story.add(snapshot(["a", "c"]))
-  story.ride("c", "2", times: 24)
-  expect story.listed() == ["Quay 1"]
-
-  story.events.remove_range(1, gap_end)
-  story.trips.remove_range(0, 24)
-  expect story.listed() == ["a"]
-}
-
-fn report_of(world: World, points: Int, repairs: [Repair] = []) -> Report {
-  window = Window { from: minute(0), to: minute(world.now + 1) }
-  settings = Tuning { quick_limit: 3m, threshold: points * blame.point, low_charge: 20 }
-  make(window, world.events, world.trips, repairs, settings)
-}
-
 fn listed_in(world: World, points: Int, repairs: [Repair] = []) -> List<Text> {
-  all_listed(report_of(world, points, repairs).confirmed())
+  all_listed(world.report(points, repairs).confirmed())
 }
 
 test "neither the order of the records nor their repeats change the report" (seed: u64) {
   var rng = random.new(seed)
   world = worlds.faulty_world(edit rng).with_gaps(edit rng)
-  expect report_of(world.with_repeats(edit rng), 1) == report_of(world, 1)
+  expect world.with_repeats(edit rng).report(1) == world.report(1)
 
   repairs = worlds.some_repairs(world, edit rng)
-  expect report_of(world, 1, repairs.reversed() + repairs) == report_of(world, 1, repairs)
+  expect world.report(1, repairs.reversed() + repairs) == world.report(1, repairs)
 }
 
 test "losing records puts no bike or dock on a list" (seed: u64) {
@@ -280,7 +266,7 @@ test "nor does it when a station's events stop for good" (seed: u64) {
   whole = listed_in(world, points)
   for _ in 0..10 {
     partial = world.with_gaps(edit rng).with_silence("Quay", edit rng) else continue
-    made = report_of(partial, points)
+    made = partial.report(points)
     expect made.coverage.interrupted_stations > 0
 
     // These are two of README.md's limits.
@@ -324,7 +310,7 @@ test "a feed that contradicts itself still gives lists, with nothing on them twi
     }
   }
 
-  report = report_of(world, 1)
+  report = world.report(1)
   listed = all_listed(report.confirmed()) + all_listed(report.unconfirmed)
   expect Set.of(listed).size == listed.size
 }
@@ -338,11 +324,11 @@ test "a report is quick to make, however the trouble is spread over bikes and do
   for bike in 0..bikes {
     for dock in 0..docks {
       story.add(docked("bike {bike}", "dock {dock}"))
-      story.ride("bike {bike}", "dock {dock}", times: 3)
-      story.add(undocked("bike {bike}", "dock {dock}"))
+      story.ride("bike {bike}", times: 3, minutes: 1)
+      story.take_away("bike {bike}")
     }
   }
 
-  for edit quick in story.trips { quick.end = quick.start }
-  expect story.listed().size == if docks == 1 { 1 } else { bikes }
+  for edit quick in story.trips { quick.end = quick.start }  // The trips have no length.
+  expect all_listed(story.report().confirmed()).size == if docks == 1 { 1 } else { bikes }
 }

@@ -3,8 +3,8 @@ import random
 import ./blame { point }
 import ./history { Mark }
 import ./records { Dock, Repair }
-import ./report { Lists, Report, Tuning, Window }
-import ./samples { docked, minute, snapshot }
+import ./report { Lists }
+import ./samples { docked, snapshot }
 import ./stories { Story, passed_over }
 import ./timeline
 import ./worlds { World }
@@ -196,15 +196,6 @@ fn tenths(lists: Lists) -> Map<Text, Int> {
   )
 }
 
-fn report_of(world: World, repairs: [Repair], threshold: Int) -> Report {
-  window = Window { from: minute(0), to: minute(world.now + 1) }
-  report.make(window, world.events, world.trips, repairs, Tuning {
-    quick_limit: 3m,
-    threshold,
-    low_charge: 20,
-  })
-}
-
 test "just what the records alone would list, and isn't listed, is unconfirmed" (seed: u64) {
   var rng = random.new(seed)
   world = worlds.faulty_world(edit rng)
@@ -213,7 +204,7 @@ test "just what the records alone would list, and isn't listed, is unconfirmed" 
     var partial = world.with_gaps(edit rng)
     if rng.below(3) == 0 { partial.now += 24 * 60 }  // The feed is stale too.
 
-    made = report_of(partial, repairs, points * point)
+    made = partial.report(points, repairs)
     var expected = plainly_blamed(partial, repairs, points * point)
     for name, _ in tenths(made.confirmed()) {
       expect expected.has(name)
@@ -230,7 +221,5 @@ test "with a whole feed whose trips have all ended, nothing is unconfirmed" (see
   world.end_trips()
   if each(false, true) { world = world.with_later_start(edit rng) }
   repairs = worlds.some_repairs(world, edit rng)
-  for points in [1, 2, 4, 8, 12] {
-    expect report_of(world, repairs, points * point).unconfirmed.is_empty()
-  }
+  for points in [1, 2, 4, 8, 12] { expect world.report(points, repairs).unconfirmed.is_empty() }
 }

@@ -4,7 +4,9 @@ import ./history { Mark, Trouble, mark_of }
 import ./records {
   Change, Charge, Dock, Event, Kind, Parked, Repair, Snapshot, Stop, Trip, Undocked,
 }
+import ./report { Report }
 import ./samples { locked, minute, undocked, unlocked }
+import ./stories { Story }
 
 const station_names: List<Text> = ["Quay", "Mill"]
 
@@ -46,12 +48,17 @@ fn World.new(edit rng: random.Rng) -> World {
   World { mixer: if each(false, true) { random.new(u64(rng.below(1_000_000))) } else { none } }
 }
 
-fn World.report(edit self, station: Text, change: Change) {
+// The report on all of the city's records, with a threshold of this many points.
+pub fn World.report(self, points: Int, repairs: [Repair] = [], low_charge: Charge = 20) -> Report {
+  Story { now: @now + 1, events: @events, trips: @trips, repairs }.report(points, low_charge)
+}
+
+fn World.send(edit self, station: Text, change: Change) {
   @counters.increment(station)
   @events.push(Event { station, seq: @counters[station], at: minute(@now), change })
 }
 
-fn World.report_all(edit self, station: Text) {
+fn World.send_snapshot(edit self, station: Text) {
   for edit spot in @standing {
     if spot.station == station and edit @mixer is some(rng) and rng.below(3) == 0 {
       spot.vary(edit rng)
@@ -59,12 +66,12 @@ fn World.report_all(edit self, station: Text) {
   }
 
   bikes = @standing.filter(it => it.station == station).map(it => it.parked())
-  @report(station, :snapshot(Snapshot(bikes)))
+  @send(station, :snapshot(Snapshot(bikes)))
 }
 
 fn World.park(edit self, take spot: Standing) {
   if edit @mixer is some(rng) { spot.vary(edit rng) }
-  @report(spot.station, :docked(spot.parked()))
+  @send(spot.station, :docked(spot.parked()))
   @standing.push(spot)
 }
 
@@ -77,11 +84,11 @@ type Taker = rider | unhappy_rider | staff_with_trip | staff_without_trip
 
 fn World.take_out(edit self, index: Int, taker: Taker) {
   spot = @standing.remove(index)
-  if taker is :staff_without_trip { return @report(spot.station, undocked(spot.bike, spot.dock)) }
+  if taker is :staff_without_trip { return @send(spot.station, undocked(spot.bike, spot.dock)) }
 
   id = "trip {@now}"
   charge = if edit @mixer is some(rng) { charges[rng.below(charges.size)] } else { none }
-  @report(spot.station, :undocked(Undocked { dock: spot.dock, bike: spot.bike, trip: id, charge }))
+  @send(spot.station, :undocked(Undocked { dock: spot.dock, bike: spot.bike, trip: id, charge }))
   @trips.push(Trip {
     id,
     bike: spot.bike,
@@ -106,21 +113,21 @@ fn World.toggle_lock(edit self, index: Int) {
     locked(spot.bike, spot.dock)
   }
 
-  @report(spot.station, change)
+  @send(spot.station, change)
   @standing[index].is_locked = not spot.is_locked
 }
 
 // Six bikes move at random between two stations, each of which begins and ends with a snapshot.
 pub fn busy_world(edit rng: random.Rng) -> World {
   var world = World(edit rng)
-  for station in station_names { world.report_all(station) }
+  for station in station_names { world.send_snapshot(station) }
   for _ in 0..120 {
     world.now += 10
     bike = "bike {rng.below(6)}"
     station = station_names[rng.below(2)]
     dock = "{rng.below(4)}"
     if rng.below(6) == 0 {
-      world.report_all(station)
+      world.send_snapshot(station)
     } else if world.standing.find_where(it => it.bike == bike) is some(index) {
       if rng.below(4) > 0 {
         world.take_out(index, Taker.all[rng.below(4)])
@@ -133,7 +140,7 @@ pub fn busy_world(edit rng: random.Rng) -> World {
   }
 
   world.now += 10
-  for station in station_names { world.report_all(station) }
+  for station in station_names { world.send_snapshot(station) }
   world
 }
 
@@ -146,7 +153,7 @@ pub fn faulty_world(edit rng: random.Rng) -> World {
   var world = World(edit rng)
   for _ in 0..40 + rng.below(200) {
     for index, station in stations {
-      if world.now % periods[index] == 0 { world.report_all(station) }
+      if world.now % periods[index] == 0 { world.send_snapshot(station) }
     }
 
     world.now += 1
@@ -170,7 +177,7 @@ pub fn faulty_world(edit rng: random.Rng) -> World {
     world.now += 1
   }
 
-  for station in stations { world.report_all(station) }
+  for station in stations { world.send_snapshot(station) }
   world
 }
 

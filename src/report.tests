@@ -208,10 +208,6 @@ fn all_listed(lists: Lists) -> List<Text> {
   bikes.map(it => "{it.bike}") + lists.docks.map(it => "{it.station} {it.dock}")
 }
 
-fn listed_in(world: World, points: Int, repairs: [Repair] = []) -> List<Text> {
-  all_listed(world.report(points, repairs).confirmed())
-}
-
 test "neither the order of the records nor their repeats change the report" (seed: u64) {
   var rng = random.new(seed)
   world = worlds.faulty_world(edit rng).with_gaps(edit rng)
@@ -221,72 +217,65 @@ test "neither the order of the records nor their repeats change the report" (see
   expect world.report(1, repairs.reversed() + repairs) == world.report(1, repairs)
 }
 
-test "losing records puts no bike or dock on a list" (seed: u64) {
-  var rng = random.new(seed)
-  world = worlds.faulty_world(edit rng)
+// Loses some of the city's records in ten ways, and each time compares the confirmed lists with the
+// whole feed's. If a station is `silent`, its events also stop for good.
+fn expect_losses_to_list_nothing_new(
+  world: World,
+  edit rng: random.Rng,
+  repairs: [Repair] = [],
+  silent: Str? = none,
+) {
   points = [1, 2, 4, 8, 12][rng.below(5)]
-  whole = listed_in(world, points)
+  whole = all_listed(world.report(points, repairs).confirmed())
   for _ in 0..10 {
-    partial = world.with_gaps(edit rng)
+    var partial = world.with_gaps(edit rng)
+    if silent is some(station) {
+      partial = partial.with_silence(station, edit rng) else continue
+    }
 
-    // The test above has that case, and evidence.tests checks that it adds no evidence either.
+    made = partial.report(points, repairs)
+    expect silent is none or made.coverage.interrupted_stations > 0
+
+    // These are two of the exceptions to NOTES.md's rule on gaps. evidence.tests checks that an
+    // unseen round trip still adds no evidence.
     if world.has_unseen_round_trip(partial) { continue }
-    expect listed_in(partial, points).filter(it => not whole.has(it)) == []
-  }
-}
+    if silent is some(station) and not world.untraced_visitors(partial, station).is_empty() {
+      continue
+    }
 
-test "nor does it when the days begin between snapshots" (seed: u64) {
-  var rng = random.new(seed)
-  world = worlds.faulty_world(edit rng).with_later_start(edit rng)
-  points = [1, 2, 4, 8, 12][rng.below(5)]
-  whole = listed_in(world, points)
-  for _ in 0..10 {
-    partial = world.with_gaps(edit rng)
-    if world.has_unseen_round_trip(partial) { continue }
-    expect listed_in(partial, points).filter(it => not whole.has(it)) == []
-  }
-}
-
-test "nor does it when the times are rounded" (seed: u64) {
-  var rng = random.new(seed)
-  world = worlds.faulty_world(edit rng).rounded(edit rng)
-  points = [1, 2, 4, 8, 12][rng.below(5)]
-  whole = listed_in(world, points)
-  for _ in 0..10 {
-    partial = world.with_gaps(edit rng)
-    if world.has_unseen_round_trip(partial) { continue }
-    expect listed_in(partial, points).filter(it => not whole.has(it)) == []
-  }
-}
-
-test "nor does it when a station's events stop for good" (seed: u64) {
-  var rng = random.new(seed)
-  world = worlds.faulty_world(edit rng)
-  points = [1, 2, 4, 8, 12][rng.below(5)]
-  whole = listed_in(world, points)
-  for _ in 0..10 {
-    partial = world.with_gaps(edit rng).with_silence("Quay", edit rng) else continue
-    made = partial.report(points)
-    expect made.coverage.interrupted_stations > 0
-
-    // These are two of README.md's limits.
-    if world.has_unseen_round_trip(partial) { continue }
-    if not world.untraced_visitors(partial, "Quay").is_empty() { continue }
     expect all_listed(made.confirmed()).filter(it => not whole.has(it)) == []
   }
 }
 
-test "nor does it when the workshop often finds no fault" (seed: u64) {
+test "losing records lists nothing new" (seed: u64) {
+  var rng = random.new(seed)
+  world = worlds.faulty_world(edit rng)
+  expect_losses_to_list_nothing_new(world, edit rng)
+}
+
+test "losing records lists nothing new when the days begin between snapshots" (seed: u64) {
+  var rng = random.new(seed)
+  world = worlds.faulty_world(edit rng).with_later_start(edit rng)
+  expect_losses_to_list_nothing_new(world, edit rng)
+}
+
+test "losing records lists nothing new when the times are rounded" (seed: u64) {
+  var rng = random.new(seed)
+  world = worlds.faulty_world(edit rng).rounded(edit rng)
+  expect_losses_to_list_nothing_new(world, edit rng)
+}
+
+test "losing records lists nothing new when a station's events stop for good" (seed: u64) {
+  var rng = random.new(seed)
+  world = worlds.faulty_world(edit rng)
+  expect_losses_to_list_nothing_new(world, edit rng, silent: "Quay")
+}
+
+test "losing records lists nothing new when the workshop often finds no fault" (seed: u64) {
   var rng = random.new(seed)
   world = worlds.faulty_world(edit rng)
   repairs = List.filled_by(6, _ => worlds.some_repairs(world, edit rng)).flat_map(it => copy it)
-  points = [1, 2, 4, 8, 12][rng.below(5)]
-  whole = listed_in(world, points, repairs)
-  for _ in 0..10 {
-    partial = world.with_gaps(edit rng)
-    if world.has_unseen_round_trip(partial) { continue }
-    expect listed_in(partial, points, repairs).filter(it => not whole.has(it)) == []
-  }
+  expect_losses_to_list_nothing_new(world, edit rng, repairs)
 }
 
 // A wrong record isn't a lost one, so it may change the lists. But it mustn't stop the run.

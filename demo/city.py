@@ -34,12 +34,49 @@ def stamp(at):
     return time.strftime("%Y-%m-%dT%H:%M:%SZ", time.gmtime(at))
 
 
-class City:
+class Servers:
+    """Stands in for the feed and the workshop, and serves whatever has been recorded."""
+
+    def __init__(self):
+        self.lists = {"/dock-events": [], "/trips": [], "/repairs": []}
+
+    def record(self, path, item):
+        self.lists[path].append(json.dumps(item))
+
+    def run(self, command, port=0, **options):
+        """Serves the city on the loopback address for as long as the command runs."""
+        lists = self.lists
+
+        class Handler(http.server.BaseHTTPRequestHandler):
+            def do_GET(self):
+                url = urllib.parse.urlsplit(self.path)
+                items = lists[url.path]
+                start = int(dict(urllib.parse.parse_qsl(url.query)).get("cursor", 0))
+                cursor = json.dumps(str(start + PAGE) if start + PAGE < len(items) else None)
+                body = f'{{"items":[{",".join(items[start:start + PAGE])}],"next":{cursor}}}'.encode()
+                self.send_response(200)
+                self.send_header("Content-Length", str(len(body)))
+                self.end_headers()
+                self.wfile.write(body)
+
+            def log_message(self, *_):
+                pass
+
+        with http.server.ThreadingHTTPServer(("127.0.0.1", port), Handler) as server:
+            threading.Thread(target=server.serve_forever, daemon=True).start()
+            url = f"http://127.0.0.1:{server.server_port}"
+            try:
+                return subprocess.run(command, env={**os.environ, "FEED_URL": url, "WORKSHOP_URL": url}, **options)
+            finally:
+                server.shutdown()
+
+
+class City(Servers):
     """The last week, with hourly snapshots, staff moves, repairs, battery swaps and a feed that loses records."""
 
     def __init__(self, stations=20, rides_per_bike_per_day=5, seed=1, electric=0.4):
+        super().__init__()
         self.random = random.Random(seed)
-        self.lists = {"/dock-events": [], "/trips": [], "/repairs": []}
         self.docks = {f"Station {n + 1:02}": {} for n in range(stations)}
         self.names = list(self.docks)
         self.seq = dict.fromkeys(self.names, 0)
@@ -83,9 +120,6 @@ class City:
     def plan(self, at, action, *arguments):
         self.planned += 1
         heapq.heappush(self.agenda, (at, self.planned, action, arguments))
-
-    def record(self, path, item):
-        self.lists[path].append(json.dumps(item))
 
     def report(self, station, **change):
         self.seq[station] += 1
@@ -173,33 +207,6 @@ class City:
         self.docks[station][dock] = trip["bike"]
         self.report(station, type="docked", **self.parked(dock, trip["bike"]))
         self.record("/trips", {**trip, "end": {"station": station, "at": stamp(self.now)}})
-
-    def run(self, command, port=0, **options):
-        """Serves the city on the loopback address for as long as the command runs."""
-        lists = self.lists
-
-        class Handler(http.server.BaseHTTPRequestHandler):
-            def do_GET(self):
-                url = urllib.parse.urlsplit(self.path)
-                items = lists[url.path]
-                start = int(dict(urllib.parse.parse_qsl(url.query)).get("cursor", 0))
-                cursor = json.dumps(str(start + PAGE) if start + PAGE < len(items) else None)
-                body = f'{{"items":[{",".join(items[start:start + PAGE])}],"next":{cursor}}}'.encode()
-                self.send_response(200)
-                self.send_header("Content-Length", str(len(body)))
-                self.end_headers()
-                self.wfile.write(body)
-
-            def log_message(self, *_):
-                pass
-
-        with http.server.ThreadingHTTPServer(("127.0.0.1", port), Handler) as server:
-            threading.Thread(target=server.serve_forever, daemon=True).start()
-            url = f"http://127.0.0.1:{server.server_port}"
-            try:
-                return subprocess.run(command, env={**os.environ, "FEED_URL": url, "WORKSHOP_URL": url}, **options)
-            finally:
-                server.shutdown()
 
 
 if __name__ == "__main__":

@@ -6,17 +6,17 @@ import sys
 import time
 
 sys.path.insert(0, str(pathlib.Path(__file__).resolve().parent.parent / "demo"))
-from city import DAY, HOUR, City, stamp
+from city import DAY, HOUR, Servers, stamp
 
 RIDE = 600
 
 
-class SoundCity(City):
+class SoundCity(Servers):
     """At random times, a rider takes any of a station's bikes, and brings it back to its dock ten minutes later."""
 
     def __init__(self, stations, bikes, trips, hours_stale=0):
+        super().__init__()
         self.random = random.Random(1)
-        self.lists = {"/dock-events": [], "/trips": [], "/repairs": []}
 
         # The hour's margin keeps the first records inside the days of a run that starts later.
         now = int(time.time()) - 60

@@ -80,12 +80,12 @@ test "a bike that moves with no record may have been ridden any number of times"
   expect rides([moved]) == "a=any 1=1"
 }
 
-test "so may one that doesn't turn up where its trip ended" {
+test "a bike that doesn't turn up where its trip ended may have been ridden any number of times" {
   events = [event(1, undocked("a", "1", "t")), event(20, docked("a", "1"), "Park")]
   expect rides(events, [trip("t", "a", 1, 9, to: "Mill")]) == "a=any"
 }
 
-test "so may one that staff took away, if it could have visited a station unseen" {
+test "a bike that staff took away may have been ridden if it could have visited a station unseen" {
   moved = [event(1, undocked("a", "1")), event(20, docked("a", "1"), "Park")]
   expect rides(moved + [5, 8].map(n => event(n, snapshot([]), "Mill"))) == "a=any"
   expect rides(moved + [5, 7].map(n => event(n, snapshot([]), "Mill"))) == ""
@@ -101,7 +101,7 @@ test "an undocking whose trip is lost may have been a quick return, and a refusa
   expect marks([event(1, undocked("a", "1", "t"))]) == ("b=1 2=1", "a=1 1=1")
 }
 
-test "a flat one may have been a ride, but no quick return that earns points" {
+test "a flat bike's lost trip may have been a ride, but no quick return that earns points" {
   (charge, quick_returns) = each((Charge(19), ""), (20, "a=1 1=1"))
   events = [event(1, :undocked(Undocked { dock: "1", bike: "a", trip: "t", charge }))]
   trips: List<Trip> = if each(false, true) {

@@ -72,7 +72,7 @@ test "on the records alone, part of a ride still counts for its bike" {
   expect readings_of([:quick, lost, lost]).recorded.against_bikes.is_empty()
 }
 
-test "it only counts for a dock if its undocking is on record" {
+test "on the records alone, a ride only counts for a dock if its undocking is on record" {
   (lost, marks_left) = each((Use.trip_lost, 0), (Use.end_lost, 0), (Use.event_lost, 1))
   expect readings_of([:quick, :ride, lost, :ride]).recorded.against_docks.size == marks_left
 }
@@ -92,7 +92,7 @@ test "losing records never keeps a mark that the whole feed clears" (seed: u64) 
   }
 }
 
-test "nor does a station whose events stop for good, whichever of its trips arrive" (seed: u64) {
+test "a station whose events stop for good keeps no mark that the whole feed clears" (seed: u64) {
   var rng = random.new(seed)
   world = worlds.faulty_world(edit rng)
   whole = evidence_in(world)
@@ -159,7 +159,7 @@ test "a whole feed leaves just the marks that no rides cleared, and no suspicion
   expect settled.about_bikes == [] and settled.about_docks == []
 }
 
-test "nor does it leave any suspicion wherever the days begin" (seed: u64) {
+test "a whole feed leaves no suspicion, wherever the days begin" (seed: u64) {
   var rng = random.new(seed)
   var world = worlds.faulty_world(edit rng)
   world.end_trips()

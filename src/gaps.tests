@@ -59,7 +59,7 @@ test "a station that has fallen silent is in a gap once it has missed two snapsh
   expect unexplained(steady(60), trips, now: 121) == any_number - 2
 }
 
-test "that doesn't depend on how many snapshots it sent first" {
+test "a station's silence is seen however many snapshots it sent first" {
   period = each(20, 60, 150)
   at_mill = steady(period).map(it => Event { ..it, station: "Mill" })
   events = steady(period, waits: each(0..=14)) + at_mill

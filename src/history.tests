@@ -29,7 +29,7 @@ test "a bike that turns up at another station may not have been there to refuse"
   expect marks_of(opening() + [elsewhere], [trip("t", "a", 1, 30)]).is_empty()
 }
 
-test "nor may one that docks at a station whose own events are in order" {
+test "a bike isn't refused if it then docks at another station whose own events are in order" {
   elsewhere = [event(4, snapshot([]), "Mill"), event(5, docked("b", "1"), "Mill")]
   expect marks_of(opening() + elsewhere, [trip("t", "a", 1, 30)]).is_empty()
 }
@@ -53,7 +53,7 @@ test "a bike isn't refused during its trip, however often its dock lists it" {
   expect marks_of(listed_again(), [trip("t", "a", 3, 30), trip("u", "b", 0, 1)]).size == 1
 }
 
-test "nor while another station still has it" {
+test "a bike isn't refused while another station still has it" {
   (next_at_mill, refusals) = each((1, 0), (2, 1))
   later = Event { ..event(9, docked("c", "2"), "Mill"), seq: next_at_mill }
   events = [event(0, snapshot(["b"]), "Mill"), later] + listed_again()

@@ -90,7 +90,7 @@ test "the unconfirmed sections follow the lists, under one warning" {
     """
 }
 
-test "an empty one is left out, and so are a warning and a footnote that nothing needs" {
+test "an empty unconfirmed section is left out, as are a warning and a footnote that none needs" {
   (pickups, away, docks) = (each(0, 1), each(0, 1), each(0, 1))
   var unconfirmed = one_of_each()
   unconfirmed.pickups.truncate(pickups)
@@ -122,7 +122,7 @@ test "a section of bikes has a Kind column if one of them has a kind" {
     """)
 }
 
-test "each of the four sections decides that for itself" {
+test "each of the four sections of bikes has a Kind column or not by its own bikes" {
   chosen = each(0..4)
   var bikes = List.filled(4, one_of_each().away[0])
   bikes[chosen].kind = "plain"

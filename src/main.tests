@@ -122,7 +122,7 @@ const expected_json: [u8] = embed "golden/report.json"
 
 // ## Tests
 
-test "it reads every page, and tells a bad bike from a bad dock" {
+test "the command reads every page, and tells a bad bike from a bad dock" {
   with_servers(() => { expect listed() == ("flat", "2") })
 }
 
@@ -185,7 +185,7 @@ test "lists that a gap has emptied say so" {
   })
 }
 
-test "they say so too if one event is lost since the last snapshot, or two are lost apart" {
+test "the report names a gap if one event is lost since the last snapshot, or two are lost apart" {
   Peers.events.push(event(morning + 22, docked("third", "3")))
   if each(false, true) {
     Peers.events.push(event(morning + 24, snapshot(["flat", "second", "third"])))
@@ -286,7 +286,7 @@ fn send_bike_with(members: Str) {
   Peers.scripts["dock-events"] = [[sent]]
 }
 
-test "nor is there if a kind or a charge can't be, though either may be null" {
+test "there's no list if a kind or a charge can't be understood, though either may be null" {
   with_servers(() => {
     send_bike_with(each(`"charge":101`, `"charge":-1`, `"charge":19.5`, `"kind":""`, `"kind":7`))
     expect_refusal("can't read the dock events")
@@ -416,7 +416,7 @@ test "a server that's busy is asked four times" {
   })
 }
 
-test "it's still asked four times for the last pages of a long list" {
+test "a busy server is still asked four times for the last pages of a long list" {
   Peers.scripts["repairs"] = List.filled(90, [])
   Peers.busy_answers = [503, 503, 503]
   with_servers(() => { expect listed() == ("flat", "2") })

@@ -122,7 +122,7 @@ test "a quick return goes by the charge on its own undocking" {
   expect story.listed() == expected
 }
 
-test "so it counts if only the snapshot and the dockings say that the bike is flat" {
+test "a quick return counts if only the snapshot and the dockings say that the bike is flat" {
   var story = Story([a(charge: 5)])
   taken = each(a(), a(charge: 90))
   for _ in 0..3 {
@@ -213,7 +213,7 @@ test "a bike with no charge is never a battery to swap" {
   expect after_rides(bikes).batteries(each(20, 100)) == []
 }
 
-test "each bike below the limit is one" {
+test "each bike whose charge is below the limit is a battery to swap" {
   expect three_charges().batteries() == ["c at Quay 3: 19% at 0"]
   expect three_charges().batteries(low_charge: 19) == []
   expect three_charges().batteries(low_charge: 21)
@@ -221,14 +221,14 @@ test "each bike below the limit is one" {
   expect Story([b(charge: 0)]).batteries(low_charge: 0) == []
 }
 
-test "they're in order of station, then charge, then bike" {
+test "the batteries to swap are in order of station, then charge, then bike" {
   var story = Story([c(charge: 10), Parked { ..b(charge: 10), dock: "9" }, a(charge: 11)])
   story.add(:docked(Parked { dock: "4", bike: "d", charge: 9 }))
   story.add(:docked(Parked { dock: "5", bike: "e", charge: 19 }), "Mill")
   expect story.report().batteries.map(it => it.bike) == ["e", "d", "b", "c", "a"]
 }
 
-test "a pickup is left out, but an unconfirmed bike stays in" {
+test "a pickup is left out of the batteries to swap, but an unconfirmed bike stays in" {
   var story = flat_for_a_while()
   story.alter(b(charge: 5))
   var with_gap = copy story
@@ -240,14 +240,14 @@ test "a pickup is left out, but an unconfirmed bike stays in" {
   expect with_gap.batteries() == ["b at Quay 2: 5% at {with_gap.now - 1}"]
 }
 
-test "a docking reports a charge too" {
+test "the charge on a docking can make a bike a battery to swap" {
   story = after_rides([a(charge: 10), b(charge: 90)], minutes: each(10, 1))
   expect story.batteries() == ["a at Quay 1: 10% at {story.now - 1}"]
   expect with_b_replaced(c(charge: 5)).batteries() == ["c at Quay 2: 5% at 276"]
   expect with_b_replaced(c("plain")).batteries() == []
 }
 
-test "an undocking doesn't, even if only a lock shows that the bike is back" {
+test "the charge on an undocking makes no battery to swap, even if only a lock comes after it" {
   var story = returned_at_once(times: 2)
   story.alter(a(none, 19))
   story.set_off("a", minutes: 1)
@@ -273,11 +273,11 @@ fn flat_and_locked() -> Story {
 
 const b_flat = "b at Quay 2: 5% at 0"
 
-test "a locked bike is one too, as reported before it was locked" {
+test "a locked bike is a battery to swap, as reported before it was locked" {
   expect flat_and_locked().batteries() == [b_flat]
 }
 
-test "it's left out if its latest repair is at or after that report" {
+test "a battery isn't swapped if its bike's latest repair is at or after its report" {
   var story = flat_and_locked()
   story.repairs = [
     Repair { bike: "b", completed_at: minute(0) - 1s },
@@ -290,7 +290,7 @@ test "it's left out if its latest repair is at or after that report" {
   expect story.batteries() == []
 }
 
-test "or once it has left its dock, or a snapshot gives it no charge" {
+test "a battery isn't swapped once its bike has left its dock, or a snapshot gives it no charge" {
   var story = flat_and_locked()
   story.add(
     each(
@@ -303,7 +303,7 @@ test "or once it has left its dock, or a snapshot gives it no charge" {
   expect story.batteries() == []
 }
 
-test "or if only a trip says where it is" {
+test "a battery isn't swapped if only a trip says where its bike is" {
   var story = flat_and_locked()
   story.trips.push(trip("t", "b", 2, 9, to: each("Quay", "Mill")))
   story.wait_until(10)

@@ -44,7 +44,7 @@ test "a dock is listed on the points of one bike that was found sound" {
   expect found_sound(refusals: 23).listed_after_snapshot() == ""
 }
 
-test "it isn't after an ordinary repair, or while the repair is open" {
+test "one bike's points don't list its dock after an ordinary repair, or while a repair is open" {
   var story = passed_over()
   story.send_in("b", no_fault: false)
   expect story.listed_after_snapshot() == ""
@@ -53,14 +53,14 @@ test "it isn't after an ordinary repair, or while the repair is open" {
   expect story.listed_after_snapshot() == "b gone from Quay: 12.0 for 24"
 }
 
-test "quick returns are the dock's too" {
+test "the quick returns of a bike that was found sound list its dock" {
   var story = Story(in_docks(["", "b"]))
   story.ride("b", times: 3, minutes: 1)
   story.send_in("b")
   expect story.listed_after_snapshot() == "Quay 2 with b: 12.0 for 0 + 3 quick"
 }
 
-test "the worst of the dock's other bikes is still left out, unless it's found sound too" {
+test "the worst of a dock's bikes that weren't found sound is still left out" {
   var story = found_sound()
   story.strand("c", refusals: 4)
   expect story.listed_after_snapshot() == "Quay 2 with b c: 14.0 for 28"
@@ -73,13 +73,13 @@ test "the worst of the dock's other bikes is still left out, unless it's found s
   expect story.listed_after_snapshot() == "Quay 2 with b c: 12.0 for 24"
 }
 
-test "a bike that sticks in the listed dock next isn't picked up" {
+test "a bike isn't picked up for sticking in a dock that a finding of no fault has listed" {
   var story = found_sound()
   story.strand("c", refusals: 30)
   expect story.listed_after_snapshot() == "Quay 2 with b c: 27.0 for 54"
 }
 
-test "three rides still clear the dock" {
+test "three rides clear a dock that a finding of no fault has listed" {
   var story = found_sound()
   story.add(docked("c", "2"))
   story.ride("c", times: 2)
@@ -89,7 +89,7 @@ test "three rides still clear the dock" {
   expect story.listed_after_snapshot() == ""
 }
 
-test "a dock that a gap takes off the list is unconfirmed" {
+test "a dock that a finding of no fault has listed is only unconfirmed after a gap" {
   var story = found_sound()
   story.snapshot()
   story.gap()
@@ -107,7 +107,7 @@ test "a bike that's bad in other docks since it was found sound is still left ou
 
 // ## Which points a finding covers
 
-test "the bike starts again from no points, and its new ones don't blame the dock" {
+test "a bike that's found sound starts again from no points, and new ones don't blame its dock" {
   var story = found_sound(refusals: 23)
   story.strand("b", refusals: 23)
   expect story.listed_after_snapshot() == ""
@@ -116,7 +116,7 @@ test "the bike starts again from no points, and its new ones don't blame the doc
   expect story.listed_after_snapshot() == "b at Quay 2: 12.0 for 24"
 }
 
-test "a finding doesn't cover the points from before an earlier repair" {
+test "a finding of no fault doesn't spare the points from before an earlier repair" {
   var story = passed_over(30)
   story.send_in("b", no_fault: false)
   (refusals, expected) = each((23, ""), (24, "Quay 2 with b: 27.0 for 54"))
@@ -125,7 +125,7 @@ test "a finding doesn't cover the points from before an earlier repair" {
   expect story.listed_after_snapshot() == expected
 }
 
-test "a later repair doesn't undo it, and two findings add up" {
+test "a later repair doesn't undo a finding of no fault, and two findings add up" {
   var story = found_sound()
   story.strand("b", refusals: 2)
   story.send_in("b", no_fault: false)
@@ -138,7 +138,7 @@ test "a later repair doesn't undo it, and two findings add up" {
   expect story.listed_after_snapshot() == dock_with_b
 }
 
-test "it covers a refusal at its very moment" {
+test "a finding of no fault spares a refusal at its very moment" {
   var story = passed_over()
   (early, expected) = each((0s, dock_with_b), (1s, ""))
   completed_at = story.trips[23].start.at - early
@@ -153,14 +153,14 @@ test "if two repairs are completed at once, the one that found a fault is believ
   expect story.listed_after_snapshot() == expected
 }
 
-test "a finding that's dated in the future is believed" {
+test "a finding of no fault that's dated in the future is believed" {
   var story = passed_over()
   story.repairs = [Repair { bike: "b", completed_at: minute(999_999), no_fault: true }]
   expect story.listed_after_snapshot() == dock_with_b
 }
 
 // This is one of README.md's limits, if the bike was really broken.
-test "each dock keeps its own share of the points" {
+test "each dock keeps its own share of the points of a bike that was found sound" {
   var story = passed_over()
   story.take_away("b")
   (refusals, also) = each((23, ""), (24, ", Quay 3 with b: 12.0 for 24"))
@@ -169,7 +169,7 @@ test "each dock keeps its own share of the points" {
   expect story.listed_after_snapshot() == dock_with_b + also
 }
 
-test "the bike's rides from another dock don't clear this one, before the finding or after" {
+test "a bike's rides from one dock don't clear another, before it's found sound or after" {
   var story = passed_over()
   is_before = each(true, false)
   story.take_away("b")
@@ -217,14 +217,14 @@ fn Story.shown_after_more_of_b(self) -> (Text, Text) {
 
 const b_in_dock = "b at Quay 2: 12.0 for 24"
 
-test "refusals that a gap may hide never get the dock listed" {
+test "refusals that a gap may hide never list a dock, even if its bike is found sound" {
   var story = passed_over(23)
   story.hide_refusals(30)
   story.send_in("b")
   expect story.listed_after_snapshot() == ""
 }
 
-test "but the next bike isn't listed if they might have" {
+test "a dock's next bike isn't listed if a sound bike's hidden refusals might list the dock" {
   var story = passed_over(20)
   (hidden, expected) = each((3, (c_in_dock, "")), (4, ("", c_in_dock)))
   story.hide_refusals(hidden)
@@ -232,7 +232,7 @@ test "but the next bike isn't listed if they might have" {
   expect story.shown_after_c() == expected
 }
 
-test "nor is the same bike, even if the feed only shows after the finding that it never left" {
+test "a bike that's found sound in its dock is excused there by refusals that a gap may hide" {
   var story = Story()
   story.hide_refusals(24)
   (no_fault, expected) = each((false, (b_in_dock, "")), (true, ("", b_in_dock)))
@@ -240,7 +240,7 @@ test "nor is the same bike, even if the feed only shows after the finding that i
   expect story.shown_after_more_of_b() == expected
 }
 
-test "what may be hidden after the finding, or before an earlier repair, doesn't excuse it" {
+test "refusals that may be hidden after a finding, or before an earlier repair, excuse no bike" {
   var story = Story()
   if each(false, true) {
     story.hide_refusals(24)
@@ -256,7 +256,7 @@ test "what may be hidden after the finding, or before an earlier repair, doesn't
   expect story.shown_after_more_of_b() == (b_in_dock, "")
 }
 
-test "the bike is kept off the list too if only hidden rides may have cleared the dock" {
+test "a bike that was found sound isn't listed if only hidden rides may have cleared its dock" {
   var story = passed_over()
   story.snapshot()
   story.gap(skipped: 3)
@@ -265,7 +265,7 @@ test "the bike is kept off the list too if only hidden rides may have cleared th
 }
 
 // This is one of README.md's limits.
-test "the dock is only unconfirmed if the bike may since have visited another station unseen" {
+test "a dock is only unconfirmed if its sound bike may since have visited another station unseen" {
   var story = found_sound()
   (skipped, expected) = each((1, (dock_with_b, "")), (2, ("", dock_with_b)))
   story.snapshot("Mill")

@@ -20,12 +20,12 @@ test "an opening hides no refusals, whatever stood in the docks and whether or n
   expect not hides_refusals(copy events.first_items(each(0..=5)))
 }
 
-test "nor does it if a trip is missing, or the only gap comes after it" {
+test "an opening hides no refusals if a trip is missing, or the only gap comes after it" {
   expect not hides_refusals([event(2, undocked("b", "2", "lost")), event(3, snapshot([]))])
   expect not hides_refusals([event(2, snapshot([])), event(9, snapshot(["b"]))])
 }
 
-test "it may if the station skips a number or contradicts itself" {
+test "an opening may hide refusals if its station skips a number or contradicts itself" {
   expect hides_refusals([
     each(
       event(3, snapshot([])),
@@ -37,12 +37,12 @@ test "it may if the station skips a number or contradicts itself" {
   ])
 }
 
-test "or contradicts another station" {
+test "an opening may hide refusals if its station contradicts another" {
   at_mill = [event(0, snapshot(["b"]), "Mill"), event(9, snapshot(["b"]), "Mill")]
   expect hides_refusals(at_mill + [event(2, docked("b", "2"))])
 }
 
-test "or if a trip shows that one of its events is lost" {
+test "an opening may hide refusals if a trip shows that one of its events is lost" {
   expect hides_refusals([event(2, snapshot([]))], [trip("u", "b", -9, -5, to: "Mill")])
 
   var to_quay = trip("u", "b", -9, -5)

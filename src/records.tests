@@ -85,12 +85,12 @@ test "a kind or a charge of null is none" {
   ]
 }
 
-test "any other charge is refused" {
+test "a charge that isn't a whole number from 0 to 100 is refused" {
   charge = each("101", "-1", "19.5", `"19"`, "true")
   expect changes_with(`"charge":` + charge) == [none, none, none]
 }
 
-test "so is any other kind, except on an undocking, where it isn't read" {
+test "a kind that's empty or no string is refused, except on an undocking, where it isn't read" {
   kind = each(`""`, "7", "[]")
   expect changes_with(`"kind":` + kind).map(it => it is none) == [true, true, false]
 }

@@ -84,7 +84,7 @@ test "a bike that two rides clear isn't listed when the second is lost" {
   expect story.shown().0 == ""
 }
 
-test "nor is it listed when the second ride is lost along with the end of the first" {
+test "a bike that two rides clear isn't listed when the second and the first one's end are lost" {
   var story = Story()
   story.ride("b", times: 30)
   story.snapshot()
@@ -171,7 +171,7 @@ test "a bike isn't listed once its station has missed two snapshots" {
   expect story.shown() == ("", a_in_dock)
 }
 
-test "nor is it listed again once most of those snapshots are too old to be read" {
+test "a silent station's bike isn't listed even if only two of its snapshots can still be read" {
   var story = Story()
   story.ride("b", times: 24)
   period = story.now

@@ -31,7 +31,7 @@ test "a snapshot that's sent again with its bikes in another order is no gap" {
   expect story.report().coverage.interrupted_stations == 0
 }
 
-test "copies that say different things are" {
+test "two copies of a snapshot that say different things are a gap" {
   var bikes = a_and_b()
   bikes[0].charge = 50
   expect with_second_copy(bikes).shown() == ("", b_at_quay)
@@ -62,7 +62,7 @@ test "a bike that docks at the moment that it left is at its new station, whatev
   expect story.report().batteries.map(it => (it.station, it.dock, it.bike)) == [(other, "2", "c")]
 }
 
-test "so is one that staff move with no trip, or that makes several moves at once" {
+test "a bike that staff move twice at one time is at its last station, with trips or without" {
   (second, third) = each(("Mill", "Zoo"), ("Zoo", "Mill"), ("Mill", "Quay"), ("Zoo", "Quay"))
   var story = with_flat_bike(second, ago: 1)
   for station in [second, third] {
@@ -102,7 +102,7 @@ fn readings_of(world: World) -> Readings {
   evidence.gather(timeline.join(world.events, world.trips, 3m), [], minute(world.now), 20)
 }
 
-test "a whole feed still shows every rider's choice, and leaves no doubt" (seed: u64) {
+test "with rounded times, a whole feed shows every choice and leaves no doubt" (seed: u64) {
   var rng = random.new(seed)
   var exact = worlds.faulty_world(edit rng)
   exact.end_trips()
@@ -126,7 +126,7 @@ fn stopped_early(world: World, edit rng: random.Rng) -> World {
   World { ..world, events, trips }
 }
 
-test "each bike is in the dock that it last came to, unless it has left again" (seed: u64) {
+test "with rounded times, each bike is in its last dock unless it has left again" (seed: u64) {
   var rng = random.new(seed)
   whole = worlds.faulty_world(edit rng)
   for _ in 0..5 {

@@ -32,7 +32,7 @@ fn stations() -> (Str, Str, Str) {
   )
 }
 
-test "a bike follows its trips, even back to a station that it has left" {
+test "events with one time follow a bike's trips, even back to a station that it has left" {
   (first, second, third) = stations()
   events = at_once([
     (first, docked("a", "1")),
@@ -47,7 +47,7 @@ test "a bike follows its trips, even back to a station that it has left" {
   expect in_order(events, trips) == events
 }
 
-test "with no trips to follow, the station that it sets off from is still its last" {
+test "with no trips to follow, the station that a bike sets off from is still its last" {
   (first, second, third) = stations()
   events = at_once([
     (first, snapshot(["a"])),
@@ -60,7 +60,7 @@ test "with no trips to follow, the station that it sets off from is still its la
   expect in_order(events, [leg("t", "a", third, first, minutes: 9)]) == events
 }
 
-test "if the records allow either order, or neither, the stations go by name" {
+test "if a moment's records allow either order, or neither, the stations go by name" {
   changes = [docked("a", "1"), each(undocked("a", "1"), snapshot(["a"]))]
   events = at_once(["A", "B"].flat_map(station => changes.map(change => (station, change))))
   expect in_order(events, []) == events

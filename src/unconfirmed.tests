@@ -35,7 +35,7 @@ test "a gap doesn't make up for a refusal too few" {
   expect story.shown() == ("", "")
 }
 
-test "refusals around a gap still don't count" {
+test "refusals around a gap don't make a bike unconfirmed" {
   var story = passed_over()
   story.gap()
   expect story.shown() == ("", "")
@@ -52,7 +52,7 @@ test "two departures on record clear an unconfirmed bike, though one has no trip
   expect story.shown() == ("", "")
 }
 
-test "staff trips don't clear it, even with no end" {
+test "staff trips don't clear an unconfirmed bike, even with no end" {
   var story = start()
   story.gap()
   story.ride("b", times: 2, by: :staff)
@@ -63,7 +63,7 @@ test "staff trips don't clear it, even with no end" {
   expect story.shown() == ("", b_in_dock)
 }
 
-test "a repair clears it" {
+test "a repair clears an unconfirmed bike" {
   var story = start()
   story.gap()
   story.repairs.push(Repair { bike: "b", completed_at: story.trips[0].end?.at })

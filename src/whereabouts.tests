@@ -26,14 +26,14 @@ test "a bike is gone if a snapshot leaves it out, or another has its dock" {
   expect place_after([event(5, each(snapshot([]), docked("b", "1")))]) == place("Quay", :gone, 0)
 }
 
-test "so it is if the other's docking is lost, or the news comes in the same second" {
+test "a bike is gone if any event names another in its dock, even in the same second" {
   change =
     each(undocked("b", "1"), locked("b", "1"), unlocked("b", "1"), docked("b", "1"), snapshot([]))
   news = Event { ..event(5, change), at: minute(each(5, 0)) }
   expect place_after([news]) == place("Quay", :gone, 0)
 }
 
-test "that doesn't show it gone if a trip took it out of that dock and back to the station" {
+test "another bike's undocking doesn't show a bike gone if a trip took it out and back again" {
   expect place_after([event(20, undocked("b", "1"))], [trip("t", "a", each(0, 1), 9)]).spot != :gone
 }
 

@@ -6,8 +6,9 @@ import server/scenarios {
   Behavior, FakeResponse, PeerRequest, Peers, checkpoint, peer_address, run_command, set_peer,
   set_peer_behavior,
 }
-import ./records { Change, Event, Repair, Trip }
+import ./records { Change, Event, Parked, Repair, Trip }
 import ./samples { docked, event, minute, snapshot, trip, undocked }
+import ./stories { Story, a_and_b, week }
 
 with scenarios
 
@@ -20,11 +21,13 @@ shared type Servers {
   scripts: Map<Text, List<List<Text>>> = Map(),  // A list's pages, if a test has chosen them.
   busy_answers: List<Int> = [],                  // The statuses that come before each page.
   tries: Int = 0,
+  first_answer: FakeResponse? = none,
 }
 
 Servers is Peers {
   fn respond(edit self, request: PeerRequest) -> FakeResponse {
     expect request.header("authorization") == "Bearer {request.peer}-token"
+    if @first_answer.take() is some(answer) { return answer }
     if @busy_answers.get(@tries) is some(status) {
       @tries += 1
       return FakeResponse { status }
@@ -257,6 +260,19 @@ test "a bad option or a missing setting exits with 2" {
   })
 }
 
+test "a token for a plain http address on another machine exits with 2, and isn't shown" {
+  variables: [Str] = [
+    "FEED_URL=http://feed.example",
+    "FEED_TOKEN=open-sesame",
+    "WORKSHOP_URL={peer_address("workshop")}",
+  ]
+  scenarios.run(main, autostart: false, settings: variables, () => {
+    result = run_command("")
+    expect result.exit_code == 2 and result.stdout == ""
+    expect result.stderr.contains("FEED_TOKEN") and not result.stderr.contains("open-sesame")
+  })
+}
+
 test "--low-charge has to be from 0 to 100" {
   (value, exit_code) = each(("0", 0), ("100", 0), ("101", 2), ("-1", 2), ("19.5", 2))
   with_servers(() => {
@@ -293,6 +309,47 @@ test "there's no list if a kind or a charge can't be understood, though either m
 
     send_bike_with(`"kind":null,"charge":null`)
     expect listed() == ("", "")
+  })
+}
+
+// Both stations send a snapshot every hour for four days, and Quay also has the flat bike c.
+fn hourly_snapshots() -> List<Text> {
+  story = Story.hourly(a_and_b() + [Parked { dock: "3", bike: "c", charge: 19 }]).at_end_of_week()
+  shift = minute(morning) + 49h - minute(week)  // The week ends as the test begins.
+  story.events.map(it => json.encode(Event { ..it, at: it.at + shift }))
+}
+
+fn send_charges_as(charge: Str) {
+  Peers.trips.clear()
+  events = hourly_snapshots().map(it => it.replace(`"charge":19`, `"charge":` + charge))
+  expect events[0].contains(`"charge":` + charge)
+  Peers.scripts["dock-events"] = [events]
+}
+
+test "a charge may be written with a fraction of zero, but not with an exponent" {
+  with_servers(() => {
+    send_charges_as("19.0")
+    result = run_command("--json")
+    expect result.exit_code == 0
+    expect json.decode<Report>(result.stdout).batteries.map(it => (it.bike, it.charge))
+      == [("c", 19)]
+
+    send_charges_as("1e1")
+    expect_refusal("can't read the dock events")
+  })
+}
+
+test "there's no list if one event's type is unknown, or one undocking's trip is empty" {
+  (change, is_read) = each(
+    (`{"type":"heartbeat"}`, false),
+    (`{"type":"undocked","dock":"1","bike":"a","trip":""}`, false),
+    (`{"type":"undocked","dock":"1","bike":"a","trip":"t"}`, true),
+  )
+  last = `{"station":"Quay","seq":98,"at":"2027-03-01T08:59:00Z","change":` + change + "}"
+  Peers.scripts["dock-events"] = [hourly_snapshots() + [last]]
+  Peers.trips.clear()
+  with_servers(() => {
+    if is_read { expect listed() == ("", "") } else { expect_refusal("can't read the dock events") }
   })
 }
 
@@ -420,6 +477,18 @@ test "a busy server is still asked four times for the last pages of a long list"
   Peers.scripts["repairs"] = List.filled(90, [])
   Peers.busy_answers = [503, 503, 503]
   with_servers(() => { expect listed() == ("flat", "2") })
+}
+
+test "a redirect, or a request to come back in an hour, ends the run after one call" {
+  (status, name, value) = each((302, "location", "/moved"), (503, "retry-after", "3600"))
+  Peers.first_answer = FakeResponse { status, headers: [(name, value)] }
+  Peers.scripts["moved"] = [Peers.events.map(it => json.encode(it))]
+  with_servers(() => {
+    since = checkpoint()
+    expect_refusal("can't read the dock events")
+    expect since.outgoing_calls("GET /dock-events").size == 1
+    expect since.outgoing_calls("GET /moved").is_empty()
+  })
 }
 
 test "whatever fails, the lists are right or there are none" {

@@ -37,6 +37,12 @@ test "another bike's undocking doesn't show a bike gone if a trip took it out an
   expect place_after([event(20, undocked("b", "1"))], [trip("t", "a", each(0, 1), 9)]).spot != :gone
 }
 
+test "a bike that sets off as it's seen keeps its dock until a later snapshot or docking" {
+  (at, spot) = each((0, Spot.in_dock("1")), (20, Spot.gone))
+  news = Event { ..event(20, each(snapshot([]), docked("b", "1"))), at: minute(at) }
+  expect place_after([news], [trip("t", "a", 0, 9)]) == place("Quay", spot, 0)
+}
+
 test "a trip says where a bike went when its dock didn't" {
   to = each("Mill", "Quay")
   expect place_after([], [trip("t", "a", 1, 9, to)]) == place(to, :at_station, 9)

@@ -70,10 +70,8 @@ pub data Stop { station: StationId, at: Moment }
 pub data Trip { id: TripId, bike: BikeId, by: Mover, start: Stop, end: Stop? }
 pub Trip is Json
 
-// The end of a trip of no length, which a feed that rounds its times can send.
-pub fn Trip.instant_end(self) -> read Stop? {
-  if @end is some(end) and end.at == @start.at { end } else { none }
-}
+// A hop is a trip of no length, which a feed that rounds its times can send.
+pub fn Trip.is_hop(self) -> Bool { @end?.at == @start.at }
 
 // A repair that's still open has no `completed_at`. `no_fault` says that the bike was found sound.
 pub data Repair { bike: BikeId, completed_at: Moment?, no_fault: Bool = false }

@@ -1,17 +1,17 @@
 // Orders the entries that have one time. Each station's events stay in their own order, and a bike
 // leaves one dock before it comes to the next.
 import ./records { BikeId, Change, StationId, Stop, TripId }
-import ./timeline { Arrival, Entry, Position }
+import ./timeline { Entry, Position }
 
 // Where each trip of no length ends.
 pub type Hops = Map<TripId, Stop>
 
 // A bike `hops` on a trip of no length, and `sets_off` on any other. If it `vanishes`, no trip says
 // how long it's away for.
-type Move = docks | hops(Stop) | sets_off | vanishes
+pub type Move = docks | hops(Stop) | sets_off | vanishes
 
 // Of the trips whose undockings are lost, only those of no length count as moves.
-fn move_of(entry: Entry, hops: Hops) -> (read BikeId, Move)? {
+pub fn move_of(entry: Entry, hops: Hops) -> (read BikeId, Move)? {
   match entry {
     :event(event, outcome) => match event.change {
       :docked(parked) => (parked.bike, :docks)
@@ -140,19 +140,4 @@ fn may_be_at(station: StationId, steps: [Step]) -> Bool {
     some(:sets_off) if is_coming => elsewhere.all(it => it.move is :docks | :sets_off)
     else => true
   }
-}
-
-// The ends of the trips of no length after which their bikes make no other move at that time.
-pub fn unreported_arrivals(entries: [Entry], hops: Hops) -> List<Arrival> {
-  var arrivals = Map<(BikeId, Moment), Arrival>()
-  for entry in entries {
-    (bike, move) = move_of(entry, hops) else continue
-    if move is :hops(stop) {
-      arrivals[(bike, entry.at())] = Arrival { bike, stop }
-    } else {
-      arrivals.swap_remove((bike, entry.at()))
-    }
-  }
-
-  arrivals.values()
 }

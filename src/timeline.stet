@@ -1,6 +1,7 @@
 // Joins the stations' events to the trips, and puts both in order of time.
 import ./records { BikeId, Event, StationId, Stop, Trip, TripId, Undocked }
 import ./ties
+import ./trip_ends
 
 // What became of a bike that left its dock. A rider's trip is `unfinished` if it's under way or its
 // end is lost. Nothing says where a `staff_removal` went. It's `unknown` if the feed lacks the
@@ -165,12 +166,7 @@ pub fn join(
   prove every event in events { sent_events.has(event) }
 
   var unmatched = newest_copies(trips)
-  arrivals = unreported_arrivals(events, unmatched)
-  var hops = ties.Hops()
-  for id, trip in unmatched {
-    if trip.instant_end() is some(end) { hops[id] = end }
-  }
-
+  ends = trip_ends.find(events, unmatched)
   var entries = List<Entry>()
   for event in take events {
     invariant every id, trip in unmatched { trip.id == id and sent_trips.has(trip) }
@@ -188,42 +184,11 @@ pub fn join(
 
   for _, trip in unmatched { entries.push(:stray(trip, outcome_of(trip, quick_limit))) }
 
-  for arrival in take arrivals { entries.push(:arrival(arrival)) }
+  // Without this step, the proof takes a long search.
+  prove every entry in entries { is_from_feed(entry, sent_events, sent_trips, quick_limit) }
 
-  put_in_order(edit entries, hops)
+  entries.sort_by(entry => entry.at())
+  ties.settle(edit entries, ends.hops)
+  ends.add_arrivals(edit entries)
   entries
-}
-
-// This adds the arrivals of the trips of no length, since only the order shows which were reported.
-fn put_in_order(edit entries: List<Entry>, hops: ties.Hops) {
-  claim every entry in entries { (old entries).has(entry) or entry is :arrival(_) }
-
-  entries.sort_by(entry => entry.at())
-  ties.settle(edit entries, hops)
-
-  arrivals = ties.unreported_arrivals(entries, hops)
-  if arrivals.is_empty() { return }
-  entries.append(arrivals.map(it => Entry.arrival(it)))
-  entries.sort_by(entry => entry.at())
-}
-
-// The events have to be in order of time. Trips of no length are left out.
-fn unreported_arrivals(events: [Event], trips: Map<TripId, Trip>) -> List<Arrival> {
-  var dockings = Map<BikeId, List<Moment>>()
-  for event in events {
-    if event.change is :docked(parked) { dockings.get_or_insert(parked.bike, []).push(event.at) }
-  }
-
-  var arrivals = List<Arrival>()
-  for _, trip in trips {
-    stop = trip.end else continue
-    is_reported = dockings.get(trip.bike) is some(times)
-      and times.get(times.partition_point(at => at <= trip.start.at)) is some(next)
-      and next <= stop.at
-    if not is_reported and stop.at > trip.start.at {
-      arrivals.push(Arrival { bike: trip.bike, stop })
-    }
-  }
-
-  arrivals
 }

@@ -101,7 +101,7 @@ fn Search.follow_trip(edit self, trip: Trip) {
 
   // Times can't place a trip of no length among the other records of its moment, but the timeline
   // has. It has an arrival for one only if that was the bike's last move, after all of them.
-  ends_later = if trip.instant_end() is none {
+  ends_later = if not trip.is_hop() {
     stop.at > seen_at
   } else if @arrivals.has(Arrival { bike: trip.bike, stop }) {
     stop.at >= seen_at

@@ -1,7 +1,7 @@
 // Decides whose batteries to swap. This blames nothing, so it goes by the latest word on record.
 import ./conditions { Condition }
-import ./evidence
 import ./records { BikeId, Charge, DockId, Repair, StationId, is_flat }
+import ./repair_log { RepairLog, is_repaired_since }
 import ./whereabouts { Place }
 
 pub data Battery {
@@ -10,10 +10,6 @@ pub data Battery {
   bike: BikeId,
   charge: Charge,
   reported: Moment,
-}
-
-pub spec fn is_repaired_since(bike: BikeId, reported: Moment, repairs: [Repair]) -> Bool {
-  repairs.any(it => it.bike == bike and it.completed_at is some(at) and at >= reported)
 }
 
 // `places` has to have each flat bike. Stations are in order of name, and within one the lowest
@@ -53,12 +49,12 @@ pub fn to_swap(
     }
   }
 
-  repaired = evidence.latest_repairs(repairs)
+  log = RepairLog(repairs)
   var found = List<Battery>()
   for bike, condition in fleet {
     charge = condition.charge else continue
     if not is_flat(charge, low_charge) or picked_up.has(bike) { continue }
-    if repaired.get(bike) is some(completed) and completed >= condition.reported { continue }
+    if log.has_repair_since(bike, condition.reported) { continue }
 
     place = places.get(bike) else panic("each flat bike has been looked for")
     :in_dock(dock) = place.spot else continue

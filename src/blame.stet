@@ -1,8 +1,8 @@
 // Scores the marks, and decides whether a bike or a dock is to blame for them.
-import ./acquittals
 import ./evidence { Evidence, Suspicion }
 import ./history { Coverage, Mark, Trouble }
 import ./records { BikeId, Charge, Dock, Repair }
+import ./repair_log
 import ./timeline { Entry }
 import ./witness { is_witnessed }
 
@@ -105,7 +105,7 @@ fn judge(gathered: Evidence, threshold: Threshold) -> Findings {
     }
   }
 
-  // One bike never gets a dock blamed, unless it was acquitted of enough.
+  // One bike never gets a dock blamed, unless enough of its points are spared.
   claim every bad in result.docks { is_more_than_one_bad_bike(bad.marks, threshold) }
 
   // A dock that's blamed reaches the threshold, on marks that were made in it.
@@ -325,7 +325,7 @@ fn Index.marks_elsewhere(self, bike: BikeId, dock: Dock) -> List<Mark> {
 }
 
 // A broken bike that stays in one dock looks just like a jammed dock, so the dock's score has to
-// reach the threshold even without its worst bike. What a bike was acquitted of always stays in.
+// reach the threshold even without its worst bike. Spared points always stay in.
 fn is_bad_without_any_one_bike(
   marks: [Mark],
   suspicions: [Suspicion],
@@ -336,8 +336,8 @@ fn is_bad_without_any_one_bike(
   spare = highest_score(marks, suspicions) - threshold
   if spare < 0 { return false }
 
-  against = marks.group_by(it => suspect(it.bike, it.is_acquitted))
-  about = suspicions.group_by(it => suspect(it.bike, it.is_acquitted))
+  against = marks.group_by(it => suspect(it.bike, it.is_spared))
+  about = suspicions.group_by(it => suspect(it.bike, it.is_spared))
   prove every bike: BikeId {
     total_without(bike, marks, suspicions)
       == threshold + spare - total(against.get(bike) else []) - suspected(about.get(bike) else [])
@@ -350,8 +350,8 @@ fn is_bad_without_any_one_bike(
 }
 
 // The bike that may be to blame for some trouble in a dock.
-fn suspect(bike: BikeId?, is_acquitted: Bool) -> BikeId? {
-  if is_acquitted { none } else { bike }
+fn suspect(bike: BikeId?, is_spared: Bool) -> BikeId? {
+  if is_spared { none } else { bike }
 }
 
 // Each bike that they name, once.

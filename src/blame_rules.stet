@@ -17,11 +17,11 @@ spec fn suspected_elsewhere(gathered: Evidence, bike: BikeId, dock: Dock) -> Int
   suspected(gathered.about_bikes.filter(it => it.bike == bike).filter(it => it.dock != dock))
 }
 
-// What a bike was acquitted of stays in.
+// The bike's spared points stay in.
 spec fn total_without(bike: BikeId, marks: [Mark], suspicions: [Suspicion]) -> Int {
   opaque
-  total(marks.filter(it => it.bike != bike or it.is_acquitted))
-    + suspected(suspicions.filter(it => it.bike != bike or it.is_acquitted))
+  total(marks.filter(it => it.bike != bike or it.is_spared))
+    + suspected(suspicions.filter(it => it.bike != bike or it.is_spared))
 }
 
 spec fn reaches_without_any_bike(marks: [Mark], suspicions: [Suspicion], threshold: Int) -> Bool {
@@ -82,7 +82,7 @@ spec fn has_several_bikes(marks: [Mark]) -> Bool {
 }
 
 spec fn is_more_than_one_bad_bike(marks: [Mark], threshold: Int) -> Bool {
-  has_several_bikes(marks) or total(marks.filter(it => it.is_acquitted)) >= threshold
+  has_several_bikes(marks) or total(marks.filter(it => it.is_spared)) >= threshold
 }
 
 // Nothing from before a bike's latest completed repair counts against it.
@@ -102,7 +102,7 @@ pub spec fn follow_repairs(findings: Findings, repairs: [Repair]) -> Bool {
 spec fn follow_findings(findings: Findings, repairs: [Repair], threshold: Int) -> Bool {
   every bad in findings.docks {
     is_more_than_one_bad_bike(bad.marks, threshold) and every mark in bad.marks {
-      mark.is_acquitted == acquittals.is_acquitted(mark.bike, mark.at, repairs)
+      mark.is_spared == repair_log.is_spared(mark.bike, mark.at, repairs)
     }
   }
 }
@@ -141,9 +141,9 @@ pub proof fn whole_feed_leaves_no_doubt(gathered: Evidence, dock: Dock, threshol
   claim may_be_at_fault(gathered, dock, threshold) == is_at_fault(gathered, dock, threshold)
 }
 
-// If nothing is acquitted, the whole of each bike is left out in turn.
+// If nothing is spared, the whole of each bike is left out in turn.
 pub proof fn no_finding_changes_nothing(bike: BikeId, marks: [Mark], suspicions: [Suspicion]) {
-  require marks.all(it => not it.is_acquitted) and suspicions.all(it => not it.is_acquitted)
+  require marks.all(it => not it.is_spared) and suspicions.all(it => not it.is_spared)
   claim total_without(bike, marks, suspicions)
     == total(marks.filter(it => it.bike != bike))
       + suspected(suspicions.filter(it => it.bike != bike))
@@ -152,8 +152,8 @@ pub proof fn no_finding_changes_nothing(bike: BikeId, marks: [Mark], suspicions:
 proof fn totals_split(bike: BikeId, marks: [Mark], suspicions: [Suspicion]) {
   claim total(marks) + suspected(suspicions)
     == total_without(bike, marks, suspicions)
-      + total(marks.filter(it => suspect(it.bike, it.is_acquitted) == bike))
-      + suspected(suspicions.filter(it => suspect(it.bike, it.is_acquitted) == bike))
+      + total(marks.filter(it => suspect(it.bike, it.is_spared) == bike))
+      + suspected(suspicions.filter(it => suspect(it.bike, it.is_spared) == bike))
 }
 
 proof fn one_bike_is_not_enough(marks: [Mark], threshold: Int) {

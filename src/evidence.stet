@@ -1,9 +1,9 @@
 // Decides which marks still count, given the repairs and the proper rides that came after them.
-import ./acquittals
 import ./doubts { Doubt }
 import ./gaps
 import ./history { Coverage, Incident, Mark, Summary, Trouble }
 import ./records { BikeId, Charge, Dock, Repair }
+import ./repair_log { RepairLog, is_repaired_since }
 import ./timeline { Entry, Outcome }
 import ./witness { is_witnessed }
 
@@ -21,7 +21,7 @@ pub data Suspicion {
   dock: Dock?,
   trouble: Trouble,
   count: Size,
-  is_acquitted: Bool = false,
+  is_spared: Bool = false,
 }
 
 // A mark or a suspicion may be in both of its lists.
@@ -36,27 +36,21 @@ pub data Evidence {
 // marks that only hidden rides would clear, and has no suspicions.
 pub data Readings { sure: Evidence, recorded: Evidence, coverage: Coverage }
 
-pub spec fn follows_repairs(mark: Mark, repairs: [Repair]) -> Bool {
-  every repair in repairs {
-    if repair.bike == mark.bike and repair.completed_at is some(completed) { completed < mark.at }
-  }
-}
-
 spec fn is_admissible(
   gathered: Evidence,
   entries: [Entry],
   repairs: [Repair],
   low_charge: Charge,
 ) -> Bool {
-  every mark in gathered.against_bikes { follows_repairs(mark, repairs) }
+  every mark in gathered.against_bikes { not is_repaired_since(mark.bike, mark.at, repairs) }
     and every mark in gathered.against_bikes { is_witnessed(entries, mark, low_charge) }
     and every mark in gathered.against_docks { is_witnessed(entries, mark, low_charge) }
 }
 
-// Whether just those marks against docks are acquitted that the workshop's records acquit.
+// Whether just those marks against docks are spared that the workshop's records spare.
 spec fn follows_findings(gathered: Evidence, repairs: [Repair]) -> Bool {
   every mark in gathered.against_docks {
-    mark.is_acquitted == acquittals.is_acquitted(mark.bike, mark.at, repairs)
+    mark.is_spared == repair_log.is_spared(mark.bike, mark.at, repairs)
   }
 }
 
@@ -65,12 +59,12 @@ pub fn gather(entries: [Entry], repairs: [Repair], now: Moment, low_charge: Char
   claim is_admissible(result.recorded, entries, repairs, low_charge)
   claim follows_findings(result.sure, repairs) and follows_findings(result.recorded, repairs)
   claim if repairs.all(it => not it.no_fault) {
-    result.sure.about_docks.all(it => not it.is_acquitted)
+    result.sure.about_docks.all(it => not it.is_spared)
   }
 
   claim result.recorded.about_bikes.is_empty() and result.recorded.about_docks.is_empty()
 
-  repaired = latest_repairs(repairs)
+  log = RepairLog(repairs)
   known = latest_rides(entries, with_doubtful: false)
 
   Summary { marks, coverage, dropped } = history.replay(entries, low_charge, mark => {
@@ -78,17 +72,14 @@ pub fn gather(entries: [Entry], repairs: [Repair], now: Moment, low_charge: Char
   })
 
   var against_bikes = marks.filter(mark => {
-    known.bikes.keeps(mark.bike, mark.at) and is_after(mark.at, repaired.get(mark.bike))
+    known.bikes.keeps(mark.bike, mark.at) and not log.has_repair_since(mark.bike, mark.at)
   })
 
   // A repair doesn't clear the dock. If it did, a jammed dock could send one sound bike after
   // another to the workshop and never be noticed.
   var against_docks = marks
   against_docks.retain(mark => known.docks.keeps(mark.dock, mark.at))
-  acquitted = acquittals.find(repairs)
-  for edit mark in against_docks {
-    mark = with_acquittal(mark, acquitted.cover(mark.bike, mark.at))
-  }
+  for edit mark in against_docks { mark = with_sparing(mark, log.spares(mark.bike, mark.at)) }
 
   on_record = latest_rides(entries, with_doubtful: true)
   recorded = Evidence {
@@ -102,15 +93,15 @@ pub fn gather(entries: [Entry], repairs: [Repair], now: Moment, low_charge: Char
   for doubt in doubts.find(entries, feed_gaps, dropped, low_charge) {
     possible.suppose(doubt, known)
     if doubt.bike is some(bike)
-        and is_after(doubt.at, repaired.get(bike))
+        and not log.has_repair_since(bike, doubt.at)
         and known.bikes.keeps(bike, doubt.at) {
       about_bikes.append(hidden_by(doubt))
     }
 
     if doubt.dock is some(dock) and known.docks.keeps(dock, doubt.at) {
       from = if doubt.since is some(position) { entries[position].at() } else { doubt.at }
-      is_acquitted = doubt.bike is some(bike) and acquitted.may_cover(bike, from, doubt.at)
-      about_docks.append(hidden_by(doubt, is_acquitted))
+      is_spared = doubt.bike is some(bike) and log.may_spare(bike, from, doubt.at)
+      about_docks.append(hidden_by(doubt, is_spared))
     }
   }
 
@@ -123,14 +114,14 @@ pub fn gather(entries: [Entry], repairs: [Repair], now: Moment, low_charge: Char
 }
 
 // The mark stays shared unless it has to change.
-fn with_acquittal(mark: Mark, is_acquitted: Bool) -> Mark {
-  claim result.value == Incident { ..mark.value, is_acquitted }
+fn with_sparing(mark: Mark, is_spared: Bool) -> Mark {
+  claim result.value == Incident { ..mark.value, is_spared }
 
-  if mark.is_acquitted == is_acquitted { return mark }
-  Frozen.of(Incident { ..mark.value, is_acquitted })
+  if mark.is_spared == is_spared { return mark }
+  Frozen.of(Incident { ..mark.value, is_spared })
 }
 
-fn hidden_by(doubt: Doubt, is_acquitted: Bool = false) -> List<Suspicion> {
+fn hidden_by(doubt: Doubt, is_spared: Bool = false) -> List<Suspicion> {
   // A refusal weighs the most when there were only two bikes.
   [(Trouble.passed_over(among: 2), doubt.refusals), (Trouble.quick_return, doubt.quick_returns)]
     .filter(((_, count)) => count > 0)
@@ -139,7 +130,7 @@ fn hidden_by(doubt: Doubt, is_acquitted: Bool = false) -> List<Suspicion> {
       dock: doubt.dock,
       trouble,
       count,
-      is_acquitted,
+      is_spared,
     })
 }
 
@@ -149,9 +140,9 @@ fn keep_or_suspect(
   is_sure: fn(Mark) -> Bool,
 ) {
   claim every mark in marks { (old marks).has(mark) }
-  claim if (old marks).all(it => not it.is_acquitted)
-      and (old suspicions).all(it => not it.is_acquitted) {
-    suspicions.all(it => not it.is_acquitted)
+  claim if (old marks).all(it => not it.is_spared)
+      and (old suspicions).all(it => not it.is_spared) {
+    suspicions.all(it => not it.is_spared)
   }
 
   suspicions.append(as_suspicions(marks.filter(it => not is_sure(it))))
@@ -160,34 +151,12 @@ fn keep_or_suspect(
 
 // Marks that differ only in time make one suspicion, since an outage can put millions in doubt.
 fn as_suspicions(marks: [Mark]) -> List<Suspicion> {
-  claim if marks.all(it => not it.is_acquitted) { result.all(it => not it.is_acquitted) }
+  claim if marks.all(it => not it.is_spared) { result.all(it => not it.is_spared) }
 
-  marks.group_by(it => (it.bike, it.dock, it.trouble, it.is_acquitted)).map((_, alike) => {
-    Incident { bike, dock, trouble, is_acquitted, .. } = alike[0].value
-    Suspicion { bike, dock, trouble, count: alike.size, is_acquitted }
+  marks.group_by(it => (it.bike, it.dock, it.trouble, it.is_spared)).map((_, alike) => {
+    Incident { bike, dock, trouble, is_spared, .. } = alike[0].value
+    Suspicion { bike, dock, trouble, count: alike.size, is_spared }
   })
-}
-
-fn is_after(at: Moment, cleared_at: Moment?) -> Bool { at > (cleared_at else return true) }
-
-pub fn latest_repairs(repairs: [Repair]) -> Map<BikeId, Moment> {
-  claim every repair in repairs {
-    if repair.completed_at is some(completed) {
-      result.get(repair.bike) is some(latest) and completed <= latest
-    }
-  }
-
-  claim every bike, latest in result {
-    repairs.any(it => it.bike == bike and it.completed_at == latest)
-  }
-
-  var latest = Map<BikeId, Moment>()
-  for repair in repairs {
-    completed = repair.completed_at else continue
-    latest[repair.bike] = max(completed, latest.get(repair.bike) else completed)
-  }
-
-  latest
 }
 
 type Rides {
@@ -280,5 +249,5 @@ fn LatestRides.suppose(edit self, key: K, doubt: Doubt, known: LatestRides<K>) {
 // Whether a mark from that time still counts.
 fn LatestRides.keeps(self, key: K, at: Moment) -> Bool {
   times = @times.get(key) else return true
-  is_after(at, times.get(@needed - 1))
+  at > (times.get(@needed - 1) else return true)
 }

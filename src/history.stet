@@ -17,7 +17,7 @@ pub data Incident {
   bike: BikeId,
   dock: Dock,
   trouble: Trouble,
-  is_acquitted: Bool = false,
+  is_spared: Bool = false,
 }
 
 // A large city has millions of marks, and each is on several lists, so the lists share them.

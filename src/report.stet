@@ -5,6 +5,7 @@ import ./blame { Findings, Verdict }
 import ./conditions { Condition }
 import ./history { Coverage, Mark }
 import ./records { BikeId, Charge, DockId, Event, Kind, Repair, StationId, Trip, is_flat }
+import ./repair_log { is_repaired_since }
 import ./timeline { Entry }
 import ./whereabouts { Place }
 import ./witness { is_by_rider, is_witnessed }
@@ -91,7 +92,7 @@ pub fn make(
   // Nobody is sent to a battery that was reported as fine, or that the workshop has had since.
   claim every battery in result.batteries {
     battery.charge < tuning.low_charge
-      and not batteries.is_repaired_since(battery.bike, battery.reported, repairs)
+      and not is_repaired_since(battery.bike, battery.reported, repairs)
   }
 
   events.retain(event => window.has(event.at))

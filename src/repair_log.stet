@@ -1,8 +1,13 @@
-// Decides which of a bike's trouble the workshop has acquitted it of, by finding no fault in it.
+// Says what the workshop's repairs mean for a bike's trouble. Any repair clears the bike of it. One
+// that finds no fault also spares it, so that it stays in its dock's sum.
 import ./records { BikeId, Repair }
 
+pub spec fn is_repaired_since(bike: BikeId, since: Moment, repairs: [Repair]) -> Bool {
+  repairs.any(it => it.bike == bike and it.completed_at is some(at) and at >= since)
+}
+
 // Whether the bike was found sound then or later, and no fault had been found in it in between.
-pub spec fn is_acquitted(bike: BikeId, at: Moment, repairs: [Repair]) -> Bool {
+pub spec fn is_spared(bike: BikeId, at: Moment, repairs: [Repair]) -> Bool {
   any finding in repairs {
     finding.bike == bike
       and finding.no_fault
@@ -17,13 +22,26 @@ pub spec fn is_acquitted(bike: BikeId, at: Moment, repairs: [Repair]) -> Bool {
 }
 
 // When each bike's repairs were completed, in order of time.
-pub type Acquittals {
+pub type RepairLog {
   pub readonly repairs: ProofOnly<List<Repair>>,
+  latest: Map<BikeId, Moment>,
   sound: Map<BikeId, List<Moment>>,
   faulty: Map<BikeId, List<Moment>>,
 }
+  claim are_latest(@latest, @repairs)
   claim are_completions(@sound, @repairs, no_fault: true) and are_in_order(@sound)
   claim are_completions(@faulty, @repairs, no_fault: false) and are_in_order(@faulty)
+
+spec fn are_latest(times: Map<BikeId, Moment>, repairs: [Repair]) -> Bool {
+  every bike, latest in times {
+    repairs.any(it => it.bike == bike and it.completed_at == latest)
+  }
+    and every repair in repairs {
+      if repair.completed_at is some(completed) {
+        times.get(repair.bike) is some(latest) and completed <= latest
+      }
+    }
+}
 
 spec fn are_in_order(times: Map<BikeId, List<Moment>>) -> Bool {
   every _, own in times { own.is_sorted() }
@@ -46,14 +64,27 @@ spec fn are_completions(
     }
 }
 
-pub fn find(repairs: [Repair]) -> Acquittals {
+pub fn RepairLog.new(repairs: [Repair]) -> RepairLog {
   claim result.repairs == repairs
 
-  Acquittals {
+  RepairLog {
     repairs: proof_only(repairs),
+    latest: latest_repairs(repairs),
     sound: completions(repairs, no_fault: true),
     faulty: completions(repairs, no_fault: false),
   }
+}
+
+fn latest_repairs(repairs: [Repair]) -> Map<BikeId, Moment> {
+  claim are_latest(result, repairs)
+
+  var latest = Map<BikeId, Moment>()
+  for repair in repairs {
+    completed = repair.completed_at else continue
+    latest[repair.bike] = max(completed, latest.get(repair.bike) else completed)
+  }
+
+  latest
 }
 
 fn completions(repairs: [Repair], no_fault: Bool) -> Map<BikeId, List<Moment>> {
@@ -77,21 +108,28 @@ fn completions(repairs: [Repair], no_fault: Bool) -> Map<BikeId, List<Moment>> {
   times
 }
 
-// Trouble brings a bike in for its next repair, so only that one can acquit it. If two are
-// completed at once, the one that found a fault is believed.
-pub fn Acquittals.cover(self, bike: BikeId, at: Moment) -> Bool {
-  claim result == is_acquitted(bike, at, @repairs)
+// Whether a repair of the bike was completed then or later.
+pub fn RepairLog.has_repair_since(self, bike: BikeId, at: Moment) -> Bool {
+  claim result == is_repaired_since(bike, at, @repairs)
 
-  @may_cover(bike, at, at)
+  @latest.get(bike) is some(completed) and completed >= at
+}
+
+// Trouble brings a bike in for its next repair, so only that one can spare it. If two are
+// completed at once, the one that found a fault is believed.
+pub fn RepairLog.spares(self, bike: BikeId, at: Moment) -> Bool {
+  claim result == is_spared(bike, at, @repairs)
+
+  @may_spare(bike, at, at)
 }
 
 // The same, for trouble that may have been at any moment from one time to another.
-pub fn Acquittals.may_cover(self, bike: BikeId, from: Moment, to: Moment) -> Bool {
+pub fn RepairLog.may_spare(self, bike: BikeId, from: Moment, to: Moment) -> Bool {
   claim every at: Moment {
-    if from <= at <= to and is_acquitted(bike, at, @repairs) { result }
+    if from <= at <= to and is_spared(bike, at, @repairs) { result }
   }
 
-  claim if result and from == to { is_acquitted(bike, from, @repairs) }
+  claim if result and from == to { is_spared(bike, from, @repairs) }
   claim if result { @repairs.any(it => it.no_fault) }
 
   found_sound = first_since(@sound.get(bike) else [], from) else return false

@@ -2,7 +2,7 @@
 import ./evidence { Evidence, Suspicion }
 import ./history { Coverage, Mark, Trouble }
 import ./records { BikeId, Charge, Dock, Repair }
-import ./repair_log
+import ./repair_log { is_repaired_since }
 import ./timeline { Entry }
 import ./witness { is_witnessed }
 
@@ -40,10 +40,10 @@ fn highest_score(marks: [Mark], suspicions: [Suspicion]) -> i128 {
 
 pub data BadBike { bike: BikeId, marks: List<Mark> }
 pub data BadDock { dock: Dock, marks: List<Mark> }
-pub data Findings { bikes: List<BadBike>, docks: List<BadDock> }
+pub data Blamed { bikes: List<BadBike>, docks: List<BadDock> }
 
 // What's unconfirmed isn't listed, but would be on the records alone.
-pub data Verdict { listed: Findings, unconfirmed: Findings, coverage: Coverage }
+pub data Verdict { listed: Blamed, unconfirmed: Blamed, coverage: Coverage }
 
 pub fn find(
   entries: [Entry],
@@ -52,13 +52,13 @@ pub fn find(
   threshold: Threshold,
   low_charge: Charge,
 ) -> Verdict {
-  claim follow_repairs(result.listed, repairs)
-  claim follow_repairs(result.unconfirmed, repairs)
+  claim marks_are_after_repairs(result.listed, repairs)
+  claim marks_are_after_repairs(result.unconfirmed, repairs)
   claim are_founded(result.listed, entries, threshold, low_charge)
   claim are_founded(result.unconfirmed, entries, threshold, low_charge)
   claim are_apart(result.listed, result.unconfirmed)
-  claim follow_findings(result.listed, repairs, threshold)
-  claim follow_findings(result.unconfirmed, repairs, threshold)
+  claim no_dock_rests_on_one_bad_bike(result.listed, repairs, threshold)
+  claim no_dock_rests_on_one_bad_bike(result.unconfirmed, repairs, threshold)
 
   // A bike that was never found sound can't get a dock blamed by itself.
   claim every bad in result.listed.docks + result.unconfirmed.docks {
@@ -75,7 +75,7 @@ pub fn find(
   Verdict { listed, unconfirmed, coverage: readings.coverage }
 }
 
-fn Findings.without(self, other: Findings) -> Findings {
+fn Blamed.without(self, other: Blamed) -> Blamed {
   claim every bad: BadBike {
     result.bikes.has(bad) == (@bikes.has(bad) and other.bikes.all(it => it.bike != bad.bike))
   }
@@ -86,13 +86,13 @@ fn Findings.without(self, other: Findings) -> Findings {
 
   bikes = Set.of(other.bikes.map(bad => bad.bike))
   docks = Set.of(other.docks.map(bad => bad.dock))
-  Findings {
+  Blamed {
     bikes: @bikes.filter(bad => not bikes.has(bad.bike)),
     docks: @docks.filter(bad => not docks.has(bad.dock)),
   }
 }
 
-fn judge(gathered: Evidence, threshold: Threshold) -> Findings {
+fn judge(gathered: Evidence, threshold: Threshold) -> Blamed {
   claim every bad in result.bikes {
     score(bad.marks) >= threshold
       and every mark in bad.marks { mark.bike == bad.bike and gathered.against_bikes.has(mark) }
@@ -140,7 +140,7 @@ fn judge(gathered: Evidence, threshold: Threshold) -> Findings {
   }
 
   bikes = index.bad_bikes(index.excusing_docks(gathered.against_bikes))
-  Findings { bikes, docks }
+  Blamed { bikes, docks }
 }
 
 // The evidence, by bike and by dock.

@@ -22,8 +22,8 @@ fn blamed(
     about_docks: suspicions,
   }
 
-  findings = judge(gathered, 12 * point)
-  (findings.bikes.map(bad => bad.bike).join(" "), findings.docks.map(bad => bad.dock.id).join(" "))
+  Blamed { bikes, docks } = judge(gathered, 12 * point)
+  (bikes.map(bad => bad.bike).join(" "), docks.map(bad => bad.dock.id).join(" "))
 }
 
 test "no marks blame nothing" { expect blamed([]) == ("", "") }

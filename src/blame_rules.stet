@@ -86,21 +86,15 @@ spec fn is_more_than_one_bad_bike(marks: [Mark], threshold: Int) -> Bool {
 }
 
 // Nothing from before a bike's latest completed repair counts against it.
-pub spec fn follow_repairs(findings: Findings, repairs: [Repair]) -> Bool {
-  every bad in findings.bikes {
-    every mark in bad.marks {
-      every repair in repairs {
-        if repair.bike == bad.bike and repair.completed_at is some(completed) {
-          completed < mark.at
-        }
-      }
-    }
+pub spec fn marks_are_after_repairs(blamed: Blamed, repairs: [Repair]) -> Bool {
+  every bad in blamed.bikes {
+    every mark in bad.marks { not is_repaired_since(bad.bike, mark.at, repairs) }
   }
 }
 
 // One bike only gets a dock blamed on trouble in which the workshop then found no fault.
-spec fn follow_findings(findings: Findings, repairs: [Repair], threshold: Int) -> Bool {
-  every bad in findings.docks {
+spec fn no_dock_rests_on_one_bad_bike(blamed: Blamed, repairs: [Repair], threshold: Int) -> Bool {
+  every bad in blamed.docks {
     is_more_than_one_bad_bike(bad.marks, threshold) and every mark in bad.marks {
       mark.is_spared == repair_log.is_spared(mark.bike, mark.at, repairs)
     }
@@ -109,18 +103,18 @@ spec fn follow_findings(findings: Findings, repairs: [Repair], threshold: Int) -
 
 // Whatever is blamed reaches the threshold, on refusals and quick returns that the feed shows.
 pub spec fn are_founded(
-  findings: Findings,
+  blamed: Blamed,
   entries: [Entry],
   threshold: Int,
   low_charge: Charge,
 ) -> Bool {
-  bikes_are = every bad in findings.bikes {
+  bikes_are = every bad in blamed.bikes {
     total(bad.marks) >= threshold and every mark in bad.marks {
       mark.bike == bad.bike and is_witnessed(entries, mark, low_charge)
     }
   }
 
-  docks_are = every bad in findings.docks {
+  docks_are = every bad in blamed.docks {
     total(bad.marks) >= threshold and every mark in bad.marks {
       mark.dock == bad.dock and is_witnessed(entries, mark, low_charge)
     }
@@ -130,7 +124,7 @@ pub spec fn are_founded(
 }
 
 // No bike or dock is in both.
-pub spec fn are_apart(first: Findings, second: Findings) -> Bool {
+pub spec fn are_apart(first: Blamed, second: Blamed) -> Bool {
   every bad in first.bikes { second.bikes.all(it => it.bike != bad.bike) }
     and every bad in first.docks { second.docks.all(it => it.dock != bad.dock) }
 }

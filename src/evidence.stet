@@ -48,7 +48,7 @@ spec fn is_admissible(
 }
 
 // Whether just those marks against docks are spared that the workshop's records spare.
-spec fn follows_findings(gathered: Evidence, repairs: [Repair]) -> Bool {
+spec fn are_rightly_spared(gathered: Evidence, repairs: [Repair]) -> Bool {
   every mark in gathered.against_docks {
     mark.is_spared == repair_log.is_spared(mark.bike, mark.at, repairs)
   }
@@ -57,7 +57,7 @@ spec fn follows_findings(gathered: Evidence, repairs: [Repair]) -> Bool {
 pub fn gather(entries: [Entry], repairs: [Repair], now: Moment, low_charge: Charge) -> Readings {
   claim is_admissible(result.sure, entries, repairs, low_charge)
   claim is_admissible(result.recorded, entries, repairs, low_charge)
-  claim follows_findings(result.sure, repairs) and follows_findings(result.recorded, repairs)
+  claim are_rightly_spared(result.sure, repairs) and are_rightly_spared(result.recorded, repairs)
   claim if repairs.all(it => not it.no_fault) {
     result.sure.about_docks.all(it => not it.is_spared)
   }

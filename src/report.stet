@@ -1,7 +1,7 @@
 // The lists that the warehouse gets.
 import json { Json }
 import ./batteries { Battery }
-import ./blame { Findings, Verdict }
+import ./blame { Blamed, Verdict }
 import ./conditions { Condition }
 import ./history { Coverage, Mark }
 import ./records { BikeId, Charge, DockId, Event, Kind, Repair, StationId, Trip, is_flat }
@@ -72,8 +72,8 @@ pub fn make(
     result.confirmed().is_empty() and result.unconfirmed.is_empty()
   }
 
-  claim all_follow_repairs(result.confirmed(), repairs)
-  claim all_follow_repairs(result.unconfirmed, repairs)
+  claim evidence_begins_after_repairs(result.confirmed(), repairs)
+  claim evidence_begins_after_repairs(result.unconfirmed, repairs)
 
   // No bike or dock is both listed and unconfirmed.
   claim every bike: BikeId {
@@ -99,9 +99,9 @@ pub fn make(
   trips.retain(trip => window.has(trip.start.at))
   (entries, verdict) = examine(events, trips, repairs, window.to, tuning)
   fleet = conditions.latest(entries)
-  blamed = (verdict.listed.bikes + verdict.unconfirmed.bikes).map(bad => bad.bike)
+  bad_bikes = (verdict.listed.bikes + verdict.unconfirmed.bikes).map(bad => bad.bike)
   flat = fleet.filter((_, it) => is_flat(it.charge, tuning.low_charge)).keys()
-  places = whereabouts.locate(Set.of(blamed + flat), entries, trips)
+  places = whereabouts.locate(Set.of(bad_bikes + flat), entries, trips)
   Lists { pickups, away, docks } = arrange(verdict.listed, places, fleet)
   picked_up = Set.of(pickups.flat_map(pickup => pickup.bikes.map(it => it.bike)))
   Report {
@@ -122,17 +122,11 @@ spec fn has_bike(lists: Lists, bike: BikeId) -> Bool {
 }
 
 // Whether each bike's evidence begins after each of its completed repairs.
-spec fn all_follow_repairs(lists: Lists, repairs: [Repair]) -> Bool {
-  lists.pickups.all(pickup => pickup.bikes.all(bike => follows_repairs(bike, repairs)))
-    and lists.away.all(bike => follows_repairs(bike, repairs))
-}
-
-spec fn follows_repairs(listed: Bike, repairs: [Repair]) -> Bool {
-  every repair in repairs {
-    if repair.bike == listed.bike and repair.completed_at is some(completed) {
-      completed < listed.evidence.since
+spec fn evidence_begins_after_repairs(lists: Lists, repairs: [Repair]) -> Bool {
+  lists.away.all(it => not is_repaired_since(it.bike, it.evidence.since, repairs))
+    and every pickup in lists.pickups {
+      pickup.bikes.all(it => not is_repaired_since(it.bike, it.evidence.since, repairs))
     }
-  }
 }
 
 fn examine(
@@ -146,8 +140,8 @@ fn examine(
   claim are_by_riders(result.1.unconfirmed, old events, trips, tuning.quick_limit)
   claim blame.are_founded(result.1.listed, result.0, tuning.threshold, tuning.low_charge)
   claim blame.are_founded(result.1.unconfirmed, result.0, tuning.threshold, tuning.low_charge)
-  claim blame.follow_repairs(result.1.listed, repairs)
-  claim blame.follow_repairs(result.1.unconfirmed, repairs)
+  claim blame.marks_are_after_repairs(result.1.listed, repairs)
+  claim blame.marks_are_after_repairs(result.1.unconfirmed, repairs)
   claim blame.are_apart(result.1.listed, result.1.unconfirmed)
   claim if trips.all(trip => trip.by is :staff) {
     blames_nothing(result.1.listed) and blames_nothing(result.1.unconfirmed)
@@ -159,17 +153,17 @@ fn examine(
 }
 
 // Whether all that counts against a bike or a dock is a rider's doing, by the feed's own records.
-spec fn are_by_riders(found: Findings, events: [Event], trips: [Trip], limit: Duration) -> Bool {
-  found.bikes.all(bad => bad.marks.all(mark => is_by_rider(mark, events, trips, limit)))
-    and found.docks.all(bad => bad.marks.all(mark => is_by_rider(mark, events, trips, limit)))
+spec fn are_by_riders(blamed: Blamed, events: [Event], trips: [Trip], limit: Duration) -> Bool {
+  blamed.bikes.all(bad => bad.marks.all(mark => is_by_rider(mark, events, trips, limit)))
+    and blamed.docks.all(bad => bad.marks.all(mark => is_by_rider(mark, events, trips, limit)))
 }
 
-spec fn blames_nothing(found: Findings) -> Bool {
-  found.bikes.is_empty() and found.docks.is_empty()
+spec fn blames_nothing(blamed: Blamed) -> Bool {
+  blamed.bikes.is_empty() and blamed.docks.is_empty()
 }
 
-spec fn is_found(listed: Bike, findings: Findings) -> Bool {
-  any bad in findings.bikes {
+spec fn is_blamed(listed: Bike, blamed: Blamed) -> Bool {
+  any bad in blamed.bikes {
     bad.bike == listed.bike and sums_up(listed.evidence, bad.marks)
   }
 }
@@ -183,33 +177,33 @@ spec fn sums_up(summed: Tally, marks: [Mark]) -> Bool {
 }
 
 // Stations are in order of name, and within one the strongest case comes first.
-fn arrange(findings: Findings, places: Map<BikeId, Place>, fleet: Map<BikeId, Condition>) -> Lists {
-  // The lists have just the bikes and the docks that were found, with their own evidence.
+fn arrange(blamed: Blamed, places: Map<BikeId, Place>, fleet: Map<BikeId, Condition>) -> Lists {
+  // The lists have just the bikes and the docks that are blamed, with their own evidence.
   claim every pickup in result.pickups {
     not pickup.bikes.is_empty() and every listed in pickup.bikes {
-      is_found(listed, findings) and listed.station == pickup.station
+      is_blamed(listed, blamed) and listed.station == pickup.station
     }
   }
 
-  claim every listed in result.away { is_found(listed, findings) }
-  claim every bad in findings.bikes { has_bike(result, bad.bike) }
+  claim every listed in result.away { is_blamed(listed, blamed) }
+  claim every bad in blamed.bikes { has_bike(result, bad.bike) }
 
   claim every listed in result.docks {
-    any bad in findings.docks {
+    any bad in blamed.docks {
       bad.dock.station == listed.station
         and bad.dock.id == listed.dock
         and sums_up(listed.evidence, bad.marks)
     }
   }
 
-  claim every bad in findings.docks {
+  claim every bad in blamed.docks {
     result.docks.any(it => it.station == bad.dock.station and it.dock == bad.dock.id)
   }
 
   var present = List<Bike>(), away = List<Bike>()
-  for index, bad in findings.bikes {
-    invariant every listed in present + away { is_found(listed, findings) }
-    invariant every done in findings.bikes[..index] {
+  for index, bad in blamed.bikes {
+    invariant every listed in present + away { is_blamed(listed, blamed) }
+    invariant every done in blamed.bikes[..index] {
       present.any(it => it.bike == done.bike) or away.any(it => it.bike == done.bike)
     }
 
@@ -231,7 +225,7 @@ fn arrange(findings: Findings, places: Map<BikeId, Place>, fleet: Map<BikeId, Co
   away.sort_by(it => (it.station[..], -it.evidence.points.units, it.bike[..]))
   pickups = by_station(present)
 
-  var docks = findings.docks.map(bad => Dock {
+  var docks = blamed.docks.map(bad => Dock {
     station: bad.dock.station,
     dock: bad.dock.id,
     evidence: tally(bad.marks),

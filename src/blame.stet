@@ -1,6 +1,6 @@
 // Scores the marks, and decides whether a bike or a dock is to blame for them.
 import ./evidence { Evidence, Suspicion }
-import ./history { Coverage, Mark, Trouble }
+import ./history { Coverage, Mark, Trouble, are_rightly_spared }
 import ./records { BikeId, Charge, Dock, Repair }
 import ./repair_log { is_repaired_since }
 import ./timeline { Entry }

@@ -95,9 +95,7 @@ pub spec fn marks_are_after_repairs(blamed: Blamed, repairs: [Repair]) -> Bool {
 // One bike only gets a dock blamed on trouble in which the workshop then found no fault.
 spec fn no_dock_rests_on_one_bad_bike(blamed: Blamed, repairs: [Repair], threshold: Int) -> Bool {
   every bad in blamed.docks {
-    is_more_than_one_bad_bike(bad.marks, threshold) and every mark in bad.marks {
-      mark.is_spared == repair_log.is_spared(mark.bike, mark.at, repairs)
-    }
+    is_more_than_one_bad_bike(bad.marks, threshold) and are_rightly_spared(bad.marks, repairs)
   }
 }
 

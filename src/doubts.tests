@@ -1,13 +1,15 @@
 import random
 import ./history
 import ./records { Parked, Snapshot }
+import ./repair_log { RepairLog }
 import ./samples { docked, event, minute, snapshot, trip, undocked }
 import ./worlds
 
 // Bikes a and b begin in docks 1 and 2 at Quay, and a number that isn't given is lost.
 fn doubts_after(events: List<Event>, trips: List<Trip>) -> List<Doubt> {
   entries = timeline.join([event(0, snapshot(["a", "b"]))] + events, trips, 3m)
-  find(entries, gaps.find(entries, minute(30)), history.replay(entries, 20, _ => false).dropped, 20)
+  dropped = history.replay(entries, RepairLog([]), 20, _ => false).dropped
+  find(entries, gaps.find(entries, minute(30)), dropped, 20)
 }
 
 // The total for each bike and each of Quay's docks, as in "a=1 2=any".

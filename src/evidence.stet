@@ -1,7 +1,7 @@
 // Decides which marks still count, given the repairs and the proper rides that came after them.
 import ./doubts { Doubt }
 import ./gaps
-import ./history { Coverage, Incident, Mark, Summary, Trouble }
+import ./history { Coverage, Incident, Mark, Summary, Trouble, are_rightly_spared }
 import ./records { BikeId, Charge, Dock, Repair }
 import ./repair_log { RepairLog, is_repaired_since }
 import ./rides { Rides }
@@ -39,19 +39,13 @@ spec fn is_admissible(
   every mark in gathered.against_bikes { not is_repaired_since(mark.bike, mark.at, repairs) }
     and every mark in gathered.against_bikes { is_witnessed(entries, mark, low_charge) }
     and every mark in gathered.against_docks { is_witnessed(entries, mark, low_charge) }
-}
-
-// Whether just those marks against docks are spared that the workshop's records spare.
-spec fn are_rightly_spared(gathered: Evidence, repairs: [Repair]) -> Bool {
-  every mark in gathered.against_docks {
-    mark.is_spared == repair_log.is_spared(mark.bike, mark.at, repairs)
-  }
+    and are_rightly_spared(gathered.against_bikes, repairs)
+    and are_rightly_spared(gathered.against_docks, repairs)
 }
 
 pub fn gather(entries: [Entry], repairs: [Repair], now: Moment, low_charge: Charge) -> Readings {
   claim is_admissible(result.sure, entries, repairs, low_charge)
   claim is_admissible(result.recorded, entries, repairs, low_charge)
-  claim are_rightly_spared(result.sure, repairs) and are_rightly_spared(result.recorded, repairs)
   claim if repairs.all(it => not it.no_fault) {
     result.sure.about_docks.all(it => not it.is_spared)
   }
@@ -61,7 +55,7 @@ pub fn gather(entries: [Entry], repairs: [Repair], now: Moment, low_charge: Char
   log = RepairLog(repairs)
   certain = rides.certain(entries)
 
-  Summary { marks, coverage, dropped } = history.replay(entries, low_charge, mark => {
+  Summary { marks, coverage, dropped } = history.replay(entries, log, low_charge, mark => {
     certain.keeps_on_dock(mark.dock, mark.at) or certain.keeps_on_bike(mark.bike, mark.at)
   })
 
@@ -73,7 +67,6 @@ pub fn gather(entries: [Entry], repairs: [Repair], now: Moment, low_charge: Char
   // another to the workshop and never be noticed.
   var against_docks = marks
   against_docks.retain(mark => certain.keeps_on_dock(mark.dock, mark.at))
-  for edit mark in against_docks { mark = with_sparing(mark, log.spares(mark.bike, mark.at)) }
 
   presumed = rides.presumed(entries)
   recorded = Evidence {
@@ -113,14 +106,6 @@ pub fn gather(entries: [Entry], repairs: [Repair], now: Moment, low_charge: Char
   with_gaps = Coverage { ..coverage, interrupted_stations: feed_gaps.interrupted_stations() }
   sure = Evidence { against_bikes, against_docks, about_bikes, about_docks }
   Readings { sure, recorded, coverage: with_gaps }
-}
-
-// The mark stays shared unless it has to change.
-fn with_sparing(mark: Mark, is_spared: Bool) -> Mark {
-  claim result.value == Incident { ..mark.value, is_spared }
-
-  if mark.is_spared == is_spared { return mark }
-  Frozen.of(Incident { ..mark.value, is_spared })
 }
 
 fn hidden_by(doubt: Doubt, is_spared: Bool = false) -> List<Suspicion> {

@@ -1,7 +1,8 @@
 // Replays the whole city's events, and finds every refusal and quick return that they show.
 import ./disputes
 import ./openings
-import ./records { BikeId, Charge, Dock, Event, StationId, is_flat }
+import ./records { BikeId, Charge, Dock, Event, Repair, StationId, is_flat }
+import ./repair_log { RepairLog }
 import ./stretch { Stretch }
 import ./timeline { Entry, Outcome, Position }
 import ./witness { is_available, is_witnessed, last_report, latest_seq, was_passed_over }
@@ -10,21 +11,28 @@ import ./witness { is_available, is_witnessed, last_report, latest_seq, was_pass
 pub type Trouble = passed_over(among: Choices) | quick_return
 pub type Choices = Int where it >= 2
 
-// One piece of evidence. It doesn't yet say whether the bike or the dock was to blame, unless
-// its bike's next repair found no fault. That's only looked up for the marks against a dock.
-pub data Incident {
-  at: Moment,
-  bike: BikeId,
-  dock: Dock,
-  trouble: Trouble,
-  is_spared: Bool = false,
-}
+// One piece of evidence. It doesn't yet say whether the bike or the dock was to blame, unless it's
+// spared, which means that its bike's next repair found no fault.
+pub data Incident { at: Moment, bike: BikeId, dock: Dock, trouble: Trouble, is_spared: Bool }
 
 // A large city has millions of marks, and each is on several lists, so the lists share them.
 pub type Mark = Frozen<Incident>
 
-pub fn mark_of(at: Moment, take bike: BikeId, take dock: Dock, trouble: Trouble) -> Mark {
-  Frozen.of(Incident { at, bike, dock, trouble })
+pub fn mark_of(
+  at: Moment,
+  take bike: BikeId,
+  take dock: Dock,
+  trouble: Trouble,
+  is_spared: Bool = false,
+) -> Mark {
+  Frozen.of(Incident { at, bike, dock, trouble, is_spared })
+}
+
+// Whether just those marks are spared that the workshop's records spare.
+pub spec fn are_rightly_spared(marks: [Mark], repairs: [Repair]) -> Bool {
+  every mark in marks {
+    mark.is_spared == repair_log.is_spared(mark.bike, mark.at, repairs)
+  }
 }
 
 // How many times riders took a bike, and for how many of those their choice could be reconstructed.
@@ -38,6 +46,7 @@ pub data Summary { marks: List<Mark>, coverage: Coverage, dropped: Set<Position>
 // count among just the bikes seen since would make each refusal look more surprising than it was.
 type City {
   entries: ProofOnly<List<Entry>>,
+  log: read RepairLog,
   low_charge: Charge,
   done: Position = 0,  // How many of the entries have been read.
   stretches: Map<StationId, Stretch> = Map(),
@@ -50,6 +59,7 @@ type City {
     is_faithful(stretch, station, @entries, @done, @low_charge)
   }
   claim every mark in @marks { is_witnessed(@entries, mark, @low_charge) }
+  claim are_rightly_spared(@marks, @log.repairs)
 
 // Whether the first `count` entries bear out all that the stretch says of its station.
 spec fn is_faithful(
@@ -93,13 +103,20 @@ spec fn has_real_choices(
 // Returns only the marks that are wanted, since a large city has too many to keep. If one isn't
 // wanted, earlier refusals of that bike in that dock may be left out without asking. The marks come
 // in no particular order, as a refusal is held back until its stretch is over.
-pub fn replay(entries: [Entry], low_charge: Charge, is_wanted: fn(Mark) -> Bool) -> Summary {
+pub fn replay(
+  entries: [Entry],
+  log: RepairLog,
+  low_charge: Charge,
+  is_wanted: fn(Mark) -> Bool,
+) -> Summary {
   claim every mark in result.marks { is_witnessed(entries, mark, low_charge) }
+  claim are_rightly_spared(result.marks, log.repairs)
 
   disputed = disputes.find(entries)
-  var city = City { entries: proof_only(entries), low_charge }
+  var city = City { entries: proof_only(entries), log, low_charge }
   for position, entry in entries {
     invariant city.entries == entries and city.done == position and city.low_charge == low_charge
+    invariant city.log.repairs == log.repairs
 
     city.advance(entry)
     match entry {
@@ -113,7 +130,8 @@ pub fn replay(entries: [Entry], low_charge: Charge, is_wanted: fn(Mark) -> Bool)
             and event.change is :undocked(taken)
             and not is_flat(taken.charge, low_charge) {
           dock = Dock { station: event.station, id: taken.dock }
-          mark = mark_of(event.at, taken.bike, dock, :quick_return)
+          mark =
+            mark_of(event.at, taken.bike, dock, :quick_return, log.spares(taken.bike, event.at))
           if is_wanted(mark) { city.marks.push(mark) }
         }
       }
@@ -187,7 +205,7 @@ fn City.finish(edit self, station: StationId, is_wanted: fn(Mark) -> Bool) {
 
       trouble = Trouble.passed_over(among: choice.passed_over.size + 1)
       dock = Dock { station, id: parked.dock }
-      mark = mark_of(choice.at, parked.bike, dock, trouble)
+      mark = mark_of(choice.at, parked.bike, dock, trouble, @log.spares(parked.bike, choice.at))
       if is_wanted(mark) { @marks.push(mark) } else { unwanted.add(slot) }
     }
   }

@@ -1,12 +1,13 @@
 import ./history
 import ./records { Trip }
+import ./repair_log { RepairLog }
 import ./samples { docked, event, locked, snapshot, trip, undocked, unlocked }
 
 // Whether a rider's departure at minute 1, on Quay's first event, may hide refusals.
 fn hides_refusals(later: List<Event>, trips: List<Trip> = []) -> Bool {
   events = [event(1, undocked("a", "1", "t"))] + later
   entries = timeline.join(events, [trip("t", "a", 1, 99, to: "Mill")] + trips, 3m)
-  not history.replay(entries, 20, _ => true).dropped.is_empty()
+  not history.replay(entries, RepairLog([]), 20, _ => true).dropped.is_empty()
 }
 
 test "an opening hides no refusals, whatever stood in the docks and whether or not it's over" {

@@ -52,60 +52,84 @@ pub fn gather(entries: [Entry], repairs: [Repair], now: Moment, low_charge: Char
 
   claim result.recorded.about_bikes.is_empty() and result.recorded.about_docks.is_empty()
 
-  log = RepairLog(repairs)
-  certain = rides.certain(entries)
-
-  Summary { marks, coverage, dropped } = history.replay(entries, log, low_charge, mark => {
-    certain.keeps_on_dock(mark.dock, mark.at) or certain.keeps_on_bike(mark.bike, mark.at)
+  expiry = Expiry { log: RepairLog(repairs), certain: rides.certain(entries) }
+  Summary { marks, coverage, dropped } = history.replay(entries, expiry.log, low_charge, mark => {
+    expiry.keeps_on_dock(mark.dock, mark.at) or expiry.keeps_on_bike(mark.bike, mark.at)
   })
 
-  var against_bikes = marks.filter(mark => {
-    certain.keeps_on_bike(mark.bike, mark.at) and not log.has_repair_since(mark.bike, mark.at)
-  })
-
-  // A repair doesn't clear the dock. If it did, a jammed dock could send one sound bike after
-  // another to the workshop and never be noticed.
-  var against_docks = marks
-  against_docks.retain(mark => certain.keeps_on_dock(mark.dock, mark.at))
-
-  presumed = rides.presumed(entries)
-  recorded = Evidence {
-    against_bikes: against_bikes.filter(mark => presumed.keeps_on_bike(mark.bike, mark.at)),
-    against_docks: against_docks.filter(mark => presumed.keeps_on_dock(mark.dock, mark.at)),
-  }
+  unexpired = expiry.sort_out(marks)
+  recorded = on_records_alone(unexpired, rides.presumed(entries))
 
   feed_gaps = gaps.find(entries, now)
-  var possible = Rides()
-  var about_bikes = List<Suspicion>(), about_docks = List<Suspicion>()
-  for doubt in doubts.find(entries, feed_gaps, dropped, low_charge) {
-    possible.suppose(doubt, certain)
-    if doubt.bike is some(bike)
-        and not log.has_repair_since(bike, doubt.at)
-        and certain.keeps_on_bike(bike, doubt.at) {
-      about_bikes.append(hidden_by(doubt))
+  hidden = Hidden.of(doubts.find(entries, feed_gaps, dropped, low_charge), entries, expiry)
+  sure = allowing_for(hidden, unexpired)
+
+  with_gaps = Coverage { ..coverage, interrupted_stations: feed_gaps.interrupted_stations() }
+  Readings { sure, recorded, coverage: with_gaps }
+}
+
+// What clears trouble in both readings, whether it's on record or a gap may hide it.
+type Expiry { log: RepairLog, certain: Rides }
+
+fn Expiry.keeps_on_bike(self, bike: BikeId, at: Moment) -> Bool {
+  @certain.keeps_on_bike(bike, at) and not @log.has_repair_since(bike, at)
+}
+
+// A repair doesn't clear the dock. If it did, a jammed dock could send one sound bike after another
+// to the workshop and never be noticed.
+fn Expiry.keeps_on_dock(self, dock: Dock, at: Moment) -> Bool { @certain.keeps_on_dock(dock, at) }
+
+fn Expiry.sort_out(self, take marks: List<Mark>) -> Evidence {
+  against_bikes = marks.filter(it => @keeps_on_bike(it.bike, it.at))
+  marks.retain(it => @keeps_on_dock(it.dock, it.at))
+  Evidence { against_bikes, against_docks: marks }
+}
+
+fn on_records_alone(unexpired: Evidence, presumed: Rides) -> Evidence {
+  Evidence {
+    against_bikes: unexpired.against_bikes.filter(it => presumed.keeps_on_bike(it.bike, it.at)),
+    against_docks: unexpired.against_docks.filter(it => presumed.keeps_on_dock(it.dock, it.at)),
+  }
+}
+
+// The rides that gaps may hide, and the marks that they may hide and that wouldn't have expired.
+type Hidden {
+  possible: Rides = Rides(),
+  about_bikes: List<Suspicion> = [],
+  about_docks: List<Suspicion> = [],
+}
+
+fn Hidden.of(found: [Doubt], entries: [Entry], expiry: Expiry) -> Hidden {
+  var hidden = Hidden {}
+  for doubt in found {
+    hidden.possible.suppose(doubt, expiry.certain)
+    if doubt.bike is some(bike) and expiry.keeps_on_bike(bike, doubt.at) {
+      hidden.about_bikes.append(hidden_by(doubt))
     }
 
-    if doubt.dock is some(dock) and certain.keeps_on_dock(dock, doubt.at) {
+    if doubt.dock is some(dock) and expiry.keeps_on_dock(dock, doubt.at) {
       from = if doubt.since is some(position) { entries[position].at() } else { doubt.at }
-      is_spared = doubt.bike is some(bike) and log.may_spare(bike, from, doubt.at)
-      about_docks.append(hidden_by(doubt, is_spared))
+      is_spared = doubt.bike is some(bike) and expiry.log.may_spare(bike, from, doubt.at)
+      hidden.about_docks.append(hidden_by(doubt, is_spared))
     }
   }
 
-  keep_or_suspect(
-    edit against_bikes,
-    edit about_bikes,
-    it => possible.keeps_on_bike(it.bike, it.at),
-  )
-  keep_or_suspect(
-    edit against_docks,
-    edit about_docks,
-    it => possible.keeps_on_dock(it.dock, it.at),
-  )
+  hidden
+}
 
-  with_gaps = Coverage { ..coverage, interrupted_stations: feed_gaps.interrupted_stations() }
-  sure = Evidence { against_bikes, against_docks, about_bikes, about_docks }
-  Readings { sure, recorded, coverage: with_gaps }
+// A mark that a possible ride would clear is only a suspicion.
+fn allowing_for(take hidden: Hidden, take unexpired: Evidence) -> Evidence {
+  var against_bikes = take unexpired.against_bikes, about_bikes = take hidden.about_bikes
+  keep_or_suspect(edit against_bikes, edit about_bikes, mark => {
+    hidden.possible.keeps_on_bike(mark.bike, mark.at)
+  })
+
+  var against_docks = take unexpired.against_docks, about_docks = take hidden.about_docks
+  keep_or_suspect(edit against_docks, edit about_docks, mark => {
+    hidden.possible.keeps_on_dock(mark.dock, mark.at)
+  })
+
+  Evidence { against_bikes, against_docks, about_bikes, about_docks }
 }
 
 fn hidden_by(doubt: Doubt, is_spared: Bool = false) -> List<Suspicion> {

@@ -1,4 +1,5 @@
-// Finds where stations skipped numbers, and how many of the lost events nothing accounts for.
+// Finds where stations skipped numbers or fell silent, and how many of the lost events nothing
+// accounts for.
 import ./records { BikeId, Event, StationId, Stop }
 import ./timeline { Entry, Position }
 
@@ -12,7 +13,7 @@ pub const round_trip = 2
 const waits_to_know_pace = 12
 const shortest_snapshot_period = 1h
 
-// `from` and `to` are the station's events on either side.
+// `from` and `to` are the station's events on either side. A silence lasts to the entries' end.
 data Gap { from: Position, to: Position, unexplained: Int }
 
 // `long` has the gaps in which a bike could have come and gone. Each list is in order by both ends.
@@ -50,8 +51,8 @@ pub fn find(entries: [Entry], now: Moment) -> Gaps {
   var by_station = Map<StationId, List<Gap>>(), long = List<Gap>(), interrupted = Set<StationId>()
   for station, log in logs {
     var since_snapshot = Map<Moment?, Int>()
-    for skip in log.skips_until(now, entries.size, usual_period) {
-      unexplained = skip.lost - log.snapshots_due(skip.silence)
+    for skip in log.skips {
+      unexplained = skip.lost - log.snapshots_due(skip.length)
       if unexplained <= 0 { continue }
 
       gap = Gap { from: skip.from, to: skip.to, unexplained }
@@ -63,9 +64,14 @@ pub fn find(entries: [Entry], now: Moment) -> Gaps {
 
       // Until the next snapshot, one lost event is enough for any bike to have left.
       if is_long or skip.last_snapshot == log.last_snapshot { interrupted.add(station) }
+      if is_long { long.push(gap) }
+    }
 
-      // A large city always has a silent station, which would put every absent bike in doubt.
-      if is_long and skip.to < entries.size { long.push(gap) }
+    // A silence is kept out of `long`. A large city always has a silent station, which would put
+    // every absent bike in doubt.
+    if log.silence(now, entries.size, usual_period) is some(gap) {
+      by_station.get_or_insert(station, []).push(gap)
+      interrupted.add(station)
     }
   }
 
@@ -78,8 +84,9 @@ pub fn find(entries: [Entry], now: Moment) -> Gaps {
   Gaps { by_station, long, interrupted }
 }
 
-// `lost` leaves out the dockings and undockings that trips account for.
-data Skip { from: Position, to: Position, lost: Int, silence: Duration, last_snapshot: Moment? }
+// Numbers that are missing between two of a station's events. `lost` leaves out the dockings and
+// undockings that trips account for, and `last_snapshot` is the station's last before the skip.
+data Skip { from: Position, to: Position, lost: Int, length: Duration, last_snapshot: Moment? }
 
 type StationLog {
   // These three are from the station's latest event.
@@ -129,11 +136,13 @@ fn StationLog.follow(edit self, event: Event, position: Position) {
     }
 
     lost = skipped_between(@seq, event.seq) - @departures - @arrivals.size
-    @skips.push(@skip_to(position, event.at, lost))
+    length = event.at - @at
+    @skips.push(Skip { from: @position, to: position, lost, length, last_snapshot: @last_snapshot })
   }
 
   if event.change is :snapshot(_) {
-    if @last_snapshot is some(previous) and @skips.last()?.last_snapshot != previous {
+    // A lost event may have been a snapshot, and would make the pace look slower than it is.
+    if @last_snapshot is some(previous) and not @has_skipped_since(previous) {
       @waits.push(event.at - previous)
     }
 
@@ -145,6 +154,12 @@ fn StationLog.follow(edit self, event: Event, position: Position) {
   @at = event.at
   @departures = 0
   @arrivals.clear()
+}
+
+// Whether a number has been skipped since the first snapshot with the latest one's time. Each skip
+// notes the time of the snapshot before it, so it's enough to look at the last.
+fn StationLog.has_skipped_since(self, latest_snapshot: Moment) -> Bool {
+  @skips.last()?.last_snapshot == latest_snapshot
 }
 
 // If a number is repeated or reset, there's no telling how many were lost.
@@ -159,23 +174,22 @@ fn skipped_between(earlier: Int, later: Int) -> Int {
   if 1 <= step <= any_number { step - 1 } else { any_number }
 }
 
-fn StationLog.skip_to(self, to: Position, at: Moment, lost: Int) -> Skip {
-  Skip { from: @position, to, lost, silence: at - @at, last_snapshot: @last_snapshot }
-}
-
-// A station that has missed two snapshots is in a gap that no later number has shown yet. Trips
-// can't account for it, since staff move bikes without them.
-fn StationLog.skips_until(self, now: Moment, end: Position, usual_period: Duration?) -> List<Skip> {
-  is_silent = (@period() else usual_period) is some(period) and now - @at > period * 2
-  @skips + if is_silent { [@skip_to(end, now, any_number)] } else { [] }
+// A station that has missed two snapshots is in a gap that no later number has shown yet, so any
+// number of events may be lost in it. Trips can't account for them, since staff move bikes without
+// trips.
+fn StationLog.silence(self, now: Moment, end: Position, usual_period: Duration?) -> Gap? {
+  period = try (@period() else usual_period)
+  length = now - @at
+  if length <= period * 2 { return none }
+  Gap { from: @position, to: end, unexplained: any_number - @snapshots_due(length) }
 }
 
 // The slowest pace of snapshots that the station has kept.
 fn StationLog.period(self) -> Duration? { max(try @waits.max(), shortest_snapshot_period) }
 
 // The fewest snapshots that the station would have sent between two events that are this far apart.
-fn StationLog.snapshots_due(self, silence: Duration) -> Int {
+fn StationLog.snapshots_due(self, length: Duration) -> Int {
   if @waits.size < waits_to_know_pace { return 0 }
   period = @period() else panic("there are several waits")
-  max(silence.micros().ceil_div(period.micros()) - 1, 0)
+  max(length.micros().ceil_div(period.micros()) - 1, 0)
 }

@@ -82,6 +82,12 @@ test "no silence is seen until some station has shown a pace" {
   expect unexplained([numbered(0, 0), numbered(2, 60)], now: 9_000) == 1
 }
 
+test "a skip between two snapshots of one time keeps the next from showing a pace" {
+  (second, expected) = each((1, any_number), (2, 1))
+  events = [numbered(0, 0), numbered(second, 0), numbered(second + 1, 60)]
+  expect unexplained(events, now: 9_000) == expected
+}
+
 test "a silent station isn't supposed to have the bikes that are away" {
   entries = timeline.join(steady(60), [], 3m)
   expect not find(entries, minute(999)).may_hide_visit(0, entries.size)

@@ -1,5 +1,8 @@
 // Orders the entries that have one time. Each station's events stay in their own order, and a bike
-// leaves one dock before it comes to the next.
+// leaves one dock before it comes to the next and follows its trips.
+//
+// The stations take turns, and each goes on until its next event names a bike that can't be there
+// yet. `may_be_at` tells that from the moves that the bike still has to make at that time.
 import ./records { BikeId, Change, StationId, Stop, TripId }
 import ./timeline { Entry, Position }
 
@@ -83,6 +86,13 @@ fn order_of(moment: [Entry], hops: Hops) -> List<Position> {
     queue.push_back(position)
   }
 
+  // Only events are ever allowed in a turn. The rest go when nothing else can, and then the first
+  // queue that's left gives one entry. So:
+  // - The stray hops come first, since a docking may be waiting for one. It's better to begin that
+  //   trip than to force an event out of turn.
+  // - The stations come next, in order of name as the entries were. So if no order fits, the first
+  //   by name goes on.
+  // - The other strays come last, after all of the events, since their bikes are then away.
   var queues = [stray_hops] + by_station.values() + [others]
   while progress.order.size < moment.size {
     done = progress.order.size
@@ -92,7 +102,6 @@ fn order_of(moment: [Entry], hops: Hops) -> List<Position> {
       }
     }
 
-    // What's left waits for a lost undocking, or isn't an event, or has no order that fits.
     queues.retain(queue => not queue.is_empty())
     if progress.order.size == done { progress.take_from(edit queues[0], moment, hops) }
   }
@@ -122,22 +131,33 @@ fn bikes_in(change: Change) -> List<read BikeId> {
   }
 }
 
-// Whether a bike can be at the station now, and still make all of these moves.
+// Whether a bike can be at the station now, and still make all of these moves. It can't if one of
+// its moves elsewhere has to come first.
 fn may_be_at(station: StationId, steps: [Step]) -> Bool {
   here = steps.filter(it => it.station == station).map(it => it.move)
   elsewhere = steps.filter(it => it.station is some(other) and other != station)
   is_coming = here.first() is some(:docks)
-  if is_coming {
-    // It's still in another station's dock, or has yet to begin the trip that brings it here.
-    is_held = elsewhere.group_by(it => it.station).any((_, own) => own[0].move is not :docks)
-    trips_here = steps.count(it => it.move is :hops(stop) and stop.station == station)
-    if is_held or trips_here >= here.count(it => it is :docks) { return false }
-  }
+  if is_coming and (is_still_docked(elsewhere) or awaits_hop(station, here, steps)) { return false }
 
-  // The station at which it stays, or from which it sets off, is its last.
   match here.first_where(it => it is not :docks) {
+    // It never leaves again, so it has to have left every other station first.
     none => elsewhere.all(it => it.move is :docks)
+
+    // It leaves on a trip that takes time, so any move that takes none has to come first.
     some(:sets_off) if is_coming => elsewhere.all(it => it.move is :docks | :sets_off)
     else => true
   }
+}
+
+// A bike leaves one dock before it comes to the next. It's still in a station's dock if its next
+// move there is to leave.
+fn is_still_docked(elsewhere: [Step]) -> Bool {
+  elsewhere.group_by(it => it.station).any((_, own) => own[0].move is not :docks)
+}
+
+// A bike follows its trips. Each hop to this station that has yet to begin needs one of the
+// dockings that are left here. If that takes them all, even the next has to wait for its hop.
+fn awaits_hop(station: StationId, here: [Move], steps: [Step]) -> Bool {
+  hops_to_come = steps.count(it => it.move is :hops(stop) and stop.station == station)
+  hops_to_come >= here.count(it => it is :docks)
 }

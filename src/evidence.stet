@@ -43,6 +43,11 @@ spec fn is_admissible(
     and are_rightly_spared(gathered.against_docks, repairs)
 }
 
+spec fn has_only_marks_of(narrowed: Evidence, whole: Evidence) -> Bool {
+  every mark in narrowed.against_bikes { whole.against_bikes.has(mark) }
+    and every mark in narrowed.against_docks { whole.against_docks.has(mark) }
+}
+
 pub fn gather(entries: [Entry], repairs: [Repair], now: Moment, low_charge: Charge) -> Readings {
   claim is_admissible(result.sure, entries, repairs, low_charge)
   claim is_admissible(result.recorded, entries, repairs, low_charge)
@@ -80,12 +85,19 @@ fn Expiry.keeps_on_bike(self, bike: BikeId, at: Moment) -> Bool {
 fn Expiry.keeps_on_dock(self, dock: Dock, at: Moment) -> Bool { @certain.keeps_on_dock(dock, at) }
 
 fn Expiry.sort_out(self, take marks: List<Mark>) -> Evidence {
+  claim every mark in result.against_docks { (old marks).has(mark) }
+  claim every mark in result.against_bikes {
+    (old marks).has(mark) and not is_repaired_since(mark.bike, mark.at, @log.repairs)
+  }
+
   against_bikes = marks.filter(it => @keeps_on_bike(it.bike, it.at))
   marks.retain(it => @keeps_on_dock(it.dock, it.at))
   Evidence { against_bikes, against_docks: marks }
 }
 
 fn on_records_alone(unexpired: Evidence, presumed: Rides) -> Evidence {
+  claim has_only_marks_of(result, unexpired)
+
   Evidence {
     against_bikes: unexpired.against_bikes.filter(it => presumed.keeps_on_bike(it.bike, it.at)),
     against_docks: unexpired.against_docks.filter(it => presumed.keeps_on_dock(it.dock, it.at)),
@@ -100,6 +112,10 @@ type Hidden {
 }
 
 fn Hidden.of(found: [Doubt], entries: [Entry], expiry: Expiry) -> Hidden {
+  claim if expiry.log.repairs.all(it => not it.no_fault) {
+    result.about_docks.all(it => not it.is_spared)
+  }
+
   var hidden = Hidden {}
   for doubt in found {
     hidden.possible.suppose(doubt, expiry.certain)
@@ -119,6 +135,8 @@ fn Hidden.of(found: [Doubt], entries: [Entry], expiry: Expiry) -> Hidden {
 
 // A mark that a possible ride would clear is only a suspicion.
 fn allowing_for(take hidden: Hidden, take unexpired: Evidence) -> Evidence {
+  claim has_only_marks_of(result, old unexpired)
+
   var against_bikes = take unexpired.against_bikes, about_bikes = take hidden.about_bikes
   keep_or_suspect(edit against_bikes, edit about_bikes, mark => {
     hidden.possible.keeps_on_bike(mark.bike, mark.at)

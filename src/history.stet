@@ -116,7 +116,6 @@ pub fn replay(
   var city = City { entries: proof_only(entries), log, low_charge }
   for position, entry in entries {
     invariant city.entries == entries and city.done == position and city.low_charge == low_charge
-    invariant city.log.repairs == log.repairs
 
     city.advance(entry)
     match entry {

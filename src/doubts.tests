@@ -8,7 +8,7 @@ import ./worlds
 // Bikes a and b begin in docks 1 and 2 at Quay, and a number that isn't given is lost.
 fn doubts_after(events: List<Event>, trips: List<Trip>) -> List<Doubt> {
   entries = timeline.join([event(0, snapshot(["a", "b"]))] + events, trips, 3m)
-  dropped = history.replay(entries, RepairLog([]), 20, _ => false).dropped
+  dropped = history.replay(entries, RepairLog([]), 20, (_, _, _) => false).dropped
   find(entries, gaps.find(entries, minute(30)), dropped, 20)
 }
 

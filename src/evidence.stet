@@ -58,9 +58,12 @@ pub fn gather(entries: [Entry], repairs: [Repair], now: Moment, low_charge: Char
   claim result.recorded.about_bikes.is_empty() and result.recorded.about_docks.is_empty()
 
   expiry = Expiry { log: RepairLog(repairs), certain: rides.certain(entries) }
-  Summary { marks, coverage, dropped } = history.replay(entries, expiry.log, low_charge, mark => {
-    expiry.keeps_on_dock(mark.dock, mark.at) or expiry.keeps_on_bike(mark.bike, mark.at)
-  })
+  Summary { marks, coverage, dropped } = history.replay(
+    entries,
+    expiry.log,
+    low_charge,
+    (bike, dock, at) => expiry.keeps_on_dock(dock, at) or expiry.keeps_on_bike(bike, at),
+  )
 
   unexpired = expiry.sort_out(marks)
   recorded = on_records_alone(unexpired, rides.presumed(entries))

@@ -107,7 +107,7 @@ pub fn replay(
   entries: [Entry],
   log: RepairLog,
   low_charge: Charge,
-  is_wanted: fn(Mark) -> Bool,
+  is_wanted: fn(BikeId, Dock, Moment) -> Bool,
 ) -> Summary {
   claim every mark in result.marks { is_witnessed(entries, mark, low_charge) }
   claim are_rightly_spared(result.marks, log.repairs)
@@ -129,9 +129,10 @@ pub fn replay(
             and event.change is :undocked(taken)
             and not is_flat(taken.charge, low_charge) {
           dock = Dock { station: event.station, id: taken.dock }
-          mark =
-            mark_of(event.at, taken.bike, dock, :quick_return, log.spares(taken.bike, event.at))
-          if is_wanted(mark) { city.marks.push(mark) }
+          if is_wanted(taken.bike, dock, event.at) {
+            is_spared = log.spares(taken.bike, event.at)
+            city.marks.push(mark_of(event.at, taken.bike, dock, :quick_return, is_spared))
+          }
         }
       }
       :stray(_, outcome) => if outcome.is_by_rider { city.coverage.departures += 1 }
@@ -182,7 +183,7 @@ fn follow(
 }
 
 // A snapshot ends one stretch and begins the next.
-fn City.begin_stretch(edit self, event: Event, is_wanted: fn(Mark) -> Bool) {
+fn City.begin_stretch(edit self, event: Event, is_wanted: fn(BikeId, Dock, Moment) -> Bool) {
   proved require @entries.get(@done - 1) is some(:event(latest, _)) and latest == event
 
   next = Stretch.begin(event) else return
@@ -191,7 +192,7 @@ fn City.begin_stretch(edit self, event: Event, is_wanted: fn(Mark) -> Bool) {
 }
 
 // Reports a station's refusals since its last snapshot, or drops them if something was missed.
-fn City.finish(edit self, station: StationId, is_wanted: fn(Mark) -> Bool) {
+fn City.finish(edit self, station: StationId, is_wanted: fn(BikeId, Dock, Moment) -> Bool) {
   pending = @pending.swap_remove(station) else []
   stretch = @stretches.swap_remove(station) else return @dropped.extend(pending)
   @coverage.reconstructed += stretch.choices.size
@@ -202,10 +203,15 @@ fn City.finish(edit self, station: StationId, is_wanted: fn(Mark) -> Bool) {
       slot = (parked.bike[..], parked.dock[..])
       if unwanted.has(slot) { continue }
 
-      trouble = Trouble.passed_over(among: choice.passed_over.size + 1)
       dock = Dock { station, id: parked.dock }
-      mark = mark_of(choice.at, parked.bike, dock, trouble, @log.spares(parked.bike, choice.at))
-      if is_wanted(mark) { @marks.push(mark) } else { unwanted.add(slot) }
+      if not is_wanted(parked.bike, dock, choice.at) {
+        unwanted.add(slot)
+        continue
+      }
+
+      trouble = Trouble.passed_over(among: choice.passed_over.size + 1)
+      is_spared = @log.spares(parked.bike, choice.at)
+      @marks.push(mark_of(choice.at, parked.bike, dock, trouble, is_spared))
     }
   }
 }

@@ -4,7 +4,7 @@ import ./samples { docked, event, minute, snapshot, trip, undocked }
 import ./worlds { World, busy_world }
 
 fn marks_of(events: [Event], trips: [Trip]) -> List<Mark> {
-  replay(timeline.join(copy events, copy trips, 3m), RepairLog([]), 20, _ => true).marks
+  replay(timeline.join(copy events, copy trips, 3m), RepairLog([]), 20, (_, _, _) => true).marks
 }
 
 // ## Examples
@@ -73,7 +73,7 @@ test "after a gap, refusals count again from the next snapshot" {
     event(4, undocked("b", "2", "u")),
   ]
   entries = timeline.join(events, [trip("t", "a", 2, 30), trip("u", "b", 4, 30)], 3m)
-  summary = replay(entries, RepairLog([]), 20, _ => true)
+  summary = replay(entries, RepairLog([]), 20, (_, _, _) => true)
   times = summary.marks.map(mark => mark.at)
   expect times == [minute(4)] and summary.coverage == Coverage { departures: 2, reconstructed: 1 }
   expect summary.dropped.keys() == [1]

@@ -7,7 +7,7 @@ import ./samples { docked, event, locked, snapshot, trip, undocked, unlocked }
 fn hides_refusals(later: List<Event>, trips: List<Trip> = []) -> Bool {
   events = [event(1, undocked("a", "1", "t"))] + later
   entries = timeline.join(events, [trip("t", "a", 1, 99, to: "Mill")] + trips, 3m)
-  not history.replay(entries, RepairLog([]), 20, _ => true).dropped.is_empty()
+  not history.replay(entries, RepairLog([]), 20, (_, _, _) => true).dropped.is_empty()
 }
 
 test "an opening hides no refusals, whatever stood in the docks and whether or not it's over" {

@@ -160,7 +160,7 @@ fn was_found_sound(mark: Mark, repairs: [Repair]) -> Bool {
 // The bikes and docks that the records alone would list, each with its tenths of a point.
 fn plainly_blamed(world: World, repairs: [Repair], threshold: Int) -> Map<Text, Int> {
   entries = timeline.join(world.events, world.trips, 3m)
-  marks = history.replay(entries, RepairLog([]), 20, _ => true).marks
+  marks = history.replay(entries, RepairLog([]), 20, (_, _, _) => true).marks
   rides = rides_on_record(world)
   on_docks = marks.filter(mark => rides.count(it => it.dock == mark.dock and it.at >= mark.at) < 3)
   on_bikes = marks
